@@ -1,0 +1,75 @@
+// Upright boxes, which everything in the room is made of. Every length is in whole millimetres, so
+// whether two things overlap never depends on rounding.
+
+// A stretch along one axis, which includes `from` and stops just short of `to`.
+pub data Span { from: Int, to: Int } where from < to
+
+// On the plan, x runs to the right and y runs down. z is the height above the floor.
+pub data Block { x: Span, y: Span, z: Span }
+
+pub table Direction | dx: Int | dy: Int {
+  down              | 0       | 1
+  up                | 0       | -1
+  right             | 1       | 0
+  left              | -1      | 0
+}
+
+pub fn Direction.is_vertical(self) -> Bool { self is :down | :up }
+
+pub fn span(from: Int, to: Int) -> Span { Span { from, to } }
+
+pub fn Span.length(self) -> Int { @to - @from }
+
+pub fn Span.middle(self) -> Int { (@from + @to) / 2 }
+
+pub fn Span.has(self, point: Int) -> Bool { @from <= point < @to }
+
+pub fn Span.covers(self, other: Span) -> Bool { @from <= other.from and other.to <= @to }
+
+// Spans that only touch don't overlap.
+pub fn Span.overlaps(self, other: Span) -> Bool {
+  claim result == any point: Int { @has(point) and other.has(point) }
+
+  is_overlapping = @from < other.to and other.from < @to
+  prove is_overlapping == (@has(max(@from, other.from)) and other.has(max(@from, other.from)))
+  is_overlapping
+}
+
+pub fn Span.moved(self, distance: Int) -> Span { span(@from + distance, @to + distance) }
+
+fn Span.joined(self, other: Span) -> Span { span(min(@from, other.from), max(@to, other.to)) }
+
+fn Span.shared(self, other: Span) -> Span { span(max(@from, other.from), min(@to, other.to)) }
+
+// Two blocks overlap if they're over the same piece of floor, and at the same height.
+pub fn Block.overlaps(self, other: Block) -> Bool {
+  @x.overlaps(other.x) and @y.overlaps(other.y) and @z.overlaps(other.z)
+}
+
+pub fn Block.covers(self, other: Block) -> Bool {
+  @x.covers(other.x) and @y.covers(other.y) and @z.covers(other.z)
+}
+
+// The smallest block that holds both.
+pub fn Block.joined(self, other: Block) -> Block {
+  Block { x: @x.joined(other.x), y: @y.joined(other.y), z: @z.joined(other.z) }
+}
+
+// The space that both blocks take up.
+pub fn Block.shared(self, other: Block) -> Block {
+  require @overlaps(other)
+  claim @covers(result) and other.covers(result)
+
+  Block { x: @x.shared(other.x), y: @y.shared(other.y), z: @z.shared(other.z) }
+}
+
+pub fn Block.moved(self, direction: Direction, distance: Int) -> Block {
+  Block { x: @x.moved(direction.dx * distance), y: @y.moved(direction.dy * distance), z: @z }
+}
+
+// All the space that the block passes through as it moves.
+pub fn Block.swept(self, direction: Direction, distance: Int) -> Block {
+  claim every step in 0..=distance { result.covers(@moved(direction, step)) }
+
+  @joined(@moved(direction, distance))
+}
