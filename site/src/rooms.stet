@@ -1,0 +1,141 @@
+// A bicycle room: its walls, its pillars, and its rows of racks.
+import ./bikes
+import ./geometry { Block, Direction, Span, span }
+
+pub const max_side = 40_000
+pub const max_slots = 60
+pub const max_rows = 16
+pub const max_pillars = 24
+pub const pillar_side = 400
+
+const ceiling = 3000
+const rack_depth = 600
+const rack_height = 400
+
+pub type Side = Int where 4000 <= it <= max_side
+pub type Position = Int where 0 <= it <= max_side
+pub type SlotCount = Int where 1 <= it <= max_slots
+pub type Spacing = Int where 300 <= it <= 900
+pub type Lift = Int where 100 <= it <= 450
+pub type RowId = Int where 0 <= it < max_rows
+
+pub table Pattern | label: Str {
+  flat            | "All low"
+  low_first       | "Low, high"
+  high_first      | "High, low"
+}
+
+// `x` and `y` are the top left corner of the floor that the row and its bikes stand on. The bikes
+// roll out backward, toward `exit`.
+pub data Row {
+  key id: RowId,
+  x: Position,
+  y: Position,
+  exit: Direction = :down,
+  slots: SlotCount = 16,
+  spacing: Spacing = 375,
+  pattern: Pattern = :low_first,
+  lift: Lift = 300,
+}
+
+pub data Pillar { x: Position, y: Position }
+
+// A place for one bike. `x` and `y` are where the tip of its front wheel goes, and `lift` is how
+// far that wheel is held above the floor. `index` counts from the left or the top of the row.
+pub data Slot { row: RowId, index: Int, x: Int, y: Int, exit: Direction, lift: Int }
+
+pub type Rows = List<Row>
+  where Set.of(it.map(row => row.id)).size == it.size, "two rows have the same id"
+
+pub type Pillars = List<Pillar> where it.size <= max_pillars
+
+pub data Room { width: Side, depth: Side, rows: Rows = [], pillars: Pillars = [] }
+
+pub fn letter(id: RowId) -> Text { "{Char(u8(id) + 'A')}" }
+
+pub fn Row.length(self) -> Int { @slots * @spacing }
+
+// The floor that the row takes up with its bikes in it.
+pub fn Row.footprint(self) -> Block {
+  (across, down) = if @exit.is_vertical() {
+    (@length(), bikes.length)
+  } else {
+    (bikes.length, @length())
+  }
+
+  Block { x: span(@x, @x + across), y: span(@y, @y + down), z: span(0, ceiling) }
+}
+
+pub fn Row.is_raised(self, index: Int) -> Bool {
+  match @pattern {
+    :flat => false
+    :low_first => index % 2 == 1
+    :high_first => index % 2 == 0
+  }
+}
+
+pub fn Row.slot(self, index: Int) -> Slot {
+  offset = index * @spacing + @spacing / 2
+  (x, y) = match @exit {
+    :down => (@x + offset, @y)
+    :up => (@x + offset, @y + bikes.length)
+    :right => (@x, @y + offset)
+    :left => (@x + bikes.length, @y + offset)
+  }
+
+  Slot { row: @id, index, x, y, exit: @exit, lift: if @is_raised(index) { @lift } else { 0 } }
+}
+
+// The steel that holds the front wheels.
+pub fn Row.rack(self) -> Block {
+  holder = bikes.Piece {
+    part: :front_wheel,
+    along: span(0, rack_depth),
+    width: @spacing,
+    height: span(0, rack_height),
+  }
+
+  @slot(0).place(holder).joined(@slot(@slots - 1).place(holder))
+}
+
+pub fn Slot.is_raised(self) -> Bool { @lift > 0 }
+
+// A name such as "B7".
+pub fn Slot.name(self) -> Text { "{letter(@row)}{@index + 1}" }
+
+// Where a piece of a bike is in the room, when the bike stands in this slot.
+pub fn Slot.place(self, piece: bikes.Piece) -> Block {
+  across = span(0, piece.width).moved(-piece.width / 2)
+  backward = span(-piece.along.to, -piece.along.from)
+  (x, y) = match @exit {
+    :down => (across, piece.along)
+    :up => (across, backward)
+    :right => (piece.along, across)
+    :left => (backward, across)
+  }
+
+  Block { x: x.moved(@x), y: y.moved(@y), z: piece.height }
+}
+
+pub fn Pillar.block(self) -> Block {
+  Block { x: span(@x, @x + pillar_side), y: span(@y, @y + pillar_side), z: span(0, ceiling) }
+}
+
+// The space between the walls.
+pub fn Room.inside(self) -> Block {
+  Block { x: span(0, @width), y: span(0, @depth), z: span(0, ceiling) }
+}
+
+pub fn Room.row(self, id: RowId) -> Row? { @rows.first_where(row => row.id == id) }
+
+// Every slot that the racks advertise, row by row.
+pub fn Room.slots(self) -> List<Slot> {
+  claim result.size == @rows.sum(row => row.slots)
+
+  var slots = List<Slot>()
+  for row in @rows {
+    slots.append(List.filled_by(row.slots, index => row.slot(index)))
+  }
+
+  slots
+}
