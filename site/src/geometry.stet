@@ -69,7 +69,27 @@ pub fn Block.moved(self, direction: Direction, distance: Int) -> Block {
 
 // All the space that the block passes through as it moves.
 pub fn Block.swept(self, direction: Direction, distance: Int) -> Block {
-  claim every step in 0..=distance { result.covers(@moved(direction, step)) }
+  claim result.holds_after(self, direction, 0) and result.holds_after(self, direction, distance)
 
   @joined(@moved(direction, distance))
+}
+
+// Whether this block would hold all of `mover`, once that had moved.
+pub spec fn Block.holds_after(self, mover: Block, direction: Direction, distance: Int) -> Bool {
+  (dx, dy) = (direction.dx * distance, direction.dy * distance)
+  @x.from <= mover.x.from + dx
+    and mover.x.to + dx <= @x.to
+    and @y.from <= mover.y.from + dy
+    and mover.y.to + dy <= @y.to
+    and @z.covers(mover.z)
+}
+
+// Whether this block would overlap `other`, once it had moved.
+pub spec fn Block.overlaps_after(self, other: Block, direction: Direction, distance: Int) -> Bool {
+  (dx, dy) = (direction.dx * distance, direction.dy * distance)
+  @x.from + dx < other.x.to
+    and other.x.from < @x.to + dx
+    and @y.from + dy < other.y.to
+    and other.y.from < @y.to + dy
+    and @z.overlaps(other.z)
 }
