@@ -1,0 +1,64 @@
+// The bikes that the mechanics see, and the order in which they turn up.
+import random
+import ./bikes { Bike }
+
+pub const max_kinds = 10
+pub const max_count = 999
+
+// A rider's whim is a fraction, in steps of this size.
+pub const whims = 1_000_000
+
+pub type KindId = Int where 0 <= it < max_kinds
+pub type Count = Int where 0 <= it <= max_count, "Enter a whole number from 0 to 999."
+
+pub type Name = Text
+  where not it.is_blank() and it.char_count() <= 30, "A name has 1 to 30 characters."
+
+// Some number of bikes that are all alike. The id also picks their colour.
+pub data Kind { key id: KindId, name: Name, count: Count, bike: Bike }
+
+pub type Mix = List<Kind>
+  where Set.of(it.map(kind => kind.id)).size == it.size, "two kinds of bike have the same id"
+
+// One bike of the mix, which is number `nth` of the kind at position `kind`. `whim` says how far
+// along the racks its rider starts to look.
+pub data Rider { kind: Size, nth: Int, bike: Bike, arrival: Int, whim: Int }
+
+pub fn Rider.is_bike(self, kind: Int, nth: Int) -> Bool { @kind == kind and @nth == nth }
+
+pub spec fn copies(list: [Rider], kind: Int, nth: Int) -> Int {
+  list.count(rider => rider.is_bike(kind, nth))
+}
+
+// Every bike in the mix, in the order that they arrive on one morning. Each rider's luck comes from
+// their own seed, so changing one count doesn't reshuffle everyone else.
+pub fn riders(mix: [Kind], morning: Int) -> List<Rider> {
+  claim result.size == mix.sum(kind => kind.count)
+  claim every rider in result { rider.kind < mix.size and rider.bike == mix[rider.kind].bike }
+  claim every at, kind in mix {
+    every nth in 0..kind.count { copies(result, at, nth) == 1 }
+  }
+
+  var queue = List<Rider>()
+  for at, kind in mix {
+    invariant every k in 0..mix.size {
+      every n: Int { copies(queue, k, n) == Int(k < at and 0 <= n < mix[k].count) }
+    }
+
+    spec before = queue
+    for nth in 0..kind.count {
+      invariant every k: Int {
+        every n: Int {
+          copies(queue, k, n) == copies(before, k, n) + Int(k == at and 0 <= n < nth)
+        }
+      }
+
+      var luck = random.stream(morning, kind.id * (max_count + 1) + nth)
+      (arrival, whim) = (luck.below(whims), luck.below(whims))
+      queue.push(Rider { kind: at, nth, bike: kind.bike, arrival, whim })
+    }
+  }
+
+  queue.sort_by(rider => rider.arrival)
+  queue
+}

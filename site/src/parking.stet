@@ -1,0 +1,106 @@
+// Parks a morning's bikes, one after another. Nobody moves a bike that's already there.
+import ./bikes { Bike }
+import ./mixes { Kind, Rider }
+import ./racks { Racks }
+import ./rooms { Room }
+
+pub table Habit | label: Str {
+  anywhere      | "Anywhere it fits"
+  in_order      | "In order, from slot A1"
+}
+
+// `owners` says whose bike is in each slot.
+pub type Parking {
+  pub readonly racks: Racks,
+  pub readonly owners: List<Rider?>,
+  pub readonly turned_away: List<Rider>,
+}
+  claim @owners.size == @racks.stands.size
+  claim every at, owner in @owners { owner?.bike == @racks.stands[at]?.bike }
+  // Nobody is turned away while there's a slot that they could use.
+  claim every rider in @turned_away { @racks.is_full_for(rider.bike) }
+
+// The number of slots that hold this bike, plus the times that it's listed as turned away.
+spec fn Parking.mentions(self, kind: Int, nth: Int) -> Int {
+  @owners.count(owner => owner is some(rider) and rider.is_bike(kind, nth))
+    + mixes.copies(@turned_away, kind, nth)
+}
+
+spec fn Parking.handled(self) -> Int {
+  @owners.count(owner => owner is not none) + @turned_away.size
+}
+
+pub fn park(room: Room, mix: [Kind], morning: Int, habit: Habit) -> Parking {
+  // Every bike in the mix is in exactly one slot or is turned away, and there are no other bikes.
+  claim every at, kind in mix {
+    every nth in 0..kind.count { result.mentions(at, nth) == 1 }
+  }
+
+  claim result.handled() == mix.sum(kind => kind.count)
+
+  // No bike of a kind that's marked heavy is in a raised slot.
+  claim every at, owner in result.owners {
+    if owner is some(rider) and mix[rider.kind].bike.is_heavy { result.racks.slots[at].lift <= 0 }
+  }
+
+  claim result.racks.slots == room.slots()
+
+  empty = Racks(room)
+  owners = List<Rider?>.filled(empty.slots.size, none)
+  var parking = Parking { racks: empty, owners, turned_away: [] }
+  queue = mixes.riders(mix, morning)
+  for done, rider in queue {
+    invariant parking.handled() == done and parking.racks.slots == room.slots()
+    invariant every kind: Int {
+      every nth: Int {
+        parking.mentions(kind, nth) == mixes.copies(queue[..done], kind, nth)
+      }
+    }
+
+    invariant every owner in parking.owners {
+      if owner is some(parked) { queue.has(parked) }
+    }
+
+    parking.admit(rider, habit)
+  }
+
+  parking
+}
+
+fn Parking.admit(edit self, rider: Rider, habit: Habit) {
+  if @find_slot(rider, habit) is some(at) and @racks.park(at, rider.bike) {
+    @owners[at] = rider
+  } else {
+    @turned_away.push(rider)
+  }
+}
+
+// A rider walks on from where they start, and then tries the slots before that.
+fn Parking.find_slot(self, rider: Rider, habit: Habit) -> Size? {
+  claim if result is some(at) {
+    @racks.can_park(at, rider.bike)
+  } else {
+    @racks.is_full_for(rider.bike)
+  }
+
+  // The racks only get fuller, so there's no point in looking again for the same kind of bike.
+  if @turned_away.any(earlier => earlier.bike == rider.bike) { return none }
+
+  count = @racks.slots.size
+  start = if habit is :anywhere { rider.whim * count / mixes.whims } else { 0 }
+  @first_that_takes(rider.bike, start, count) else @first_that_takes(rider.bike, 0, start)
+}
+
+fn Parking.first_that_takes(self, bike: Bike, from: Size, to: Size) -> Size? {
+  claim if result is some(at) {
+    @racks.can_park(at, bike)
+  } else {
+    every at in from..to { not @racks.can_park(at, bike) }
+  }
+
+  for at in from..to {
+    if @racks.can_park(at, bike) { return at }
+  }
+
+  none
+}

@@ -1,0 +1,38 @@
+import ./rooms { Pattern, Row }
+
+fn one_row(slots: Int, pattern: Pattern) -> Room {
+  Room { width: 9000, depth: 4000, rows: [Row { id: 0, x: 500, y: 0, slots, pattern }] }
+}
+
+fn only(count: Int, bike: Bike) -> List<Kind> { [Kind { id: 0, name: "Bike", count, bike }] }
+
+fn picture(parking: Parking) -> Text {
+  parking.owners.map(owner => if owner is none { "." } else { "b" }).join("")
+}
+
+test "plain bikes fill a high and low row, and half of a flat one" {
+  full = park(one_row(6, :low_first), only(7, bikes.plain), 1, :in_order)
+  expect picture(full) == "bbbbbb" and full.turned_away.size == 1
+
+  half = park(one_row(6, :flat), only(7, bikes.plain), 1, :in_order)
+  expect picture(half) == "b.b.b." and half.turned_away.size == 4
+}
+
+test "heavy bikes leave the raised slots empty, even when some are turned away" (morning: Int) {
+  parking = park(one_row(6, :high_first), only(5, Bike { is_heavy: true }), morning, :anywhere)
+  expect picture(parking) == ".b.b.b" and parking.turned_away.size == 2
+}
+
+test "riders who park anywhere don't all start at the first slot" {
+  room = one_row(8, :low_first)
+  seen = Set.of(List.filled_by(60, morning => {
+    picture(park(room, only(1, bikes.plain), morning, :anywhere))
+  }))
+
+  expect seen.size == 8
+}
+
+test "a room with no racks turns everyone away" (habit: Habit) {
+  parking = park(Room { width: 4000, depth: 4000 }, only(3, bikes.plain), 1, habit)
+  expect parking.turned_away.size == 3
+}

@@ -1,0 +1,116 @@
+// A room's racks and the bikes in them. The claims on `Racks` hold whatever puts the bikes there.
+import ./bikes { Bike }
+import ./geometry { Block }
+import ./rooms { Room, RowId, Slot }
+import ./stands { Stand }
+
+// Something that's bolted to the floor: the rack of a row, or else a pillar.
+pub data Fixture { block: Block, rack_of: RowId? }
+
+// `stands` has an entry for each of `slots`, so no slot can hold two bikes.
+pub type Racks {
+  pub readonly inside: Block,
+  pub readonly fixtures: List<Fixture>,
+  pub readonly slots: List<Slot>,
+  pub readonly stands: List<Stand?>,
+}
+  claim @stands.size == @slots.size
+  claim every at, held in @stands {
+    if held is some(stand) {
+      stand.slot == @slots[at] and has_room(stand, @inside, @fixtures)
+    }
+  }
+  // A heavy bike is never in a raised slot.
+  claim every at, held in @stands {
+    if held is some(stand) and stand.bike.is_heavy { @slots[at].lift <= 0 }
+  }
+  // No bike clashes with another, or is in the way of another that's rolled out.
+  claim every i, first in @stands {
+    every j, second in @stands {
+      if i != j and first is some(a) and second is some(b) { not a.path.clashes(b.body) }
+    }
+  }
+
+pub fn Racks.new(room: Room) -> Racks {
+  claim result.slots == room.slots()
+  claim every held in result.stands { held is none }
+
+  slots = room.slots()
+  pillars = room.pillars.map(pillar => Fixture { block: pillar.block(), rack_of: none })
+  Racks {
+    inside: room.inside(),
+    fixtures: pillars + room.rows.map(row => Fixture { block: row.rack(), rack_of: row.id }),
+    stands: List<Stand?>.filled(slots.size, none),
+    slots,
+  }
+}
+
+// A rack is made for the bikes in its own slots, so it's only in the way of other rows' bikes.
+pub fn Fixture.can_obstruct(self, stand: Stand) -> Bool { @rack_of != stand.slot.row }
+
+// Whether the bike could be parked and rolled out if it had the room to itself.
+fn has_room(stand: Stand, inside: Block, fixtures: [Fixture]) -> Bool {
+  stand.path.is_inside(inside)
+    and not fixtures.any(fixture => fixture.can_obstruct(stand) and stand.path.hits(fixture.block))
+}
+
+// Whether a bike may be added like this.
+pub fn Racks.accepts(self, stand: Stand) -> Bool {
+  not (stand.bike.is_heavy and stand.slot.is_raised())
+    and @stands.all(held => held?.gets_along_with(stand) else true)
+    and has_room(stand, @inside, @fixtures)
+}
+
+// Whether the slot is free, and would take this bike.
+pub fn Racks.can_park(self, at: Size, bike: Bike) -> Bool {
+  @stands[at] is none and @accepts(Stand(bike, @slots[at]))
+}
+
+// Returns false, and changes nothing, if the bike can't go in that slot.
+pub fn Racks.park(edit self, at: Size, bike: Bike) -> ignorable Bool {
+  require at < @slots.size
+  claim result == (old self).can_park(at, bike)
+  claim @slots == old @slots and @inside == old @inside and @fixtures == old @fixtures
+  claim if result {
+    @stands == (old @stands).with_item_at(at, Stand(bike, @slots[at]))
+  } else {
+    identical(self, old self)
+  }
+
+  claim every other: Bike {
+    if (old self).is_full_for(other) { @is_full_for(other) }
+  }
+
+  if @stands[at] is not none { return false }
+  stand = Stand(bike, @slots[at])
+  if not @accepts(stand) { return false }
+  @stands[at] = stand
+  true
+}
+
+// What an owner relies on: however the racks were filled, their bike comes out without touching
+// another bike, a pillar or another row's rack.
+pub proof fn every_bike_rolls_out(racks: Racks, at: Size, stand: Stand) {
+  require at < racks.stands.size and racks.stands[at] == stand
+  claim every other_at, held in racks.stands {
+    if other_at != at and held is some(other) {
+      every solid in other.body.solids { stand.rolls_past(solid.block) }
+    }
+  }
+
+  claim every fixture in racks.fixtures {
+    if fixture.rack_of != stand.slot.row { stand.rolls_past(fixture.block) }
+  }
+
+  claim every solid in stand.body.solids {
+    every step in 0..=stands.roll_out {
+      racks.inside.holds_after(solid.block, stand.slot.exit, step)
+    }
+  }
+}
+
+pub spec fn Racks.is_full_for(self, bike: Bike) -> Bool {
+  every at, slot in @slots {
+    if @stands[at] is none and Stand(bike, slot) returns stand { not @accepts(stand) }
+  }
+}
