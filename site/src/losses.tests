@@ -1,0 +1,68 @@
+import ./bikes { Bike }
+import ./geometry { span }
+import ./rooms { Pillar, Room, Row }
+
+const row = Row { id: 0, x: 1000, y: 0, slots: 4 }
+
+fn room_with(rows: List<Row>, pillars: List<Pillar> = []) -> Room {
+  Room { width: 8000, depth: 8000, rows, pillars }
+}
+
+fn loss_at(room: Room, at: Size, parked: List<(Size, Bike)> = []) -> Loss {
+  var filled = Racks(room)
+  for (slot, bike) in parked { expect filled.park(slot, bike) }
+  find(filled, Stand(bikes.plain, filled.slots[at])) else panic("nothing is in the way")
+}
+
+fn gist(loss: Loss) -> (Cause, Timing, Part, Obstacle) {
+  (loss.cause, loss.timing, loss.part, loss.obstacle)
+}
+
+test "a raised crate can't get out past the next slot's handlebars" {
+  loss = loss_at(room_with([row]), 0, parked: [(1, Bike { front: :crate })])
+  expect gist(loss) == (:crates, :their_way_out, :handlebars, :bike(1, :crate))
+
+  // The crate's underside is at 740 + 327, and the handlebars' top is at 1090.
+  expect loss.spot.z == span(1067, 1090)
+}
+
+test "a raised child seat stops the next slot's handlebars" {
+  loss = loss_at(room_with([row]), 0, parked: [(1, Bike { rear: :child_seat })])
+  expect gist(loss) == (:child_seats, :way_out, :handlebars, :bike(1, :rear_seat))
+}
+
+test "wide handlebars catch on a raised saddle, and wider ones reach the frame" {
+  wide = loss_at(room_with([row]), 1, parked: [(0, Bike { bar_width: 640 })])
+  expect gist(wide) == (:handlebars, :their_way_out, :saddle, :bike(0, :handlebars))
+
+  wider = loss_at(room_with([row]), 1, parked: [(0, Bike { bar_width: 700 })])
+  expect gist(wider) == (:handlebars, :at_rest, :frame, :bike(0, :handlebars))
+}
+
+test "panniers catch the next slot's pedals" {
+  loss = loss_at(room_with([row]), 0, parked: [(1, Bike { rear: :panniers })])
+  expect gist(loss) == (:panniers, :way_out, :pedals, :bike(1, :panniers))
+}
+
+test "a crate isn't blamed where plain bikes would clash too" {
+  flat = room_with([Row { ..row, pattern: :flat }])
+  expect loss_at(flat, 0, parked: [(1, Bike { front: :crate })]).cause == :spacing
+}
+
+test "the room is blamed before a neighbour's load" {
+  by_wall = room_with([Row { ..row, x: 0 }])
+  loss = loss_at(by_wall, 0, parked: [(1, Bike { front: :crate })])
+  expect gist(loss) == (:obstacle, :at_rest, :handlebars, :wall)
+}
+
+test "a pillar, a rack or a facing bike can block the aisle" {
+  pillar = loss_at(room_with([row], pillars: [Pillar { x: 1000, y: 3000 }]), 0)
+  expect gist(pillar) == (:aisle, :way_out, :rear_wheel, :pillar)
+
+  rack = loss_at(room_with([row, Row { ..row, id: 5, y: 3000 }]), 0)
+  expect gist(rack) == (:aisle, :way_out, :rear_wheel, :rack(5))
+
+  facing = room_with([row, Row { ..row, id: 1, y: 3300, exit: :up }])
+  bike = loss_at(facing, 0, parked: [(4, bikes.plain)])
+  expect gist(bike) == (:aisle, :way_out, :rear_wheel, :bike(4, :rear_wheel))
+}
