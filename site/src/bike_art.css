@@ -1,0 +1,9 @@
+.front_wheel, .rear_wheel { fill: var(--ink); rx: 25px }
+.frame, .stem { fill: var(--kind); rx: 30px }
+.saddle { fill: var(--ink) }
+.pedals { fill: none; stroke: var(--steel); stroke-width: 45; stroke-linejoin: round }
+.handlebars { fill: none; stroke: var(--kind); stroke-width: 50; stroke-linecap: round }
+.crate, .basket, .panniers, .front_seat, .rear_seat { fill: var(--kind); rx: 35px }
+.basket, .front_seat, .rear_seat { rx: 110px }
+.hollow { fill: color-mix(in srgb, var(--kind) 45%, var(--floor)); rx: 70px }
+.hollow.crate { rx: 10px }

@@ -1,0 +1,15 @@
+#floor-plan { display: block; width: 100%; user-select: none }
+
+.walls { fill: light-dark(#39445a, #4a5568) }
+.floor { fill: var(--floor) }
+.metre-lines { stroke: light-dark(#e4e0d4, #2a3140); stroke-width: 14 }
+.pillar { fill: light-dark(#39445a, #76829a); rx: 40px }
+
+.footprint { fill: light-dark(#1747a60d, #ffffff0a); rx: 60px }
+.rack { fill: color-mix(in srgb, var(--steel) 35%, var(--floor)); rx: 40px }
+.gutter { fill: var(--steel); rx: 55px }
+.gutter.raised { fill: var(--floor); stroke: var(--steel); stroke-width: 28 }
+
+.spare { fill: none; stroke: var(--spare); stroke-width: 40 }
+.lost rect { fill: var(--lost); fill-opacity: 0.14; rx: 60px }
+.lost path { stroke: var(--lost); stroke-width: 45; stroke-linecap: round }

@@ -1,0 +1,75 @@
+// The room from above, with the morning's bikes in it. The drawing's units are millimetres.
+import ./bike_art { BikeFromAbove, InSlot }
+import ./bikes
+import ./editor
+import ./geometry { Block }
+import ./rooms { Room, Row }
+import ./surveys { Place }
+
+// The space that's drawn around the walls.
+const margin = 200
+
+pub view FloorPlan() {
+  live room = editor.plan.room
+
+  <svg
+    id="floor-plan"
+    viewBox="{-margin} {-margin} {@room.width + 2 * margin} {@room.depth + 2 * margin}"
+    role="group"
+    aria-label="Floor plan"
+  >
+    <Floor room={@room}/>
+    for row in @room.rows { <RowOfBikes row={row}/> }
+    for at, pillar in @room.pillars key at { <Area class="pillar" block={pillar.block()}/> }
+  </svg>
+}
+
+// The floor that a block stands on.
+pub view Area(block: Block, ...rect) {
+  <rect x={block.x.from} y={block.y.from} width={block.x.length()} height={block.y.length()} .../>
+}
+
+view Floor(room: Room) {
+  <rect class="walls" x="-120" y="-120" width={room.width + 240} height={room.depth + 240} rx="60"/>
+  <Area class="floor" block={room.inside()}/>
+  <g class="metre-lines">
+    for x in 1000..room.width by 1000 { <line x1={x} x2={x} y1="0" y2={room.depth}/> }
+    for y in 1000..room.depth by 1000 { <line y1={y} y2={y} x1="0" x2={room.width}/> }
+  </g>
+}
+
+view RowOfBikes(row: Row) {
+  // Raised bikes are drawn last, since they're on top.
+  live places =
+    editor.places.filter(place => place.slot.row == row.id).sorted_by(place => place.slot.lift)
+
+  <g class="rack-row" data-row={rooms.letter(row.id)}>
+    <Area class="footprint" block={row.footprint()}/>
+    <Area class="rack" block={row.rack()}/>
+    for place in @places key place.slot.index { <SlotDrawing place={place} width={row.spacing}/> }
+  </g>
+}
+
+view SlotDrawing(place: Place, width: Int) {
+  <InSlot slot={place.slot} class="slot" data-slot={place.slot.name()}>
+    <rect
+      class="gutter"
+      class.raised={place.slot.is_raised()}
+      x="-55"
+      y="20"
+      width="110"
+      height="560"
+    />
+    match place.outcome {
+      :parked(rider) => <BikeFromAbove
+        class="kind-{editor.plan.mix[rider.kind].id}"
+        bike={rider.bike}
+      />
+      :spare => <circle class="spare" cy="1500" r="85"/>
+      :lost(_) => <g class="lost">
+        <rect x={30 - width / 2} y="620" width={width - 60} height={bikes.length - 640}/>
+        <path d="M-70 1430 l140 140 m0 -140 l-140 140"/>
+      </g>
+    }
+  </InSlot>
+}

@@ -1,0 +1,34 @@
+// The answer for the whole room: what's advertised, what's usable, and where the rest went.
+import ./editor
+import ./surveys { Tally }
+
+pub view Summary() {
+  live total = editor.total
+
+  <section class="summary" aria-label="Summary">
+    <dl class="figures">
+      <div><dt>"Advertised"</dt><dd>{@total.advertised}</dd></div>
+      <div class="usable"><dt>"Usable"</dt><dd>{@total.usable()}</dd></div>
+      <div class="lost"><dt>"Places lost"</dt><dd>{@total.lost()}</dd></div>
+      <div><dt>"Bikes turned away"</dt><dd>{editor.parking.turned_away.size}</dd></div>
+    </dl>
+    <CapacityBar tally={@total}/>
+    <ul class="causes" aria-label="Places lost, by cause">
+      for (cause, count) in @total.losses() key cause {
+        <li><b>{count}</b>" {cause.label}"</li>
+      }
+    </ul>
+  </section>
+}
+
+pub view CapacityBar(tally: Tally) {
+  <div
+    class="capacity-bar"
+    role="img"
+    aria-label="{tally.parked} parked, {tally.spare} free and {tally.lost()} lost"
+  >
+    <span class="parked" style.flex-grow="{tally.parked}"></span>
+    <span class="spare" style.flex-grow="{tally.spare}"></span>
+    <span class="lost" style.flex-grow="{tally.lost()}"></span>
+  </div>
+}
