@@ -1,0 +1,126 @@
+// The changes that can be made to a room. Each leaves what it moves between the walls.
+import ./geometry { Block, Direction }
+import ./rooms { Pillar, Room, Row, RowId, Side }
+import ./stands
+
+// Something that can be moved about the floor.
+pub type Item = row(RowId) | pillar(Size)
+
+// Free floor is searched for in steps of this size.
+const search_step = 200
+
+// The most slots that the row could have before it reached from wall to wall.
+pub fn most_slots(room: Room, row: Row) -> Int {
+  side = if row.exit.is_vertical() { room.width } else { room.depth }
+  min(side / row.spacing, rooms.max_slots)
+}
+
+// The furthest that a block's top left corner can be from the room's.
+pub fn furthest(room: Room, block: Block) -> (Int, Int) {
+  (room.width - block.x.length(), room.depth - block.y.length())
+}
+
+// The row, moved as near to a point as the walls allow, and shortened if it's too long for them.
+fn row_near(room: Room, row: Row, x: Int, y: Int) -> Row {
+  claim room.inside().covers(result.footprint())
+
+  short = Row { ..row, slots: min(row.slots, most_slots(room, row)) }
+  (most_x, most_y) = furthest(room, short.footprint())
+  Row { ..short, x: x.clamp(0, most_x), y: y.clamp(0, most_y) }
+}
+
+fn pillar_near(room: Room, x: Int, y: Int) -> Pillar {
+  claim room.inside().covers(result.block())
+
+  (most_x, most_y) = (room.width - rooms.pillar_side, room.depth - rooms.pillar_side)
+  Pillar { x: x.clamp(0, most_x), y: y.clamp(0, most_y) }
+}
+
+// Does nothing if there's no such row.
+pub fn change_row(edit room: Room, id: RowId, make_change: fn(edit Row)) {
+  at = room.rows.find_where(row => row.id == id) else return
+  var row = copy room.rows[at]
+  make_change(edit row)
+  room.rows[at] = row_near(room, row, row.x, row.y)
+}
+
+pub fn shift(edit room: Room, item: Item, dx: Int, dy: Int) {
+  match item {
+    :row(id) => if room.rows.find_where(row => row.id == id) is some(at) {
+      row = room.rows[at]
+      room.rows[at] = row_near(room, row, row.x + dx, row.y + dy)
+    }
+    :pillar(at) => if room.pillars.get(at) is some(pillar) {
+      room.pillars[at] = pillar_near(room, pillar.x + dx, pillar.y + dy)
+    }
+  }
+}
+
+pub fn remove(edit room: Room, item: Item) {
+  match item {
+    :row(id) => room.rows.retain(row => row.id != id)
+    :pillar(at) => if at < room.pillars.size { _ = room.pillars.remove(at) }
+  }
+}
+
+pub fn resize(edit room: Room, width: Side, depth: Side) {
+  walls = Room { width, depth }
+  room = Room {
+    ..walls,
+    rows: room.rows.map(row => row_near(walls, row, row.x, row.y)),
+    pillars: room.pillars.map(pillar => pillar_near(walls, pillar.x, pillar.y)),
+  }
+}
+
+// Adds a row like `model` on free floor, or else in the middle of the room. Returns its id, or
+// none if the room has all the rows that it can.
+pub fn add_row(edit room: Room, model: Row) -> RowId? {
+  id = try List.filled_by(rooms.max_rows, it => it).first_where(it => room.row(it) is none)
+  row = row_near(room, Row { ..model, id }, 0, 0)
+  (most_x, most_y) = furthest(room, row.footprint())
+  room.rows.push(on_free_floor(room, row) else row_near(room, row, most_x / 2, most_y / 2))
+  room.rows.sort_by(it => it.id)
+  id
+}
+
+fn on_free_floor(room: Room, model: Row) -> Row? {
+  for y in 0..room.depth by search_step {
+    // The gap at the left wall is for the first bike's handlebars.
+    for x in 2 * search_step..room.width by search_step {
+      for exit in [model.exit, opposite(model.exit)] {
+        row = Row { ..model, x, y, exit }
+        if is_clear(room, row) { return row }
+      }
+    }
+  }
+
+  none
+}
+
+table opposite(direction: Direction) -> Direction {
+  :down  => :up
+  :up    => :down
+  :right => :left
+  :left  => :right
+}
+
+// The floor behind a row that its bikes are rolled out onto.
+pub fn aisle(row: Row) -> Block { row.footprint().moved(row.exit, stands.roll_out) }
+
+// Rows may share an aisle, but none may stand in one.
+fn is_clear(room: Room, row: Row) -> Bool {
+  footprint = row.footprint()
+  needed = footprint.joined(aisle(row))
+  room.inside().covers(needed)
+    and not room.pillars.any(pillar => pillar.block().overlaps(needed))
+    and not room.rows.any(it => it.footprint().overlaps(needed) or aisle(it).overlaps(footprint))
+}
+
+// New pillars start side by side in the middle, so that they don't hide each other.
+pub fn add_pillar(edit room: Room) {
+  if room.pillars.size == rooms.max_pillars { return }
+  (across, down) = (room.pillars.size % 6, room.pillars.size / 6)
+  room.pillars.push(
+    pillar_near(room, room.width / 2 - 1800 + across * 600, room.depth / 2 - 600 + down * 600)
+  )
+}

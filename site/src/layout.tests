@@ -1,0 +1,56 @@
+const row = Row { id: 0, x: 400, y: 0, slots: 10, spacing: 400 }
+
+fn room_with(rows: List<Row>, depth: Int = 6000) -> Room { Room { width: 6000, depth, rows } }
+
+fn corners(room: Room) -> List<(Int, Int, Direction)> { room.rows.map(it => (it.x, it.y, it.exit)) }
+
+test "a row stops at the walls" {
+  var room = room_with([row])
+  shift(edit room, :row(0), 100, 250)
+  expect corners(room) == [(500, 250, :down)]
+  shift(edit room, :row(0), 9000, -9000)
+  expect corners(room) == [(2000, 0, :down)]
+}
+
+test "a row that outgrows the room gives up slots" {
+  var room = room_with([row])
+  change_row(edit room, 0, it => it.spacing = 700)
+  expect room.rows == [Row { ..row, spacing: 700, slots: 8 }]
+}
+
+test "a smaller room pushes its rows and pillars in" {
+  var room = Room { ..room_with([row]), pillars: [Pillar { x: 5000, y: 5000 }] }
+  resize(edit room, 4200, 4000)
+  expect corners(room) == [(200, 0, :down)] and room.pillars == [Pillar { x: 3800, y: 3600 }]
+}
+
+test "a second row faces the first across one aisle, and a third has to go in the middle" {
+  var room = room_with([row])
+  expect add_row(edit room, row) == 1 and add_row(edit room, row) == 2
+  expect corners(room) == [(400, 0, :down), (400, 3600, :up), (1000, 2100, :down)]
+}
+
+test "a new row takes the first free letter, until there are none" {
+  var room = room_with([])
+  for id in 0..16 { expect add_row(edit room, row) == id }
+  expect add_row(edit room, row) is none
+  remove(edit room, :row(3))
+  expect add_row(edit room, row) == 3 and room.rows[3].id == 3
+}
+
+test "pillars never start on top of each other, and there's a limit to them" {
+  var room = Room { width: 4000, depth: 4000 }
+  for _ in 0..30 { add_pillar(edit room) }
+  expect room.pillars.size == 24 and Set.of(room.pillars).size == 24
+}
+
+test "changing something that has gone does nothing" {
+  var room = room_with([row])
+  for item in [Item.row(7), Item.pillar(0)] {
+    shift(edit room, item, 100, 100)
+    remove(edit room, item)
+  }
+
+  change_row(edit room, 7, it => it.slots = 1)
+  expect room == room_with([row])
+}
