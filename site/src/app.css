@@ -1,4 +1,7 @@
+.app { display: grid; grid-template: auto 1fr / 21.5rem minmax(0, 1fr); min-height: 100dvh }
+
 .top-bar {
+  grid-column: 1 / -1;
   display: flex;
   align-items: center;
   gap: 0.75rem;
@@ -11,6 +14,9 @@
 .top-bar h1 { margin: 0; font-size: 1.15rem; line-height: 1.2; color: inherit }
 .top-bar p { margin: 0; font-size: 0.85rem; color: #c3d2f2 }
 
+.top-bar > :global(button) { color: inherit }
+.top-bar > :global(button:hover) { background: #ffffff22 }
+
 .logo {
   display: grid;
   place-items: center;
@@ -21,6 +27,9 @@
 }
 
 .logo :global(svg) { width: 1.5rem; height: 1.5rem }
+
+.side-panel { background: var(--panel); border-right: 1px solid var(--border) }
+.settings { display: grid; gap: 0.9rem; padding: 1rem }
 
 .results {
   display: grid;

@@ -1,6 +1,8 @@
 // A planner for a station's bicycle room, which counts the places that its racks really offer.
 import icons { Icon }
+import ./editor
 import ./floor_plan { FloorPlan }
+import ./rack_panel { RackPanel }
 import ./summary { Summary }
 
 view Page() {
@@ -11,8 +13,30 @@ view Page() {
         <h1>"Bicycle Rack Fit Tester"</h1>
         <p>"How many bikes really fit in the station's racks?"</p>
       </hgroup>
+      <button
+        class="ghost icon"
+        aria-label="Undo"
+        disabled={not editor.can_undo}
+        on.click={editor.undo()}
+      >
+        <Icon name={icons.undo_2}/>
+      </button>
+      <button
+        class="ghost icon"
+        aria-label="Redo"
+        disabled={not editor.can_redo}
+        on.click={editor.redo()}
+      >
+        <Icon name={icons.redo_2}/>
+      </button>
     </header>
+    <aside class="side-panel" aria-label="Settings"><div class="settings"><RackPanel/></div></aside>
     <main class="results">
+      if editor.is_unreadable {
+        <p class="alert warning" role="alert">
+          "The plan that was saved here couldn't be read, so this is the example."
+        </p>
+      }
       <Summary/>
       <section class="panel plan"><FloorPlan/></section>
     </main>

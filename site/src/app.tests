@@ -1,6 +1,9 @@
-import test_tabs { css, open_tab }
+import test_tabs { css, open_tab, role }
+import ./helpers { enter, figures, kind, open_plan, small_plan }
 
-test "the first visit shows a room, whose drawing agrees with its figures" with test_tabs {
+with test_tabs
+
+test "the first visit shows a room, whose drawing agrees with its figures" {
   tab = open_tab("/")
   [advertised, usable, lost, turned_away] =
     tab.texts(css(".figures dd")).filter_map(it => it.to_int()) else panic("a figure is missing")
@@ -10,4 +13,35 @@ test "the first visit shows a room, whose drawing agrees with its figures" with 
   expect usable == parked + tab.count(css("#floor-plan .spare"))
   expect lost == tab.count(css("#floor-plan .lost")) and lost > 0
   expect parked + turned_away == 100
+}
+
+test "changes can be undone and redone, and outlast a reload" {
+  tab = open_plan(small_plan([kind(0, "Town bike", 6)]))
+  expect tab.is_disabled("Undo")
+  enter(tab, "Slots", "4")
+  tab.click("All low")
+  tab.click("All low")
+  expect figures(tab) == "4 2 2 4"
+  tab.click("Undo")
+  expect figures(tab) == "4 4 0 2"
+  tab.click("Undo")
+  expect figures(tab) == "6 6 0 0" and tab.is_disabled("Undo")
+  tab.click("Redo")
+  tab.reload()
+  expect figures(tab) == "4 4 0 2"
+}
+
+test "a second tab follows the first, and can't undo its work" {
+  first = open_plan(small_plan([kind(0, "Town bike", 6)]))
+  second = open_tab("/")
+  enter(second, "Slots", "5")
+  enter(first, "Slots", "4")
+  expect figures(second) == "4 4 0 2" and second.is_disabled("Undo")
+}
+
+test "a damaged save gives the example, and says so" {
+  tab = open_tab("/")
+  tab.store(:local, "plan", `{"room": {"width": 1}}`)
+  tab.reload()
+  expect tab.has_text(role(:alert), "couldn't be read") and figures(tab).starts_with("100 ")
 }

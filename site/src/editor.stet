@@ -1,9 +1,62 @@
-// The plan that's being worked on, and how its bikes fare.
+// The plan that's being worked on, which is saved in the browser, and how its bikes fare.
+import storage
+import extra/undo
 import ./examples
+import ./plans { Plan }
 import ./surveys
 
-pub var plan = examples.station
+live store = storage.slot("plan", examples.station, on.outside_change: forget_history())
 
+var history = undo.History<Plan>.new(max_steps: 200)
+
+// What a drag or a slider would make of the plan. It's shown, but isn't saved until that ends.
+var draft: Plan? = none
+
+pub live plan = @draft else @store.value
 pub live parking = @plan.park()
 pub live places = surveys.survey(@parking)
 pub live total = surveys.tally(@places)
+
+pub live can_undo = @history.can_undo()
+pub live can_redo = @history.can_redo()
+pub live is_unreadable = @store.is_unreadable
+
+// Each preview starts again from the saved plan, so a gesture that comes back loses nothing.
+pub fn preview(make_change: fn(edit Plan)) {
+  var changed = @store.value
+  make_change(edit changed)
+  @draft = changed
+}
+
+pub fn drop_preview() { @draft = none }
+
+// Saves the preview, as one step for Undo.
+pub fn keep_preview() {
+  changed = @draft.take() else return
+  if changed == @store.value { return }
+  @history.record(@store.value)
+  @store.set(changed)
+}
+
+pub fn change(make_change: fn(edit Plan)) {
+  preview(make_change)
+  keep_preview()
+}
+
+pub fn undo() {
+  drop_preview()
+  var earlier = copy @store.value
+  if @history.undo(edit earlier) { @store.set(earlier) }
+}
+
+pub fn redo() {
+  drop_preview()
+  var later = copy @store.value
+  if @history.redo(edit later) { @store.set(later) }
+}
+
+// Otherwise Undo would erase what another tab has saved.
+fn forget_history() {
+  drop_preview()
+  @history.clear()
+}

@@ -2,8 +2,13 @@
 import ./bikes
 import ./geometry { Block, Direction, Span, span }
 
+pub const min_side = 4000
 pub const max_side = 40_000
 pub const max_slots = 60
+pub const min_spacing = 300
+pub const max_spacing = 900
+pub const min_lift = 100
+pub const max_lift = 450
 pub const max_rows = 16
 pub const max_pillars = 24
 pub const pillar_side = 400
@@ -12,11 +17,11 @@ const ceiling = 3000
 const rack_depth = 600
 const rack_height = 400
 
-pub type Side = Int where 4000 <= it <= max_side
+pub type Side = Int where min_side <= it <= max_side
 pub type Position = Int where 0 <= it <= max_side
 pub type SlotCount = Int where 1 <= it <= max_slots
-pub type Spacing = Int where 300 <= it <= 900
-pub type Lift = Int where 100 <= it <= 450
+pub type Spacing = Int where min_spacing <= it <= max_spacing
+pub type Lift = Int where min_lift <= it <= max_lift
 pub type RowId = Int where 0 <= it < max_rows
 
 pub table Pattern | label: Str {
@@ -44,6 +49,7 @@ pub data Pillar { x: Position, y: Position }
 // far that wheel is held above the floor. `index` counts from the left or the top of the row.
 pub data Slot { row: RowId, index: Int, x: Int, y: Int, exit: Direction, lift: Int }
 
+// allow(slow-guard): a room has at most 16 rows.
 pub type Rows = List<Row>
   where Set.of(it.map(row => row.id)).size == it.size, "two rows have the same id"
 

@@ -1,0 +1,94 @@
+// The fields that the side panel is built from.
+import ./units { Unit }
+
+// A field for an amount. What it can't accept stays in it, with a message, and changes nothing.
+pub view AmountField(label: Str, amount: Int, unit: Unit, least: Int, most: Int, on.set: Int) {
+  // The message goes when the amount is changed in any other way.
+  var refused_at: Int? = none
+  live is_refused = @refused_at == amount
+
+  fn submit(text: Str) {
+    if unit.read(text) is some(typed) and least <= typed <= most {
+      @refused_at = none
+      on.set(typed)
+    } else {
+      @refused_at = amount
+    }
+  }
+
+  <span class="input amount">
+    <input
+      inputmode="decimal"
+      aria-label={label}
+      aria-invalid={@is_refused}
+      value={unit.number(amount)}
+      on.change={submit(value)}
+    />
+    if unit is not :whole { <span>{unit.symbol}</span> }
+  </span>
+  if @is_refused {
+    <small class="refusal danger" role="alert">
+      "Enter {unit.number(least)} to {unit.show(most)}."
+    </small>
+  }
+}
+
+// An amount to type or to slide. `on.slide` comes as the slider moves, and `on.set` when it's let
+// go.
+pub view Dial(
+  label: Str,
+  amount: Int,
+  unit: Unit,
+  least: Int,
+  most: Int,
+  step: Int,
+  on.slide: Int,
+  on.set: Int,
+) {
+  <div class="dial">
+    <span class="name">{label}</span>
+    <AmountField
+      label={label}
+      amount={amount}
+      unit={unit}
+      least={least}
+      most={most}
+      on.set={on.set(value)}
+    />
+    <input
+      type="range"
+      aria-label="{label} slider"
+      aria-valuetext={unit.show(amount)}
+      min={least}
+      max={most}
+      step={step}
+      value={amount}
+      on.input={on.slide(value)}
+      on.change={on.set(value)}
+    />
+  </div>
+}
+
+// A row of buttons, of which one is pressed.
+pub view Choice<T: Equal + Owned + Copy>(
+  label: Str,
+  options: [T],
+  chosen: T,
+  option: view(T),
+  on.choose: T,
+) {
+  <div class="choice" role="group" aria-label={label}>
+    <span class="name">{label}</span>
+    <div class="segmented">
+      for at, each_option in options key at {
+        <button
+          type="button"
+          aria-pressed={each_option == chosen}
+          on.click={on.choose(each_option)}
+        >
+          option(each_option)
+        </button>
+      }
+    </div>
+  </div>
+}

@@ -1,0 +1,34 @@
+// What the page tests share.
+import json
+import test_tabs { BrowserTab, css, open_blank_tab }
+import ./bikes { Bike }
+import ./mixes { Kind }
+import ./plans { Plan }
+import ./rooms { Room, Row }
+
+// One row of six slots, 37.5 cm apart, of which 2, 4 and 6 are raised.
+pub const short_row = Row { id: 0, x: 1000, y: 0, slots: 6 }
+
+pub fn kind(id: Int, name: Str, count: Int, bike: Bike = bikes.plain) -> Kind {
+  Kind { id, name, count, bike }
+}
+
+// The riders park in order, so that a test can work out by hand where each one ends up.
+pub fn small_plan(mix: List<Kind>, rows: List<Row> = [short_row]) -> Plan {
+  Plan { room: Room { width: 8000, depth: 6000, rows }, mix, habit: :in_order }
+}
+
+pub fn open_plan(plan: Plan) -> BrowserTab {
+  tab = open_blank_tab()
+  tab.store(:local, "plan", json.encode(plan))
+  tab.visit("/")
+  tab
+}
+
+// The places advertised, usable and lost, and the bikes turned away.
+pub fn figures(tab: BrowserTab) -> Text { tab.texts(css(".figures dd")).join(" ") }
+
+pub fn enter(tab: BrowserTab, field: Str, text: Str) {
+  tab.type(field, text)
+  tab.press("enter")
+}

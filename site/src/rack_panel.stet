@@ -1,0 +1,151 @@
+// The side panel's page for the rows of racks.
+import icons { Icon }
+import ./controls { Choice, Dial }
+import ./editor
+import ./geometry { Direction }
+import ./layout
+import ./rooms { Pattern, Row, RowId }
+import ./selection
+import ./units { Unit }
+
+table Measure | label: Str           | unit: Unit | step: Int {
+  slots       | "Slots"              | :whole     | 1
+  spacing     | "Spacing"            | :cm        | 25
+  lift        | "High slots rise by" | :cm        | 10
+  x           | "From the left wall" | :metres    | 50
+  y           | "From the top wall"  | :metres    | 50
+}
+
+pub view RackPanel() {
+  live rows = editor.plan.room.rows
+
+  <div class="row-picker" role="group" aria-label="Rows">
+    for row in @rows {
+      <button
+        class="row-letter"
+        aria-label="Row {rooms.letter(row.id)}"
+        aria-pressed={row.id == selection.row?.id}
+        on.click={selection.choose_row(row.id)}
+      >
+        {rooms.letter(row.id)}
+      </button>
+    }
+    <button disabled={@rows.size == rooms.max_rows} on.click={add_row()}>
+      <Icon name={icons.plus}/>"Add row"
+    </button>
+  </div>
+  if selection.row is some(row) {
+    <RowSettings key={row.id} row={row}/>
+  } else {
+    <p class="empty">"The room has no racks yet. Add a row to start."</p>
+  }
+}
+
+// A new row is a copy of the chosen one, since a room tends to have one make of rack.
+fn add_row() {
+  model = selection.row else Row { id: 0, x: 0, y: 0 }
+  var room = editor.plan.room
+  id = layout.add_row(edit room, model) else return
+  editor.change(plan => plan.room = room)
+  selection.choose_row(id)
+}
+
+fn change_row(id: RowId, make_change: fn(edit Row)) {
+  editor.change(plan => layout.change_row(edit plan.room, id, make_change))
+}
+
+view RowSettings(row: Row) {
+  live furthest = layout.furthest(editor.plan.room, row.footprint())
+
+  <header>
+    <h2>
+      "Row {rooms.letter(row.id)} "<small class="muted">"{units.metres(row.length())} long"</small>
+    </h2>
+    <button
+      class="ghost small"
+      on.click={editor.change(plan => layout.remove(edit plan.room, :row(row.id)))}
+    >
+      <Icon name={icons.trash_2}/>"Remove row"
+    </button>
+  </header>
+  <RowDial
+    id={row.id}
+    measure={:slots}
+    amount={row.slots}
+    least={1}
+    most={layout.most_slots(editor.plan.room, row)}
+  />
+  <RowDial
+    id={row.id}
+    measure={:spacing}
+    amount={row.spacing}
+    least={rooms.min_spacing}
+    most={rooms.max_spacing}
+  />
+  <Choice
+    label="Heights"
+    options={Pattern.all}
+    chosen={row.pattern}
+    on.choose={change_row(row.id, it => it.pattern = value)}
+  >
+    view option(pattern) { {pattern.label} }
+  </Choice>
+  if row.pattern is not :flat {
+    <RowDial
+      id={row.id}
+      measure={:lift}
+      amount={row.lift}
+      least={rooms.min_lift}
+      most={rooms.max_lift}
+    />
+  }
+  <Choice
+    label="Bikes roll out"
+    options={Direction.all}
+    chosen={row.exit}
+    on.choose={change_row(row.id, it => it.exit = value)}
+  >
+    view option(exit) { {exit_label(exit)} }
+  </Choice>
+  <RowDial id={row.id} measure={:x} amount={row.x} least={0} most={@furthest.0}/>
+  <RowDial id={row.id} measure={:y} amount={row.y} least={0} most={@furthest.1}/>
+}
+
+table exit_label(exit: Direction) -> Str {
+  :down  => "↓ Down"
+  :up    => "↑ Up"
+  :right => "→ Right"
+  :left  => "← Left"
+}
+
+view RowDial(id: RowId, measure: Measure, amount: Int, least: Int, most: Int) {
+  fn preview(new_amount: Int) {
+    editor.preview(
+      plan => layout.change_row(edit plan.room, id, row => measure.set(edit row, new_amount))
+    )
+  }
+
+  <Dial
+    label={measure.label}
+    amount={amount}
+    unit={measure.unit}
+    least={least}
+    most={most}
+    step={measure.step}
+    on.slide={preview(value)}
+    on.set={
+      preview(value)
+      editor.keep_preview()
+    }
+  />
+}
+
+fn Measure.set(self, edit row: Row, amount: Int) {
+  match self {
+    :slots => row.slots = amount
+    :spacing => row.spacing = amount
+    :lift => row.lift = amount
+    :x => row.x = amount
+    :y => row.y = amount
+  }
+}

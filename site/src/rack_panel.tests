@@ -1,0 +1,62 @@
+import test_tabs { BrowserTab, css, role }
+import ./bikes { Bike }
+import ./helpers { enter, figures, kind, open_plan, small_plan }
+
+with test_tabs
+
+fn open_six_bikes() -> BrowserTab { open_plan(small_plan([kind(0, "Town bike", 6)])) }
+
+test "a flat row loses every other slot, until the handlebars clear each other" {
+  tab = open_six_bikes()
+  expect figures(tab) == "6 6 0 0"
+  tab.click("All low")
+  expect figures(tab) == "6 3 3 3" and not tab.is_visible("High slots rise by")
+  enter(tab, "Spacing", "55,9")
+  expect figures(tab) == "6 3 3 3"
+  enter(tab, "Spacing", "56")
+  expect figures(tab) == "6 6 0 0" and tab.is_visible("3.36 m long")
+}
+
+test "high slots have to rise enough for their handlebars to pass over a child seat" {
+  // The seat's top is at 124 cm, and handlebars that start at 101 cm rise by 0.8 of the lift.
+  tab = open_plan(small_plan([kind(0, "Family", 1, bike: Bike { rear: :child_seat })]))
+  enter(tab, "High slots rise by", "29")
+  expect figures(tab) == "6 6 0 0"
+  enter(tab, "High slots rise by", "28")
+  expect figures(tab) == "6 5 1 0"
+}
+
+test "a row that backs onto a wall is no use" {
+  tab = open_six_bikes()
+  tab.click("↑ Up")
+  expect figures(tab) == "6 0 6 6"
+  enter(tab, "From the top wall", "1.8")
+  expect figures(tab) == "6 6 0 0"
+  enter(tab, "From the left wall", "0")
+  expect figures(tab) == "6 5 1 1"
+}
+
+test "an amount that's out of range is explained, and changes nothing" {
+  tab = open_six_bikes()
+  enter(tab, "Slots", each("0", "22", "2.5", "many", ""))
+  expect tab.texts(role(:alert)) == ["Enter 1 to 21."] and figures(tab) == "6 6 0 0"
+  tab.type("Slots slider", "9")
+  expect tab.count(role(:alert)) == 0 and tab.value("Slots") == "9" and figures(tab) == "9 9 0 0"
+}
+
+test "a new row is a copy of the chosen one, and is then changed by itself" {
+  tab = open_six_bikes()
+  tab.click("Add row")
+  expect figures(tab) == "12 12 0 0"
+  enter(tab, "Slots", "2")
+  tab.click("Row A")
+  expect figures(tab) == "8 8 0 0" and tab.value("Slots") == "6"
+}
+
+test "with the last row gone, every bike is turned away" {
+  tab = open_six_bikes()
+  tab.click("Remove row")
+  expect figures(tab) == "0 0 0 6" and tab.has_text(css(".empty"), "no racks yet")
+  tab.click("Add row")
+  expect figures(tab) == "16 16 0 0"
+}
