@@ -28,9 +28,6 @@
 
 .logo :global(svg) { width: 1.5rem; height: 1.5rem }
 
-.side-panel { background: var(--panel); border-right: 1px solid var(--border) }
-.settings { display: grid; gap: 0.9rem; padding: 1rem }
-
 .results {
   display: grid;
   grid-template-columns: minmax(0, 1fr);

@@ -1,8 +1,9 @@
 // A planner for a station's bicycle room, which counts the places that its racks really offer.
 import icons { Icon }
+import extra/zoomable { Zoomable }
 import ./editor
 import ./floor_plan { FloorPlan }
-import ./rack_panel { RackPanel }
+import ./side_panel { SidePanel }
 import ./summary { Summary }
 
 view Page() {
@@ -30,7 +31,7 @@ view Page() {
         <Icon name={icons.redo_2}/>
       </button>
     </header>
-    <aside class="side-panel" aria-label="Settings"><div class="settings"><RackPanel/></div></aside>
+    <SidePanel/>
     <main class="results">
       if editor.is_unreadable {
         <p class="alert warning" role="alert">
@@ -38,7 +39,7 @@ view Page() {
         </p>
       }
       <Summary/>
-      <section class="panel plan"><FloorPlan/></section>
+      <section class="panel"><Zoomable label="Zoomable floor plan"><FloorPlan/></Zoomable></section>
     </main>
   </div>
 }

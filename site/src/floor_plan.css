@@ -1,11 +1,13 @@
-#floor-plan { display: block; width: 100%; user-select: none }
+#floor-plan { display: block; width: 100%; max-height: 68vh; user-select: none }
 
 .walls { fill: light-dark(#39445a, #4a5568) }
-.floor { fill: var(--floor) }
+#floor { fill: var(--floor) }
 .metre-lines { stroke: light-dark(#e4e0d4, #2a3140); stroke-width: 14 }
 .pillar { fill: light-dark(#39445a, #76829a); rx: 40px }
 
 .footprint { fill: light-dark(#1747a60d, #ffffff0a); rx: 60px }
+.footprint.chosen { stroke: var(--sign-yellow); stroke-width: 50 }
+.aisle { fill: var(--sign-yellow); fill-opacity: 0.12; rx: 60px; pointer-events: none }
 .rack { fill: color-mix(in srgb, var(--steel) 35%, var(--floor)); rx: 40px }
 .gutter { fill: var(--steel); rx: 55px }
 .gutter.raised { fill: var(--floor); stroke: var(--steel); stroke-width: 28 }
@@ -13,3 +15,9 @@
 .spare { fill: none; stroke: var(--spare); stroke-width: 40 }
 .lost rect { fill: var(--lost); fill-opacity: 0.14; rx: 60px }
 .lost path { stroke: var(--lost); stroke-width: 45; stroke-linecap: round }
+
+.sign { pointer-events: none; font-size: 14px; fill: #fff }
+.sign rect { fill: var(--sign-blue) }
+.sign .letter { font-weight: 800; fill: var(--sign-yellow) }
+.sign.chosen rect { fill: var(--sign-yellow) }
+.sign.chosen, .sign.chosen .letter { fill: var(--sign-blue) }

@@ -3,7 +3,10 @@ import ./bike_art { BikeFromAbove, InSlot }
 import ./bikes
 import ./editor
 import ./geometry { Block }
+import ./layout
+import ./movable { Movable }
 import ./rooms { Room, Row }
+import ./selection
 import ./surveys { Place }
 
 // The space that's drawn around the walls.
@@ -19,8 +22,18 @@ pub view FloorPlan() {
     aria-label="Floor plan"
   >
     <Floor room={@room}/>
+    if selection.row is some(row) { <Area class="aisle" block={layout.aisle(row)}/> }
     for row in @room.rows { <RowOfBikes row={row}/> }
-    for at, pillar in @room.pillars key at { <Area class="pillar" block={pillar.block()}/> }
+    for at, pillar in @room.pillars key at {
+      <Movable
+        item={:pillar(at)}
+        aria-label="Pillar {at + 1}"
+        on.grab={selection.choose_subject(:room)}
+      >
+        <Area class="pillar" block={pillar.block()}/>
+      </Movable>
+    }
+    for row in @room.rows { <RowSign room={@room} row={row}/> }
   </svg>
 }
 
@@ -31,7 +44,7 @@ pub view Area(block: Block, ...rect) {
 
 view Floor(room: Room) {
   <rect class="walls" x="-120" y="-120" width={room.width + 240} height={room.depth + 240} rx="60"/>
-  <Area class="floor" block={room.inside()}/>
+  <Area id="floor" block={room.inside()}/>
   <g class="metre-lines">
     for x in 1000..room.width by 1000 { <line x1={x} x2={x} y1="0" y2={room.depth}/> }
     for y in 1000..room.depth by 1000 { <line y1={y} y2={y} x1="0" x2={room.width}/> }
@@ -43,11 +56,49 @@ view RowOfBikes(row: Row) {
   live places =
     editor.places.filter(place => place.slot.row == row.id).sorted_by(place => place.slot.lift)
 
-  <g class="rack-row" data-row={rooms.letter(row.id)}>
-    <Area class="footprint" block={row.footprint()}/>
+  <Movable
+    item={:row(row.id)}
+    class="rack-row"
+    aria-label="Rack {rooms.letter(row.id)}"
+    on.grab={selection.choose_row(row.id)}
+  >
+    <Area class="footprint" class.chosen={row.id == selection.row?.id} block={row.footprint()}/>
     <Area class="rack" block={row.rack()}/>
     for place in @places key place.slot.index { <SlotDrawing place={place} width={row.spacing}/> }
+  </Movable>
+}
+
+// A sign in the aisle with the row's letter and capacity. It's larger in a large room, so that it
+// stays about the same size on the screen.
+view RowSign(room: Room, row: Row) {
+  live tally = surveys.tally_row(editor.places, row.id)
+  live height = max(room.width, room.depth * 7 / 4) / 40
+  live corner = sign_corner(room, row, @height * 4, @height)
+
+  <g
+    class="sign"
+    class.chosen={row.id == selection.row?.id}
+    transform="translate({@corner.0} {@corner.1}) scale({F64(@height) / 24.0})"
+  >
+    <rect width="96" height="24" rx="5"/>
+    <text x="8" y="17">
+      <tspan class="letter">"{rooms.letter(row.id)} "</tspan>
+      <tspan x="57" text-anchor="middle">"{@tally.usable()} of {@tally.advertised}"</tspan>
+    </text>
   </g>
+}
+
+fn sign_corner(room: Room, row: Row, width: Int, height: Int) -> (Int, Int) {
+  Block { x, y, .. } = row.footprint()
+  gap = height / 4
+  (left, top) = match row.exit {
+    :down => (x.from, y.to + gap)
+    :up => (x.from, y.from - gap - height)
+    :right => (x.to + gap, y.from)
+    :left => (x.from - gap - width, y.from)
+  }
+
+  (max(min(left, room.width - width), 0), max(min(top, room.depth - height), 0))
 }
 
 view SlotDrawing(place: Place, width: Int) {

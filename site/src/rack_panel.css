@@ -2,6 +2,4 @@
 .row-letter { width: 2.25rem; padding: 0; font-weight: 700 }
 .row-letter[aria-pressed=true] { background: var(--sign-yellow); border-color: transparent; color: var(--sign-blue) }
 
-header { display: flex; align-items: center; justify-content: space-between }
-h2 { margin: 0; font-size: 1.1rem }
 h2 small { font-weight: 400 }

@@ -3,7 +3,7 @@ import ./bikes
 import ./losses { Cause, Loss }
 import ./mixes { Rider }
 import ./parking { Parking }
-import ./rooms { Slot }
+import ./rooms { RowId, Slot }
 import ./stands { Stand }
 
 // A spare slot is empty, and would still take a plain bike.
@@ -69,6 +69,10 @@ pub fn tally(places: [Place]) -> Tally {
   }
 
   Tally { advertised: places.size, parked, spare, causes }
+}
+
+pub fn tally_row(places: [Place], row: RowId) -> Tally {
+  tally(places.filter(place => place.slot.row == row))
 }
 
 pub fn Tally.usable(self) -> Int { @parked + @spare }

@@ -1,0 +1,68 @@
+import test_tabs { BrowserTab, css }
+import ./helpers { figures, kind, open_plan, small_plan }
+import ./rooms { Row }
+
+with test_tabs
+
+const plan = css("#floor-plan")
+
+fn open_six_bikes() -> BrowserTab { open_plan(small_plan([kind(0, "Town bike", 6)])) }
+
+fn corner(tab: BrowserTab) -> (Text, Text) {
+  (tab.value("From the left wall"), tab.value("From the top wall"))
+}
+
+fn drag_row_down(tab: BrowserTab) {
+  tab.point_at(plan, 2000.0, 1000.0)
+  tab.pointer_down()
+  tab.point_at(plan, 2200.0, 2000.0)
+  tab.point_at(plan, 2500.0, 4000.0)
+}
+
+test "the figures follow a drag, and the whole of it is one step to undo" {
+  tab = open_six_bikes()
+  drag_row_down(tab)
+  expect figures(tab) == "6 0 6 6" and tab.is_disabled("Undo")
+  tab.pointer_up()
+  expect corner(tab) == ("1.5", "3")
+  tab.click("Undo")
+  expect corner(tab) == ("1", "0") and tab.is_disabled("Undo")
+}
+
+test "Escape puts a dragged row back" {
+  tab = open_six_bikes()
+  drag_row_down(tab)
+  tab.press("escape")
+  tab.pointer_up()
+  expect corner(tab) == ("1", "0") and tab.is_disabled("Undo")
+}
+
+test "a finger that rests on a row drags it, unless it's interrupted" {
+  tab = open_six_bikes()
+  tab.finger_down(plan, 2000.0, 1000.0)
+  test_tabs.wait(1s)
+  tab.finger_move(plan, 3000.0, 1500.0)
+  expect corner(tab) == ("2", "0.5")
+  tab.cancel_touch()
+  expect corner(tab) == ("1", "0")
+}
+
+test "a row follows the pointer on a plan that's zoomed in" {
+  tab = open_plan(small_plan([], rows: [Row { id: 0, x: 3000, y: 2000, slots: 6 }]))
+  tab.click("Zoom in")
+  test_tabs.wait(1s)
+  tab.point_at(plan, 4000.0, 3000.0)
+  tab.pointer_down()
+  tab.point_at(plan, 4600.0, 3200.0)
+  tab.pointer_up()
+  expect corner(tab) == ("3.6", "2.2")
+}
+
+test "the keys move a row and remove it" {
+  tab = open_six_bikes()
+  tab.press_in(css(".rack-row"), "right")
+  tab.press("shift+down")
+  expect corner(tab) == ("1.05", "0.5")
+  tab.press("delete")
+  expect figures(tab) == "0 0 0 6"
+}

@@ -1,0 +1,29 @@
+import test_tabs
+import ./helpers { enter, figures, kind, open_plan, short_row, small_plan }
+import ./rooms { Row }
+
+with test_tabs
+
+test "a pillar blocks the slots in front of it, until it's removed" {
+  tab = open_plan(small_plan([kind(0, "Town bike", 6)]))
+  tab.click("Room")
+  tab.click("Add pillar")
+
+  // From 1.36 to 1.76 m, it's behind slot 2 and clear of the saddles on each side.
+  enter(tab, "Pillar 1 from the left wall", "1.36")
+  enter(tab, "Pillar 1 from the top wall", "3")
+  expect figures(tab) == "6 5 1 1"
+  tab.click("Remove pillar 1")
+  expect figures(tab) == "6 6 0 0" and tab.is_visible("There are no pillars in this room.")
+}
+
+test "a shallower room takes away the aisle, and a narrower one shortens the row" {
+  tab = open_plan(small_plan([], rows: [Row { ..short_row, y: 1000, slots: 16 }]))
+  tab.click("Room")
+  enter(tab, "Depth", "4.6")
+  expect figures(tab) == "16 16 0 0"
+  enter(tab, "Depth", "4.5")
+  expect figures(tab) == "16 0 16 0"
+  enter(tab, "Width", "4")
+  expect figures(tab) == "10 0 10 0"
+}
