@@ -7,3 +7,7 @@
 .basket, .front_seat, .rear_seat { rx: 110px }
 .hollow { fill: color-mix(in srgb, var(--kind) 45%, var(--floor)); rx: 70px }
 .hollow.crate { rx: 10px }
+
+.portrait { display: block; width: 3.6rem; flex: none }
+.tyre, .tubes { fill: none; stroke: var(--ink); stroke-width: 55; stroke-linecap: round; stroke-linejoin: round }
+.tubes { stroke: var(--kind); stroke-width: 70 }

@@ -1,4 +1,4 @@
-// Draws a bike from above. Each part is drawn inside the space that the rules give it.
+// Draws bikes. Each part is drawn inside the space that the rules give it.
 import ./bikes { Bike, Piece }
 import ./geometry { Direction }
 import ./rooms { Slot }
@@ -54,4 +54,26 @@ view PieceFromAbove(piece: Piece) {
       }
     }
   }
+}
+
+// A portrait of a bike, which is facing left. Heights are negative here, since y runs down.
+pub view BikeFromSide(bike: Bike, ...svg) {
+  <svg class="portrait" viewBox="-20 -1310 1840 1330" aria-hidden="true" ...>
+    for hub in [350, 1450] { <circle class="tyre" cx={hub} cy="-350" r="325"/> }
+    <path
+      class="tubes"
+      d="M350 -350 L520 -840 L1000 -290 L1450 -350 L1190 -800 M1000 -290 L1230 -900"
+    />
+    <path class="tubes" d="M520 -840 L540 {-bike.bar_height} h110"/>
+    <path class="tyre" d="M1130 -940 h220"/>
+    for piece in bike.pieces().filter(it => it.part.is_load()) key piece.part {
+      <rect
+        class={piece.part.name}
+        x={piece.along.from}
+        y={-piece.height.to}
+        width={piece.along.length()}
+        height={piece.height.length()}
+      />
+    }
+  </svg>
 }

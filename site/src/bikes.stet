@@ -2,12 +2,16 @@
 import ./geometry { Span, span }
 
 pub const length = 1800
+pub const min_bar_width = 400
+pub const max_bar_width = 900
+pub const min_bar_height = 850
+pub const max_bar_height = 1250
 
 const front_hub = 350
 const rear_hub = 1450
 
-pub type BarWidth = Int where 400 <= it <= 900
-pub type BarHeight = Int where 850 <= it <= 1250
+pub type BarWidth = Int where min_bar_width <= it <= max_bar_width
+pub type BarHeight = Int where min_bar_height <= it <= max_bar_height
 
 pub table FrontLoad | label: Str {
   nothing           | "Nothing"
@@ -46,6 +50,10 @@ pub table Part | label: Str {
   front_seat   | "front child seat"
   panniers     | "panniers"
   rear_seat    | "rear child seat"
+}
+
+pub fn Part.is_load(self) -> Bool {
+  self is :basket | :crate | :front_seat | :panniers | :rear_seat
 }
 
 // The space that one part takes up. `along` is measured back from the tip of the front wheel, and

@@ -4,19 +4,19 @@ import ./bikes { Bike }
 
 pub const max_kinds = 10
 pub const max_count = 999
+pub const max_name = 30
 
 // A rider's whim is a fraction, in steps of this size.
 pub const whims = 1_000_000
 
 pub type KindId = Int where 0 <= it < max_kinds
-pub type Count = Int where 0 <= it <= max_count, "Enter a whole number from 0 to 999."
-
-pub type Name = Text
-  where not it.is_blank() and it.char_count() <= 30, "A name has 1 to 30 characters."
+pub type Count = Int where 0 <= it <= max_count
+pub type Name = Text where not it.is_blank() and it.char_count() <= max_name
 
 // Some number of bikes that are all alike. The id also picks their colour.
 pub data Kind { key id: KindId, name: Name, count: Count, bike: Bike }
 
+// allow(slow-guard): a mix has at most 10 kinds.
 pub type Mix = List<Kind>
   where Set.of(it.map(kind => kind.id)).size == it.size, "two kinds of bike have the same id"
 
@@ -61,4 +61,19 @@ pub fn riders(mix: [Kind], morning: Int) -> List<Rider> {
 
   queue.sort_by(rider => rider.arrival)
   queue
+}
+
+// Adds ten plain bikes as a kind of their own, and returns its id, or none if the mix is full.
+pub fn add_kind(edit mix: Mix) -> KindId? {
+  id = try List.filled_by(max_kinds, it => it).first_where(it => not mix.any(kind => kind.id == it))
+  mix.push(Kind { id, name: "Bike {id + 1}", count: 10, bike: bikes.plain })
+  id
+}
+
+// Does nothing if there's no such kind.
+pub fn change_kind(edit mix: Mix, id: KindId, make_change: fn(edit Kind)) {
+  at = mix.find_where(kind => kind.id == id) else return
+  var kind = copy mix[at]
+  make_change(edit kind)
+  mix[at] = kind
 }

@@ -44,10 +44,9 @@ pub view RackPanel() {
 // A new row is a copy of the chosen one, since a room tends to have one make of rack.
 fn add_row() {
   model = selection.row else Row { id: 0, x: 0, y: 0 }
-  var room = editor.plan.room
-  id = layout.add_row(edit room, model) else return
-  editor.change(plan => plan.room = room)
-  selection.choose_row(id)
+  var added: RowId? = none
+  editor.change(plan => added = layout.add_row(edit plan.room, model))
+  if added is some(id) { selection.choose_row(id) }
 }
 
 fn change_row(id: RowId, make_change: fn(edit Row)) {

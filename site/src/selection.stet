@@ -4,6 +4,7 @@ import ./rooms { RowId }
 
 pub table Subject | label: Str {
   racks           | "Racks"
+  bikes           | "Bikes"
   room            | "Room"
 }
 

@@ -1,5 +1,6 @@
 // Everything that the mechanics enter, on a page for each subject.
 import widgets/tabs
+import ./mix_panel { MixPanel }
 import ./rack_panel { RackPanel }
 import ./room_panel { RoomPanel }
 import ./selection { Subject }
@@ -19,6 +20,7 @@ pub view SidePanel() {
       <tabs.Panel id="settings" class="settings">
         match selection.subject {
           :racks => <RackPanel/>
+          :bikes => <MixPanel/>
           :room => <RoomPanel/>
         }
       </tabs.Panel>
