@@ -32,8 +32,11 @@
 body { background: var(--paper) }
 
 .panel {
+  --background: var(--panel);
   background: var(--panel);
   border: 1px solid var(--border);
   border-radius: 12px;
   padding: 1rem;
 }
+
+.panel h2 { margin: 0 0 0.6rem; font-size: 1.1rem }

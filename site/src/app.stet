@@ -3,8 +3,10 @@ import icons { Icon }
 import extra/zoomable { Zoomable }
 import ./editor
 import ./floor_plan { FloorPlan }
+import ./row_table { RowTable }
 import ./side_panel { SidePanel }
 import ./summary { Summary }
+import ./turned_away { TurnedAway }
 
 view Page() {
   <div class="app">
@@ -40,6 +42,8 @@ view Page() {
       }
       <Summary/>
       <section class="panel"><Zoomable label="Zoomable floor plan"><FloorPlan/></Zoomable></section>
+      <RowTable/>
+      <TurnedAway/>
     </main>
   </div>
 }

@@ -8,6 +8,6 @@
 .hollow { fill: color-mix(in srgb, var(--kind) 45%, var(--floor)); rx: 70px }
 .hollow.crate { rx: 10px }
 
-.portrait { display: block; width: 3.6rem; flex: none }
+.portrait { display: block; width: var(--portrait-width, 3.6rem); flex: none }
 .tyre, .tubes { fill: none; stroke: var(--ink); stroke-width: 55; stroke-linecap: round; stroke-linejoin: round }
 .tubes { stroke: var(--kind); stroke-width: 70 }

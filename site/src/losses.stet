@@ -6,14 +6,15 @@ import ./rooms { RowId }
 import ./shapes { Shape, Solid }
 import ./stands { Stand }
 
-pub table Cause | label: Str                  | is_layout: Bool {
-  handlebars    | "Handlebars"                | false
-  crates        | "Crates and baskets"        | false
-  child_seats   | "Child seats"               | false
-  panniers      | "Panniers"                  | false
-  spacing       | "Slots too close"           | true
-  aisle         | "Aisle blocked"             | true
-  obstacle      | "Wall, pillar or other row" | true
+// A label completes the phrase "lost to".
+pub table Cause | label: Str            | is_layout: Bool {
+  handlebars    | "handlebars"          | false
+  crates        | "crates and baskets"  | false
+  child_seats   | "child seats"         | false
+  panniers      | "panniers"            | false
+  spacing       | "tight spacing"       | true
+  aisle         | "a blocked aisle"     | true
+  obstacle      | "walls and obstacles" | true
 }
 
 // `their_way_out` means that the plain bike would trap one that's already parked.

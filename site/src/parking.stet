@@ -104,3 +104,12 @@ fn Parking.first_that_takes(self, bike: Bike, from: Size, to: Size) -> Size? {
 
   none
 }
+
+pub type Refusal = full | too_heavy | no_fit
+
+// Why the racks couldn't take a bike that was turned away.
+pub fn Parking.refusal(self, bike: Bike) -> Refusal {
+  if @owners.all(owner => owner is not none) { return :full }
+  light = Bike { ..bike, is_heavy: false }
+  if @first_that_takes(light, 0, @owners.size) is none { :no_fit } else { :too_heavy }
+}

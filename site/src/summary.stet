@@ -15,7 +15,7 @@ pub view Summary() {
     <CapacityBar tally={@total}/>
     <ul class="causes" aria-label="Places lost, by cause">
       for (cause, count) in @total.losses() key cause {
-        <li><b>{count}</b>" {cause.label}"</li>
+        <li><b>{count}</b>" to {cause.label}"</li>
       }
     </ul>
   </section>

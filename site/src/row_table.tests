@@ -1,0 +1,32 @@
+import test_tabs { css }
+import ./bikes { Bike }
+import ./helpers { kind, open_plan, short_row, small_plan }
+
+with test_tabs
+
+// The wide bike takes A1 and costs A2. Row C is flat, and its last slot is against the wall.
+const three_rows = small_plan([kind(0, "Wide", 1, bike: Bike { bar_width: 700 })], rows: [
+  short_row,
+  Row { ..short_row, id: 1, y: 3700, exit: :up, slots: 3, spacing: 600, pattern: :flat },
+  Row { ..short_row, id: 2, x: 6500, slots: 4, pattern: :flat },
+])
+
+test "each row has its own figures, in the table and on its sign" {
+  tab = open_plan(three_rows)
+  expect tab.texts(css(".row-table tbody tr")) == [
+    "Row A 37.5 cm, high and low 6 5 83% 1 1 to handlebars",
+    "Row B 60 cm, all low 3 3 100% 0",
+    "Row C 37.5 cm, all low 4 2 50% 2 1 to tight spacing, 1 to walls and obstacles",
+  ]
+
+  expect tab.texts(css(".sign")) == ["A 5 of 6", "B 3 of 3", "C 2 of 4"]
+  expect tab.name_of(css(".summary .capacity-bar")) == "1 parked, 9 free and 3 lost"
+}
+
+test "the rows can be sorted by their share, and chosen" {
+  tab = open_plan(three_rows)
+  tab.click("Share usable")
+  expect tab.texts(css(".row-table .link")) == ["Row C", "Row A", "Row B"]
+  tab.click("Choose row B")
+  expect tab.value("Spacing") == "60"
+}

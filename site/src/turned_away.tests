@@ -1,0 +1,27 @@
+import test_tabs { css }
+import ./bikes { Bike }
+import ./helpers { kind, open_plan, small_plan }
+
+with test_tabs
+
+fn listed(mix: List<Kind>) -> List<Text> {
+  open_plan(small_plan(mix)).texts(css(".turned-away li"))
+}
+
+test "the bikes that are turned away are listed with the reason" {
+  expect listed([kind(3, "Unseen", 0), kind(0, "Town bike", 8)])
+    == ["Town bike: 2 of 8 No slot is empty."]
+  expect listed([kind(0, "E-bike", 4, bike: Bike { is_heavy: true })])
+    == ["E-bike: 1 of 4 They'd fit a high slot, but are too heavy."]
+  expect listed([kind(0, "Wide", 5, bike: Bike { bar_width: 700, is_heavy: true })])
+    == ["Wide: 2 of 5 They don't fit any empty slot."]
+}
+
+test "a crowd gets some pictures and a count of the rest" {
+  tab = open_plan(small_plan([kind(0, "Town bike", 40)]))
+  expect tab.count(css(".turned-away .portrait")) == 24 and tab.is_visible("and 10 more")
+}
+
+test "the list says when nobody was turned away" {
+  expect open_plan(small_plan([kind(0, "Town bike", 6)])).is_visible("Nobody was turned away.")
+}
