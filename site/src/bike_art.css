@@ -11,3 +11,9 @@
 .portrait { display: block; width: var(--portrait-width, 3.6rem); flex: none }
 .tyre, .tubes { fill: none; stroke: var(--ink); stroke-width: 55; stroke-linecap: round; stroke-linejoin: round }
 .tubes { stroke: var(--kind); stroke-width: 70 }
+
+.from-behind rect { stroke: var(--panel); stroke-width: 8 }
+.from-behind .handlebars { fill: var(--kind); rx: 40px }
+.from-behind .saddle { rx: 50px }
+.from-behind .pedals { fill: var(--steel); fill-opacity: 0.25; rx: 30px }
+.from-behind :is(.crate, .basket, .panniers, .front_seat, .rear_seat) { fill: color-mix(in srgb, var(--kind) 45%, var(--panel)); fill-opacity: 0.85; stroke: var(--kind); stroke-width: 18 }

@@ -77,3 +77,20 @@ pub view BikeFromSide(bike: Bike, ...svg) {
     }
   </svg>
 }
+
+// The bike from the aisle, with the floor at y = 0. Each rectangle is just the part's space.
+pub view BikeFromBehind(bike: Bike, lift: Int, ...g) {
+  live furthest_first = bike.pieces(lift: lift).sorted_by(piece => piece.along.to)
+
+  <g class="from-behind" ...>
+    for piece in @furthest_first key piece.part {
+      <rect
+        class={piece.part.name}
+        x={-piece.width / 2}
+        y={-piece.height.to}
+        width={piece.width}
+        height={piece.height.length()}
+      />
+    }
+  </g>
+}

@@ -1,4 +1,4 @@
-#floor-plan { display: block; width: 100%; max-height: 68vh; user-select: none }
+#floor-plan { display: block; width: 100%; max-height: max(20rem, 100vh - 27rem); user-select: none }
 
 .walls { fill: light-dark(#39445a, #4a5568) }
 #floor { fill: var(--floor) }
@@ -21,3 +21,12 @@
 .sign .letter { font-weight: 800; fill: var(--sign-yellow) }
 .sign.chosen rect { fill: var(--sign-yellow) }
 .sign.chosen, .sign.chosen .letter { fill: var(--sign-blue) }
+
+.target { fill: transparent; rx: 60px }
+.target:hover { fill: var(--sign-yellow); fill-opacity: 0.25 }
+.target.chosen { fill: var(--sign-yellow); fill-opacity: 0.55 }
+.slot > :global(:not(.target)) { pointer-events: none }
+
+/* The distance is stands.roll_out. */
+.rolling { animation: roll-out 2.4s ease-in-out }
+@keyframes roll-out { 40%, 60% { transform: translateY(1800px) } }

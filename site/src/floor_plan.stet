@@ -33,6 +33,10 @@ pub view FloorPlan() {
         <Area class="pillar" block={pillar.block()}/>
       </Movable>
     }
+    if selection.place is some(place) and place.loss() is some(loss) {
+      <InSlot slot={place.slot}><BikeFromAbove class="ghost-bike" bike={bikes.plain}/></InSlot>
+      <circle class="spot" cx={loss.spot.x.middle()} cy={loss.spot.y.middle()} r="150"/>
+    }
     for row in @room.rows { <RowSign room={@room} row={row}/> }
   </svg>
 }
@@ -102,7 +106,17 @@ fn sign_corner(room: Room, row: Row, width: Int, height: Int) -> (Int, Int) {
 }
 
 view SlotDrawing(place: Place, width: Int) {
+  live is_chosen = place.slot == selection.place?.slot
+
   <InSlot slot={place.slot} class="slot" data-slot={place.slot.name()}>
+    <rect
+      class="target"
+      class.chosen={@is_chosen}
+      x={-width / 2}
+      width={width}
+      height={bikes.length}
+      on.click={selection.choose_slot(place.slot)}
+    />
     <rect
       class="gutter"
       class.raised={place.slot.is_raised()}
@@ -114,6 +128,7 @@ view SlotDrawing(place: Place, width: Int) {
     match place.outcome {
       :parked(rider) => <BikeFromAbove
         class="kind-{editor.plan.mix[rider.kind].id}"
+        class.rolling={@is_chosen and selection.is_rolling}
         bike={rider.bike}
       />
       :spare => <circle class="spare" cy="1500" r="85"/>

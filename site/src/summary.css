@@ -14,4 +14,6 @@
 .capacity-bar .lost { background: repeating-linear-gradient(-45deg, var(--lost) 0 5px, color-mix(in srgb, var(--lost) 65%, var(--panel)) 5px 8px) }
 
 .causes { display: flex; flex-wrap: wrap; gap: 0.4rem; margin: 0; padding: 0; list-style: none }
+.causes button { border: 1px solid var(--border); border-radius: 1rem; background: var(--panel); font-weight: 400 }
+.causes button:hover { border-color: var(--lost) }
 .causes b { color: var(--lost) }

@@ -1,5 +1,6 @@
 // The answer for the whole room: what's advertised, what's usable, and where the rest went.
 import ./editor
+import ./selection
 import ./surveys { Tally }
 
 pub view Summary() {
@@ -15,7 +16,11 @@ pub view Summary() {
     <CapacityBar tally={@total}/>
     <ul class="causes" aria-label="Places lost, by cause">
       for (cause, count) in @total.losses() key cause {
-        <li><b>{count}</b>" to {cause.label}"</li>
+        <li>
+          <button class="small" on.click={selection.next_loss(cause)}>
+            <span><b>{count}</b>" to {cause.label}"</span>
+          </button>
+        </li>
       }
     </ul>
   </section>
