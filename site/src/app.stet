@@ -1,11 +1,8 @@
 // A planner for a station's bicycle room, which counts the places that its racks really offer.
 import icons { Icon }
-import extra/zoomable { Zoomable }
-import ./close_up { CloseUp }
 import ./editor
-import ./floor_plan { FloorPlan }
+import ./plan_panel { PlanPanel }
 import ./row_table { RowTable }
-import ./selection
 import ./side_panel { SidePanel }
 import ./summary { Summary }
 import ./turned_away { TurnedAway }
@@ -43,12 +40,7 @@ view Page() {
         </p>
       }
       <Summary/>
-      <section class="panel">
-        <Zoomable label="Zoomable floor plan"><FloorPlan/></Zoomable> if selection.place
-            is some(place) {
-          <CloseUp place={place}/>
-        }
-      </section>
+      <PlanPanel/>
       <RowTable/>
       <TurnedAway/>
     </main>

@@ -9,10 +9,10 @@ test "the first visit shows a room, whose drawing agrees with its figures" {
     tab.texts(css(".figures dd")).filter_map(it => it.to_int()) else panic("a figure is missing")
 
   parked = tab.count(css("#floor-plan .slot .bike"))
-  expect advertised == 100 and tab.count(css("#floor-plan .slot")) == 100
+  expect advertised == 130 and tab.count(css("#floor-plan .slot")) == 130
   expect usable == parked + tab.count(css("#floor-plan .spare"))
   expect lost == tab.count(css("#floor-plan .lost")) and lost > 0
-  expect parked + turned_away == 100
+  expect parked + turned_away == 125
 }
 
 test "changes can be undone and redone, and outlast a reload" {
@@ -43,5 +43,5 @@ test "a damaged save gives the example, and says so" {
   tab = open_tab("/")
   tab.store(:local, "plan", `{"room": {"width": 1}}`)
   tab.reload()
-  expect tab.has_text(role(:alert), "couldn't be read") and figures(tab).starts_with("100 ")
+  expect tab.has_text(role(:alert), "couldn't be read") and figures(tab).starts_with("130 ")
 }

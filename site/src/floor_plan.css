@@ -1,4 +1,4 @@
-#floor-plan { display: block; width: 100%; max-height: max(20rem, 100vh - 27rem); user-select: none }
+#floor-plan { display: block; width: 100%; max-height: max(20rem, 100vh - 30rem); user-select: none }
 
 .walls { fill: light-dark(#39445a, #4a5568) }
 #floor { fill: var(--floor) }
@@ -30,3 +30,16 @@
 /* The distance is stands.roll_out. */
 .rolling { animation: roll-out 2.4s ease-in-out }
 @keyframes roll-out { 40%, 60% { transform: translateY(1800px) } }
+
+.filling .slot :global(.bike) { animation: roll-in 0.45s var(--arrival) ease-out backwards }
+.filling :is(.lost, .spare, .ghost-bike, .spot) { animation: appear 0.4s 2s backwards }
+@keyframes roll-in { from { transform: translateY(1200px); opacity: 0 } }
+@keyframes appear { from { opacity: 0 } }
+
+@media (prefers-reduced-motion: reduce) {
+  .filling :global(*) { animation: none !important }
+}
+
+.is-cut .slot :global(.bike) { opacity: 0.13 }
+.cut { pointer-events: none }
+.cut rect { fill: var(--kind); rx: 20px }

@@ -4,6 +4,7 @@ import ./bikes
 import ./editor
 import ./geometry { Block }
 import ./layout
+import ./mixes
 import ./movable { Movable }
 import ./rooms { Room, Row }
 import ./selection
@@ -12,11 +13,17 @@ import ./surveys { Place }
 // The space that's drawn around the walls.
 const margin = 200
 
-pub view FloorPlan() {
+// The last bike of a morning starts to roll in after this many milliseconds.
+const filling_ms = 1600
+
+// With a `cut`, the bikes fade, apart from what they have at that height.
+pub view FloorPlan(cut: Int?, is_filling: Bool) {
   live room = editor.plan.room
 
   <svg
     id="floor-plan"
+    class.is-cut={cut is not none}
+    class.filling={is_filling}
     viewBox="{-margin} {-margin} {@room.width + 2 * margin} {@room.depth + 2 * margin}"
     role="group"
     aria-label="Floor plan"
@@ -33,6 +40,7 @@ pub view FloorPlan() {
         <Area class="pillar" block={pillar.block()}/>
       </Movable>
     }
+    if cut is some(height) { <Cut height={height}/> }
     if selection.place is some(place) and place.loss() is some(loss) {
       <InSlot slot={place.slot}><BikeFromAbove class="ghost-bike" bike={bikes.plain}/></InSlot>
       <circle class="spot" cx={loss.spot.x.middle()} cy={loss.spot.y.middle()} r="150"/>
@@ -53,6 +61,19 @@ view Floor(room: Room) {
     for x in 1000..room.width by 1000 { <line x1={x} x2={x} y1="0" y2={room.depth}/> }
     for y in 1000..room.depth by 1000 { <line y1={y} y2={y} x1="0" x2={room.width}/> }
   </g>
+}
+
+// These are the very blocks that the bikes are compared by.
+view Cut(height: Int) {
+  for at, owner in editor.parking.owners key at {
+    rider = owner else continue
+    stand = editor.parking.racks.stands[at] else continue
+    <g class="cut kind-{editor.plan.mix[rider.kind].id}">
+      for solid in stand.body.solids if solid.block.z.has(height) key solid.part {
+        <Area block={solid.block} data-part={solid.part}/>
+      }
+    </g>
+  }
 }
 
 view RowOfBikes(row: Row) {
@@ -129,6 +150,7 @@ view SlotDrawing(place: Place, width: Int) {
       :parked(rider) => <BikeFromAbove
         class="kind-{editor.plan.mix[rider.kind].id}"
         class.rolling={@is_chosen and selection.is_rolling}
+        style.--arrival="{rider.arrival * filling_ms / mixes.whims}ms"
         bike={rider.bike}
       />
       :spare => <circle class="spare" cy="1500" r="85"/>

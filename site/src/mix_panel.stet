@@ -6,6 +6,7 @@ import ./bikes { Bike, FrontLoad, RearLoad }
 import ./controls { AmountField, Choice, Dial }
 import ./editor
 import ./mixes { Kind, KindId, Name }
+import ./parking { Habit }
 import ./units
 
 pub view MixPanel() {
@@ -38,6 +39,14 @@ pub view MixPanel() {
       </li>
     }
   </ul>
+  <Choice
+    label="Riders park"
+    options={Habit.all}
+    chosen={editor.plan.habit}
+    on.choose={editor.change(plan => plan.habit = value)}
+  >
+    view option(habit) { {habit.label} }
+  </Choice>
 }
 
 fn preview(id: KindId, make_change: fn(edit Kind)) {

@@ -6,7 +6,7 @@ import ./rooms { Room }
 
 pub table Habit | label: Str {
   anywhere      | "Anywhere it fits"
-  in_order      | "In order, from slot A1"
+  in_order      | "In slot order"
 }
 
 // `owners` says whose bike is in each slot.

@@ -4,10 +4,14 @@ import ./mixes { Mix }
 import ./parking { Habit, Parking }
 import ./rooms { Room }
 
+const last_morning = 9999
+
 // The number of the morning decides the order in which the bikes arrive.
-pub type Morning = Int where 1 <= it <= 9999
+pub type Morning = Int where 1 <= it <= last_morning
 
 pub data Plan { room: Room, mix: Mix, morning: Morning = 1, habit: Habit = :anywhere }
 pub Plan is Json
 
 pub fn Plan.park(self) -> Parking { parking.park(@room, @mix, @morning, @habit) }
+
+pub fn Plan.next_morning(edit self) { @morning = @morning % last_morning + 1 }

@@ -1,0 +1,13 @@
+.panel { padding-top: 0.6rem }
+
+.tools { display: flex; flex-wrap: wrap; align-items: center; gap: 0.4rem 0.75rem; margin-bottom: 0.5rem }
+.tools label { margin-left: 0.5rem }
+.cut-height { display: flex; align-items: center; gap: 0.5rem }
+.cut-height input { width: 10rem; min-height: 0 }
+.cut-height output { min-width: 3.5rem; font-variant-numeric: tabular-nums }
+
+.key { display: flex; gap: 0.8rem; margin: 0 0 0 auto; padding: 0; font-size: 0.85rem }
+.key li { display: flex; align-items: center; gap: 0.3rem }
+.key i { width: 0.45rem; height: 1.1rem; border: 2px solid var(--steel); border-radius: 1rem }
+.key .low { background: var(--steel) }
+.key .free { width: 0.75rem; height: 0.75rem; border-color: var(--spare) }
