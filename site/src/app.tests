@@ -1,5 +1,9 @@
 import test_tabs { css, open_tab, role }
+import ./bikes { Bike }
+import ./geometry { Direction }
 import ./helpers { enter, figures, kind, open_plan, small_plan }
+import ./plans { Plan }
+import ./rooms { Room, Row }
 
 with test_tabs
 
@@ -44,4 +48,25 @@ test "a damaged save gives the example, and says so" {
   tab.store(:local, "plan", `{"room": {"width": 1}}`)
   tab.reload()
   expect tab.has_text(role(:alert), "couldn't be read") and figures(tab).starts_with("130 ")
+}
+
+fn largest_plan() -> Plan {
+  rows = List.filled_by(16, id => {
+    exit = if id % 2 == 0 { Direction.down } else { :up }
+    Row { id, x: 500, y: id / 2 * 4800 + id % 2 * 3000, exit, slots: 60 }
+  })
+
+  mix = List.filled_by(10, id => kind(id, "Kind {id}", 999, bike: Bike {
+    bar_width: 480 + id * 20,
+  }))
+
+  Plan { room: Room { width: 40_000, depth: 40_000, rows }, mix }
+}
+
+test "the largest plan accounts for all of its bikes" {
+  set_time_limit(120s)
+  tab = open_plan(largest_plan())
+  enter(tab, "Spacing", "40")
+  turned_away = 9990 - tab.count(css("#floor-plan .slot .bike"))
+  expect figures(tab).starts_with("960 ") and figures(tab).ends_with(" {turned_away}")
 }

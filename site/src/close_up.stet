@@ -96,6 +96,7 @@ view SlotEndOn(place: Place, x: Int, is_chosen: Bool) {
 
   <g
     class="end-on"
+    role="presentation"
     class.chosen={is_chosen}
     transform="translate({x} 0)"
     on.click={selection.choose_slot(place.slot)}

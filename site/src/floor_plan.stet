@@ -130,8 +130,10 @@ view SlotDrawing(place: Place, width: Int) {
   live is_chosen = place.slot == selection.place?.slot
 
   <InSlot slot={place.slot} class="slot" data-slot={place.slot.name()}>
+    // With a keyboard, a slot is reached by the close-up's buttons.
     <rect
       class="target"
+      role="presentation"
       class.chosen={@is_chosen}
       x={-width / 2}
       width={width}

@@ -54,16 +54,23 @@ fn has_room(stand: Stand, inside: Block, fixtures: [Fixture]) -> Bool {
     and not fixtures.any(fixture => fixture.can_obstruct(stand) and stand.path.hits(fixture.block))
 }
 
-// Whether a bike may be added like this.
-pub fn Racks.accepts(self, stand: Stand) -> Bool {
+// Whether a bike may be added like this, at position `at` in the slots.
+fn Racks.accepts(self, at: Size, stand: Stand) -> Bool {
+  // What's in the way is nearly always next door, so looking there first saves most of the time.
+  next_door = @stands[max(at - 1, 0)..min(at + 2, @stands.size)]
   not (stand.bike.is_heavy and stand.slot.is_raised())
-    and @stands.all(held => held?.gets_along_with(stand) else true)
+    and gets_along_with_all(stand, next_door)
     and has_room(stand, @inside, @fixtures)
+    and gets_along_with_all(stand, @stands)
+}
+
+fn gets_along_with_all(stand: Stand, others: [Stand?]) -> Bool {
+  others.all(held => held?.gets_along_with(stand) else true)
 }
 
 // Whether the slot is free, and would take this bike.
 pub fn Racks.can_park(self, at: Size, bike: Bike) -> Bool {
-  @stands[at] is none and @accepts(Stand(bike, @slots[at]))
+  @stands[at] is none and @accepts(at, Stand(bike, @slots[at]))
 }
 
 // Returns false, and changes nothing, if the bike can't go in that slot.
@@ -83,7 +90,7 @@ pub fn Racks.park(edit self, at: Size, bike: Bike) -> ignorable Bool {
 
   if @stands[at] is not none { return false }
   stand = Stand(bike, @slots[at])
-  if not @accepts(stand) { return false }
+  if not @accepts(at, stand) { return false }
   @stands[at] = stand
   true
 }
@@ -111,6 +118,6 @@ pub proof fn every_bike_rolls_out(racks: Racks, at: Size, stand: Stand) {
 
 pub spec fn Racks.is_full_for(self, bike: Bike) -> Bool {
   every at, slot in @slots {
-    if @stands[at] is none and Stand(bike, slot) returns stand { not @accepts(stand) }
+    if @stands[at] is none and Stand(bike, slot) returns stand { not @accepts(at, stand) }
   }
 }
