@@ -15,6 +15,7 @@
   --usable: light-dark(#1747a6, #7ea6f5);
   --spare: light-dark(#1c9160, #4fce97);
   --lost: light-dark(#d42a2a, #ff7a70);
+  --hatching: repeating-linear-gradient(-45deg, var(--lost) 0 4px, color-mix(in srgb, var(--lost) 45%, var(--panel)) 4px 8px);
 }
 
 /* Each kind of bike has one colour, wherever it's drawn. */
@@ -32,7 +33,7 @@
 body { background: var(--paper) }
 
 .panel {
-  --background: var(--panel);
+  --row-background: var(--panel);
   background: var(--panel);
   border: 1px solid var(--border);
   border-radius: 12px;

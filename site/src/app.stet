@@ -1,9 +1,12 @@
 // A planner for a station's bicycle room, which counts the places that its racks really offer.
 import icons { Icon }
+import widgets/toasts
+import widgets/tooltips
 import ./editor
 import ./plan_panel { PlanPanel }
 import ./row_table { RowTable }
 import ./side_panel { SidePanel }
+import ./study_chart { StudyChart }
 import ./summary { Summary }
 import ./turned_away { TurnedAway }
 
@@ -42,7 +45,10 @@ view Page() {
       <Summary/>
       <PlanPanel/>
       <RowTable/>
+      if not editor.plan.room.rows.is_empty() { <StudyChart/> }
       <TurnedAway/>
     </main>
+    <toasts.ToastList/>
+    <tooltips.Tooltips/>
   </div>
 }

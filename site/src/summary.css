@@ -11,7 +11,7 @@
 .capacity-bar span { transition: flex-grow 0.25s }
 .capacity-bar .parked { background: var(--usable) }
 .capacity-bar .spare { background: var(--spare) }
-.capacity-bar .lost { background: repeating-linear-gradient(-45deg, var(--lost) 0 5px, color-mix(in srgb, var(--lost) 65%, var(--panel)) 5px 8px) }
+.capacity-bar .lost { background: var(--hatching) }
 
 .causes { display: flex; flex-wrap: wrap; gap: 0.4rem; margin: 0; padding: 0; list-style: none }
 .causes button { border: 1px solid var(--border); border-radius: 1rem; background: var(--panel); font-weight: 400 }

@@ -1,0 +1,73 @@
+// Tries other racks on the same floor, to find the spacing that suits the mix.
+import ./layout
+import ./plans { Morning, Plan }
+import ./rooms { Room, Row, Spacing }
+import ./surveys { Tally }
+
+const spacings: List<Spacing> = [325, 375, 400, 450, 500, 550, 600, 700]
+
+pub data Design { spacing: Spacing, is_alternating: Bool }
+
+pub const designs: List<Design> = [true, false].flat_map(is_alternating => {
+  spacings.map(spacing => Design { spacing, is_alternating })
+})
+
+// How a design did, on average over some mornings, to the nearest whole place.
+pub data Trial { design: Design, advertised: Int, usable: Int, parked: Int }
+
+// Gives every row the design, with as many slots as fit in the length that the row has now.
+pub fn refit(edit room: Room, design: Design) {
+  for id in room.rows.map(row => row.id) {
+    layout.change_row(edit room, id, row => {
+      row.slots = (row.length() / design.spacing).clamp(1, rooms.max_slots)
+      row.spacing = design.spacing
+      if design.is_alternating != is_alternating(row) {
+        row.pattern = if design.is_alternating { :low_first } else { :flat }
+      }
+    })
+  }
+}
+
+fn is_alternating(row: Row) -> Bool { row.pattern is not :flat }
+
+pub fn is_fitted(room: Room, design: Design) -> Bool {
+  room.rows.all(
+    row => design == Design { spacing: row.spacing, is_alternating: is_alternating(row) }
+  )
+}
+
+// One morning can be lucky. A large room evens that out by itself, and takes longer to fill.
+pub fn mornings_for(room: Room) -> Int {
+  if room.rows.sum(row => row.slots) <= 400 { 5 } else { 2 }
+}
+
+pub fn try_morning(plan: Plan, design: Design, morning: Morning) -> Tally {
+  var refitted = Plan { ..plan, morning }
+  refit(edit refitted.room, design)
+  surveys.tally(surveys.survey(refitted.park()))
+}
+
+pub fn average(design: Design, mornings: [Tally]) -> Trial {
+  require not mornings.is_empty()
+
+  Trial {
+    design,
+    advertised: mornings[0].advertised,
+    usable: rounded(mornings.sum(tally => tally.usable()), mornings.size),
+    parked: rounded(mornings.sum(tally => tally.parked), mornings.size),
+  }
+}
+
+fn rounded(total: Int, count: Int) -> Int { (2 * total + count) / (2 * count) }
+
+// Bikes parked come first, since a free slot is no help to a bike that can't use it. Of two designs
+// that do equally well, the one that loses fewer places wins.
+pub fn best(trials: [Trial]) -> Trial? {
+  claim if result is some(winner) {
+    every trial in trials { trial.parked <= winner.parked }
+  } else {
+    trials.is_empty()
+  }
+
+  trials.max_by(trial => (trial.parked, trial.usable, -trial.advertised))
+}

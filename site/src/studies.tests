@@ -1,0 +1,34 @@
+import ./bikes { Bike }
+import ./helpers { kind, short_row, small_plan }
+
+test "a refit keeps each row within its length, and keeps which slots are the high ones" {
+  var room = small_plan([], rows: [
+    Row { ..short_row, pattern: :high_first },
+    Row { ..short_row, id: 4, slots: 1, pattern: :flat },
+  ]).room
+  design = Design { spacing: 500, is_alternating: true }
+  expect not is_fitted(room, design)
+  refit(edit room, design)
+  expect room.rows.map(row => (row.slots, row.spacing, row.pattern))
+    == [(4, 500, :high_first), (1, 500, :low_first)]
+  expect is_fitted(room, design)
+}
+
+test "an average is rounded to the nearest place" {
+  design = Design { spacing: 375, is_alternating: true }
+  mornings = [1, 2, 2].map(count => try_morning(small_plan([kind(0, "Town", count)]), design, 1))
+  expect average(design, mornings) == Trial { design, advertised: 6, usable: 6, parked: 2 }
+}
+
+test "heavy bikes do best on a flat rack, though high and low has more usable slots" {
+  plan = small_plan([kind(0, "Heavy", 30, bike: Bike { is_heavy: true })], rows: [
+    Row { ..short_row, slots: 16 },
+  ])
+  trials = designs.map(design => average(design, [try_morning(plan, design, 1)]))
+  expect best(trials) == Trial {
+    design: Design { spacing: 600, is_alternating: false },
+    advertised: 10,
+    usable: 10,
+    parked: 10,
+  }
+}

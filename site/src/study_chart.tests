@@ -1,0 +1,45 @@
+import test_tabs { BrowserTab, css, wait }
+import ./helpers { enter, figures, kind, open_plan, short_row, small_plan }
+import ./rooms { Row }
+
+with test_tabs
+
+// The row is 6 m long, and there are more plain bikes than any rack could take.
+fn open_study() -> BrowserTab {
+  tab = open_plan(small_plan([kind(0, "Town bike", 20)], rows: [Row { ..short_row, slots: 16 }]))
+  wait(2s)
+  tab
+}
+
+test "each bar has the bikes that its rack would park" {
+  tab = open_study()
+
+  // At 32.5 cm, low handlebars catch the next saddle. A flat rack needs 56 cm for handlebars.
+  expect tab.texts(css("[aria-label='high and low'] .bar b")).join(" ") == "9 16 15 13 12 10 10 8"
+  expect tab.texts(css("[aria-label='all low'] .bar b")).join(" ") == "9 8 8 7 6 5 10 8"
+  expect tab.texts(css(".advice"))
+    == ["The best of these is 37.5 cm, high and low: 16 parked, with 16 of 16 places usable."]
+  expect tab.texts(css(".bar.best[aria-pressed=true] .spacing")) == ["37.5"]
+}
+
+test "pressing a bar refits the room, and Undo takes that back" {
+  tab = open_study()
+  tab.click("50 cm, all low: 6 parked, with 6 of 12 places usable")
+  expect figures(tab) == "12 6 6 14" and tab.is_visible("Every row is now 50 cm, all low.")
+  tab.click("Undo")
+  expect figures(tab) == "16 16 0 4"
+}
+
+test "the advice is withdrawn as soon as the plan changes, and then comes back" {
+  tab = open_study()
+  enter(tab, "Slots", "8")
+  expect tab.texts(css(".advice")) == ["Trying each rack…"]
+  wait(2s)
+  expect tab.has_text(css(".advice"), "8 of 8 places")
+  tab.click("↑ Up")
+  wait(2s)
+  expect tab.has_text(css(".advice"), "No rack would help") and tab.count(css(".best")) == 0
+  tab.click("Remove row")
+  wait(2s)
+  expect not tab.is_visible(css(".study"))
+}
