@@ -1,42 +1,44 @@
 // A planner for a station's bicycle room, which counts the places that its racks really offer.
-import icons { Icon }
+import widgets/shortcuts
 import widgets/toasts
 import widgets/tooltips
 import ./editor
+import ./help { Help }
 import ./plan_panel { PlanPanel }
 import ./row_table { RowTable }
 import ./side_panel { SidePanel }
 import ./study_chart { StudyChart }
 import ./summary { Summary }
+import ./top_bar { TopBar }
 import ./turned_away { TurnedAway }
 
+type Command = undo | redo | help
+
+const commands: List<shortcuts.Command<Command>> = [
+  shortcuts.Command { id: Command.undo, label: "Undo", keys: "mod+z" },
+  shortcuts.Command { id: Command.redo, label: "Redo", keys: "mod+shift+z" },
+  shortcuts.Command { id: Command.help, label: "How it works", keys: "?" },
+]
+
 view Page() {
-  <div class="app">
-    <header class="top-bar">
-      <span class="logo"><Icon name={icons.bike}/></span>
-      <hgroup>
-        <h1>"Bicycle Rack Fit Tester"</h1>
-        <p>"How many bikes really fit in the station's racks?"</p>
-      </hgroup>
-      <button
-        class="ghost icon"
-        aria-label="Undo"
-        disabled={not editor.can_undo}
-        on.click={editor.undo()}
-      >
-        <Icon name={icons.undo_2}/>
-      </button>
-      <button
-        class="ghost icon"
-        aria-label="Redo"
-        disabled={not editor.can_redo}
-        on.click={editor.redo()}
-      >
-        <Icon name={icons.redo_2}/>
-      </button>
-    </header>
+  var listener = shortcuts.Listener()
+  var shows_help = false
+
+  fn run(command: Command) {
+    match command {
+      :undo => editor.undo()
+      :redo => editor.redo()
+      :help => @shows_help = true
+    }
+  }
+
+  <div
+    class="app"
+    on.keydown={if @listener.press(event, commands) is some(command) { run(command) }}
+  >
+    <TopBar on.help={@shows_help = true}/>
     <SidePanel/>
-    <main class="results">
+    <main>
       if editor.is_unreadable {
         <p class="alert warning" role="alert">
           "The plan that was saved here couldn't be read, so this is the example."
@@ -45,9 +47,12 @@ view Page() {
       <Summary/>
       <PlanPanel/>
       <RowTable/>
-      if not editor.plan.room.rows.is_empty() { <StudyChart/> }
       <TurnedAway/>
+      if not editor.plan.room.rows.is_empty() { <StudyChart/> }
     </main>
+    if @shows_help {
+      <Help commands={commands} on.close={@shows_help = false}/>
+    }
     <toasts.ToastList/>
     <tooltips.Tooltips/>
   </div>

@@ -5,7 +5,8 @@ import ./examples
 import ./plans { Plan }
 import ./surveys
 
-live store = storage.slot("plan", examples.station, on.outside_change: forget_history())
+live store =
+  storage.slot("plan", examples.station, from_text: plans.read, on.outside_change: forget_history())
 
 var history = undo.History<Plan>.new(max_steps: 200)
 

@@ -34,3 +34,24 @@ pub const station = Plan {
   mix: weekday_mix,
   morning: 5,
 }
+
+// Flat racks from before crates and e-bikes, which the chart of spacings can much improve.
+const old_shed = Plan {
+  room: Room {
+    width: 12_000,
+    depth: 5600,
+    rows: [
+      Row { id: 0, x: 400, y: 50, exit: :down, slots: 28, spacing: 400, pattern: :flat },
+      Row { id: 1, x: 400, y: 3750, exit: :up, slots: 28, spacing: 400, pattern: :flat },
+    ],
+  },
+  mix: weekday_mix.map(kind => Kind { ..kind, count: kind.count * 2 / 5 }),
+}
+
+const empty_room = Plan { room: Room { width: 16_000, depth: 9400 }, mix: weekday_mix }
+
+pub const all: List<(Text, Plan)> = [
+  ("Station basement", station),
+  ("Old shed with flat racks", old_shed),
+  ("Empty room", empty_room),
+]

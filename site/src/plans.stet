@@ -1,5 +1,6 @@
 // A plan is everything that the mechanics enter. All that the page shows is worked out from it.
 import json { Json }
+import ./layout
 import ./mixes { Mix }
 import ./parking { Habit, Parking }
 import ./rooms { Room }
@@ -15,3 +16,11 @@ pub Plan is Json
 pub fn Plan.park(self) -> Parking { parking.park(@room, @mix, @morning, @habit) }
 
 pub fn Plan.next_morning(edit self) { @morning = @morning % last_morning + 1 }
+
+// A plan may have been edited by hand, so anything that's outside its walls is moved in.
+pub fn read(text: Str) -> Plan? {
+  var plan = try json.try_decode<Plan>(text)
+  (width, depth) = (plan.room.width, plan.room.depth)
+  layout.resize(edit plan.room, width, depth)
+  plan
+}

@@ -1,0 +1,32 @@
+// What the figures mean, and what the model leaves out.
+import widgets/dialog
+import widgets/shortcuts
+import ./bikes
+import ./stands
+import ./units
+
+pub view Help<T: Copy + Equal + Owned>(commands: [shortcuts.Command<T>], on.close) {
+  <dialog.Dialog aria-label="How it works" on.close={on.close()}>
+    <h2 tabindex="-1" autofocus>"How it works"</h2>
+    <p>
+      "Each bike is a set of boxes: wheels, pedals, frame, saddle, handlebars and whatever it carries. Two bikes clash only where their parts overlap at the same height, which is why high and low slots let handlebars pass."
+    </p>
+    <p>
+      "The bikes arrive in a shuffled order, and nobody moves anyone else's. A bike takes a slot only if it can be rolled {units.metres(stands.roll_out)} straight back, and every other bike still can. A heavy bike never takes a high slot."
+    </p>
+    <p>
+      "Then each empty slot is tried with a plain bike, which has {units.cm(bikes.plain.bar_width)} handlebars and no load. If that fits, the slot is "
+      <b>"free"</b>", and if not it's "<b>"lost"</b>". The "<b>"usable"</b>
+      " places are those that are filled or free."
+    </p>
+    <p>
+      "Real people tilt and wriggle their bikes, so they may squeeze in a few more. The walk from the aisle to the door isn't checked."
+    </p>
+    <h3>"Keys"</h3>
+    <p>
+      "On the plan, the arrow keys move a row or a pillar, further with Shift, and Delete removes it."
+    </p>
+    <shortcuts.Sheet commands={commands}/>
+    <footer><button class="primary" on.click={on.close()}>"Close"</button></footer>
+  </dialog.Dialog>
+}

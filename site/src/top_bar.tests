@@ -1,0 +1,53 @@
+import test_tabs { BrowserTab, css, open_tab, role }
+import ./helpers { figures, kind, open_plan, short_row, small_plan }
+import ./rooms { Row }
+
+with test_tabs
+
+fn open_text(tab: BrowserTab, text: Str) {
+  tab.add_file("room.json", "application/json", text.bytes)
+  tab.type(css("input[type=file]"), "room.json")
+}
+
+test "a plan that's downloaded opens the same in another browser" {
+  first = open_plan(small_plan([kind(0, "Town bike", 8)]))
+  first.click("Download this plan")
+  second = open_tab("/", browser: "other")
+  open_text(second, first.downloads()[0].text())
+  expect figures(second) == "6 6 0 2"
+}
+
+test "a file that isn't a plan is refused, and changes nothing" {
+  plan = small_plan([kind(0, "Town bike", 8)])
+  tab = open_plan(plan)
+  open_text(tab, each("", "\{}", json.encode(plan).replace("375", "0")))
+  expect tab.is_visible("“room.json” isn't a plan from this page.")
+  expect figures(tab) == "6 6 0 2" and tab.is_disabled("Undo")
+}
+
+test "a row that a file puts outside the room is moved in" {
+  tab = open_tab("/")
+  open_text(tab, json.encode(small_plan([], rows: [Row { ..short_row, x: 30_000 }])))
+  expect tab.value("From the left wall") == "5.75"
+}
+
+test "an example replaces the plan, until that's undone with the keys" {
+  tab = open_plan(small_plan([kind(0, "Town bike", 8)]))
+  tab.click("Examples")
+  tab.click("Empty room")
+  expect figures(tab) == "0 0 0 125"
+  tab.press("ctrl+z")
+  expect figures(tab) == "6 6 0 2"
+  tab.press("ctrl+shift+z")
+  expect figures(tab) == "0 0 0 125"
+}
+
+test "the help opens from its button or its key" {
+  tab = open_tab("/")
+  tab.click("How it works")
+  expect tab.has_text(role(:dialog), "rolled 1.8 m straight back")
+  tab.click("Close")
+  expect tab.count(role(:dialog)) == 0
+  tab.press("?")
+  expect tab.count(role(:dialog)) == 1
+}
