@@ -3,16 +3,20 @@ import ./units { Unit }
 
 // A field for an amount. What it can't accept stays in it, with a message, and changes nothing.
 pub view AmountField(label: Str, amount: Int, unit: Unit, least: Int, most: Int, on.set: Int) {
-  // The message goes when the amount is changed in any other way.
-  var refused_at: Int? = none
-  live is_refused = @refused_at == amount
+  var is_refused = false
+
+  // A new amount replaces the refused text, so the message has to go too.
+  task forget_refusal {
+    restart on amount
+
+    @is_refused = false
+  }
 
   fn submit(text: Str) {
+    @is_refused = true
     if unit.read(text) is some(typed) and least <= typed <= most {
-      @refused_at = none
+      @is_refused = false
       on.set(typed)
-    } else {
-      @refused_at = amount
     }
   }
 

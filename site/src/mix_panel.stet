@@ -154,6 +154,12 @@ view KindSettings(kind: Kind) {
 view NameField(name: Str, on.set: Name) {
   var is_refused = false
 
+  task forget_refusal {
+    restart on name
+
+    @is_refused = false
+  }
+
   fn submit(text: Str) {
     typed = Name.of(unicode.trim(text))
     @is_refused = typed is none

@@ -48,6 +48,9 @@ test "a kind can be renamed, but not to nothing" {
   expect tab.texts(role(:alert)) == ["A name has 1 to 30 characters."]
   enter(tab, "Name", " Omafiets ")
   expect tab.count(role(:alert)) == 0 and tab.texts(css(".kinds b")) == ["Omafiets"]
+  enter(tab, "Name", "")
+  tab.click("Undo")
+  expect tab.count(role(:alert)) == 0 and tab.value("Name") == "Town bike"
 }
 
 test "kinds can be removed, and added up to a limit" {

@@ -42,6 +42,8 @@ test "an amount that's out of range is explained, and changes nothing" {
   expect tab.texts(role(:alert)) == ["Enter 1 to 21."] and figures(tab) == "6 6 0 0"
   tab.type("Slots slider", "9")
   expect tab.count(role(:alert)) == 0 and tab.value("Slots") == "9" and figures(tab) == "9 9 0 0"
+  tab.type("Slots slider", "6")
+  expect tab.count(role(:alert)) == 0 and tab.value("Slots") == "6"
 }
 
 test "a new row is a copy of the chosen one, and is then changed by itself" {
