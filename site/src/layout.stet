@@ -9,6 +9,8 @@ pub type Item = row(RowId) | pillar(Size)
 // Free floor is searched for in steps of this size.
 const search_step = 200
 
+const short_row_slots = 8
+
 // The most slots that the row could have before it reached from wall to wall.
 pub fn most_slots(room: Room, row: Row) -> Int {
   side = if row.exit.is_vertical() { room.width } else { room.depth }
@@ -72,13 +74,18 @@ pub fn resize(edit room: Room, width: Side, depth: Side) {
   }
 }
 
-// Adds a row like `model` on free floor, or else in the middle of the room. Returns its id, or
-// none if the room has all the rows that it can.
+// Adds a row like `model` on free floor. If there's no space it tries a short one, and then puts
+// that in the middle of the room. Returns none if the room has all the rows that it can.
 pub fn add_row(edit room: Room, model: Row) -> RowId? {
   id = try List.filled_by(rooms.max_rows, it => it).first_where(it => room.row(it) is none)
-  row = row_near(room, Row { ..model, id }, 0, 0)
-  (most_x, most_y) = furthest(room, row.footprint())
-  room.rows.push(on_free_floor(room, row) else row_near(room, row, most_x / 2, most_y / 2))
+  long = row_near(room, Row { ..model, id }, 0, 0)
+  short = Row { ..long, slots: min(long.slots, short_row_slots) }
+  (most_x, most_y) = furthest(room, short.footprint())
+  row = on_free_floor(room, long)
+    else on_free_floor(room, short)
+    else row_near(room, short, most_x / 2, most_y / 2)
+
+  room.rows.push(row)
   room.rows.sort_by(it => it.id)
   id
 }
@@ -108,12 +115,14 @@ table opposite(direction: Direction) -> Direction {
 pub fn aisle(row: Row) -> Block { row.footprint().moved(row.exit, stands.roll_out) }
 
 // Rows may share an aisle, but none may stand in one.
-fn is_clear(room: Room, row: Row) -> Bool {
+pub fn is_clear(room: Room, row: Row) -> Bool {
   footprint = row.footprint()
   needed = footprint.joined(aisle(row))
   room.inside().covers(needed)
     and not room.pillars.any(pillar => pillar.block().overlaps(needed))
-    and not room.rows.any(it => it.footprint().overlaps(needed) or aisle(it).overlaps(footprint))
+    and not room.rows.any(
+      it => it.id != row.id and (it.footprint().overlaps(needed) or aisle(it).overlaps(footprint))
+    )
 }
 
 // New pillars start side by side in the middle, so that they don't hide each other.

@@ -27,7 +27,13 @@ test "a smaller room pushes its rows and pillars in" {
 test "a second row faces the first across one aisle, and a third has to go in the middle" {
   var room = room_with([row])
   expect add_row(edit room, row) == 1 and add_row(edit room, row) == 2
-  expect corners(room) == [(400, 0, :down), (400, 3600, :up), (1000, 2100, :down)]
+  expect corners(room) == [(400, 0, :down), (400, 3600, :up), (1400, 2100, :down)]
+}
+
+test "a new row is made shorter if that finds it free floor" {
+  var room = Room { width: 8000, depth: 4000, rows: [row] }
+  expect add_row(edit room, row) == 1
+  expect room.rows[1] == Row { ..row, id: 1, x: 4400, slots: 8 }
 }
 
 test "a new row takes the first free letter, until there are none" {

@@ -1,5 +1,6 @@
 // The side panel's page for the rows of racks.
 import icons { Icon }
+import widgets/toasts
 import ./controls { Choice, Dial }
 import ./editor
 import ./geometry { Direction }
@@ -36,6 +37,9 @@ pub view RackPanel() {
   </div>
   if selection.row is some(row) {
     <RowSettings key={row.id} row={row}/>
+    <p class="muted">
+      "You can also drag a row on the plan, or press one of its slots to see what happened there."
+    </p>
   } else {
     <p class="empty">"The room has no racks yet. Add a row to start."</p>
   }
@@ -46,7 +50,14 @@ fn add_row() {
   model = selection.row else Row { id: 0, x: 0, y: 0 }
   var added: RowId? = none
   editor.change(plan => added = layout.add_row(edit plan.room, model))
-  if added is some(id) { selection.choose_row(id) }
+  row = editor.plan.room.row(added else return) else return
+  selection.choose_row(row.id)
+  if not layout.is_clear(editor.plan.room, row) {
+    toasts.show(
+      "There's no free floor for this row. Drag it, or make the room larger.",
+      kind: :warning,
+    )
+  }
 }
 
 fn change_row(id: RowId, make_change: fn(edit Row)) {

@@ -1,6 +1,6 @@
 import test_tabs { BrowserTab, css, role }
 import ./bikes { Bike }
-import ./helpers { enter, figures, kind, open_plan, small_plan }
+import ./helpers { enter, figures, kind, open_plan, short_row, small_plan }
 
 with test_tabs
 
@@ -53,6 +53,14 @@ test "a new row is a copy of the chosen one, and is then changed by itself" {
   enter(tab, "Slots", "2")
   tab.click("Row A")
   expect figures(tab) == "8 8 0 0" and tab.value("Slots") == "6"
+}
+
+test "a row that finds no free floor says so" {
+  tab = open_plan(small_plan([], rows: [Row { ..short_row, slots: 18 }]))
+  tab.click("Add row")
+  expect not tab.has_text(css("body"), "no free floor")
+  tab.click("Add row")
+  expect tab.has_text(css("body"), "no free floor") and tab.value("Slots") == "8"
 }
 
 test "with the last row gone, every bike is turned away" {
