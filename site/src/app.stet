@@ -46,9 +46,11 @@ view Page() {
       }
       <Summary/>
       <PlanPanel/>
-      <RowTable/>
-      <TurnedAway/>
-      if not editor.plan.room.rows.is_empty() { <StudyChart/> }
+      <div class="below-settings">
+        <RowTable/>
+        <TurnedAway/>
+        if not editor.plan.room.rows.is_empty() { <StudyChart/> }
+      </div>
     </main>
     if @shows_help {
       <Help commands={commands} on.close={@shows_help = false}/>

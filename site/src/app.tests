@@ -1,4 +1,4 @@
-import test_tabs { css, open_tab, role }
+import test_tabs { css, open_tab, role, wait }
 import ./bikes { Bike }
 import ./geometry { Direction }
 import ./helpers { enter, figures, kind, open_plan, small_plan }
@@ -69,4 +69,22 @@ test "the largest plan accounts for all of its bikes" {
   enter(tab, "Spacing", "40")
   turned_away = 9990 - tab.count(css("#floor-plan .slot .bike"))
   expect figures(tab).starts_with("960 ") and figures(tab).ends_with(" {turned_away}")
+}
+
+test "every page of the settings fits a phone" {
+  tab = open_tab("/")
+  tab.resize(360, 740)
+  wait(2s)
+  for subject in ["Room", "Racks", "Bikes"] {
+    tab.click(subject)
+    expect not tab.overflows_horizontally(css("html"))
+  }
+
+  tab.click("Change Family bike")
+  expect not tab.overflows_horizontally(css("html"))
+}
+
+test "nothing that a person does at random breaks the page" {
+  set_time_limit(3m)
+  open_plan(small_plan([kind(0, "Town bike", 8)])).run_random_steps(60)
 }

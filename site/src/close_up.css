@@ -1,7 +1,7 @@
 .close-up { display: flex; flex-wrap: wrap; align-items: center; justify-content: center; gap: 0.75rem 1.75rem; margin-top: 0.75rem; padding-top: 0.75rem; border-top: 1px solid var(--border) }
-.close-up > svg { flex: 0 1 27rem; min-width: 0; user-select: none }
+.close-up > svg { flex: 1 1 17rem; min-width: 0; max-width: 27rem; user-select: none }
 
-.account { display: grid; flex: 1 1 18rem; gap: 0.3rem }
+.account { display: grid; flex: 1 1 17rem; gap: 0.3rem }
 .account :is(p, h3) { margin: 0 }
 .account h3 { font-size: 1.25rem }
 .account .row { --gap: 0.4rem }

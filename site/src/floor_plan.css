@@ -1,4 +1,4 @@
-#floor-plan { display: block; width: 100%; max-height: max(20rem, 100vh - 30rem); user-select: none }
+#floor-plan { display: block; width: calc(100% - 2.5rem); min-height: 8rem; max-height: max(20rem, 100vh - 30rem); user-select: none }
 
 .walls { fill: light-dark(#39445a, #4a5568) }
 #floor { fill: var(--floor) }

@@ -29,6 +29,14 @@ test "the figures follow a drag, and the whole of it is one step to undo" {
   expect corner(tab) == ("1", "0") and tab.is_disabled("Undo")
 }
 
+test "the plan stays still while a drag changes the figures above it" {
+  tab = open_six_bikes()
+  before = tab.bounding_box(plan)
+  expect tab.is_visible("No place is lost.")
+  drag_row_down(tab)
+  expect tab.is_visible("6 to a blocked aisle") and tab.bounding_box(plan) == before
+}
+
 test "Escape puts a dragged row back" {
   tab = open_six_bikes()
   drag_row_down(tab)

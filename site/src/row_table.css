@@ -1,2 +1,2 @@
-.share { display: inline-grid; grid-template-columns: 7rem 2.6rem; align-items: center }
+.share { display: inline-grid; grid-template-columns: 7rem 2.4rem; gap: 0.4rem; align-items: center }
 .link { font-weight: 650 }

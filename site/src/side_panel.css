@@ -8,3 +8,8 @@ aside :global([role=tab]) { flex: 1; justify-content: center }
 .settings > :global(header) { display: flex; align-items: center; justify-content: space-between }
 .settings :global(h2) { margin: 0; font-size: 1.1rem }
 .settings > :global(p) { margin: 0 }
+
+@media (max-width: 56rem) {
+  aside { margin-inline: 0.75rem; border: 1px solid var(--border); border-radius: 12px }
+  .stuck { position: static; max-height: none }
+}

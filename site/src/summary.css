@@ -1,6 +1,7 @@
-.summary { display: grid; gap: 0.6rem }
+/* Its height never changes, or the plan below would jump about under a row that's being dragged. */
+.summary { display: grid; grid-template-columns: minmax(0, 1fr); gap: 0.6rem; white-space: nowrap }
 
-.figures { display: flex; flex-wrap: wrap; gap: 0.25rem 2.25rem; margin: 0 }
+.figures { display: flex; gap: 2.25rem; margin: 0 }
 .figures div { display: flex; flex-direction: row-reverse; align-items: baseline; gap: 0.5rem }
 .figures dt { color: var(--muted-foreground); font-size: 1rem; text-transform: lowercase }
 .figures dd { margin: 0; font-size: 2.25rem; font-weight: 750; line-height: 1.1; font-variant-numeric: tabular-nums }
@@ -13,7 +14,14 @@
 .capacity-bar .spare { background: var(--spare) }
 .capacity-bar .lost { background: var(--hatching) }
 
-.causes { display: flex; flex-wrap: wrap; gap: 0.4rem; margin: 0; padding: 0; list-style: none }
+.causes { display: flex; align-items: start; gap: 0.4rem; height: 2.25rem; overflow: auto hidden; scrollbar-width: thin; margin: 0; padding: 0; list-style: none }
 .causes button { border: 1px solid var(--border); border-radius: 1rem; background: var(--panel); font-weight: 400 }
 .causes button:hover { border-color: var(--lost) }
 .causes b { color: var(--lost) }
+
+@media (max-width: 72rem) {
+  .figures { gap: min(2.25rem, 6vw) }
+  .figures div { flex-direction: column-reverse; gap: 0 }
+  .figures dt { font-size: 0.85rem }
+  .figures dd { font-size: 1.9rem }
+}

@@ -5,16 +5,21 @@ import ./surveys { Tally }
 
 pub view Summary() {
   live total = editor.total
+  live turned_away = editor.parking.turned_away.size
 
   <section class="summary" aria-label="Summary">
     <dl class="figures">
       <div><dt>"Advertised"</dt><dd>{@total.advertised}</dd></div>
       <div class="usable"><dt>"Usable"</dt><dd>{@total.usable()}</dd></div>
-      <div class="lost"><dt>"Places lost"</dt><dd>{@total.lost()}</dd></div>
-      <div><dt>"Bikes turned away"</dt><dd>{editor.parking.turned_away.size}</dd></div>
+      <div class="lost"><dt>"Lost"</dt><dd>{@total.lost()}</dd></div>
+      <div>
+        <dt>"{if @turned_away == 1 { "Bike" } else { "Bikes" }} turned away"</dt>
+        <dd>{@turned_away}</dd>
+      </div>
     </dl>
     <CapacityBar tally={@total}/>
     <ul class="causes" aria-label="Places lost, by cause">
+      if @total.lost() == 0 { <li class="muted">"No place is lost."</li> }
       for (cause, count) in @total.losses() key cause {
         <li>
           <button class="small" on.click={selection.next_loss(cause)}>
