@@ -43,7 +43,17 @@ fn Span.shared(self, other: Span) -> Span { span(max(@from, other.from), min(@to
 
 // Two blocks overlap if they're over the same piece of floor, and at the same height.
 pub fn Block.overlaps(self, other: Block) -> Bool {
+  claim result == (@is_over_same_floor(other) and @is_at_same_height(other))
+
   @x.overlaps(other.x) and @y.overlaps(other.y) and @z.overlaps(other.z)
+}
+
+spec fn Block.is_over_same_floor(self, other: Block) -> Bool {
+  (any x: Int { @x.has(x) and other.x.has(x) }) and (any y: Int { @y.has(y) and other.y.has(y) })
+}
+
+spec fn Block.is_at_same_height(self, other: Block) -> Bool {
+  any z: Int { @z.has(z) and other.z.has(z) }
 }
 
 pub fn Block.covers(self, other: Block) -> Bool {

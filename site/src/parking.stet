@@ -38,6 +38,10 @@ pub fn park(room: Room, mix: [Kind], morning: Int, habit: Habit) -> Parking {
 
   claim result.handled() == mix.sum(kind => kind.count)
 
+  claim every owner in result.owners {
+    if owner is some(rider) { rider.bike == mix[rider.kind].bike }
+  }
+
   // No bike of a kind that's marked heavy is in a raised slot.
   claim every at, owner in result.owners {
     if owner is some(rider) and mix[rider.kind].bike.is_heavy { result.racks.slots[at].lift <= 0 }

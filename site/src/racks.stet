@@ -56,6 +56,16 @@ fn has_room(stand: Stand, inside: Block, fixtures: [Fixture]) -> Bool {
 
 // Whether a bike may be added like this, at position `at` in the slots.
 fn Racks.accepts(self, at: Size, stand: Stand) -> Bool {
+  // Nothing but these stops a bike, so no place is given up without a reason.
+  claim result
+    == (not (stand.bike.is_heavy and stand.slot.lift > 0)
+      and has_room(stand, @inside, @fixtures)
+      and every held in @stands {
+        if held is some(other) {
+          not stand.path.clashes(other.body) and not other.path.clashes(stand.body)
+        }
+      })
+
   // What's in the way is nearly always next door, so looking there first saves most of the time.
   next_door = @stands[max(at - 1, 0)..min(at + 2, @stands.size)]
   not (stand.bike.is_heavy and stand.slot.is_raised())
