@@ -30,9 +30,7 @@ pub fn Span.covers(self, other: Span) -> Bool { @from <= other.from and other.to
 pub fn Span.overlaps(self, other: Span) -> Bool {
   claim result == any point: Int { @has(point) and other.has(point) }
 
-  is_overlapping = @from < other.to and other.from < @to
-  prove is_overlapping == (@has(max(@from, other.from)) and other.has(max(@from, other.from)))
-  is_overlapping
+  @from < other.to and other.from < @to
 }
 
 pub fn Span.moved(self, distance: Int) -> Span { span(@from + distance, @to + distance) }
