@@ -1,7 +1,7 @@
 import test_tabs { BrowserTab, css, wait }
 import ./bikes { Bike }
 import ./helpers { enter, kind, open_plan, short_row, small_plan }
-import ./rooms { Row }
+import ./rooms { Pillar, Row }
 
 with test_tabs
 
@@ -81,4 +81,23 @@ test "a parked bike rolls out into the aisle and comes back" {
   expect tab.count(css("[data-slot=A3] .rolling")) == 1 and tab.count(css(".rolling")) == 1
   wait(3s)
   expect tab.count(css(".rolling")) == 0
+}
+
+test "the spot is marked along a row that runs down the plan too" {
+  wide = kind(0, "Wide", 1, bike: Bike { bar_width: 640 })
+  tab = open_plan(small_plan([wide], rows: [Row { ..short_row, y: 1000, exit: :right }]))
+  expect tab.attribute(css(".close-up .spot"), "cx") == "-72"
+
+  // The saddle is 1.11 to 1.37 m behind the tip of the wheel, in a slot that's at y = 1562.
+  spot = css("#floor-plan .spot")
+  expect (tab.attribute(spot, "cx"), tab.attribute(spot, "cy")) == ("2240", "1489")
+}
+
+test "a rack or a pillar that blocks the aisle is named" {
+  var plan = small_plan([], rows: [short_row, Row { ..short_row, id: 2, x: 1400, y: 3000 }])
+  plan.room.pillars.push(Pillar { x: 900, y: 3000 })
+  tab = open_plan(plan)
+  expect account(tab).ends_with("On its way out, a plain bike's rear wheel would hit a pillar.")
+  tab.click("Next slot")
+  expect account(tab).ends_with("rear wheel would hit the rack of row C.")
 }

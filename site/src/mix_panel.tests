@@ -30,6 +30,8 @@ test "wider handlebars and loads cost places" {
   tab = open_town_bikes(1)
   enter(tab, "Handlebar width", "64")
   expect figures(tab) == "6 5 1 0"
+  enter(tab, "Handlebar height", "110")
+  expect figures(tab) == "6 6 0 0"
   enter(tab, "Handlebar height", "90")
   expect tab.value("Handlebar height slider") == "900"
   enter(tab, "Handlebar width", "56")

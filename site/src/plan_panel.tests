@@ -52,3 +52,11 @@ test "riders who park anywhere choose other slots on another morning, and Undo b
   tab.click("Undo")
   expect filled_slots(tab) == first and tab.count(css(".filling")) == 0
 }
+
+test "a bike has its own kind's colour on the plan, in the cut and in the close-up" {
+  tab = open_plan(small_plan([kind(5, "Unseen", 0), kind(3, "Town bike", 2)]))
+  tab.click("Cut at one height")
+  for drawing in [css(".slot .bike.kind-3"), css(".cut.kind-3"), css(".from-behind.kind-3")] {
+    expect tab.count(drawing) == 2
+  }
+}

@@ -30,3 +30,14 @@ test "the rows can be sorted by their share, and chosen" {
   tab.click("Choose row B")
   expect tab.value("Spacing") == "60"
 }
+
+test "the room's bar is divided as its figures are, and its worst cause comes first" {
+  var plan = three_rows
+  plan.room.rows[1].spacing = 400
+  tab = open_plan(plan)
+  expect tab.texts(css(".causes li"))
+    == ["2 to tight spacing", "1 to handlebars", "1 to walls and obstacles"]
+
+  parts = tab.bounding_boxes(css(".summary .capacity-bar span"))
+  expect parts.map(part => (part.width / parts[0].width).round()) == [1.0, 8.0, 4.0]
+}

@@ -1,5 +1,7 @@
 import test_tabs { BrowserTab, css, wait }
+import ./bikes { Bike }
 import ./helpers { enter, figures, kind, open_plan, short_row, small_plan }
+import ./mixes { Kind }
 import ./rooms { Row }
 
 with test_tabs
@@ -42,4 +44,32 @@ test "the advice is withdrawn as soon as the plan changes, and then comes back" 
   tab.click("Remove row")
   wait(2s)
   expect not tab.is_visible(css(".study"))
+}
+
+test "a bar is as tall as its rack advertises, and is divided into lost, free and parked" {
+  tab = open_plan(small_plan([kind(0, "Town bike", 2)], rows: [Row { ..short_row, slots: 16 }]))
+  wait(2s)
+
+  // The tallest bar has 18 slots in 160 pixels, and this one has 12.
+  parts = tab.bounding_boxes(css("[aria-label^='50 cm, all low'] .column span"))
+  expect parts.map(part => (part.height * 18.0 / 160.0).round()) == [6.0, 4.0, 2.0]
+}
+
+test "a bar is the average of the first five mornings, as the summary gives them" {
+  mix: List<Kind> = [kind(0, "Town bike", 15), kind(1, "Crate", 15, bike: Bike { front: :crate })]
+  tab = open_plan(Plan {
+    ..small_plan(mix, rows: [Row { ..short_row, slots: 18 }]),
+    habit: :anywhere,
+  })
+
+  var parked = List<Int>()
+  for _ in 0..5 {
+    parked.push(tab.count(css(".slot .bike")))
+    tab.click("Another morning")
+  }
+
+  wait(3s)
+  average = (F64(parked.sum()) / 5.0).round()
+  expect average != F64(parked[0])
+  expect tab.texts(css(".bar[aria-pressed=true] b")) == [average.to_fixed(0)]
 }
