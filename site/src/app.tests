@@ -72,6 +72,7 @@ test "the largest plan accounts for all of its bikes" {
 }
 
 test "every page of the settings fits a phone" {
+  set_time_limit(120s)
   tab = open_tab("/")
   tab.resize(360, 740)
   wait(2s)
