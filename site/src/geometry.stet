@@ -78,8 +78,46 @@ pub fn Block.moved(self, direction: Direction, distance: Int) -> Block {
 // All the space that the block passes through as it moves.
 pub fn Block.swept(self, direction: Direction, distance: Int) -> Block {
   claim result.holds_after(self, direction, 0) and result.holds_after(self, direction, distance)
+  claim result.ends_with_move(self, direction, distance)
 
   @joined(@moved(direction, distance))
+}
+
+// Whether this block reaches no further than `mover` does, at the start or the end of its move.
+pub spec fn Block.ends_with_move(self, mover: Block, direction: Direction, distance: Int) -> Bool {
+  (dx, dy) = (direction.dx * distance, direction.dy * distance)
+  mover.x.from + min(dx, 0) <= @x.from
+    and @x.to <= mover.x.to + max(dx, 0)
+    and mover.y.from + min(dy, 0) <= @y.from
+    and @y.to <= mover.y.to + max(dy, 0)
+    and mover.z.covers(@z)
+}
+
+// A sweep has no space to spare: whatever it overlaps, the mover meets at some step.
+pub proof fn sweep_is_met(
+  sweep: Block,
+  mover: Block,
+  other: Block,
+  direction: Direction,
+  distance: Int,
+) {
+  require distance >= 0
+    and sweep.ends_with_move(mover, direction, distance)
+    and sweep.overlaps(other)
+  claim any step in 0..=distance { mover.overlaps_after(other, direction, step) }
+
+  // The first step at which the mover's leading face is past the other's near one.
+  spec first = max(
+    0,
+    1 + match direction {
+      :down => other.y.from - mover.y.to
+      :up => mover.y.from - other.y.to
+      :right => other.x.from - mover.x.to
+      :left => mover.x.from - other.x.to
+    },
+  )
+
+  prove first <= distance and mover.overlaps_after(other, direction, first)
 }
 
 // Whether this block would hold all of `mover`, once that had moved.

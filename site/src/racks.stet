@@ -54,6 +54,21 @@ fn has_room(stand: Stand, inside: Block, fixtures: [Fixture]) -> Bool {
     and not fixtures.any(fixture => fixture.can_obstruct(stand) and stand.path.hits(fixture.block))
 }
 
+// Whether the bike would stay between the walls and touch nothing, standing or rolling out, and
+// whether every bike that's there could still roll out. This moves the bikes a millimetre at a
+// time, and shares nothing with the paths that the code compares.
+pub spec fn Racks.leaves_room_for(self, stand: Stand) -> Bool {
+  stand.stays_in(@inside)
+    and (every fixture in @fixtures {
+      if fixture.rack_of != stand.slot.row { stand.rolls_past(fixture.block) }
+    })
+    and (every held in @stands {
+      if held is some(other) {
+        stand.rolls_past_bike(other) and other.rolls_past_bike(stand)
+      }
+    })
+}
+
 // Whether a bike may be added like this, at position `at` in the slots.
 fn Racks.accepts(self, at: Size, stand: Stand) -> Bool {
   // Nothing but these stops a bike, so no place is given up without a reason.
@@ -66,12 +81,42 @@ fn Racks.accepts(self, at: Size, stand: Stand) -> Bool {
         }
       })
 
+  // Nor is any of those a false alarm.
+  claim result == (not (stand.bike.is_heavy and stand.slot.lift > 0) and @leaves_room_for(stand))
+
+  proof paths_decide(self, stand)
+
   // What's in the way is nearly always next door, so looking there first saves most of the time.
   next_door = @stands[max(at - 1, 0)..min(at + 2, @stands.size)]
   not (stand.bike.is_heavy and stand.slot.is_raised())
     and gets_along_with_all(stand, next_door)
     and has_room(stand, @inside, @fixtures)
     and gets_along_with_all(stand, @stands)
+}
+
+// Comparing paths finds just what moving the bikes would.
+pub proof fn paths_decide(racks: Racks, stand: Stand) {
+  claim racks.leaves_room_for(stand)
+    == (has_room(stand, racks.inside, racks.fixtures) and gets_along_with_all(stand, racks.stands))
+
+  stands.path_meets_walls(stand, racks.inside)
+  prove every fixture in racks.fixtures {
+    stand.path.hits(fixture.block) == not stand.rolls_past(fixture.block)
+  } by {
+    stands.path_meets_obstacle(stand, fixture.block)
+  }
+
+  prove every held in racks.stands {
+    if held is some(other) {
+      other.gets_along_with(stand)
+        == (stand.rolls_past_bike(other) and other.rolls_past_bike(stand))
+    }
+  } by {
+    if held is some(other) {
+      stands.path_meets_bike(stand, other)
+      stands.path_meets_bike(other, stand)
+    }
+  }
 }
 
 fn gets_along_with_all(stand: Stand, others: [Stand?]) -> Bool {

@@ -20,6 +20,10 @@ pub type Stand {
     @path.solids[at].block.holds_after(solid.block, @slot.exit, 0)
       and @path.solids[at].block.holds_after(solid.block, @slot.exit, roll_out)
   }
+  // A path that was too large would turn bikes away for nothing.
+  claim every at, solid in @body.solids {
+    @path.solids[at].block.ends_with_move(solid.block, @slot.exit, roll_out)
+  }
 
 fn solids_of(bike: Bike, slot: Slot) -> List<Solid> {
   bike.pieces(lift: slot.lift).map(piece => Solid { part: piece.part, block: slot.place(piece) })
@@ -44,8 +48,39 @@ pub spec fn Stand.rolls_past(self, obstacle: Block) -> Bool {
   }
 }
 
-// Testing the path once is as good as testing each step.
-pub proof fn clear_path_is_enough(stand: Stand, obstacle: Block) {
-  require not stand.path.hits(obstacle)
-  claim stand.rolls_past(obstacle)
+// The same, for every part of another bike that stays where it is.
+pub spec fn Stand.rolls_past_bike(self, other: Stand) -> Bool {
+  every solid in other.body.solids { @rolls_past(solid.block) }
+}
+
+// Whether all of the bike is in the space, at rest and at each millimetre of its way out.
+pub spec fn Stand.stays_in(self, space: Block) -> Bool {
+  every solid in @body.solids {
+    every step in 0..=roll_out { space.holds_after(solid.block, @slot.exit, step) }
+  }
+}
+
+// Testing the path once gives the same answer as testing each step, for an obstacle, for another
+// bike and for the walls.
+pub proof fn path_meets_obstacle(stand: Stand, obstacle: Block) {
+  claim stand.path.hits(obstacle) == not stand.rolls_past(obstacle)
+
+  if stand.path.solids.find_where(solid => solid.block.overlaps(obstacle)) is some(at) {
+    (sweep, mover) = (stand.path.solids[at].block, stand.body.solids[at].block)
+    geometry.sweep_is_met(sweep, mover, obstacle, stand.slot.exit, roll_out)
+  }
+}
+
+pub proof fn path_meets_bike(stand: Stand, other: Stand) {
+  claim stand.path.clashes(other.body) == not stand.rolls_past_bike(other)
+
+  prove every solid in other.body.solids {
+    stand.path.hits(solid.block) == not stand.rolls_past(solid.block)
+  } by {
+    path_meets_obstacle(stand, solid.block)
+  }
+}
+
+pub proof fn path_meets_walls(stand: Stand, space: Block) {
+  claim stand.path.is_inside(space) == stand.stays_in(space)
 }
