@@ -47,6 +47,17 @@ pub fn park(room: Room, mix: [Kind], morning: Int, habit: Habit) -> Parking {
     if owner is some(rider) and mix[rider.kind].bike.is_heavy { result.racks.slots[at].lift <= 0 }
   }
 
+  // The same in the mechanics' terms: it's never in a slot that its row's pattern makes high.
+  claim every at, owner in result.owners {
+    if owner is some(rider) and mix[rider.kind].bike.is_heavy {
+      every row in room.rows {
+        if row.id == result.racks.slots[at].row {
+          not row.has_high_slot(result.racks.slots[at].index)
+        }
+      }
+    }
+  }
+
   claim result.racks.slots == room.slots()
 
   empty = Racks(room)

@@ -80,7 +80,24 @@ pub fn Row.is_raised(self, index: Int) -> Bool {
   }
 }
 
+// The pattern decides the first slot. Unless the row is flat, each slot after that is the opposite
+// of the one before it.
+pub spec fn Row.has_high_slot(self, index: Int) -> Bool {
+  claim if index >= 0 {
+    result == (@pattern is not :flat and (index % 2 == 0) == (@pattern is :high_first))
+  }
+
+  if @pattern is :flat { return false }
+  if index <= 0 { @pattern is :high_first } else { not @has_high_slot(index - 1) }
+}
+
 pub fn Row.slot(self, index: Int) -> Slot {
+  claim result.row == @id and result.index == index and result.exit == @exit
+
+  claim if index >= 0 {
+    result.lift == if @has_high_slot(index) { @lift } else { 0 }
+  }
+
   offset = index * @spacing + @spacing / 2
   (x, y) = match @exit {
     :down => (@x + offset, @y)
@@ -137,6 +154,13 @@ pub fn Room.row(self, id: RowId) -> Row? { @rows.first_where(row => row.id == id
 // Every slot that the racks advertise, row by row.
 pub fn Room.slots(self) -> List<Slot> {
   claim result.size == @rows.sum(row => row.slots)
+  claim every slot in result {
+    any row in @rows { 0 <= slot.index < row.slots and slot == row.slot(slot.index) }
+  }
+
+  claim every row in @rows {
+    every index in 0..row.slots { result.has(row.slot(index)) }
+  }
 
   var slots = List<Slot>()
   for row in @rows {
