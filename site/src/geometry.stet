@@ -58,6 +58,23 @@ pub fn Block.covers(self, other: Block) -> Bool {
   @x.covers(other.x) and @y.covers(other.y) and @z.covers(other.z)
 }
 
+// How far a block begins and ends in a direction. With these, a claim can say where something is
+// without a case for each way that it may face.
+pub spec fn Block.start_toward(self, direction: Direction) -> Int {
+  min(@x.from * direction.dx, @x.to * direction.dx)
+    + min(@y.from * direction.dy, @y.to * direction.dy)
+}
+
+pub spec fn Block.end_toward(self, direction: Direction) -> Int {
+  max(@x.from * direction.dx, @x.to * direction.dx)
+    + max(@y.from * direction.dy, @y.to * direction.dy)
+}
+
+// What the block takes up at right angles to a direction.
+pub spec fn Block.across(self, direction: Direction) -> Span {
+  if direction.dx == 0 { @x } else { @y }
+}
+
 // The smallest block that holds both.
 pub fn Block.joined(self, other: Block) -> Block {
   Block { x: @x.joined(other.x), y: @y.joined(other.y), z: @z.joined(other.z) }

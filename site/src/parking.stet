@@ -42,6 +42,8 @@ pub fn park(room: Room, mix: [Kind], morning: Int, habit: Habit) -> Parking {
     if owner is some(rider) { rider.bike == mix[rider.kind].bike }
   }
 
+  claim every rider in result.turned_away { rider.bike == mix[rider.kind].bike }
+
   // No bike of a kind that's marked heavy is in a raised slot.
   claim every at, owner in result.owners {
     if owner is some(rider) and mix[rider.kind].bike.is_heavy { result.racks.slots[at].lift <= 0 }
@@ -58,14 +60,14 @@ pub fn park(room: Room, mix: [Kind], morning: Int, habit: Habit) -> Parking {
     }
   }
 
-  claim result.racks.slots == room.slots()
+  claim result.racks.are_those_of(room)
 
   empty = Racks(room)
   owners = List<Rider?>.filled(empty.slots.size, none)
   var parking = Parking { racks: empty, owners, turned_away: [] }
   queue = mixes.riders(mix, morning)
   for done, rider in queue {
-    invariant parking.handled() == done and parking.racks.slots == room.slots()
+    invariant parking.handled() == done and parking.racks.are_those_of(room)
     invariant every kind: Int {
       every nth: Int {
         parking.mentions(kind, nth) == mixes.copies(queue[..done], kind, nth)
@@ -76,6 +78,8 @@ pub fn park(room: Room, mix: [Kind], morning: Int, habit: Habit) -> Parking {
       if owner is some(parked) { queue.has(parked) }
     }
 
+    invariant every refused in parking.turned_away { queue.has(refused) }
+
     parking.admit(rider, habit)
   }
 
@@ -83,6 +87,18 @@ pub fn park(room: Room, mix: [Kind], morning: Int, habit: Habit) -> Parking {
 }
 
 fn Parking.admit(edit self, rider: Rider, habit: Habit) {
+  claim @racks.slots == old @racks.slots
+  claim @racks.inside == old @racks.inside and @racks.fixtures == old @racks.fixtures
+  claim @handled() == (old self).handled() + 1
+  claim every kind: Int {
+    every nth: Int {
+      @mentions(kind, nth) == (old self).mentions(kind, nth) + Int(rider.is_bike(kind, nth))
+    }
+  }
+
+  claim every at, owner in @owners { owner == rider or owner == (old @owners)[at] }
+  claim @turned_away == old @turned_away or @turned_away == old @turned_away + [rider]
+
   if @find_slot(rider, habit) is some(at) and @racks.park(at, rider.bike) {
     @owners[at] = rider
   } else {

@@ -31,8 +31,22 @@ pub type Racks {
     }
   }
 
+// Whether the racks have just this room's walls, slots, pillars and steel.
+pub spec fn Racks.are_those_of(self, room: Room) -> Bool {
+  @inside == room.inside()
+    and @slots == room.slots()
+    and @fixtures.size == room.pillars.size + room.rows.size
+    and (every at, pillar in room.pillars {
+      @fixtures[at].block == pillar.block() and @fixtures[at].rack_of is none
+    })
+    and (every at, row in room.rows {
+      @fixtures[room.pillars.size + at].block == row.rack()
+        and @fixtures[room.pillars.size + at].rack_of == row.id
+    })
+}
+
 pub fn Racks.new(room: Room) -> Racks {
-  claim result.slots == room.slots()
+  claim result.are_those_of(room)
   claim every held in result.stands { held is none }
 
   slots = room.slots()

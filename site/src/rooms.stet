@@ -63,6 +63,10 @@ pub fn Row.length(self) -> Int { @slots * @spacing }
 
 // The floor that the row takes up with its bikes in it.
 pub fn Row.footprint(self) -> Block {
+  claim result.x.from == @x and result.y.from == @y
+  claim result.across(@exit).length() == @slots * @spacing
+  claim result.end_toward(@exit) - result.start_toward(@exit) == bikes.length
+
   (across, down) = if @exit.is_vertical() {
     (@length(), bikes.length)
   } else {
@@ -98,6 +102,10 @@ pub fn Row.slot(self, index: Int) -> Slot {
     result.lift == if @has_high_slot(index) { @lift } else { 0 }
   }
 
+  // It's on the edge that the bikes roll away from, in the middle of its share of the row.
+  claim result.tip() == @footprint().start_toward(@exit)
+  claim result.middle() == @footprint().across(@exit).from + index * @spacing + @spacing / 2
+
   offset = index * @spacing + @spacing / 2
   (x, y) = match @exit {
     :down => (@x + offset, @y)
@@ -111,6 +119,10 @@ pub fn Row.slot(self, index: Int) -> Slot {
 
 // The steel that holds the front wheels.
 pub fn Row.rack(self) -> Block {
+  claim result.across(@exit) == @footprint().across(@exit) and result.z == span(0, rack_height)
+  claim result.start_toward(@exit) == @footprint().start_toward(@exit)
+  claim result.end_toward(@exit) == result.start_toward(@exit) + rack_depth
+
   holder = bikes.Piece {
     part: :front_wheel,
     along: span(0, rack_depth),
@@ -121,6 +133,13 @@ pub fn Row.rack(self) -> Block {
   @slot(0).place(holder).joined(@slot(@slots - 1).place(holder))
 }
 
+// Where the slot is, measured toward its exit and at right angles to that.
+spec fn Slot.tip(self) -> Int { @x * @exit.dx + @y * @exit.dy }
+
+spec fn Slot.middle(self) -> Int {
+  if @exit.dx == 0 { @x } else { @y }
+}
+
 pub fn Slot.is_raised(self) -> Bool { @lift > 0 }
 
 // A name such as "B7".
@@ -128,6 +147,11 @@ pub fn Slot.name(self) -> Text { "{letter(@row)}{@index + 1}" }
 
 // Where a piece of a bike is in the room, when the bike stands in this slot.
 pub fn Slot.place(self, piece: bikes.Piece) -> Block {
+  claim result.start_toward(@exit) == @tip() + piece.along.from
+  claim result.end_toward(@exit) == @tip() + piece.along.to
+  claim result.across(@exit).length() == piece.width and result.z == piece.height
+  claim result.across(@exit).from == @middle() - piece.width / 2
+
   across = span(0, piece.width).moved(-piece.width / 2)
   backward = span(-piece.along.to, -piece.along.from)
   (x, y) = match @exit {

@@ -15,6 +15,9 @@ pub type Stand {
   pub readonly body: Shape,
   pub readonly path: Shape,
 }
+  // The body is all of this bike's parts, where this slot puts them.
+  claim @body.solids == @bike.pieces(lift: @slot.lift)
+    .map(piece => Solid { part: piece.part, block: @slot.place(piece) })
   claim @path.solids.size == @body.solids.size
   claim every at, solid in @body.solids {
     @path.solids[at].block.holds_after(solid.block, @slot.exit, 0)
