@@ -59,6 +59,7 @@ pub fn Part.is_load(self) -> Bool {
 // The space that one part takes up. `along` is measured back from the tip of the front wheel, and
 // the part is `width` across, with the frame in its middle.
 pub data Piece { part: Part, along: Span, width: Int, height: Span }
+  where 0 <= along.from and along.to <= length and 0 < width <= max_bar_width
 
 fn piece(part: Part, along: Span, width: Int, height: Span) -> Piece {
   Piece { part, along, width, height }
@@ -66,6 +67,9 @@ fn piece(part: Part, along: Span, width: Int, height: Span) -> Piece {
 
 // The bike's parts while its front wheel stands `lift` above the floor.
 pub fn Bike.pieces(self, lift: Int = 0) -> List<Piece> {
+  require 0 <= lift <= length
+  claim never panics
+
   var pieces: List<Piece> = [
     piece(:front_wheel, span(0, 700), 50, span(0, 700)),
     piece(:rear_wheel, span(1100, length), 50, span(0, 700)),

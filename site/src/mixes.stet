@@ -11,6 +11,7 @@ pub const whims = 1_000_000
 
 pub type KindId = Int where 0 <= it < max_kinds
 pub type Count = Int where 0 <= it <= max_count
+pub type Whim = Int where 0 <= it < whims
 pub type Name = Text where not it.is_blank() and it.char_count() <= max_name
 
 // Some number of bikes that are all alike. The id also picks their colour.
@@ -22,7 +23,7 @@ pub type Mix = List<Kind>
 
 // One bike of the mix, which is number `nth` of the kind at position `kind`. `whim` says how far
 // along the racks its rider starts to look.
-pub data Rider { kind: Size, nth: Int, bike: Bike, arrival: Int, whim: Int }
+pub data Rider { kind: Size, nth: Int, bike: Bike, arrival: Int, whim: Whim }
 
 pub fn Rider.is_bike(self, kind: Int, nth: Int) -> Bool { @kind == kind and @nth == nth }
 

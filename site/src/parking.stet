@@ -31,6 +31,9 @@ spec fn Parking.handled(self) -> Int {
 }
 
 pub fn park(room: Room, mix: [Kind], morning: Int, habit: Habit) -> Parking {
+  claim never panics
+  claim terminates
+
   // Every bike in the mix is in exactly one slot or is turned away, and there are no other bikes.
   claim every at, kind in mix {
     every nth in 0..kind.count { result.mentions(at, nth) == 1 }
@@ -123,6 +126,7 @@ fn Parking.find_slot(self, rider: Rider, habit: Habit) -> Size? {
 }
 
 fn Parking.first_that_takes(self, bike: Bike, from: Size, to: Size) -> Size? {
+  require to <= @racks.slots.size
   claim if result is some(at) {
     @racks.can_park(at, bike)
   } else {

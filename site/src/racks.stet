@@ -14,7 +14,7 @@ pub type Racks {
   pub readonly slots: List<Slot>,
   pub readonly stands: List<Stand?>,
 }
-  claim @stands.size == @slots.size
+  claim @stands.size == @slots.size <= rooms.max_rows * rooms.max_slots
   claim every at, held in @stands {
     if held is some(stand) {
       stand.slot == @slots[at] and has_room(stand, @inside, @fixtures)
@@ -85,6 +85,8 @@ pub spec fn Racks.leaves_room_for(self, stand: Stand) -> Bool {
 
 // Whether a bike may be added like this, at position `at` in the slots.
 fn Racks.accepts(self, at: Size, stand: Stand) -> Bool {
+  require at < @slots.size
+
   // Nothing but these stops a bike, so no place is given up without a reason.
   claim result
     == (not (stand.bike.is_heavy and stand.slot.lift > 0)
@@ -139,6 +141,9 @@ fn gets_along_with_all(stand: Stand, others: [Stand?]) -> Bool {
 
 // Whether the slot is free, and would take this bike.
 pub fn Racks.can_park(self, at: Size, bike: Bike) -> Bool {
+  require at < @slots.size
+  claim never panics
+
   @stands[at] is none and @accepts(at, Stand(bike, @slots[at]))
 }
 
@@ -187,6 +192,6 @@ pub proof fn every_bike_rolls_out(racks: Racks, at: Size, stand: Stand) {
 
 pub spec fn Racks.is_full_for(self, bike: Bike) -> Bool {
   every at, slot in @slots {
-    if @stands[at] is none and Stand(bike, slot) returns stand { not @accepts(at, stand) }
+    if @stands[at] is none { not @accepts(at, Stand(bike, slot)) }
   }
 }

@@ -22,6 +22,9 @@ pub type Position = Int where 0 <= it <= max_side
 pub type SlotCount = Int where 1 <= it <= max_slots
 pub type Spacing = Int where min_spacing <= it <= max_spacing
 pub type Lift = Int where min_lift <= it <= max_lift
+pub type SlotIndex = Int where 0 <= it < max_slots
+pub type SlotLift = Int where 0 <= it <= max_lift
+pub type SlotPosition = Int where 0 <= it <= max_side + max_slots * max_spacing
 pub type RowId = Int where 0 <= it < max_rows
 
 pub table Pattern | label: Str {
@@ -47,7 +50,14 @@ pub data Pillar { x: Position, y: Position }
 
 // A place for one bike. `x` and `y` are where the tip of its front wheel goes, and `lift` is how
 // far that wheel is held above the floor. `index` counts from the left or the top of the row.
-pub data Slot { row: RowId, index: Int, x: Int, y: Int, exit: Direction, lift: Int }
+pub data Slot {
+  row: RowId,
+  index: SlotIndex,
+  x: SlotPosition,
+  y: SlotPosition,
+  exit: Direction,
+  lift: SlotLift,
+}
 
 // allow(slow-guard): a room has at most 16 rows.
 pub type Rows = List<Row>
@@ -95,12 +105,10 @@ pub spec fn Row.has_high_slot(self, index: Int) -> Bool {
   if index <= 0 { @pattern is :high_first } else { not @has_high_slot(index - 1) }
 }
 
-pub fn Row.slot(self, index: Int) -> Slot {
+pub fn Row.slot(self, index: SlotIndex) -> Slot {
   claim result.row == @id and result.index == index and result.exit == @exit
 
-  claim if index >= 0 {
-    result.lift == if @has_high_slot(index) { @lift } else { 0 }
-  }
+  claim result.lift == if @has_high_slot(index) { @lift } else { 0 }
 
   // It's on the edge that the bikes roll away from, in the middle of its share of the row.
   claim result.tip() == @footprint().start_toward(@exit)
@@ -147,6 +155,7 @@ pub fn Slot.name(self) -> Text { "{letter(@row)}{@index + 1}" }
 
 // Where a piece of a bike is in the room, when the bike stands in this slot.
 pub fn Slot.place(self, piece: bikes.Piece) -> Block {
+  claim never panics
   claim result.start_toward(@exit) == @tip() + piece.along.from
   claim result.end_toward(@exit) == @tip() + piece.along.to
   claim result.across(@exit).length() == piece.width and result.z == piece.height
@@ -165,11 +174,16 @@ pub fn Slot.place(self, piece: bikes.Piece) -> Block {
 }
 
 pub fn Pillar.block(self) -> Block {
+  claim result.x.from == @x and result.y.from == @y and result.z == span(0, ceiling)
+  claim result.x.length() == pillar_side and result.y.length() == pillar_side
+
   Block { x: span(@x, @x + pillar_side), y: span(@y, @y + pillar_side), z: span(0, ceiling) }
 }
 
 // The space between the walls.
 pub fn Room.inside(self) -> Block {
+  claim result.x == span(0, @width) and result.y == span(0, @depth)
+
   Block { x: span(0, @width), y: span(0, @depth), z: span(0, ceiling) }
 }
 
@@ -177,7 +191,12 @@ pub fn Room.row(self, id: RowId) -> Row? { @rows.first_where(row => row.id == id
 
 // Every slot that the racks advertise, row by row.
 pub fn Room.slots(self) -> List<Slot> {
+  claim never panics
   claim result.size == @rows.sum(row => row.slots)
+  claim result.size <= max_rows * max_slots by {
+    pigeonhole_in_range(@rows, row => row.id, 0, max_rows)
+  }
+
   claim every slot in result {
     any row in @rows { 0 <= slot.index < row.slots and slot == row.slot(slot.index) }
   }

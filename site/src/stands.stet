@@ -34,6 +34,7 @@ fn solids_of(bike: Bike, slot: Slot) -> List<Solid> {
 
 pub fn Stand.new(bike: Bike, slot: Slot) -> Stand {
   claim result.bike == bike and result.slot == slot
+  claim never panics
 
   body = Shape(solids_of(bike, slot))
   Stand { bike, slot, path: body.swept(slot.exit, roll_out), body }
