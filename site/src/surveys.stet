@@ -3,6 +3,7 @@ import ./bikes
 import ./losses { Cause, Loss }
 import ./mixes { Rider }
 import ./parking { Parking }
+import ./racks { Racks }
 import ./rooms { RowId, Slot }
 import ./stands { Stand }
 
@@ -27,8 +28,54 @@ pub fn survey(parking: Parking) -> List<Place> {
     place.slot == parking.racks.slots[at] and place.rider() == parking.owners[at]
   }
 
+  // An empty slot is free if a plain bike fits there, beside the parked bikes and a plain bike in
+  // each free slot before it. Otherwise it's lost.
+  claim every at, place in result {
+    if parking.owners[at] is none {
+      (place.outcome is :spare) == takes_plain_bike(parking.racks, result[..at], place.slot)
+    }
+  }
+
+  // What the mechanics rely on: the free slots can all be used at once, with nobody trapped.
+  claim every at, place in result {
+    if place.outcome is :spare {
+      parking.racks.leaves_room_for(Stand(bikes.plain, place.slot))
+        and every other_at, other in result {
+          if other_at != at and other.outcome is :spare { can_both_be_used(place.slot, other.slot) }
+        }
+    }
+  }
+
+  claim never panics
+  claim terminates
+
   var filled = parking.racks, places = List<Place>()
   for at, slot in parking.racks.slots {
+    invariant filled.slots == parking.racks.slots
+      and filled.inside == parking.racks.inside
+      and filled.fixtures == parking.racks.fixtures
+    invariant places.size == at
+    invariant every done, place in places {
+      place.slot == parking.racks.slots[done] and place.rider() == parking.owners[done]
+    }
+
+    invariant every other, held in filled.stands {
+      held
+        == if other < at and places[other].outcome is :spare {
+          some(Stand(bikes.plain, filled.slots[other]))
+        } else {
+          parking.racks.stands[other]
+        }
+    }
+
+    invariant every done, place in places {
+      if parking.owners[done] is none {
+        (place.outcome is :spare) == takes_plain_bike(parking.racks, places[..done], place.slot)
+      }
+    }
+
+    prove filled.leaves_room_for(Stand(bikes.plain, slot))
+      == takes_plain_bike(parking.racks, places, slot)
     outcome = if parking.owners[at] is some(rider) {
       Outcome.parked(rider)
     } else if filled.park(at, bikes.plain) {
@@ -43,6 +90,18 @@ pub fn survey(parking: Parking) -> List<Place> {
   }
 
   places
+}
+
+spec fn takes_plain_bike(racks: Racks, earlier: [Place], slot: Slot) -> Bool {
+  racks.leaves_room_for(Stand(bikes.plain, slot)) and every place in earlier {
+    if place.outcome is :spare { can_both_be_used(place.slot, slot) }
+  }
+}
+
+// Whether a plain bike in each of two slots could roll out past the other.
+spec fn can_both_be_used(first: Slot, second: Slot) -> Bool {
+  (a, b) = (Stand(bikes.plain, first), Stand(bikes.plain, second))
+  a.rolls_past_bike(b) and b.rolls_past_bike(a)
 }
 
 // `causes` has one entry for each slot that's lost.
