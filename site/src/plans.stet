@@ -13,7 +13,11 @@ pub type Morning = Int where 1 <= it <= last_morning
 pub data Plan { room: Room, mix: Mix, morning: Morning = 1, habit: Habit = :anywhere }
 pub Plan is Json
 
-pub fn Plan.park(self) -> Parking { parking.park(@room, @mix, @morning, @habit) }
+pub fn Plan.park(self) -> Parking {
+  claim result.racks.are_those_of(@room)
+
+  parking.park(@room, @mix, @morning, @habit)
+}
 
 pub fn Plan.next_morning(edit self) { @morning = @morning % last_morning + 1 }
 

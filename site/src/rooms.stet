@@ -197,6 +197,7 @@ pub fn Room.slots(self) -> List<Slot> {
     pigeonhole_in_range(@rows, row => row.id, 0, max_rows)
   }
 
+  claim every row in @rows { result.count(slot => slot.row == row.id) == row.slots }
   claim every slot in result {
     any row in @rows { 0 <= slot.index < row.slots and slot == row.slot(slot.index) }
   }
@@ -206,8 +207,21 @@ pub fn Room.slots(self) -> List<Slot> {
   }
 
   var slots = List<Slot>()
-  for row in @rows {
-    slots.append(List.filled_by(row.slots, index => row.slot(index)))
+  for at, row in @rows {
+    invariant every done in @rows[..at] {
+      every index in 0..done.slots { slots.has(done.slot(index)) }
+    }
+
+    invariant every other_at, other in @rows {
+      slots.count(slot => slot.row == other.id) == if other_at < at { other.slots } else { 0 }
+    }
+
+    added = List.filled_by(row.slots, index => row.slot(index))
+    prove every id: RowId {
+      added.count(slot => slot.row == id) == if id == row.id { row.slots } else { 0 }
+    }
+
+    slots.append(added)
   }
 
   slots

@@ -4,7 +4,7 @@ import ./losses { Cause, Loss }
 import ./mixes { Rider }
 import ./parking { Parking }
 import ./racks { Racks }
-import ./rooms { RowId, Slot }
+import ./rooms { Room, Row, RowId, Slot }
 import ./stands { Stand }
 
 // A spare slot is empty, and would still take a plain bike.
@@ -24,6 +24,7 @@ pub fn Place.loss(self) -> Loss? {
 // left there, so that two slots which can't both be used are only counted once.
 pub fn survey(parking: Parking) -> List<Place> {
   claim result.size == parking.owners.size
+  claim result.map(place => place.slot) == parking.racks.slots
   claim every at, place in result {
     place.slot == parking.racks.slots[at] and place.rider() == parking.owners[at]
   }
@@ -106,17 +107,23 @@ spec fn can_both_be_used(first: Slot, second: Slot) -> Bool {
 
 // `causes` has one entry for each slot that's lost.
 pub type Tally {
-  pub readonly advertised: Int = 0,
-  pub readonly parked: Int = 0,
-  pub readonly spare: Int = 0,
+  pub readonly advertised: Size = 0,
+  pub readonly parked: Size = 0,
+  pub readonly spare: Size = 0,
   causes: List<Cause> = [],
 }
   claim @advertised == @parked + @spare + @causes.size
 
 pub fn tally(places: [Place]) -> Tally {
+  claim never panics
   claim result.advertised == places.size
   claim result.parked == places.count(place => place.outcome is :parked(_))
   claim result.spare == places.count(place => place.outcome is :spare)
+  claim result.lost() == places.count(place => place.outcome is :lost(_))
+  claim result.usable() == places.count(place => place.outcome is not :lost(_))
+  claim every cause: Cause {
+    result.lost_to(cause) == places.count(place => place.loss()?.cause == cause)
+  }
 
   var parked = 0, spare = 0, causes = List<Cause>()
   for place in places {
@@ -131,22 +138,79 @@ pub fn tally(places: [Place]) -> Tally {
 }
 
 pub fn tally_row(places: [Place], row: RowId) -> Tally {
+  claim never panics
+  claim result.advertised == places.count(place => place.slot.row == row)
+  claim result.parked
+    == places.count(place => place.slot.row == row and place.outcome is :parked(_))
+  claim result.spare == places.count(place => place.slot.row == row and place.outcome is :spare)
+  claim result.lost() == places.count(place => place.slot.row == row and place.outcome is :lost(_))
+  claim result.usable()
+    == places.count(place => place.slot.row == row and place.outcome is not :lost(_))
+
   tally(places.filter(place => place.slot.row == row))
+}
+
+// Each row advertises as many places as it has slots, and the rows' figures add up to the room's.
+pub proof fn rows_add_up(room: Room, places: [Place]) {
+  require places.map(place => place.slot) == room.slots()
+  claim every row in room.rows { tally_row(places, row.id).advertised == row.slots }
+  claim room.rows.sum(row => tally_row(places, row.id).advertised) == tally(places).advertised
+  claim room.rows.sum(row => tally_row(places, row.id).parked) == tally(places).parked
+  claim room.rows.sum(row => tally_row(places, row.id).usable()) == tally(places).usable()
+  claim room.rows.sum(row => tally_row(places, row.id).lost()) == tally(places).lost()
+
+  counted_by_row(room.rows, places, place => true)
+  counted_by_row(room.rows, places, place => place.outcome is :parked(_))
+  counted_by_row(room.rows, places, place => place.outcome is not :lost(_))
+  counted_by_row(room.rows, places, place => place.outcome is :lost(_))
+}
+
+proof fn counted_by_row(rows: [Row], places: [Place], is_counted: fn(Place) -> Bool) {
+  require every place in places { rows.count(row => row.id == place.slot.row) == 1 }
+  claim rows.sum(row => places.count(place => place.slot.row == row.id and is_counted(place)))
+    == places.count(is_counted)
+
+  sum_by_rows_or_columns(
+    rows,
+    places,
+    (row, place) => Int(place.slot.row == row.id and is_counted(place)),
+    row => places.count(place => place.slot.row == row.id and is_counted(place)),
+    place => Int(is_counted(place)),
+  )
 }
 
 pub fn Tally.usable(self) -> Int { @parked + @spare }
 
 pub fn Tally.lost(self) -> Int { @causes.size }
 
+spec fn Tally.lost_to(self, cause: Cause) -> Int { @causes.count(other => other == cause) }
+
 // The causes that cost any places, each with how many, and the worst first.
 pub fn Tally.losses(self) -> List<(Cause, Int)> {
-  Cause.all
-    .map(cause => (cause, @causes.count(other => other == cause)))
-    .filter(((_, count)) => count > 0)
-    .sorted_by(((_, count)) => -count)
+  claim every entry in result { entry.1 == @lost_to(entry.0) and entry.1 > 0 }
+  claim result.sum(entry => entry.1) == @lost()
+
+  counts = Cause.all.map(cause => (cause, @causes.count(other => other == cause)))
+  prove counts.sum(entry => entry.1) == @lost() by { counted_by_cause(@causes) }
+  costly = counts.filter(((_, count)) => count > 0)
+  prove costly.sum(entry => entry.1) == @lost() by {
+    filter_sum(counts, entry => entry.1 > 0, entry => entry.1)
+  }
+
+  costly.sorted_by(((_, count)) => -count)
+}
+
+proof fn counted_by_cause(causes: [Cause]) {
+  claim Cause.all.sum(cause => causes.count(other => other == cause)) == causes.size
 }
 
 // The usable share of the advertised places, rounded down so that 100 means all of them.
 pub fn Tally.percent(self) -> Int {
+  claim if @advertised > 0 {
+    result * @advertised <= @usable() * 100 < (result + 1) * @advertised
+  }
+
+  claim (result == 100) == (@advertised > 0 and @lost() == 0)
+
   if @advertised == 0 { 0 } else { @usable() * 100 / @advertised }
 }
