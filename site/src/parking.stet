@@ -144,7 +144,28 @@ pub type Refusal = full | too_heavy | no_fit
 
 // Why the racks couldn't take a bike that was turned away.
 pub fn Parking.refusal(self, bike: Bike) -> Refusal {
+  claim never panics
+  claim (result is :full) == every held in @racks.stands { held is not none }
+
+  // Weight is only given as the reason if it is one: the bike is heavy, and fits an empty high
+  // slot.
+  claim if @racks.is_full_for(bike) {
+    (result is :too_heavy)
+      == (bike.is_heavy
+        and any at, slot in @racks.slots { slot.lift > 0 and @racks.has_space_at(at, bike) })
+  }
+
+  claim if result is :no_fit {
+    every at in 0..@racks.slots.size { not @racks.has_space_at(at, bike) }
+  }
+
   if @owners.all(owner => owner is not none) { return :full }
   light = Bike { ..bike, is_heavy: false }
+  prove every at in 0..@racks.slots.size {
+    @racks.can_park(at, light) == @racks.has_space_at(at, bike)
+  } by {
+    racks.weight_takes_no_space(@racks, at, bike)
+  }
+
   if @first_that_takes(light, 0, @owners.size) is none { :no_fit } else { :too_heavy }
 }

@@ -143,6 +143,7 @@ fn gets_along_with_all(stand: Stand, others: [Stand?]) -> Bool {
 pub fn Racks.can_park(self, at: Size, bike: Bike) -> Bool {
   require at < @slots.size
   claim never panics
+  claim result == (@has_space_at(at, bike) and not (bike.is_heavy and @slots[at].lift > 0))
 
   @stands[at] is none and @accepts(at, Stand(bike, @slots[at]))
 }
@@ -194,4 +195,19 @@ pub spec fn Racks.is_full_for(self, bike: Bike) -> Bool {
   every at, slot in @slots {
     if @stands[at] is none { not @accepts(at, Stand(bike, slot)) }
   }
+}
+
+// Whether the slot is empty and has room for the bike, whatever that weighs.
+pub spec fn Racks.has_space_at(self, at: Int, bike: Bike) -> Bool {
+  @stands[at] is none and @leaves_room_for(Stand(bike, @slots[at]))
+}
+
+pub proof fn weight_takes_no_space(racks: Racks, at: Size, bike: Bike) {
+  require at < racks.slots.size
+  claim racks.can_park(at, Bike { ..bike, is_heavy: false }) == racks.has_space_at(at, bike)
+
+  spec light = Bike { ..bike, is_heavy: false }
+  spec slot = racks.slots[at]
+  prove light.pieces(lift: slot.lift) == bike.pieces(lift: slot.lift)
+  prove Stand(light, slot).body.solids == Stand(bike, slot).body.solids
 }
