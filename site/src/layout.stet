@@ -25,6 +25,18 @@ pub fn furthest(room: Room, block: Block) -> (Int, Int) {
 // The row, moved as near to a point as the walls allow, and shortened if it's too long for them.
 fn row_near(room: Room, row: Row, x: Int, y: Int) -> Row {
   claim room.inside().covers(result.footprint())
+  claim result == Row { ..row, x: result.x, y: result.y, slots: result.slots }
+
+  // It keeps its slots unless one more would be too many, and only a wall stops it short.
+  spec wall_to_wall = room.inside().across(row.exit).length()
+  claim result.slots == row.slots
+    or result.slots < row.slots and result.length() + row.spacing > wall_to_wall
+  claim result.x == x
+    or (x < 0 and result.x == 0)
+    or (x > result.x and result.footprint().x.to == room.width)
+  claim result.y == y
+    or (y < 0 and result.y == 0)
+    or (y > result.y and result.footprint().y.to == room.depth)
 
   short = Row { ..row, slots: min(row.slots, most_slots(room, row)) }
   (most_x, most_y) = furthest(room, short.footprint())
@@ -40,6 +52,8 @@ fn pillar_near(room: Room, x: Int, y: Int) -> Pillar {
 
 // Does nothing if there's no such row.
 pub fn change_row(edit room: Room, id: RowId, make_change: fn(edit Row)) {
+  claim if (old room).holds_everything() { room.holds_everything() }
+
   at = room.rows.find_where(row => row.id == id) else return
   var row = copy room.rows[at]
   make_change(edit row)
@@ -47,6 +61,8 @@ pub fn change_row(edit room: Room, id: RowId, make_change: fn(edit Row)) {
 }
 
 pub fn shift(edit room: Room, item: Item, dx: Int, dy: Int) {
+  claim if (old room).holds_everything() { room.holds_everything() }
+
   match item {
     :row(id) => if room.rows.find_where(row => row.id == id) is some(at) {
       row = room.rows[at]
@@ -59,6 +75,8 @@ pub fn shift(edit room: Room, item: Item, dx: Int, dy: Int) {
 }
 
 pub fn remove(edit room: Room, item: Item) {
+  claim if (old room).holds_everything() { room.holds_everything() }
+
   match item {
     :row(id) => room.rows.retain(row => row.id != id)
     :pillar(at) => if at < room.pillars.size { _ = room.pillars.remove(at) }
@@ -66,6 +84,18 @@ pub fn remove(edit room: Room, item: Item) {
 }
 
 pub fn resize(edit room: Room, width: Side, depth: Side) {
+  claim room.holds_everything() and room.width == width and room.depth == depth
+  claim room.rows.size == old room.rows.size and room.pillars.size == old room.pillars.size
+
+  // Only what would be outside the new walls is touched.
+  claim every at, row in old room.rows {
+    if room.inside().covers(row.footprint()) { room.rows[at] == row }
+  }
+
+  claim every at, pillar in old room.pillars {
+    if room.inside().covers(pillar.block()) { room.pillars[at] == pillar }
+  }
+
   walls = Room { width, depth }
   room = Room {
     ..walls,
@@ -77,6 +107,8 @@ pub fn resize(edit room: Room, width: Side, depth: Side) {
 // Adds a row like `model` on free floor. If there's no space it tries a short one, and then puts
 // that in the middle of the room. Returns none if the room has all the rows that it can.
 pub fn add_row(edit room: Room, model: Row) -> RowId? {
+  claim if (old room).holds_everything() { room.holds_everything() }
+
   id = try List.filled_by(rooms.max_rows, it => it).first_where(it => room.row(it) is none)
   long = row_near(room, Row { ..model, id }, 0, 0)
   short = Row { ..long, slots: min(long.slots, short_row_slots) }
@@ -91,6 +123,8 @@ pub fn add_row(edit room: Room, model: Row) -> RowId? {
 }
 
 fn on_free_floor(room: Room, model: Row) -> Row? {
+  claim if result is some(row) { room.inside().covers(row.footprint()) and row.id == model.id }
+
   for y in 0..room.depth by search_step {
     // The gap at the left wall is for the first bike's handlebars.
     for x in 2 * search_step..room.width by search_step {
@@ -127,6 +161,8 @@ pub fn is_clear(room: Room, row: Row) -> Bool {
 
 // New pillars start side by side in the middle, so that they don't hide each other.
 pub fn add_pillar(edit room: Room) {
+  claim if (old room).holds_everything() { room.holds_everything() }
+
   if room.pillars.size == rooms.max_pillars { return }
   (across, down) = (room.pillars.size % 6, room.pillars.size / 6)
   room.pillars.push(

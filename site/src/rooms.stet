@@ -187,6 +187,12 @@ pub fn Room.inside(self) -> Block {
   Block { x: span(0, @width), y: span(0, @depth), z: span(0, ceiling) }
 }
 
+// Whether every row and every pillar is between the walls.
+pub fn Room.holds_everything(self) -> Bool {
+  @rows.all(row => @inside().covers(row.footprint()))
+    and @pillars.all(pillar => @inside().covers(pillar.block()))
+}
+
 pub fn Room.row(self, id: RowId) -> Row? { @rows.first_where(row => row.id == id) }
 
 // Every slot that the racks advertise, row by row.

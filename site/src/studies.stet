@@ -17,6 +17,8 @@ pub data Trial { design: Design, advertised: Int, usable: Int, parked: Int }
 
 // Gives every row the design, with as many slots as fit in the length that the row has now.
 pub fn refit(edit room: Room, design: Design) {
+  claim if (old room).holds_everything() { room.holds_everything() }
+
   for id in room.rows.map(row => row.id) {
     layout.change_row(edit room, id, row => {
       row.slots = (row.length() / design.spacing).clamp(1, rooms.max_slots)
