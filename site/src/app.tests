@@ -50,6 +50,15 @@ test "a damaged save gives the example, and says so" {
   expect tab.has_text(role(:alert), "couldn't be read") and figures(tab).starts_with("130 ")
 }
 
+test "a saved row that's outside the room is moved in, and Undo can't take it back out" {
+  tab = open_plan(small_plan([], rows: [Row { id: 0, x: 30_000, y: 30_000, slots: 60 }]))
+  fields = ["Slots", "From the left wall", "From the top wall"]
+  expect fields.map(field => tab.value(field)) == ["21", "0.125", "4.2"]
+  enter(tab, "Slots", "4")
+  tab.click("Undo")
+  expect fields.map(field => tab.value(field)) == ["21", "0.125", "4.2"]
+}
+
 fn largest_plan() -> Plan {
   rows = List.filled_by(16, id => {
     exit = if id % 2 == 0 { Direction.down } else { :up }

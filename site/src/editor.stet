@@ -18,16 +18,15 @@ pub live parking = @plan.park()
 pub live places = surveys.survey(@parking)
 pub live total = surveys.tally(@places)
 
+// Opening a plan and changing one are both proved to keep this. Saving and Undo are what's tested.
+tested claim @plan.room.holds_everything()
+
 pub live can_undo = @history.can_undo()
 pub live can_redo = @history.can_redo()
 pub live is_unreadable = @store.is_unreadable
 
 // Each preview starts again from the saved plan, so a gesture that comes back loses nothing.
-pub fn preview(make_change: fn(edit Plan)) {
-  var changed = @store.value
-  make_change(edit changed)
-  @draft = changed
-}
+pub fn preview(make_change: fn(edit Plan)) { @draft = @store.value.changed(make_change) }
 
 pub fn drop_preview() { @draft = none }
 

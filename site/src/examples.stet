@@ -55,3 +55,5 @@ pub const all: List<(Text, Plan)> = [
   ("Old shed with flat racks", old_shed),
   ("Empty room", empty_room),
 ]
+
+expect all.all(((_, plan)) => plan.room.holds_everything())

@@ -1,3 +1,5 @@
+import ./studies
+
 const row = Row { id: 0, x: 400, y: 0, slots: 10, spacing: 400 }
 
 fn room_with(rows: List<Row>, depth: Int = 6000) -> Room { Room { width: 6000, depth, rows } }
@@ -59,4 +61,45 @@ test "changing something that has gone does nothing" {
 
   change_row(edit room, 7, it => it.slots = 1)
   expect room == room_with([row])
+}
+
+type Distance = Int where -50_000 <= it <= 50_000
+type SmallSide = Int where 4000 <= it <= 9000
+type Few = Int where 0 <= it <= 2
+
+type Edit =
+  | new_row(Row)
+  | replace_row(Few, Row)
+  | move_row(Few, Distance, Distance)
+  | remove_row(Few)
+  | new_pillar
+  | move_pillar(Few, Distance, Distance)
+  | walls(SmallSide, SmallSide)
+  | refit(studies.Design)
+
+type Edits = List<Edit> where it.size <= 12
+
+// The proofs say nothing about an edit that panics, and they measure rows with the code's helpers.
+test "any run of edits goes through, and leaves every row between the walls" (edits: Edits) {
+  var room = room_with([row])
+  for step in edits {
+    match step {
+      :new_row(model) => _ = add_row(edit room, model)
+      :replace_row(id, other) => change_row(edit room, id, it => it = Row { ..other, id })
+      :move_row(id, dx, dy) => shift(edit room, :row(id), dx, dy)
+      :remove_row(id) => remove(edit room, :row(id))
+      :new_pillar => add_pillar(edit room)
+      :move_pillar(at, dx, dy) => shift(edit room, :pillar(at), dx, dy)
+      :walls(width, depth) => resize(edit room, width, depth)
+      :refit(design) => studies.refit(edit room, design)
+    }
+
+    for it in room.rows {
+      long = it.slots * it.spacing
+      (across, down) = if it.exit is :up | :down { (long, 1800) } else { (1800, long) }
+      expect it.x + across <= room.width and it.y + down <= room.depth
+    }
+
+    expect room.pillars.all(it => it.x + 400 <= room.width and it.y + 400 <= room.depth)
+  }
 }

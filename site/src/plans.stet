@@ -21,10 +21,29 @@ pub fn Plan.park(self) -> Parking {
 
 pub fn Plan.next_morning(edit self) { @morning = @morning % last_morning + 1 }
 
+// The page makes all of its changes through this, so the claim covers each one, even one that's
+// added later.
+pub fn Plan.changed(self, make_change: fn(edit Plan)) -> Plan {
+  claim if @room.holds_everything() { result.room.holds_everything() }
+
+  var plan = self
+  make_change(edit plan)
+  plan
+}
+
 // A plan may have been edited by hand, so anything that's outside its walls is moved in.
 pub fn read(text: Str) -> Plan? {
-  var plan = try json.try_decode<Plan>(text)
-  (width, depth) = (plan.room.width, plan.room.depth)
-  layout.resize(edit plan.room, width, depth)
+  claim if result is some(opened) { opened.room.holds_everything() }
+  claim (result is none) == (json.try_decode<Plan>(text) is none)
+
+  json.try_decode<Plan>(text)?.moved_in()
+}
+
+pub fn Plan.moved_in(self) -> Plan {
+  claim result.room.holds_everything() and result == Plan { ..self, room: result.room }
+  claim if @room.holds_everything() { result == self }
+
+  var plan = self
+  layout.resize(edit plan.room, @room.width, @room.depth)
   plan
 }
