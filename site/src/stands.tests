@@ -1,4 +1,6 @@
+import ./geometry { Direction }
 import ./rooms { Pattern, Row }
+import ./slow_model { Cuboid, Spot }
 
 fn stand_in(index: Int, bike: Bike, spacing: Int, pattern: Pattern) -> Stand {
   Stand(bike, Row { id: 0, x: 0, y: 0, spacing, pattern }.slot(index))
@@ -47,4 +49,23 @@ test "a raised crate catches on the next bike's handlebars, and a low one doesn'
 
   (low_crate, raised) = pair(crate, bikes.plain, 375, :low_first)
   expect low_crate.gets_along_with(raised)
+}
+
+fn cuboid(block: Block) -> Cuboid {
+  Block { x, y, z } = block
+  Cuboid { left: x.from, right: x.to, top: y.from, bottom: y.to, low: z.from, high: z.to }
+}
+
+test "the rack and each bike's parts are where the slow model has them, whichever way they face" (
+  any_row: Row,
+  bike: Bike,
+) {
+  for exit in Direction.all {
+    row = Row { ..any_row, exit }
+    expect cuboid(row.rack()) == slow_model.rack(row)
+    for index in 0..row.slots {
+      expect Stand(bike, row.slot(index)).body.solids.map(solid => cuboid(solid.block))
+        == slow_model.parts(Spot { row, index }, bike)
+    }
+  }
 }

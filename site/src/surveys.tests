@@ -1,8 +1,9 @@
 import ./bikes { Bike }
-import ./geometry { Block, Direction }
+import ./geometry { Direction }
 import ./mixes { Kind }
 import ./parking { Habit }
 import ./rooms { Lift, Pattern, Pillar, Room, Row, Spacing }
+import ./slow_model { Spot, all_roll_out }
 
 fn tally_of(pattern: Pattern, count: Int, bike: Bike) -> Tally {
   room = Room { width: 9000, depth: 4000, rows: [Row { id: 0, x: 500, y: 0, slots: 6, pattern }] }
@@ -51,37 +52,6 @@ fn room_of(sketches: [RowSketch], pillar: (Step, Step)) -> Room {
   }
 }
 
-fn meet(a: Block, b: Block) -> Bool {
-  [(a.x, b.x), (a.y, b.y), (a.z, b.z)].all(((p, q)) => max(p.from, q.from) < min(p.to, q.to))
-}
-
-fn blocks_of(slot: Slot, bike: Bike) -> List<Block> {
-  bike.pieces(lift: slot.lift).map(piece => slot.place(piece))
-}
-
-// Moves the bike out in steps that are shorter than any of its parts.
-fn rolls_out(room: Room, slot: Slot, bike: Bike, others: [Block]) -> Bool {
-  fixed = room.pillars.map(it => it.block())
-    + room.rows.filter(row => row.id != slot.row).map(row => row.rack())
-
-  for block in blocks_of(slot, bike) {
-    for distance in 0..=1800 by 50 {
-      moved = block.moved(slot.exit, distance)
-      if min(moved.x.from, moved.y.from) < 0 or max(moved.x.to, moved.y.to) > 7000 { return false }
-      if fixed.any(it => meet(it, moved)) or others.any(it => meet(it, moved)) { return false }
-    }
-  }
-
-  true
-}
-
-fn all_roll_out(room: Room, standing: [(Slot, Bike)]) -> Bool {
-  standing.all(((slot, bike)) => {
-    others = standing.filter(it => it.0 != slot).flat_map(it => blocks_of(it.0, it.1))
-    rolls_out(room, slot, bike, others)
-  })
-}
-
 test "usable slots can all be used at once, and no lost slot can be added to them" (
   first: RowSketch,
   second: RowSketch,
@@ -97,12 +67,17 @@ test "usable slots can all be used at once, and no lost slot can be added to the
     Kind { id: 1, name: "B", count: 2, bike: odd.1 },
   ]
   places = survey(parking.park(room, mix, morning, habit))
-  standing = places
-    .filter(place => place.loss() is none)
-    .map(place => (place.slot, place.rider()?.bike else bikes.plain))
+  var standing = List<(Spot, Bike)>(), lost = List<Spot>()
+  for at, spot in slow_model.spots(room) {
+    match places[at].outcome {
+      :parked(rider) => standing.push((spot, rider.bike))
+      :spare => standing.push((spot, bikes.plain))
+      :lost(_) => lost.push(spot)
+    }
+  }
 
   expect all_roll_out(room, standing)
-  for place in places.filter(it => it.loss() is not none) {
-    expect not all_roll_out(room, standing + [(place.slot, bikes.plain)])
+  for spot in lost {
+    expect not all_roll_out(room, standing + [(spot, bikes.plain)])
   }
 }
