@@ -1,6 +1,8 @@
 // A slow, plain model of a room, written from README.md. It takes the sizes of a level bike's parts
 // from the program, and works out everything else for itself, so don't have it call more than that.
 import ./bikes { Bike }
+import ./mixes { Rider }
+import ./parking { Habit, Refusal }
 import ./rooms { Room, Row }
 
 pub data Cuboid { left: Int, right: Int, top: Int, bottom: Int, low: Int, high: Int }
@@ -106,4 +108,48 @@ pub fn all_roll_out(room: Room, standing: [(Spot, Bike)]) -> Bool {
     others = standing.filter(it => it.0 != spot).flat_map(it => parts(it.0, it.1))
     rolls_out(room, spot, bike, others)
   })
+}
+
+// Whether the slot is empty and has room for the bike, whatever that weighs.
+fn fits(room: Room, standing: [(Spot, Bike)], spot: Spot, bike: Bike) -> Bool {
+  not standing.any(it => it.0 == spot)
+    and rolls_out(room, spot, bike, standing.flat_map(it => parts(it.0, it.1)))
+    and standing.all(it => rolls_out(room, it.0, it.1, parts(spot, bike)))
+}
+
+pub type Fate = parked(Rider) | free | lost
+
+// What became of each slot, and of each bike that found none.
+pub data Morning { fates: List<Fate>, refusals: List<(Rider, Refusal)> }
+
+pub fn morning(room: Room, queue: [Rider], habit: Habit) -> Morning {
+  all = spots(room)
+  var fates = List.filled(all.size, Fate.lost)
+  var standing = List<(Spot, Bike)>(), turned_away = List<Rider>()
+  for rider in queue {
+    start = if habit is :anywhere { rider.whim * all.size / 1_000_000 } else { 0 }
+    walk = List.filled_by(all.size, step => (start + step) % all.size)
+    allowed = walk.filter(at => not (rider.bike.is_heavy and all[at].is_high()))
+    if allowed.first_where(at => fits(room, standing, all[at], rider.bike)) is some(at) {
+      standing.push((all[at], rider.bike))
+      fates[at] = :parked(rider)
+    } else {
+      turned_away.push(rider)
+    }
+  }
+
+  refusals = turned_away.map(rider => (rider, refusal(room, standing, rider.bike)))
+  for at, spot in all {
+    if fits(room, standing, spot, bikes.plain) {
+      standing.push((spot, bikes.plain))
+      fates[at] = :free
+    }
+  }
+
+  Morning { fates, refusals }
+}
+
+fn refusal(room: Room, standing: [(Spot, Bike)], bike: Bike) -> Refusal {
+  if standing.size == spots(room).size { return :full }
+  if spots(room).any(spot => fits(room, standing, spot, bike)) { :too_heavy } else { :no_fit }
 }

@@ -1,9 +1,11 @@
 import ./bikes { Bike }
 import ./geometry { Direction }
+import ./helpers { kind }
 import ./mixes { Kind }
 import ./parking { Habit }
+import ./plans { Plan }
 import ./rooms { Lift, Pattern, Pillar, Room, Row, Spacing }
-import ./slow_model { Spot, all_roll_out }
+import ./slow_model { Fate, Spot, all_roll_out }
 
 fn tally_of(pattern: Pattern, count: Int, bike: Bike) -> Tally {
   room = Room { width: 9000, depth: 4000, rows: [Row { id: 0, x: 500, y: 0, slots: 6, pattern }] }
@@ -80,4 +82,70 @@ test "usable slots can all be used at once, and no lost slot can be added to the
   for spot in lost {
     expect not all_roll_out(room, standing + [(spot, bikes.plain)])
   }
+}
+
+fn fate_of(place: Place) -> Fate {
+  match place.outcome {
+    :parked(rider) => :parked(rider)
+    :spare => :free
+    :lost(_) => :lost
+  }
+}
+
+// Returns the morning, so that a test can see that it was a telling one.
+fn compare_with_model(plan: Plan) -> slow_model.Morning {
+  expected = slow_model.morning(plan.room, mixes.riders(plan.mix, plan.morning), plan.habit)
+  parked = plan.park()
+  places = survey(parked)
+  expect places.map(fate_of) == expected.fates
+  expect parked.turned_away.map(rider => (rider, parked.refusal(rider.bike))) == expected.refusals
+
+  var from = 0
+  for row in plan.room.rows {
+    (figures, own) = (tally_row(places, row.id), expected.fates[from..from + row.slots])
+    expect (figures.advertised, figures.usable()) == (row.slots, own.count(it => it is not :lost))
+    from += row.slots
+  }
+
+  expected
+}
+
+test "each bike, slot and row ends up as it does in the slow model" (
+  first: RowSketch,
+  second: RowSketch,
+  pillar: (Step, Step),
+  odd: (Bike, Bike),
+  counts: (Few, Few),
+  morning: plans.Morning,
+  habit: Habit,
+) {
+  set_time_limit(120s)
+  mix: List<Kind> = [kind(7, "A", counts.0, bike: odd.0), kind(2, "B", counts.1, bike: odd.1)]
+  _ = compare_with_model(Plan { room: room_of([first, second], pillar), mix, morning, habit })
+}
+
+// Generated rows are often against a wall. These two are clear of the walls, and share some floor.
+test "rows that face any two ways agree with the slow model" {
+  set_time_limit(120s)
+  mix: List<Kind> = [
+    kind(0, "Town", 1),
+    kind(1, "Crate", 2, bike: Bike { front: :crate }),
+    kind(2, "Heavy", 6, bike: Bike { is_heavy: true }),
+  ]
+
+  var fates = List<Fate>(), reasons = List<parking.Refusal>()
+  for first in Direction.all {
+    for second in Direction.all {
+      rows: List<Row> = [
+        Row { id: 9, x: 1900, y: 1900, exit: first, slots: 6 },
+        Row { id: 3, x: 3800, y: 3800, exit: second, slots: 5, spacing: 415, pattern: :high_first },
+      ]
+
+      seen = compare_with_model(Plan { room: Room { width: 7500, depth: 7500, rows }, mix })
+      fates.extend(seen.fates)
+      reasons.extend(seen.refusals.map(it => it.1))
+    }
+  }
+
+  expect fates.has(:free) and fates.has(:lost) and reasons.has(:too_heavy) and reasons.has(:no_fit)
 }
