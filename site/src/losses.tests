@@ -66,3 +66,22 @@ test "a pillar, a rack or a facing bike can block the aisle" {
   bike = loss_at(facing, 0, parked: [(4, bikes.plain)])
   expect gist(bike) == (:aisle, :way_out, :rear_wheel, :bike(4, :rear_wheel))
 }
+
+test "a basket counts with the crates, and a front seat with the child seats" {
+  basket = loss_at(room_with([row]), 0, parked: [(1, Bike { front: :basket })])
+  expect gist(basket) == (:crates, :their_way_out, :handlebars, :bike(1, :basket))
+
+  seat = loss_at(room_with([row]), 0, parked: [(1, Bike { front: :child_seat })])
+  expect gist(seat) == (:child_seats, :way_out, :handlebars, :bike(1, :front_seat))
+}
+
+test "another row's bike is an obstacle where they stand, and a blocked aisle where one rolls" {
+  overlapping = room_with([row, Row { id: 1, x: 0, y: 1000, exit: :right, slots: 1 }])
+  standing = loss_at(overlapping, 0, parked: [(4, bikes.plain)])
+  expect (standing.cause, standing.timing) == (:obstacle, :at_rest)
+
+  // This row's one bike would stand across the first row's aisle, though its own is clear.
+  crossing = room_with([row, Row { id: 1, x: 500, y: 2200, exit: :right, slots: 1 }])
+  trapping = loss_at(crossing, 4, parked: [(2, bikes.plain)])
+  expect (trapping.cause, trapping.timing) == (:aisle, :their_way_out)
+}

@@ -41,3 +41,14 @@ test "the room's bar is divided as its figures are, and its worst cause comes fi
   parts = tab.bounding_boxes(css(".summary .capacity-bar span"))
   expect parts.map(part => (part.width / parts[0].width).round()) == [1.0, 8.0, 4.0]
 }
+
+test "each row's bar has that row's figures" {
+  tab = open_plan(three_rows)
+  for (at, figures) in [
+    (1, "1 parked, 4 free and 1 lost"),
+    (2, "0 parked, 3 free and 0 lost"),
+    (3, "0 parked, 2 free and 2 lost"),
+  ] {
+    expect tab.name_of(css(".row-table tbody tr:nth-child({at}) .capacity-bar")) == figures
+  }
+}

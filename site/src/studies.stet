@@ -66,9 +66,19 @@ fn rounded(total: Int, count: Int) -> Int { (2 * total + count) / (2 * count) }
 // that do equally well, the one that loses fewer places wins.
 pub fn best(trials: [Trial]) -> Trial? {
   claim if result is some(winner) {
-    every trial in trials { trial.parked <= winner.parked }
+    trials.has(winner) and every trial in trials { trial.parked <= winner.parked }
   } else {
     trials.is_empty()
+  }
+
+  // A tie goes to the most usable places, and then to the fewest that are lost.
+  claim if result is some(winner) {
+    every trial in trials {
+      if trial.parked == winner.parked {
+        trial.usable < winner.usable
+          or trial.usable == winner.usable and trial.advertised >= winner.advertised
+      }
+    }
   }
 
   trials.max_by(trial => (trial.parked, trial.usable, -trial.advertised))

@@ -25,3 +25,9 @@ test "a crowd gets some pictures and a count of the rest" {
 test "the list says when nobody was turned away" {
   expect open_plan(small_plan([kind(0, "Town bike", 6)])).is_visible("Nobody was turned away.")
 }
+
+test "each of a full mix's kinds is listed with its own count" {
+  mix = List.filled_by(10, at => kind(9 - at, "Kind {at}", at + 1))
+  expect open_plan(small_plan(mix, rows: [])).texts(css(".turned-away b"))
+    == List.filled_by(10, at => "Kind {at}: {at + 1} of {at + 1}")
+}
