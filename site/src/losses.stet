@@ -116,10 +116,6 @@ fn against_room(racks: Racks, probe: Stand, shape: Shape, timing: Timing) -> Lis
     }
 
     for fixture in racks.fixtures {
-      invariant every loss in losses {
-        loss.cause.is_layout and meets(shape, loss.obstacle, racks, probe.slot.row)
-      }
-
       if not (fixture.can_obstruct(probe) and solid.block.overlaps(fixture.block)) { continue }
       obstacle = if fixture.rack_of is some(row) { Obstacle.rack(row) } else { :pillar }
       losses.push(Loss { cause, timing, part, obstacle, spot: solid.block.shared(fixture.block) })

@@ -129,6 +129,7 @@ pub proof fn paths_decide(racks: Racks, stand: Stand) {
     }
   } by {
     if held is some(other) {
+      // Either bike may be the one that rolls out.
       stands.path_meets_bike(stand, other)
       stands.path_meets_bike(other, stand)
     }

@@ -159,6 +159,12 @@ pub proof fn rows_add_up(room: Room, places: [Place]) {
   claim room.rows.sum(row => tally_row(places, row.id).usable()) == tally(places).usable()
   claim room.rows.sum(row => tally_row(places, row.id).lost()) == tally(places).lost()
 
+  // The places are the room's slots, so each row has as many of the one as of the other.
+  prove every row in room.rows {
+    places.count(place => place.slot.row == row.id)
+      == room.slots().count(slot => slot.row == row.id)
+  }
+
   counted_by_row(room.rows, places, place => true)
   counted_by_row(room.rows, places, place => place.outcome is :parked(_))
   counted_by_row(room.rows, places, place => place.outcome is not :lost(_))
