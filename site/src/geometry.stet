@@ -24,7 +24,15 @@ pub fn Span.middle(self) -> Int { (@from + @to) / 2 }
 
 pub fn Span.has(self, point: Int) -> Bool { @from <= point < @to }
 
-pub fn Span.covers(self, other: Span) -> Bool { @from <= other.from and other.to <= @to }
+pub fn Span.covers(self, other: Span) -> Bool {
+  claim result == every point: Int {
+    if other.has(point) { @has(point) }
+  }
+
+  // If any point of `other` is outside, one of its ends is.
+  prove other.has(other.from) and other.has(other.to - 1)
+  @from <= other.from and other.to <= @to
+}
 
 // Spans that only touch don't overlap.
 pub fn Span.overlaps(self, other: Span) -> Bool {
@@ -54,7 +62,12 @@ spec fn Block.is_at_same_height(self, other: Block) -> Bool {
   any z: Int { @z.has(z) and other.z.has(z) }
 }
 
+// A block covers another if it reaches at least as far every way.
 pub fn Block.covers(self, other: Block) -> Bool {
+  claim result == every direction: Direction {
+    @end_toward(direction) >= other.end_toward(direction) and @z.covers(other.z)
+  }
+
   @x.covers(other.x) and @y.covers(other.y) and @z.covers(other.z)
 }
 

@@ -50,6 +50,10 @@ pub fn find(racks: Racks, probe: Stand) -> Loss? {
 
   prove losses.is_empty() == is_clear(racks, probe, probe.path)
   prove every loss in losses { is_in_the_way(loss.obstacle, racks, probe) }
+
+  // So far, whatever was found is the room's fault.
+  prove losses.is_empty() or losses[0].cause.is_layout
+  prove losses.any(loss => loss.cause.is_layout) == not losses.is_empty()
   for at, held in racks.stands {
     invariant every loss in losses { is_in_the_way(loss.obstacle, racks, probe) }
     invariant losses.is_empty()
@@ -106,10 +110,6 @@ fn against_room(racks: Racks, probe: Stand, shape: Shape, timing: Timing) -> Lis
   cause = if timing is :at_rest { Cause.obstacle } else { :aisle }
   var losses = List<Loss>()
   for solid in shape.solids {
-    invariant every loss in losses {
-      loss.cause.is_layout and meets(shape, loss.obstacle, racks, probe.slot.row)
-    }
-
     part = solid.part
     if not racks.inside.covers(solid.block) {
       losses.push(Loss { cause, timing, part, obstacle: :wall, spot: solid.block })

@@ -107,7 +107,6 @@ pub spec fn Row.has_high_slot(self, index: Int) -> Bool {
 
 pub fn Row.slot(self, index: SlotIndex) -> Slot {
   claim result.row == @id and result.index == index and result.exit == @exit
-
   claim result.lift == if @has_high_slot(index) { @lift } else { 0 }
 
   // It's on the edge that the bikes roll away from, in the middle of its share of the row.
