@@ -24,25 +24,44 @@ until the page is reloaded or another tab changes it.
 
 ## The rules
 
-These are proved for the code that parks the bikes, whenever it returns an answer.
+These are proved for every room and mix. A bike *fits* a slot if it stays between the walls and
+touches no other bike, pillar or other row's rack, at rest and at each millimetre of its way out, and
+every other bike can still roll out past it.
 
 | Rule | Where, in site/src |
 |-|-|
 | Two bikes clash exactly where a part of each is over the same floor at the same height. | geometry.stet, shapes.stet |
 | Every bike in the mix is either parked in exactly one slot or listed as turned away, and there are no other bikes. | parking.stet |
-| A bike that's marked heavy is never in a raised slot. | racks.stet, parking.stet |
-| A parked bike touches no other bike, pillar or other row's rack and stays between the walls, at rest and at each millimetre of its way out. | racks.stet, stands.stet |
-| A bike is only turned away if every slot is taken, is raised while the bike is heavy, or has something in the bike's path or puts it in another's. | racks.stet, parking.stet |
-| Each advertised place is counted once, as parked, free or lost. | surveys.stet |
+| A bike that's marked heavy is never in a slot that its row's pattern makes high. | rooms.stet, racks.stet, parking.stet |
+| Slots are evenly spaced along their row, with the rack under their front wheels, and a bike's parts are centred on its slot, whichever way the row faces. | rooms.stet, stands.stet |
+| Every parked bike fits. | racks.stet, stands.stet |
+| A bike is only turned away if every slot is taken, is high while the bike is heavy, or is one that it doesn't fit. | stands.stet, racks.stet, parking.stet |
+| The reason is true of the racks at the end of the morning: no slot is empty, or the bike is heavy and fits an empty high slot, or it fits no empty slot. | parking.stet |
+| An empty slot is free if a plain bike fits there, beside the parked bikes and a plain bike in each free slot before it, and otherwise it's lost. So the usable places can all be used at once. | surveys.stet |
+| The wall, pillar, rack or bike that a loss names is in the way. The layout is blamed exactly when the room is in the way, or a bike that would still be if it were a plain one. | losses.stet |
+| Each advertised place is counted once, as parked, free or lost. A row's figures are those of its own slots, and the rows add up to the room. | surveys.stet |
+| Parking the bikes and finding the free and lost slots always end, and never panic, given enough memory. | parking.stet, surveys.stet |
+| Rows and pillars are between the walls after a plan is opened, and stay there through every edit and refit that the page makes. | layout.stet, studies.stet, plans.stet |
+| Of the spacings on the chart, none parks more bikes than the one that's called best. | studies.stet |
 
-The rest is only tested:
+The proofs stop at these, which are only tested:
 
-- The size of each part, where the parts, slots, pillars and racks are in the room, and which slots
-  are raised. The proofs take these as given.
-- That a bike's path is no larger than the space it really passes through.
-- Whether an empty slot is free or lost. Generated rooms are compared with a slow model, which moves
-  each bike out in steps but shares the parts' sizes and positions.
-- What a loss is blamed on, the split by row, the chart, saving, and all that the page draws.
+- **The measurements:** the size of each part, how far it rises in a high slot, and the lengths of a
+  rack and of the way out. The proofs take these as given.
+- **Which of the slots that fit** a rider takes, and the order in which riders arrive.
+- **The rest of a loss:** that the survey keeps the one that was found for that slot, which load or
+  fault of the layout is blamed, and the parts, the moment and the spot that are shown.
+- **Edits:** that one does what was asked, and doesn't panic. That the first visit's example, saving
+  and Undo leave a plan between its walls is checked after every event of the page's tests.
+- **The page:** that it hands its own mix and settings to the rules, the chart's averages, saving, and
+  all that's drawn. The proof about the page's edits relies on Stet's experimental model of pages.
+
+Generated mornings are also compared with a slow model (slow_model.tests), which lays out its own
+slots and racks, parks the riders itself and moves each bike out in steps. It shares only the sizes of
+a level bike's parts and the queue of riders.
+
+The limits below, and that no two rows or kinds of bike share an id, are checked at run time. A file
+that breaks one is refused.
 
 ## What was decided where the brief is silent
 
