@@ -101,3 +101,14 @@ test "a rack or a pillar that blocks the aisle is named" {
   tab.click("Next slot")
   expect account(tab).ends_with("rear wheel would hit the rack of row C.")
 }
+
+test "a bike that backs into a wall hits it with its rear wheel, and that's where the mark is" {
+  tab = open_plan(small_plan([], rows: [Row { ..short_row, y: 3800 }]))
+  expect account(tab).ends_with("On its way out, a plain bike's rear wheel would hit the wall.")
+  expect tab.attribute(css("#floor-plan .spot"), "cy") == "6000"
+}
+
+test "handlebars that hit a side wall are marked at the wall" {
+  tab = open_plan(small_plan([], rows: [Row { ..short_row, x: 0 }]))
+  expect tab.attribute(css("#floor-plan .spot"), "cx") == "0"
+}
