@@ -1,11 +1,17 @@
 // A slow, plain model of a room, written from README.md. It takes the sizes of a level bike's parts
 // from the program, and works out everything else for itself, so don't have it call more than that.
-import ./bikes { Bike }
+import ./bikes { Bike, Part }
+import ./geometry { Block }
 import ./mixes { Rider }
 import ./parking { Habit, Refusal }
 import ./rooms { Room, Row }
 
 pub data Cuboid { left: Int, right: Int, top: Int, bottom: Int, low: Int, high: Int }
+
+pub fn cuboid(block: Block) -> Cuboid {
+  Block { x, y, z } = block
+  Cuboid { left: x.from, right: x.to, top: y.from, bottom: y.to, low: z.from, high: z.to }
+}
 
 // A slot, as its row and its position in that.
 pub data Spot { row: Row, index: Int }
@@ -72,15 +78,14 @@ pub fn parts(spot: Spot, bike: Bike, distance: Int = 0) -> List<Cuboid> {
   })
 }
 
-fn meet(a: Cuboid, b: Cuboid) -> Bool {
+pub fn meet(a: Cuboid, b: Cuboid) -> Bool {
   max(a.left, b.left) < min(a.right, b.right)
     and max(a.top, b.top) < min(a.bottom, b.bottom)
     and max(a.low, b.low) < min(a.high, b.high)
 }
 
-// Moves the bike out in steps that are shorter than any of its parts.
-fn rolls_out(room: Room, spot: Spot, bike: Bike, others: [Cuboid]) -> Bool {
-  pillars = room.pillars.map(it => Cuboid {
+pub fn pillars(room: Room) -> List<Cuboid> {
+  room.pillars.map(it => Cuboid {
     left: it.x,
     right: it.x + 400,
     top: it.y,
@@ -88,19 +93,53 @@ fn rolls_out(room: Room, spot: Spot, bike: Bike, others: [Cuboid]) -> Bool {
     low: 0,
     high: 3000,
   })
+}
 
-  obstacles = pillars + room.rows.filter(row => row.id != spot.row.id).map(rack) + others
+// The walls are thicker than a bike can roll.
+pub fn walls(room: Room) -> List<Cuboid> {
+  all = Cuboid { left: -9000, right: 99_000, top: -9000, bottom: 99_000, low: 0, high: 3000 }
+  [
+    Cuboid { ..all, right: 0 },
+    Cuboid { ..all, bottom: 0 },
+    Cuboid { ..all, left: room.width },
+    Cuboid { ..all, top: room.depth },
+  ]
+}
+
+// All of the room itself that a bike in this slot could hit.
+pub fn fixed(room: Room, spot: Spot) -> List<Cuboid> {
+  walls(room) + pillars(room) + room.rows.filter(row => row.id != spot.row.id).map(rack)
+}
+
+// Moves the bike out in steps that are shorter than any of its parts.
+fn rolls_out(room: Room, spot: Spot, bike: Bike, others: [Cuboid]) -> Bool {
+  obstacles = fixed(room, spot) + others
   for distance in 0..=1800 by 50 {
-    for part in parts(spot, bike, distance: distance) {
-      if min(part.left, part.top) < 0 or part.right > room.width or part.bottom > room.depth {
-        return false
-      }
-
-      if obstacles.any(it => meet(it, part)) { return false }
-    }
+    if touches(spot, bike, distance, obstacles) { return false }
   }
 
   true
+}
+
+// How many millimetres the bike has rolled when it first touches any of the obstacles.
+pub fn first_touch(spot: Spot, bike: Bike, obstacles: [Cuboid]) -> Int? {
+  for rough in 0..=1800 by 25 {
+    if not touches(spot, bike, rough, obstacles) { continue }
+    for distance in max(rough - 25, 0)..=rough {
+      if touches(spot, bike, distance, obstacles) { return distance }
+    }
+  }
+
+  none
+}
+
+fn touches(spot: Spot, bike: Bike, distance: Int, obstacles: [Cuboid]) -> Bool {
+  parts(spot, bike, distance: distance).any(part => obstacles.any(it => meet(it, part)))
+}
+
+pub fn named_part(spot: Spot, bike: Bike, wanted: Part, distance: Int = 0) -> Cuboid {
+  at = bike.pieces().find_where(piece => piece.part == wanted) else panic("it has no such part")
+  parts(spot, bike, distance: distance)[at]
 }
 
 pub fn all_roll_out(room: Room, standing: [(Spot, Bike)]) -> Bool {

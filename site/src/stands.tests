@@ -1,6 +1,6 @@
 import ./geometry { Direction }
 import ./rooms { Pattern, Row }
-import ./slow_model { Cuboid, Spot }
+import ./slow_model { Spot, cuboid }
 
 fn stand_in(index: Int, bike: Bike, spacing: Int, pattern: Pattern) -> Stand {
   Stand(bike, Row { id: 0, x: 0, y: 0, spacing, pattern }.slot(index))
@@ -49,11 +49,6 @@ test "a raised crate catches on the next bike's handlebars, and a low one doesn'
 
   (low_crate, raised) = pair(crate, bikes.plain, 375, :low_first)
   expect low_crate.gets_along_with(raised)
-}
-
-fn cuboid(block: Block) -> Cuboid {
-  Block { x, y, z } = block
-  Cuboid { left: x.from, right: x.to, top: y.from, bottom: y.to, low: z.from, high: z.to }
 }
 
 test "the rack and each bike's parts are where the slow model has them, whichever way they face" (

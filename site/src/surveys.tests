@@ -1,11 +1,12 @@
-import ./bikes { Bike }
+import ./bikes { Bike, Part }
+import ./examples
 import ./geometry { Direction }
 import ./helpers { kind }
 import ./mixes { Kind }
 import ./parking { Habit }
 import ./plans { Plan }
 import ./rooms { Lift, Pattern, Pillar, Room, Row, Spacing }
-import ./slow_model { Fate, Spot, all_roll_out }
+import ./slow_model { Cuboid, Fate, Spot, all_roll_out, cuboid, first_touch, meet, named_part }
 
 fn tally_of(pattern: Pattern, count: Int, bike: Bike) -> Tally {
   room = Room { width: 9000, depth: 4000, rows: [Row { id: 0, x: 500, y: 0, slots: 6, pattern }] }
@@ -148,4 +149,67 @@ test "rows that face any two ways agree with the slow model" {
   }
 
   expect fates.has(:free) and fates.has(:lost) and reasons.has(:too_heavy) and reasons.has(:no_fit)
+}
+
+// The bike rolls until it first touches any of `around`. What it touches then is `named`, with the
+// part that the loss gives, and the loss's spot is on both of them.
+fn expect_first_touch(loss: Loss, mover: (Spot, Bike, Part), named: [Cuboid], around: [Cuboid]) {
+  (spot, bike, part) = mover
+  distance = first_touch(spot, bike, around) else panic("nothing is in the way")
+  expect (distance == 0) == (loss.timing is :at_rest)
+
+  (touching, mark) = (named_part(spot, bike, part, distance: distance), cuboid(loss.spot))
+  middle = (loss.spot.x.middle(), loss.spot.y.middle())
+  expect meet(touching, mark) and named.any(it => meet(it, touching) and is_on(it, middle))
+}
+
+fn is_on(it: Cuboid, point: (Int, Int)) -> Bool {
+  it.left <= point.0 <= it.right and it.top <= point.1 <= it.bottom
+}
+
+fn check_losses(plan: Plan) {
+  (room, spots, places) = (plan.room, slow_model.spots(plan.room), survey(plan.park()))
+  for at, place in places {
+    loss = place.loss() else continue
+    probe = (spots[at], bikes.plain, loss.part)
+    fixed = slow_model.fixed(room, spots[at])
+    match loss.obstacle {
+      :wall => {
+        expect_first_touch(loss, probe, slow_model.walls(room), fixed)
+
+        // A mark that was any deeper in the wall could be off the drawing.
+        expect -100 <= loss.spot.x.middle() <= room.width + 100
+        expect -100 <= loss.spot.y.middle() <= room.depth + 100
+      }
+      :pillar => expect_first_touch(loss, probe, slow_model.pillars(room), fixed)
+      :rack(id) => {
+        racks = room.rows.filter(row => row.id == id).map(slow_model.rack)
+        expect_first_touch(loss, probe, racks, fixed)
+      }
+      :bike(other_at, part) => {
+        expect places[other_at].loss() is none
+        other = (spots[other_at], places[other_at].rider()?.bike else bikes.plain, part)
+        (mover, still) = if loss.timing is :their_way_out { (other, probe) } else { (probe, other) }
+        named = named_part(still.0, still.1, still.2)
+        expect_first_touch(loss, mover, [named], slow_model.parts(still.0, still.1))
+      }
+    }
+  }
+}
+
+test "a loss names the parts that would touch first, and its spot is where they do" (
+  first: RowSketch,
+  second: RowSketch,
+  pillar: (Step, Step),
+  odd: (Bike, Bike),
+  morning: plans.Morning,
+) {
+  set_time_limit(120s)
+  mix: List<Kind> = [kind(0, "A", 2, bike: odd.0), kind(1, "B", 2, bike: odd.1)]
+  check_losses(Plan { room: room_of([first, second], pillar), mix, morning })
+}
+
+test "each loss in the examples is explained like that too" {
+  set_time_limit(120s)
+  for (_, plan) in examples.all { check_losses(plan) }
 }
