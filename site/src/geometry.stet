@@ -47,6 +47,12 @@ fn Span.joined(self, other: Span) -> Span { span(min(@from, other.from), max(@to
 
 fn Span.shared(self, other: Span) -> Span { span(max(@from, other.from), min(@to, other.to)) }
 
+// The millimetre just outside `limits` where the span sticks out, or all of the span if it doesn't.
+fn Span.crossing(self, limits: Span) -> Span {
+  if @from < limits.from { return span(limits.from - 1, limits.from) }
+  if @to > limits.to { span(limits.to, limits.to + 1) } else { self }
+}
+
 // Two blocks overlap if they're over the same piece of floor, and at the same height.
 pub fn Block.overlaps(self, other: Block) -> Bool {
   claim result == (@is_over_same_floor(other) and @is_at_same_height(other))
@@ -99,6 +105,21 @@ pub fn Block.shared(self, other: Block) -> Block {
   claim @covers(result) and other.covers(result)
 
   Block { x: @x.shared(other.x), y: @y.shared(other.y), z: @z.shared(other.z) }
+}
+
+// Where the block goes through the side of a space that doesn't cover it.
+pub fn Block.crossing(self, space: Block) -> Block {
+  Block { x: @x.crossing(space.x), y: @y.crossing(space.y), z: @z }
+}
+
+// How far the block goes on in a direction, beyond where `other` begins.
+pub fn Block.reach_past(self, other: Block, direction: Direction) -> i128 {
+  match direction {
+    :down => i128(@y.to) - other.y.from
+    :up => i128(other.y.to) - @y.from
+    :right => i128(@x.to) - other.x.from
+    :left => i128(other.x.to) - @x.from
+  }
 }
 
 pub fn Block.moved(self, direction: Direction, distance: Int) -> Block {

@@ -1,6 +1,6 @@
 // Works out why a plain bike can't use an empty slot, and what is to blame.
 import ./bikes { Part }
-import ./geometry { Block }
+import ./geometry { Block, Direction }
 import ./racks { Racks, paths_decide }
 import ./rooms { RowId }
 import ./shapes { Shape, Solid }
@@ -45,7 +45,7 @@ pub fn find(racks: Racks, probe: Stand) -> Loss? {
 
   var losses = List<Loss>()
   for (timing, shape) in [(Timing.at_rest, probe.body), (Timing.way_out, probe.path)] {
-    losses.append(against_room(racks, probe, shape, timing))
+    if against_room(racks, probe, shape, timing) is some(loss) { losses.push(loss) }
   }
 
   prove losses.is_empty() == is_clear(racks, probe, probe.path)
@@ -101,28 +101,48 @@ spec fn is_clear(racks: Racks, probe: Stand, shape: Shape) -> Bool {
     and every it in racks.fixtures { it.rack_of == probe.slot.row or not shape.hits(it.block) }
 }
 
-fn against_room(racks: Racks, probe: Stand, shape: Shape, timing: Timing) -> List<Loss> {
-  claim result.is_empty() == is_clear(racks, probe, shape)
-  claim every loss in result {
+// A part of the plain bike meets an obstacle. Every part's path is drawn out by the same distance,
+// so the one that would `overrun` the spot by the most is the one that gets there first.
+data Contact { part: Part, obstacle: Obstacle, spot: Block, overrun: i128 }
+
+fn against_room(racks: Racks, probe: Stand, shape: Shape, timing: Timing) -> Loss? {
+  claim (result is none) == is_clear(racks, probe, shape)
+  claim if result is some(loss) {
     loss.cause.is_layout and meets(shape, loss.obstacle, racks, probe.slot.row)
   }
 
-  cause = if timing is :at_rest { Cause.obstacle } else { :aisle }
-  var losses = List<Loss>()
+  Contact { part, obstacle, spot, .. } =
+    try room_contacts(racks, probe, shape).max_by(it => it.overrun)
+  Loss { cause: if timing is :at_rest { :obstacle } else { :aisle }, timing, part, obstacle, spot }
+}
+
+fn room_contacts(racks: Racks, probe: Stand, shape: Shape) -> List<Contact> {
+  claim result.is_empty() == is_clear(racks, probe, shape)
+  claim every contact in result { meets(shape, contact.obstacle, racks, probe.slot.row) }
+
+  var contacts = List<Contact>()
   for solid in shape.solids {
-    part = solid.part
     if not racks.inside.covers(solid.block) {
-      losses.push(Loss { cause, timing, part, obstacle: :wall, spot: solid.block })
+      contacts.push(contact_at(probe, solid, :wall, solid.block.crossing(racks.inside)))
     }
 
     for fixture in racks.fixtures {
       if not (fixture.can_obstruct(probe) and solid.block.overlaps(fixture.block)) { continue }
       obstacle = if fixture.rack_of is some(row) { Obstacle.rack(row) } else { :pillar }
-      losses.push(Loss { cause, timing, part, obstacle, spot: solid.block.shared(fixture.block) })
+      contacts.push(contact_at(probe, solid, obstacle, solid.block.shared(fixture.block)))
     }
   }
 
-  losses
+  contacts
+}
+
+fn contact_at(probe: Stand, solid: Solid, obstacle: Obstacle, spot: Block) -> Contact {
+  Contact {
+    part: solid.part,
+    obstacle,
+    spot,
+    overrun: solid.block.reach_past(spot, probe.slot.exit),
+  }
 }
 
 fn against_bike(probe: Stand, other: Stand, at: Size) -> Loss? {
@@ -131,10 +151,7 @@ fn against_bike(probe: Stand, other: Stand, at: Size) -> Loss? {
   claim if result is some(loss) { loss.cause.is_layout == is_too_near(probe, other) }
 
   if probe.gets_along_with(other) { return none }
-  (timing, mine, theirs) = try (contact(:at_rest, probe.body, other.body)
-    else contact(:way_out, probe.path, other.body)
-    else contact(:their_way_out, probe.body, other.path))
-
+  (timing, mine, theirs) = try parts_that_meet(probe, other)
   Loss {
     cause: blame(probe, other, theirs.part, timing),
     timing,
@@ -144,10 +161,29 @@ fn against_bike(probe: Stand, other: Stand, at: Size) -> Loss? {
   }
 }
 
-// The first part of each shape that overlaps the other.
-fn contact(timing: Timing, mine: Shape, theirs: Shape) -> (Timing, Solid, Solid)? {
-  my_solid = try mine.solids.first_where(solid => theirs.hits(solid.block))
-  (timing, my_solid, try theirs.solids.first_where(solid => solid.block.overlaps(my_solid.block)))
+// When the two bikes meet, with a part of the plain one and a part of the other.
+fn parts_that_meet(probe: Stand, other: Stand) -> (Timing, Solid, Solid)? {
+  for (timing, shape) in [(Timing.at_rest, probe.body), (Timing.way_out, probe.path)] {
+    if first_to_touch(shape, other.body, probe.slot.exit) is some((mine, theirs)) {
+      return (timing, mine, theirs)
+    }
+  }
+
+  (theirs, mine) = try first_to_touch(other.path, probe.body, other.slot.exit)
+  (:their_way_out, mine, theirs)
+}
+
+// Of the parts of two shapes that overlap, the pair that a move toward `exit` brings together
+// first.
+fn first_to_touch(mover: Shape, still: Shape, exit: Direction) -> (Solid, Solid)? {
+  claim (result is none) == not mover.clashes(still)
+  claim if result is some((a, b)) { a.block.overlaps(b.block) }
+
+  pairs = mover.solids.flat_map(a => {
+    still.solids.filter(b => a.block.overlaps(b.block)).map(b => (a, b))
+  })
+
+  pairs.max_by(((a, b)) => a.block.reach_past(b.block, exit))
 }
 
 // A neighbour is only to blame if a plain bike in its place would have left the slot usable.

@@ -206,7 +206,7 @@ test "a loss names the parts that would touch first, and its spot is where they 
 ) {
   set_time_limit(120s)
   mix: List<Kind> = [kind(0, "A", 2, bike: odd.0), kind(1, "B", 2, bike: odd.1)]
-  check_losses(Plan { room: room_of([first, second], pillar), mix, morning })
+  check_losses(Plan { room: room_of([first, second], pillar), mix, morning }.moved_in())
 }
 
 test "each loss in the examples is explained like that too" {
