@@ -1,6 +1,8 @@
-import test_tabs { BrowserTab }
-import ./helpers { open_plan, short_row, small_plan }
-import ./rooms { Row }
+import test_tabs { BrowserTab, css }
+import ./helpers { kind, open_plan, short_row, small_plan }
+import ./bikes { Bike }
+import ./rooms { Room, Row }
+import ./plans
 
 with test_tabs
 
@@ -16,4 +18,53 @@ test "a slider that's dragged away and back saves what it then shows" {
   expect tab.value("Spacing") == "55"
   tab.reload()
   expect tab.value("Spacing") == "55"
+}
+
+type Gesture = away | away_and_back | released_outside | interrupted_touch
+
+fn slide(tab: BrowserTab, slider: Str, gesture: Gesture) {
+  tab.focus(slider)
+  (least, most) = (number(tab.attribute(slider, "min")), number(tab.attribute(slider, "max")))
+  travel = tab.bounding_box(slider).width - 16.0
+  thumb = 8.0 + travel * (number(tab.value(slider)) - least) / (most - least)
+  away = if thumb < travel / 2.0 { thumb + 60.0 } else { thumb - 60.0 }
+  if gesture is :interrupted_touch {
+    tab.finger_down(slider, thumb, 8.0)
+    tab.finger_move(slider, away, 8.0)
+    tab.cancel_touch()
+    return
+  }
+
+  tab.point_at(slider, thumb, 8.0)
+  tab.pointer_down()
+  tab.point_at(slider, away, 8.0)
+  if gesture is :away_and_back { tab.point_at(slider, thumb, 8.0) }
+  if gesture is :released_outside { tab.point_at(slider, thumb, -100.0) }
+  tab.pointer_up()
+}
+
+fn number(text: Text?) -> F64 { text?.to_float() else panic("it isn't a number") }
+
+test "however a slider is let go, the plan on show is the one that's saved" {
+  set_time_limit(120s)
+  gesture = each(Gesture.away, :away_and_back, :released_outside, :interrupted_touch)
+
+  // Every length is between two of its slider's steps.
+  row = Row { ..short_row, x: 1010, y: 510, spacing: 560, lift: 303 }
+  var plan = small_plan([kind(0, "Town", 2, bike: Bike { bar_width: 562, bar_height: 1052 })])
+  plan.room = Room { width: 8010, depth: 6010, rows: [row] }
+  tab = open_plan(plan)
+  var tried = 0
+  for subject in ["Racks", "Room", "Bikes"] {
+    tab.click(subject)
+    if subject == "Bikes" { tab.click("Change Town") }
+    for label in tab.texts(css(".dial .name")) {
+      slide(tab, "{label} slider", gesture)
+      tab.click("Download this plan")
+      expect tab.downloads().last()?.text() == tab.stored(:local, "plan")
+      tried += 1
+    }
+  }
+
+  expect tried == 9 and plans.read(tab.stored(:local, "plan") else "") != plan
 }
