@@ -49,6 +49,14 @@ pub view Dial(
   on.slide: Int,
   on.set: Int,
 ) {
+  // Where the slider has been moved to, until that's set.
+  var slid_to: Int? = none
+
+  // The browser sends no change for a slider that ends where it began, or whose touch is cut short.
+  fn let_go() {
+    if @slid_to.take() is some(last) { on.set(last) }
+  }
+
   <div class="dial">
     <span class="name">{label}</span>
     <AmountField
@@ -67,8 +75,16 @@ pub view Dial(
       max={most}
       step={step}
       value={amount}
-      on.input={on.slide(value)}
-      on.change={on.set(value)}
+      on.input={
+        @slid_to = value
+        on.slide(value)
+      }
+      on.change={
+        @slid_to = value
+        let_go()
+      }
+      on.pointerup={let_go()}
+      on.pointercancel={let_go()}
     />
   </div>
 }
