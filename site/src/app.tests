@@ -1,3 +1,4 @@
+import json
 import test_tabs { css, open_tab, role, wait }
 import ./bikes { Bike }
 import ./geometry { Direction }
@@ -41,6 +42,15 @@ test "a second tab follows the first, and can't undo its work" {
   enter(second, "Slots", "5")
   enter(first, "Slots", "4")
   expect figures(second) == "4 4 0 2" and second.is_disabled("Undo")
+}
+
+// A tab that's busy with a large room, or asleep, is late to hear of another's save.
+test "a change doesn't erase a save that this tab hasn't heard of yet" {
+  tab = open_plan(small_plan([kind(0, "Town bike", 6)]))
+  tab.store(:local, "plan", json.encode(small_plan([kind(0, "Town bike", 9)])), is_heard: false)
+  enter(tab, "Slots", "4")
+  tab.reload()
+  expect figures(tab) == "4 4 0 5"
 }
 
 test "a damaged save gives the example, and says so" {
