@@ -53,6 +53,39 @@ test "a change doesn't erase a save that this tab hasn't heard of yet" {
   expect figures(tab) == "4 4 0 5"
 }
 
+type Write = field | slider | button | key | wall | refit | morning | undo | redo
+
+test "whatever a tab saves, it keeps the rest of another tab's unheard work" {
+  write = each(Write.field, :slider, :button, :key, :wall, :refit, :morning, :undo, :redo)
+  tab = open_plan(small_plan([kind(0, "Town bike", 6)]))
+  enter(tab, "Slots", "5")
+  enter(tab, "Slots", "7")
+  tab.click("Undo")
+  wait(2s)
+
+  var theirs = small_plan([kind(3, "Theirs", 9)])
+  theirs.room.depth = 7000
+  tab.store(:local, "plan", json.encode(theirs), is_heard: false)
+  match write {
+    :field => enter(tab, "Slots", "4")
+    :slider => tab.type("Spacing slider", "500")
+    :button => tab.click("Add row")
+    :key => tab.press_in(css(".rack-row"), "right")
+    :wall => {
+      tab.click("Room")
+      enter(tab, "Width", "9")
+    }
+    :refit => tab.click(css("[aria-label^='50 cm, all low']"))
+    :morning => tab.click("Another morning")
+    :undo => tab.click("Undo")
+    :redo => tab.click("Redo")
+  }
+
+  saved = plans.read(tab.stored(:local, "plan") else "") else panic("nothing is saved")
+  expect saved.mix == theirs.mix and saved.room.depth == 7000 and tab.is_disabled("Redo")
+  expect (saved == theirs) == (write is :undo | :redo)
+}
+
 test "a damaged save gives the example, and says so" {
   tab = open_tab("/")
   tab.store(:local, "plan", `{"room": {"width": 1}}`)
