@@ -86,6 +86,20 @@ test "whatever a tab saves, it keeps the rest of another tab's unheard work" {
   expect (saved == theirs) == (write is :undo | :redo)
 }
 
+test "changes add up while they can't be saved, and are all saved once they can be" {
+  tab = open_plan(small_plan([kind(0, "Town bike", 6)]))
+  tab.set_storage_full(true)
+  enter(tab, "Slots", "4")
+  tab.click("All low")
+  expect tab.has_text(role(:alert), "couldn't be saved") and figures(tab) == "4 2 2 4"
+  tab.click("Undo")
+  expect figures(tab) == "4 4 0 2"
+  tab.set_storage_full(false)
+  tab.click("Redo")
+  tab.reload()
+  expect figures(tab) == "4 2 2 4"
+}
+
 test "a damaged save gives the example, and says so" {
   tab = open_tab("/")
   tab.store(:local, "plan", `{"room": {"width": 1}}`)

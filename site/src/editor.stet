@@ -26,12 +26,16 @@ pub live can_redo = @history.can_redo()
 pub live is_unreadable = @store.is_unreadable
 
 // Each preview starts again from the saved plan, so a gesture that comes back loses nothing.
-pub fn preview(make_change: fn(edit Plan)) { @draft = @store.value.changed(make_change) }
+pub fn preview(make_change: fn(edit Plan)) {
+  catch_up()
+  @draft = @store.value.changed(make_change)
+}
 
 pub fn drop_preview() { @draft = none }
 
 // Saves the preview, as one step for Undo.
 pub fn keep_preview() {
+  catch_up()
   changed = @draft.take() else return
   if changed == @store.value { return }
   @history.record(@store.value)
@@ -44,16 +48,21 @@ pub fn change(make_change: fn(edit Plan)) {
 }
 
 pub fn undo() {
+  catch_up()
   drop_preview()
   var earlier = copy @store.value
   if @history.undo(edit earlier) { @store.set(earlier) }
 }
 
 pub fn redo() {
+  catch_up()
   drop_preview()
   var later = copy @store.value
   if @history.redo(edit later) { @store.set(later) }
 }
+
+// A tab that's busy or asleep is late to hear of another's save, and would save over it.
+fn catch_up() { @store.read_again() }
 
 // Otherwise Undo would erase what another tab has saved.
 fn forget_history() {

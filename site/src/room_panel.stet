@@ -8,8 +8,8 @@ import ./rooms { Pillar, Side }
 pub view RoomPanel() {
   live room = editor.plan.room
 
-  <SideDial label="Width" side={@room.width} on.slide={preview_size(value, @room.depth)}/>
-  <SideDial label="Depth" side={@room.depth} on.slide={preview_size(@room.width, value)}/>
+  <SideDial label="Width" side={@room.width} on.slide={preview_width(value)}/>
+  <SideDial label="Depth" side={@room.depth} on.slide={preview_depth(value)}/>
   <header>
     <h2>"Pillars"</h2>
     <button
@@ -31,8 +31,12 @@ pub view RoomPanel() {
   }
 }
 
-fn preview_size(width: Side, depth: Side) {
-  editor.preview(plan => layout.resize(edit plan.room, width, depth))
+fn preview_width(width: Side) {
+  editor.preview(plan => layout.resize(edit plan.room, width, plan.room.depth))
+}
+
+fn preview_depth(depth: Side) {
+  editor.preview(plan => layout.resize(edit plan.room, plan.room.width, depth))
 }
 
 view SideDial(label: Str, side: Int, on.slide: Int) {
