@@ -1,5 +1,5 @@
 import test_tabs { BrowserTab, css }
-import ./helpers { kind, open_plan, short_row, small_plan }
+import ./helpers { enter, kind, open_plan, short_row, small_plan }
 import ./bikes { Bike }
 import ./rooms { Room, Row }
 import ./plans
@@ -67,4 +67,12 @@ test "however a slider is let go, the plan on show is the one that's saved" {
   }
 
   expect tried == 9 and plans.read(tab.stored(:local, "plan") else "") != plan
+}
+
+test "a name that's too long stays in its field, so that it can be shortened" {
+  tab = open_plan(small_plan([kind(0, "Town", 2)]))
+  tab.click("Bikes")
+  tab.click("Change Town")
+  enter(tab, "Name", "Town bike with a crate in front")
+  expect tab.value("Name") == "Town bike with a crate in front"
 }
