@@ -1,7 +1,7 @@
-import test_tabs { BrowserTab, css }
+import test_tabs { BrowserTab, css, role }
 import ./helpers { enter, kind, open_plan, short_row, small_plan }
 import ./bikes { Bike }
-import ./rooms { Room, Row }
+import ./rooms { Pillar, Room, Row }
 import ./plans
 
 with test_tabs
@@ -75,4 +75,38 @@ test "a name that's too long stays in its field, so that it can be shortened" {
   tab.click("Change Town")
   enter(tab, "Name", "Town bike with a crate in front")
   expect tab.value("Name") == "Town bike with a crate in front"
+}
+
+// Calls `check` with the label of each field that's typed in, while that's on show.
+fn with_each_field(check: fn(BrowserTab, Str)) {
+  var plan = small_plan([kind(0, "Town", 2)])
+  plan.room.pillars.push(Pillar { x: 5000, y: 5000 })
+  tab = open_plan(plan)
+  for subject in ["Racks", "Room", "Bikes"] {
+    tab.click(subject)
+    if subject == "Bikes" { tab.click("Change Town") }
+    others: List<Text> = match subject {
+      "Room" => ["Pillar 1 from the left wall", "Pillar 1 from the top wall"]
+      "Bikes" => ["Number of Town", "Name"]
+      else => []
+    }
+
+    fields = tab.texts(css(".dial .name")) + others
+    expect fields.size == tab.count(css("aside input:not([type=range], [type=checkbox])"))
+    for field in fields { check(tab, field) }
+  }
+}
+
+const refused_everywhere = "9999999999999999999999999999999"
+
+test "each field keeps what it refuses, and is marked as wrong only until that's put right" {
+  with_each_field((tab, field) => {
+    good = tab.value(field)
+    enter(tab, field, refused_everywhere)
+    expect tab.value(field) == refused_everywhere and tab.count(role(:alert)) == 1
+    expect tab.attribute(field, "aria-invalid") == "true"
+    enter(tab, field, good)
+    expect tab.value(field) == good and tab.count(role(:alert)) == 0
+    expect tab.attribute(field, "aria-invalid") != "true" and tab.is_disabled("Undo")
+  })
 }
