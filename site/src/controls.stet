@@ -3,19 +3,19 @@ import ./units { Unit }
 
 // A field for an amount. What it can't accept stays in it, with a message, and changes nothing.
 pub view AmountField(label: Str, amount: Int, unit: Unit, least: Int, most: Int, on.set: Int) {
-  var is_refused = false
+  var refused: Text? = none
 
-  // A new amount replaces the refused text, so the message has to go too.
+  // A new amount replaces the refused text, and new limits may make its message untrue.
   task forget_refusal {
-    restart on amount
+    restart on amount, least, most
 
-    @is_refused = false
+    @refused = none
   }
 
   fn submit(text: Str) {
-    @is_refused = true
+    @refused = text
     if unit.read(text) is some(typed) and least <= typed <= most {
-      @is_refused = false
+      @refused = none
       on.set(typed)
     }
   }
@@ -24,13 +24,13 @@ pub view AmountField(label: Str, amount: Int, unit: Unit, least: Int, most: Int,
     <input
       inputmode="decimal"
       aria-label={label}
-      aria-invalid={@is_refused}
-      value={unit.number(amount)}
+      aria-invalid={@refused is not none}
+      value={@refused else unit.number(amount)}
       on.change={submit(value)}
     />
     if unit is not :whole { <span>{unit.symbol}</span> }
   </span>
-  if @is_refused {
+  if @refused is not none {
     <small class="refusal danger" role="alert">
       "Enter {unit.number(least)} to {unit.show(most)}."
     </small>

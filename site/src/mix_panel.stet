@@ -152,22 +152,29 @@ view KindSettings(kind: Kind) {
 }
 
 view NameField(name: Str, on.set: Name) {
-  var is_refused = false
+  var refused: Text? = none
 
   task forget_refusal {
     restart on name
 
-    @is_refused = false
+    @refused = none
   }
 
   fn submit(text: Str) {
     typed = Name.of(unicode.trim(text))
-    @is_refused = typed is none
+    @refused = if typed is none { text } else { none }
     if typed is some(valid) { on.set(valid) }
   }
 
-  <label>"Name" <input value={name} aria-invalid={@is_refused} on.change={submit(value)}/></label>
-  if @is_refused {
+  <label>
+    "Name"
+    <input
+      value={@refused else name}
+      aria-invalid={@refused is not none}
+      on.change={submit(value)}
+    />
+  </label>
+  if @refused is not none {
     <small class="danger" role="alert">"A name has 1 to {mixes.max_name} characters."</small>
   }
 }
