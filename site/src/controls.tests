@@ -1,5 +1,5 @@
-import test_tabs { BrowserTab, css, role }
-import ./helpers { enter, kind, open_plan, short_row, small_plan }
+import test_tabs { BrowserTab, css, role, wait }
+import ./helpers { enter, figures, kind, open_plan, short_row, small_plan }
 import ./bikes { Bike }
 import ./rooms { Pillar, Room, Row }
 import ./plans
@@ -109,4 +109,14 @@ test "each field keeps what it refuses, and is marked as wrong only until that's
     expect tab.value(field) == good and tab.count(role(:alert)) == 0
     expect tab.attribute(field, "aria-invalid") != "true" and tab.is_disabled("Undo")
   })
+}
+
+test "a press that takes the focus from a refused entry still counts" {
+  tab = open_plan(small_plan([kind(0, "Town", 6)]))
+  tab.type("Spacing", "3")
+  tab.hover("All low")
+  tab.pointer_down()
+  wait(100ms)
+  tab.pointer_up()
+  expect figures(tab) == "6 3 3 3"
 }
