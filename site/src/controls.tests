@@ -120,3 +120,19 @@ test "a press that takes the focus from a refused entry still counts" {
   tab.pointer_up()
   expect figures(tab) == "6 3 3 3"
 }
+
+test "no field's message moves a control, or is cut off" {
+  set_time_limit(120s)
+  with_each_field((tab, field) => {
+    (good, controls) = (tab.value(field), css("aside :is(button, input)"))
+    tab.focus(field)
+    before = tab.bounding_boxes(controls)
+    enter(tab, field, refused_everywhere)
+    expect tab.bounding_boxes(controls) == before
+
+    (message, panel) = (tab.bounding_box(role(:alert)), tab.bounding_box(css("aside .stuck")))
+    expect panel.x <= message.x and message.x + message.width <= panel.x + panel.width
+    expect message.y + message.height <= panel.y + panel.height
+    enter(tab, field, good)
+  })
+}
