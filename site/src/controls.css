@@ -5,7 +5,10 @@
 
 .amount { width: var(--amount-width, 6rem); min-height: 2rem }
 .amount input { min-width: 0; min-height: 0; text-align: right; font-variant-numeric: tabular-nums }
-.refusal { grid-column: 1 / -1; text-align: right }
+
+.amount, .name-field { position: relative }
+.refusal { position: absolute; right: 0; bottom: calc(100% + 2px); z-index: 1; padding: 0 0.4rem; border: 1px solid; border-radius: 5px; background: var(--panel); white-space: nowrap; pointer-events: none }
+.name-field .refusal { top: 0; bottom: auto }
 
 .choice { display: grid; gap: 0.35rem }
 .choice .segmented { display: flex; width: 100% }

@@ -1,4 +1,6 @@
 // The fields that the side panel is built from.
+import unicode
+import ./mixes { Name }
 import ./units { Unit }
 
 // A field for an amount. What it can't accept stays in it, with a message, and changes nothing.
@@ -29,12 +31,46 @@ pub view AmountField(label: Str, amount: Int, unit: Unit, least: Int, most: Int,
       on.change={submit(value)}
     />
     if unit is not :whole { <span>{unit.symbol}</span> }
+    if @refused is not none {
+      <Refusal>"Enter {unit.number(least)} to {unit.show(most)}."</Refusal>
+    }
   </span>
-  if @refused is not none {
-    <small class="refusal danger" role="alert">
-      "Enter {unit.number(least)} to {unit.show(most)}."
-    </small>
+}
+
+pub view NameField(name: Str, on.set: Name) {
+  var refused: Text? = none
+
+  task forget_refusal {
+    restart on name
+
+    @refused = none
   }
+
+  fn submit(text: Str) {
+    typed = Name.of(unicode.trim(text))
+    @refused = if typed is none { text } else { none }
+    if typed is some(valid) { on.set(valid) }
+  }
+
+  <div class="name-field">
+    <label>
+      "Name"
+      <input
+        value={@refused else name}
+        aria-invalid={@refused is not none}
+        on.change={submit(value)}
+      />
+    </label>
+    if @refused is not none {
+      <Refusal>"A name has 1 to {mixes.max_name} characters."</Refusal>
+    }
+  </div>
+}
+
+// A field's message comes as the focus leaves it, which may be halfway through a press. So it
+// floats over the page, where it can't push a button out from under the pointer.
+view Refusal(children: view()) {
+  <small class="refusal danger" role="alert">children()</small>
 }
 
 // An amount to type or to slide. `on.slide` comes as the slider moves, and `on.set` when it's let

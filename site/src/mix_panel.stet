@@ -1,11 +1,10 @@
 // The side panel's page for the bikes that the mechanics see.
 import icons { Icon }
-import unicode
 import ./bike_art { BikeFromSide }
 import ./bikes { Bike, FrontLoad, RearLoad }
-import ./controls { AmountField, Choice, Dial }
+import ./controls { AmountField, Choice, Dial, NameField }
 import ./editor
-import ./mixes { Kind, KindId, Name }
+import ./mixes { Kind, KindId }
 import ./parking { Habit }
 import ./units
 
@@ -149,32 +148,4 @@ view KindSettings(kind: Kind) {
       <Icon name={icons.trash_2}/>"Remove this kind"
     </button>
   </div>
-}
-
-view NameField(name: Str, on.set: Name) {
-  var refused: Text? = none
-
-  task forget_refusal {
-    restart on name
-
-    @refused = none
-  }
-
-  fn submit(text: Str) {
-    typed = Name.of(unicode.trim(text))
-    @refused = if typed is none { text } else { none }
-    if typed is some(valid) { on.set(valid) }
-  }
-
-  <label>
-    "Name"
-    <input
-      value={@refused else name}
-      aria-invalid={@refused is not none}
-      on.change={submit(value)}
-    />
-  </label>
-  if @refused is not none {
-    <small class="danger" role="alert">"A name has 1 to {mixes.max_name} characters."</small>
-  }
 }
