@@ -74,3 +74,21 @@ test "the keys move a row and remove it" {
   tab.press("delete")
   expect figures(tab) == "0 0 0 6"
 }
+
+test "holding an arrow key doesn't put the plan that was replaced out of Undo's reach" {
+  set_time_limit(120s)
+  tab = open_six_bikes()
+  tab.click("Examples")
+  tab.click("Empty room")
+  tab.click("Add row")
+  tab.click("→ Right")
+
+  // This takes the row 10.5 m across the room, in about seven seconds.
+  tab.focus(css(".rack-row"))
+  tab.key_down("right")
+  for _ in 1..210 { tab.key_repeat("right") }
+  tab.key_up("right")
+  expect corner(tab) == ("10.9", "0")
+  while not tab.is_disabled("Undo") { tab.press("ctrl+z") }
+  expect figures(tab) == "6 6 0 0"
+}
