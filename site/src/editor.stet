@@ -8,7 +8,8 @@ import ./surveys
 live store =
   storage.slot("plan", examples.station, from_text: plans.read, on.outside_change: forget_history())
 
-var history = undo.History<Plan>.new(max_steps: 200)
+// A plan is a few kilobytes at most, and a held key makes hundreds of steps, so none is forgotten.
+var history = undo.History<Plan>.new(max_steps: Size.largest())
 
 // What a drag or a slider would make of the plan. It's shown, but isn't saved until that ends.
 var draft: Plan? = none
