@@ -1,5 +1,5 @@
 import test_tabs { BrowserTab, css }
-import ./helpers { figures, kind, open_plan, small_plan }
+import ./helpers { figures, kind, open_plan, short_row, small_plan }
 import ./rooms { Row }
 
 with test_tabs
@@ -91,4 +91,14 @@ test "holding an arrow key doesn't put the plan that was replaced out of Undo's 
   expect corner(tab) == ("10.9", "0")
   while not tab.is_disabled("Undo") { tab.press("ctrl+z") }
   expect figures(tab) == "6 6 0 0"
+}
+
+test "an amount that's been typed is kept when a finger picks up another row" {
+  tab = open_plan(small_plan([], rows: [short_row, Row { ..short_row, id: 1, y: 4000, exit: :up }]))
+  tab.type("Slots", "9")
+  tab.finger_down(plan, 2000.0, 5000.0)
+  test_tabs.wait(1s)
+  tab.finger_move(plan, 2500.0, 5000.0)
+  tab.finger_up()
+  expect corner(tab) == ("1.5", "4") and figures(tab) == "15 15 0 0"
 }
