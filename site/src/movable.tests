@@ -1,6 +1,7 @@
 import test_tabs { BrowserTab, css }
 import ./helpers { figures, kind, open_plan, short_row, small_plan }
-import ./rooms { Row }
+import ./plans
+import ./rooms { Pillar, Row }
 
 with test_tabs
 
@@ -101,4 +102,46 @@ test "an amount that's been typed is kept when a finger picks up another row" {
   tab.finger_move(plan, 2500.0, 5000.0)
   tab.finger_up()
   expect corner(tab) == ("1.5", "4") and figures(tab) == "15 15 0 0"
+}
+
+type Grip = mouse | tap | finger
+
+test "whatever is picked on the plan, and however, what's been typed is saved" {
+  set_time_limit(120s)
+  grip = each(Grip.mouse, :tap, :finger)
+  var start = small_plan([kind(0, "Town", 1)], rows: [
+    short_row,
+    Row { ..short_row, id: 1, y: 4000, exit: :up },
+  ])
+
+  start.room.pillars.push(Pillar { x: 5000, y: 4800 })
+  tab = open_plan(start)
+
+  // These are on the second row and on the pillar.
+  for (x, amount) in [(2000.0, 8), (5200.0, 9)] {
+    for (subject, field) in [("Racks", "Slots"), ("Bikes", "Number of Town"), ("Room", "Depth")] {
+      tab.click("Choose row A")
+      tab.click(subject)
+      tab.type(field, "{amount}")
+      pick(tab, grip, x, 5000.0)
+    }
+
+    saved = plans.read(tab.stored(:local, "plan") else "") else panic("nothing is saved")
+    expect (saved.room.rows[0].slots, saved.mix[0].count, saved.room.depth)
+      == (amount, amount, amount * 1000)
+  }
+}
+
+fn pick(tab: BrowserTab, grip: Grip, x: F64, y: F64) {
+  if grip is :mouse {
+    tab.point_at(plan, x, y)
+    tab.pointer_down()
+    tab.pointer_up()
+  } else {
+    tab.finger_down(plan, x, y)
+    if grip is :finger { test_tabs.wait(1s) }
+    tab.finger_up()
+  }
+
+  test_tabs.wait(1s)
 }
