@@ -1,4 +1,5 @@
 // Lets a row or a pillar on the floor plan be dragged, or moved with the arrow keys.
+import browser
 import page
 import extra/sortable/dragging
 import ./editor
@@ -22,6 +23,7 @@ pub view Movable(item: Item, on.grab, children: view(), ...g) {
   fn begin(event: PointerEvent) {
     // Otherwise the picture would pan along with the item.
     event.stop_propagation()
+    finish_typing()
     @start = on_floor(event.client_x, event.client_y) else return
     @drag.begin(item, event.handle)
   }
@@ -57,6 +59,12 @@ pub view Movable(item: Item, on.grab, children: view(), ...g) {
   >
     children()
   </g>
+}
+
+// A finger's drag doesn't move the focus, and may bring up other settings. A field that's removed
+// while it has the focus loses what's been typed in it.
+fn finish_typing() {
+  if document.active_element?.as<HTMLInputElement>() is some(field) { field.blur() }
 }
 
 // The point of the room that's under a point of the window, however the plan is zoomed or scrolled.
