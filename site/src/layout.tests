@@ -38,6 +38,12 @@ test "a new row is made shorter if that finds it free floor" {
   expect room.rows[1] == Row { ..row, id: 1, x: 4400, slots: 8 }
 }
 
+test "a new row that runs down the plan leaves its handlebars a gap at the top wall" {
+  var room = room_with([])
+  _ = add_row(edit room, Row { ..row, exit: :right })
+  expect corners(room) == [(0, 400, :right)]
+}
+
 test "a new row takes the first free letter, until there are none" {
   var room = room_with([])
   for id in 0..16 { expect add_row(edit room, row) == id }
