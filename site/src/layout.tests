@@ -1,3 +1,5 @@
+import ./bikes
+import ./slow_model
 import ./studies
 
 const row = Row { id: 0, x: 400, y: 0, slots: 10, spacing: 400 }
@@ -42,6 +44,18 @@ test "a new row that runs down the plan leaves its handlebars a gap at the top w
   var room = room_with([])
   _ = add_row(edit room, Row { ..row, exit: :right })
   expect corners(room) == [(0, 400, :right)]
+}
+
+test "a row that's added to a large, empty room can use each of its slots" (any_row: Row) {
+  for exit in Direction.all {
+    // Forty slots are at most 36 m long.
+    model = Row { ..any_row, exit, slots: min(any_row.slots, 40) }
+    var room = Room { width: 40_000, depth: 40_000 }
+    _ = add_row(edit room, model)
+    spots = slow_model.spots(room)
+    expect spots.size == model.slots
+    expect spots.all(spot => slow_model.all_roll_out(room, [(spot, bikes.plain)]))
+  }
 }
 
 test "a new row takes the first free letter, until there are none" {
