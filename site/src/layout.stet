@@ -125,9 +125,11 @@ pub fn add_row(edit room: Room, model: Row) -> RowId? {
 fn on_free_floor(room: Room, model: Row) -> Row? {
   claim if result is some(row) { room.inside().covers(row.footprint()) and row.id == model.id }
 
-  for y in 0..room.depth by search_step {
-    // The gap at the left wall is for the first bike's handlebars.
-    for x in 2 * search_step..room.width by search_step {
+  // The gap at the wall where the row starts is for the first bike's handlebars.
+  gap = 2 * search_step
+  (left, top) = if model.exit.is_vertical() { (gap, 0) } else { (0, gap) }
+  for y in top..room.depth by search_step {
+    for x in left..room.width by search_step {
       for exit in [model.exit, opposite(model.exit)] {
         row = Row { ..model, x, y, exit }
         if is_clear(room, row) { return row }
