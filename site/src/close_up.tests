@@ -112,3 +112,9 @@ test "handlebars that hit a side wall are marked at the wall" {
   tab = open_plan(small_plan([], rows: [Row { ..short_row, x: 0 }]))
   expect tab.attribute(css("#floor-plan .spot"), "cx") == "0"
 }
+
+test "a long name doesn't push the close-up's buttons off a phone" {
+  tab = open_plan(small_plan([kind(0, "MOEDERFIETSMETVOORDRAGERENKRAT", 6)]))
+  tab.resize(360, 740)
+  expect tab.bounding_box("Previous slot").x >= 0.0
+}
