@@ -3,6 +3,7 @@ import test_tabs { css, open_tab, role, wait }
 import ./bikes { Bike }
 import ./geometry { Direction }
 import ./helpers { enter, figures, kind, open_plan, small_plan }
+import ./mixes
 import ./plans { Plan }
 import ./rooms { Room, Row }
 
@@ -148,6 +149,20 @@ test "every page of the settings fits a phone" {
   }
 
   tab.click("Change Family bike")
+  expect not tab.overflows_horizontally(css("html"))
+}
+
+test "the widest name fits a phone, wherever it's shown" {
+  set_time_limit(120s)
+  name = "W".repeat(mixes.max_name)
+  tab = open_plan(small_plan([kind(0, name, 9)]))
+  tab.resize(360, 740)
+  tab.click("Bikes")
+  tab.click("Change {name}")
+
+  // It's in the settings, the close-up and the list of bikes that were turned away.
+  boxes = tab.bounding_boxes(css(".kinds b, .account h3, .turned-away b"))
+  expect boxes.size == 3 and boxes.all(box => 0.0 <= box.x and box.x + box.width <= 360.0)
   expect not tab.overflows_horizontally(css("html"))
 }
 
