@@ -70,6 +70,14 @@ pub fn Bike.pieces(self, lift: Int = 0) -> List<Piece> {
   require 0 <= lift <= length
   claim never panics
 
+  // A part that was left out would cost no place, and break no other claim.
+  claim result.any(it => it.part is :handlebars and it.width == @bar_width)
+  claim result.any(it => it.part is :basket) == (@front is :basket)
+  claim result.any(it => it.part is :crate) == (@front is :crate)
+  claim result.any(it => it.part is :front_seat) == (@front is :child_seat)
+  claim result.any(it => it.part is :panniers) == (@rear is :panniers)
+  claim result.any(it => it.part is :rear_seat) == (@rear is :child_seat)
+
   var pieces: List<Piece> = [
     piece(:front_wheel, span(0, 700), 50, span(0, 700)),
     piece(:rear_wheel, span(1100, length), 50, span(0, 700)),

@@ -35,6 +35,10 @@ pub fn Plan.changed(self, make_change: fn(edit Plan)) -> Plan {
 pub fn read(text: Str) -> Plan? {
   claim if result is some(opened) { opened.room.holds_everything() }
   claim (result is none) == (json.try_decode<Plan>(text) is none)
+  claim if json.try_decode<Plan>(text) is some(written) and result is some(opened) {
+    opened == Plan { ..written, room: opened.room }
+      and (opened == written or not written.room.holds_everything())
+  }
 
   json.try_decode<Plan>(text)?.moved_in()
 }

@@ -146,6 +146,10 @@ pub fn tally_row(places: [Place], row: RowId) -> Tally {
   claim result.lost() == places.count(place => place.slot.row == row and place.outcome is :lost(_))
   claim result.usable()
     == places.count(place => place.slot.row == row and place.outcome is not :lost(_))
+  claim every cause: Cause {
+    result.lost_to(cause)
+      == places.count(place => place.slot.row == row and place.loss()?.cause == cause)
+  }
 
   tally(places.filter(place => place.slot.row == row))
 }
@@ -195,6 +199,11 @@ spec fn Tally.lost_to(self, cause: Cause) -> Int { @causes.count(other => other 
 pub fn Tally.losses(self) -> List<(Cause, Int)> {
   claim every entry in result { entry.1 == @lost_to(entry.0) and entry.1 > 0 }
   claim result.sum(entry => entry.1) == @lost()
+  claim every cause: Cause {
+    if @lost_to(cause) > 0 { result.has((cause, @lost_to(cause))) }
+  }
+
+  claim every at in 1..result.size { result[at - 1].1 >= result[at].1 }
 
   counts = Cause.all.map(cause => (cause, @causes.count(other => other == cause)))
   prove counts.sum(entry => entry.1) == @lost() by { counted_by_cause(@causes) }
