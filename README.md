@@ -9,6 +9,27 @@ seats. It's a web page with no server, written in Stet, whose pages are experime
     stet prove
     stet release        # writes the site to site/dist
 
+## Open questions for the owner
+
+The brief doesn't settle these, and each can mislead a mechanic.
+
+1. **Should "usable" be judged by the mix's own bikes?** An empty slot is tried with a plain bike. So
+   16 crate bikes in a high and low row of 16 show 16 usable and none lost, while 8 are turned away.
+   The same goes for heavy bikes. Slots that no waiting bike can use could count as lost instead.
+2. **Should a bike have to reach a door?** Only its first 1.8 m is checked, so a row that's shut in by
+   another from wall to wall is all usable. The room would need a door, and a search for the way.
+3. **Should a row remember its length?** A refit rounds it down each time, so pressing each of the
+   chart's high and low bars takes the example's row A from 40 slots to 35. Only Undo restores them.
+4. **Should the figures be averages?** They're of one morning, and the example's usable places run
+   from 100 to 117 over its first twelve. The chart averages five, and has no bar for the room as it
+   is. So its best, 110 parked, seems to beat the 102 on show by 8, where the room averages 108.
+5. **Should rows share a loss?** Empty slots are tried row by row. Of two empty rows of 8 across an
+   aisle that's 10 cm short, the first has 8 usable and the second has none.
+6. **Should racks be allowed on top of each other, or through a pillar?** They only lose the slots
+   whose bikes hit something, so a room that can't be built may still show usable places.
+7. **Should the browser keep more than one plan?** Opening a file or an example replaces the plan in
+   every tab, and after a reload the old one is gone unless it was downloaded.
+
 ## Using it
 
 - **Racks:** add rows, drag them about the plan, and set their spacing and their high and low slots.
@@ -31,6 +52,7 @@ every other bike can still roll out past it.
 | Rule | Where, in site/src |
 |-|-|
 | Two bikes clash exactly where a part of each is over the same floor at the same height. | geometry.stet, shapes.stet |
+| A bike has handlebars of its own width, and the loads that it was given and no others. | bikes.stet |
 | Every bike in the mix is either parked in exactly one slot or listed as turned away, and there are no other bikes. | parking.stet |
 | A bike that's marked heavy is never in a slot that its row's pattern makes high. | rooms.stet, racks.stet, parking.stet |
 | Slots are evenly spaced along their row, with the rack under their front wheels, and a bike's parts are centred on its slot, whichever way the row faces. | rooms.stet, stands.stet |
@@ -39,15 +61,16 @@ every other bike can still roll out past it.
 | The reason is true of the racks at the end of the morning: no slot is empty, or the bike is heavy and fits an empty high slot, or it fits no empty slot. | parking.stet |
 | An empty slot is free if a plain bike fits there, beside the parked bikes and a plain bike in each free slot before it, and otherwise it's lost. So the usable places can all be used at once. | surveys.stet |
 | The wall, pillar, rack or bike that a loss names is in the way. The layout is blamed exactly when the room is in the way, or a bike that would still be if it were a plain one. | losses.stet |
-| Each advertised place is counted once, as parked, free or lost. A row's figures are those of its own slots, and the rows add up to the room. | surveys.stet |
+| Each advertised place is counted once, as parked, free or lost. A row's figures and causes are those of its own slots, and the rows add up to the room. Each cause is listed once, with the worst first. | surveys.stet |
 | Parking the bikes and finding the free and lost slots always end, and never panic, given enough memory. | parking.stet, surveys.stet |
 | Rows and pillars are between the walls after a plan is opened, and stay there through every edit and refit that the page makes. | layout.stet, studies.stet, plans.stet |
-| Of the spacings on the chart, none parks more bikes than the one that's called best. | studies.stet |
+| A file opens with its own bikes and settings, and with its own room if all of that is between the walls. | plans.stet |
+| Of the spacings on the chart, none shows more bikes parked than the one that's called best. | studies.stet |
 
 The proofs stop at these, which are only tested:
 
-- **The measurements:** the size of each part, how far it rises in a high slot, and the lengths of a
-  rack and of the way out. The proofs take these as given.
+- **The measurements:** a bike's other parts, the size of each, how far it rises in a high slot, and
+  the lengths of a rack and of the way out. The proofs take these as given.
 - **Which of the slots that fit** a rider takes, and the order in which riders arrive.
 - **The rest of a loss:** that the survey keeps the one that was found for that slot, which load or
   fault of the layout is blamed, and the parts, the moment and the spot that are shown.
@@ -57,8 +80,9 @@ The proofs stop at these, which are only tested:
   all that's drawn. The proof about the page's edits relies on Stet's experimental model of pages.
 
 Generated mornings are also compared with a slow model (slow_model.tests), which lays out its own
-slots and racks, parks the riders itself and moves each bike out in steps. It shares only the sizes of
-a level bike's parts and the queue of riders.
+slots and racks, parks the riders itself and moves each bike out in steps. Each loss is checked
+against what it touches first. It shares only the sizes of a level bike's parts and the queue of
+riders.
 
 The limits below, and that no two rows or kinds of bike share an id, are checked at run time. A file
 that breaks one is refused.
@@ -75,9 +99,11 @@ that breaks one is refused.
 - **Usable** means parked or free. Each empty slot is tried in turn with a plain bike, which stays
   there if it fits, so two slots that exclude each other count once. A free high slot is usable even
   if heavy bikes were turned away, and the list of those says so.
-- **A loss** has one cause. The layout is blamed if plain bikes would lose the slot too.
+- **A loss** has one cause. The layout is blamed if plain bikes would lose the slot too. Of a
+  neighbour's parts, or of the walls, pillars and racks, the one that would be touched first is named.
 - **The best spacing** is the one that parks the most bikes, on average over five mornings, or two in
-  a room of over 400 slots.
+  a room of over 400 slots. The averages are rounded to whole bikes first, and a tie goes to the most
+  usable places. So the best may be a fraction of a bike behind another.
 - **A row** stays between the walls, and gives up slots if it's too long for them. Rows may overlap,
   and then lose places.
 - **Limits:** a room of 4 to 40 m each way, 16 rows of 60 slots, 24 pillars, and 10 kinds of up to
