@@ -44,8 +44,8 @@ pub fn find(racks: Racks, probe: Stand) -> Loss? {
   proof paths_decide(racks, probe)
 
   var losses = List<Loss>()
-  for (timing, shape) in [(Timing.at_rest, probe.body), (Timing.way_out, probe.path)] {
-    if against_room(racks, probe, shape, timing) is some(loss) { losses.push(loss) }
+  if against_room(racks, probe, probe.path, :way_out) is some(on_way_out) {
+    losses.push(against_room(racks, probe, probe.body, :at_rest) else on_way_out)
   }
 
   prove losses.is_empty() == is_clear(racks, probe, probe.path)
