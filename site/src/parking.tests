@@ -1,3 +1,4 @@
+import ./examples
 import ./rooms { Pattern, Row }
 
 fn one_row(slots: Int, pattern: Pattern) -> Room {
@@ -35,4 +36,13 @@ test "riders who park anywhere don't all start at the first slot" {
 test "a room with no racks turns everyone away" (habit: Habit) {
   parking = park(Room { width: 4000, depth: 4000 }, only(3, bikes.plain), 1, habit)
   expect parking.turned_away.size == 3
+}
+
+// Mechanics compare a plan with what it showed before, so a morning has to stay as it was.
+test "the station's fifth morning puts each kind of bike where it always has" {
+  parking = examples.station.park()
+  expect parking.owners.map(owner => owner.map(rider => "{rider.kind}") else ".").join("")
+    == "001500.1.0002010002.6.20.7.3.03030302.6.3014252010141010300405.1.1.1.1.1.01011.0"
+      + "003.7.302010.7.000140.6.5051.0001020307.2.2.00.4.0"
+  expect parking.turned_away.map(rider => "{rider.kind}").join("") == "31312311010001133020100"
 }
