@@ -26,7 +26,7 @@ spec fn Parking.mentions(self, kind: Int, nth: Int) -> Int {
     + mixes.copies(@turned_away, kind, nth)
 }
 
-spec fn Parking.handled(self) -> Int {
+pub spec fn Parking.handled(self) -> Int {
   @owners.count(owner => owner is not none) + @turned_away.size
 }
 

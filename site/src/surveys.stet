@@ -47,6 +47,11 @@ pub fn survey(parking: Parking) -> List<Place> {
     }
   }
 
+  // Once as many bikes have come as there are places, none that they left empty is called usable.
+  claim if parking.handled() >= result.size {
+    every place in result { place.outcome is not :spare }
+  }
+
   claim never panics
   claim terminates
 

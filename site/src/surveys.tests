@@ -85,6 +85,19 @@ test "usable slots can all be used at once, and no lost slot can be added to the
   }
 }
 
+test "usable is what a room parks once it has had as many of its bikes as it advertises" (
+  first: RowSketch,
+  second: RowSketch,
+  pillar: (Step, Step),
+  bike: Bike,
+  count: Few,
+) {
+  room = room_of([first, second], pillar)
+  few = parking.park(room, [kind(0, "A", count, bike: bike)], 1, :in_order)
+  crowd = parking.park(room, [kind(0, "A", few.owners.size, bike: bike)], 1, :in_order)
+  expect survey(few).map(place => place.loss() is none) == crowd.owners.map(it => it is not none)
+}
+
 fn fate_of(place: Place) -> Fate {
   match place.outcome {
     :parked(rider) => :parked(rider)
