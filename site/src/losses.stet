@@ -1,4 +1,5 @@
-// Works out why a plain bike can't use an empty slot, and what is to blame.
+// Works out why a bike can't use an empty slot, and what is to blame. The bike that's tried there
+// is called the probe.
 import ./bikes { Part }
 import ./geometry { Block, Direction }
 import ./racks { Racks, paths_decide }
@@ -17,12 +18,12 @@ pub table Cause | label: Str            | is_layout: Bool {
   obstacle      | "walls and obstacles" | true
 }
 
-// `their_way_out` means that the plain bike would trap one that's already parked.
+// `their_way_out` means that the probe would trap one that's already parked.
 pub type Timing = at_rest | way_out | their_way_out
 
 pub type Obstacle = wall | pillar | rack(RowId) | bike(at: Size, part: Part)
 
-// The plain bike's `part` meets the obstacle, in the space `spot`.
+// The probe's `part` meets the obstacle, in the space `spot`.
 pub data Loss { cause: Cause, timing: Timing, part: Part, obstacle: Obstacle, spot: Block }
 
 // Returns none if nothing is in the way. The layout is blamed before any bike's load, since such a
@@ -34,7 +35,7 @@ pub fn find(racks: Racks, probe: Stand) -> Loss? {
   // What's named really is in the way.
   claim if result is some(loss) { is_in_the_way(loss.obstacle, racks, probe) }
 
-  // No bike is blamed for a slot that the room would cost, or a plain bike in that bike's place.
+  // No bike is blamed for a slot that the room would cost, or that two plain bikes would.
   claim if result is some(loss) {
     loss.cause.is_layout
       == (not is_clear(racks, probe, probe.path)
@@ -91,9 +92,10 @@ spec fn meets(shape: Shape, obstacle: Obstacle, racks: Racks, own_row: RowId) ->
   }
 }
 
-// Whether the other bike is in the way, and would be if it were a plain one too.
+// Whether the other bike is in the way, and would be if both were plain ones.
 spec fn is_too_near(probe: Stand, other: Stand) -> Bool {
-  not probe.gets_along_with(other) and not probe.gets_along_with(Stand(bikes.plain, other.slot))
+  not probe.gets_along_with(other)
+    and not Stand(bikes.plain, probe.slot).gets_along_with(Stand(bikes.plain, other.slot))
 }
 
 spec fn is_clear(racks: Racks, probe: Stand, shape: Shape) -> Bool {
@@ -101,7 +103,7 @@ spec fn is_clear(racks: Racks, probe: Stand, shape: Shape) -> Bool {
     and every it in racks.fixtures { it.rack_of == probe.slot.row or not shape.hits(it.block) }
 }
 
-// A part of the plain bike meets an obstacle. Every part's path is drawn out by the same distance,
+// A part of the probe meets an obstacle. Every part's path is drawn out by the same distance,
 // so the one that would `overrun` the spot by the most is the one that gets there first.
 data Contact { part: Part, obstacle: Obstacle, spot: Block, overrun: i128 }
 
@@ -153,7 +155,7 @@ fn against_bike(probe: Stand, other: Stand, at: Size) -> Loss? {
   if probe.gets_along_with(other) { return none }
   (timing, mine, theirs) = try parts_that_meet(probe, other)
   Loss {
-    cause: blame(probe, other, theirs.part, timing),
+    cause: blame(probe, other, mine.part, theirs.part, timing),
     timing,
     part: mine.part,
     obstacle: :bike(at, theirs.part),
@@ -161,7 +163,7 @@ fn against_bike(probe: Stand, other: Stand, at: Size) -> Loss? {
   }
 }
 
-// When the two bikes meet, with a part of the plain one and a part of the other.
+// When the two bikes meet, with a part of the probe and a part of the other.
 fn parts_that_meet(probe: Stand, other: Stand) -> (Timing, Solid, Solid)? {
   for (timing, shape) in [(Timing.at_rest, probe.body), (Timing.way_out, probe.path)] {
     if first_to_touch(shape, other.body, probe.slot.exit) is some((mine, theirs)) {
@@ -186,9 +188,14 @@ fn first_to_touch(mover: Shape, still: Shape, exit: Direction) -> (Solid, Solid)
   pairs.max_by(((a, b)) => a.block.reach_past(b.block, exit))
 }
 
-// A neighbour is only to blame if a plain bike in its place would have left the slot usable.
-fn blame(probe: Stand, other: Stand, their_part: Part, timing: Timing) -> Cause {
-  if probe.gets_along_with(Stand(bikes.plain, other.slot)) { return cause_of(their_part) }
+// A bike is only to blame if plain bikes could use both slots. It's the probe if a plain bike would
+// get along with the neighbour, and otherwise it's the neighbour.
+fn blame(probe: Stand, other: Stand, my_part: Part, their_part: Part, timing: Timing) -> Cause {
+  plain = Stand(bikes.plain, probe.slot)
+  if plain.gets_along_with(Stand(bikes.plain, other.slot)) {
+    return cause_of(if plain.gets_along_with(other) { my_part } else { their_part })
+  }
+
   if probe.slot.row == other.slot.row { return :spacing }
   if timing is :at_rest { :obstacle } else { :aisle }
 }

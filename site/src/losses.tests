@@ -8,10 +8,15 @@ fn room_with(rows: List<Row>, pillars: List<Pillar> = []) -> Room {
   Room { width: 8000, depth: 8000, rows, pillars }
 }
 
-fn loss_at(room: Room, at: Size, parked: List<(Size, Bike)> = []) -> Loss {
+fn loss_at(
+  room: Room,
+  at: Size,
+  parked: List<(Size, Bike)> = [],
+  probe: Bike = bikes.plain,
+) -> Loss {
   var filled = Racks(room)
   for (slot, bike) in parked { expect filled.park(slot, bike) }
-  find(filled, Stand(bikes.plain, filled.slots[at])) else panic("nothing is in the way")
+  find(filled, Stand(probe, filled.slots[at])) else panic("nothing is in the way")
 }
 
 fn gist(loss: Loss) -> (Cause, Timing, Part, Obstacle) {
@@ -84,4 +89,25 @@ test "another row's bike is an obstacle where they stand, and a blocked aisle wh
   crossing = room_with([row, Row { id: 1, x: 500, y: 2200, exit: :right, slots: 1 }])
   trapping = loss_at(crossing, 4, parked: [(2, bikes.plain)])
   expect (trapping.cause, trapping.timing) == (:aisle, :their_way_out)
+}
+
+test "where a plain bike would fit, the part of the probe that's in the way is blamed" {
+  (room, beside) = (room_with([row]), List<(Size, Bike)>.filled(1, (0, bikes.plain)))
+  crate = loss_at(room, 1, parked: beside, probe: Bike { front: :crate })
+  expect gist(crate) == (:crates, :way_out, :crate, :bike(0, :handlebars))
+
+  seat = loss_at(room, 1, parked: beside, probe: Bike { rear: :child_seat })
+  expect gist(seat) == (:child_seats, :their_way_out, :rear_seat, :bike(0, :handlebars))
+
+  wide = loss_at(room, 0, parked: [(1, bikes.plain)], probe: Bike { bar_width: 700 })
+  expect gist(wide) == (:handlebars, :at_rest, :handlebars, :bike(1, :frame))
+}
+
+test "the layout is still blamed if the probe hits the room, or if two plain bikes would clash" {
+  wide = Bike { bar_width: 740 }
+  by_wall = loss_at(room_with([Row { ..row, x: 100 }]), 0, probe: wide)
+  expect gist(by_wall) == (:obstacle, :at_rest, :handlebars, :wall)
+
+  flat = room_with([Row { ..row, pattern: :flat, spacing: 500 }])
+  expect loss_at(flat, 0, parked: [(1, Bike { bar_width: 420 })], probe: wide).cause == :spacing
 }
