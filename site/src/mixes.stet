@@ -64,6 +64,32 @@ pub fn riders(mix: [Kind], morning: Int) -> List<Rider> {
   queue
 }
 
+// The `count` bikes that come after a morning, which are its own again, in the same order. An empty
+// mix gives plain bikes, whose `kind` is past its end. Each has a whim of its own, or a small mix
+// would keep starting at the same few slots, and pack the racks better than real riders do.
+pub fn extra_riders(mix: [Kind], morning: Int, count: Size) -> List<Rider> {
+  spec own = riders(mix, morning)
+  claim result.size == count
+  claim every at, extra in result {
+    if own.is_empty() {
+      extra.bike == bikes.plain and extra.kind == mix.size
+    } else {
+      extra.bike == own[at % own.size].bike and extra.kind == own[at % own.size].kind
+    }
+  }
+
+  if count == 0 { return [] }
+  var queue = riders(mix, morning)
+  if queue.is_empty() {
+    queue.push(Rider { kind: mix.size, nth: 0, bike: bikes.plain, arrival: 0, whim: 0 })
+  }
+
+  List.filled_by(count, at => {
+    var luck = random.stream(morning, max_kinds * (max_count + 1) + at)
+    Rider { ..queue[at % queue.size], whim: luck.below(whims) }
+  })
+}
+
 // Adds ten plain bikes as a kind of their own, and returns its id, or none if the mix is full.
 pub fn add_kind(edit mix: Mix) -> KindId? {
   id = try List.filled_by(max_kinds, it => it).first_where(it => not mix.any(kind => kind.id == it))

@@ -19,3 +19,21 @@ test "one more bike leaves the others in their order" {
   others = order(two_kinds(21, 20), 1).filter(bike => bike != (0, 20))
   expect others == order(two_kinds(20, 20), 1)
 }
+
+test "extra bikes are the morning's again, in the same order, as often as needed" {
+  mix = two_kinds(2, 3)
+  kinds = riders(mix, 4).map(rider => rider.kind)
+  expect extra_riders(mix, 4, 12).map(extra => extra.kind) == kinds + kinds + kinds[..2]
+  expect extra_riders(mix, 4, 0).is_empty()
+}
+
+test "an empty mix's extra bikes are plain, and of none of its kinds" {
+  mix = each(List<Kind>(), two_kinds(0, 0))
+  extras = extra_riders(mix, 1, 3)
+  expect extras.size == 3 and extras.all(it => it.bike == bikes.plain and mix.get(it.kind) is none)
+}
+
+test "extra bikes start to look all along the racks, even if the mix has one bike or none" {
+  starts = extra_riders(two_kinds(each(0, 1), 0), 1, 100).map(extra => extra.whim * 10 / whims)
+  expect Set.of(starts).size == 10
+}

@@ -26,7 +26,8 @@ spec fn Parking.mentions(self, kind: Int, nth: Int) -> Int {
     + mixes.copies(@turned_away, kind, nth)
 }
 
-pub spec fn Parking.handled(self) -> Int {
+// The number of bikes that have come.
+pub fn Parking.handled(self) -> Int {
   @owners.count(owner => owner is not none) + @turned_away.size
 }
 
@@ -89,6 +90,31 @@ pub fn park(room: Room, mix: [Kind], morning: Int, habit: Habit) -> Parking {
   parking
 }
 
+// The racks as they'd be if extra bikes came after this morning, until there had been one for each
+// slot.
+pub fn Parking.topped_up(self, mix: [Kind], morning: Int, habit: Habit) -> Parking {
+  claim never panics
+  claim terminates
+  claim result.handled() == max(@handled(), @owners.size)
+  claim if @handled() >= @owners.size { result == self }
+  claim result.racks.slots == @racks.slots
+  claim result.racks.inside == @racks.inside and result.racks.fixtures == @racks.fixtures
+
+  // Nobody's bike is moved, and whoever was turned away first still is.
+  claim every at, owner in @owners {
+    if owner is not none { result.owners[at] == owner }
+  }
+
+  claim if not @turned_away.is_empty() { result.turned_away.first() == @turned_away.first() }
+
+  var parking = self
+  for extra in mixes.extra_riders(mix, morning, max(@owners.size - @handled(), 0)) {
+    parking.admit(extra, habit)
+  }
+
+  parking
+}
+
 fn Parking.admit(edit self, rider: Rider, habit: Habit) {
   claim @racks.slots == old @racks.slots
   claim @racks.inside == old @racks.inside and @racks.fixtures == old @racks.fixtures
@@ -99,7 +125,10 @@ fn Parking.admit(edit self, rider: Rider, habit: Habit) {
     }
   }
 
-  claim every at, owner in @owners { owner == rider or owner == (old @owners)[at] }
+  claim every at, owner in @owners {
+    owner == (old @owners)[at] or (owner == rider and (old @owners)[at] is none)
+  }
+
   claim @turned_away == old @turned_away or @turned_away == old @turned_away + [rider]
 
   if @find_slot(rider, habit) is some(at) and @racks.park(at, rider.bike) {

@@ -46,3 +46,11 @@ test "the station's fifth morning puts each kind of bike where it always has" {
       + "003.7.302010.7.000140.6.5051.0001020307.2.2.00.4.0"
   expect parking.turned_away.map(rider => "{rider.kind}").join("") == "31312311010001133020100"
 }
+
+test "extra bikes come until there has been one for each slot, and keep the same rules" {
+  for (count, turned_away) in [(1, 3), (5, 3), (6, 3), (9, 6)] {
+    mix = only(count, Bike { is_heavy: true })
+    full = park(one_row(6, :low_first), mix, 1, :in_order).topped_up(mix, 1, :in_order)
+    expect picture(full) == "b.b.b." and full.turned_away.size == turned_away
+  }
+}
