@@ -1,34 +1,24 @@
 # Bicycle Rack Fit Tester
 
 A planner for a station's bicycle room. It parks a mix of bikes in your racks, checks that each one
-can be rolled out, and counts the advertised places that are lost to handlebars, crates and child
-seats. It's a web page with no server, written in Stet, whose pages are experimental.
+can be rolled out, and counts the advertised places that are lost to handlebars, crates, child
+seats and weight. It's a web page with no server, written in Stet, whose pages are experimental.
 
     stet run --watch    # serves it at http://127.0.0.1:8080, and needs Node 22.15 or later
     stet test           # some of the tests need Chromium
     stet prove
     stet release        # writes the site to site/dist
 
-## Open questions for the owner
+## What it leaves out
 
-The brief doesn't settle these, and each can mislead a mechanic.
-
-1. **Should "usable" be judged by the mix's own bikes?** An empty slot is tried with a plain bike. So
-   16 crate bikes in a high and low row of 16 show 16 usable and none lost, while 8 are turned away.
-   The same goes for heavy bikes. Slots that no waiting bike can use could count as lost instead.
-2. **Should a bike have to reach a door?** Only its first 1.8 m is checked, so a row that's shut in by
-   another from wall to wall is all usable. The room would need a door, and a search for the way.
-3. **Should a row remember its length?** A refit rounds it down each time, so pressing each of the
-   chart's high and low bars takes the example's row A from 40 slots to 35. Only Undo restores them.
-4. **Should the figures be averages?** They're of one morning, and the example's usable places run
-   from 100 to 117 over its first twelve. The chart averages five, and has no bar for the room as it
-   is. So its best, 110 parked, seems to beat the 102 on show by 8, where the room averages 108.
-5. **Should rows share a loss?** Empty slots are tried row by row. Of two empty rows of 8 across an
-   aisle that's 10 cm short, the first has 8 usable and the second has none.
-6. **Should racks be allowed on top of each other, or through a pillar?** They only lose the slots
-   whose bikes hit something, so a room that can't be built may still show usable places.
-7. **Should the browser keep more than one plan?** Opening a file or an example replaces the plan in
-   every tab, and after a reload the old one is gone unless it was downloaded.
+- **The walk to a door isn't checked.** Only a bike's first 1.8 m is, so a row that's shut in by
+  another from wall to wall still counts as usable.
+- **Racks may overlap each other or a pillar.** They only lose the slots whose bikes hit something, so
+  a room that can't be built may still show usable places.
+- **The browser keeps one plan.** Opening a file or an example replaces it in every tab, and after a
+  reload the old one is gone unless it was downloaded.
+- **Facing rows have no rule of their own.** Where an aisle is too short for both, whichever bike
+  comes first keeps its slot.
 
 ## Using it
 
@@ -59,8 +49,11 @@ every other bike can still roll out past it.
 | Every parked bike fits. | racks.stet, stands.stet |
 | A bike is only turned away if every slot is taken, is high while the bike is heavy, or is one that it doesn't fit. | stands.stet, racks.stet, parking.stet |
 | The reason is true of the racks at the end of the morning: no slot is empty, or the bike is heavy and fits an empty high slot, or it fits no empty slot. | parking.stet |
-| An empty slot is free if a plain bike fits there, beside the parked bikes and a plain bike in each free slot before it, and otherwise it's lost. So the usable places can all be used at once. | surveys.stet |
-| The wall, pillar, rack or bike that a loss names is in the way. The layout is blamed exactly when the room is in the way, or a bike that would still be if it were a plain one. | losses.stet |
+| Extra bikes come until there has been a bike for each advertised place. They're the morning's bikes again, in the same order, or plain ones if the mix is empty. They move no parked bike, and never count as parked. | mixes.stet, parking.stet, surveys.stet |
+| An empty slot is free if an extra bike takes it, and otherwise it's lost. None is free if the mix has a bike for each place. | surveys.stet |
+| The parked and extra bikes all fit at once, with no heavy one in a high slot. | surveys.stet |
+| A lost slot is explained with a plain bike if that doesn't fit it, and otherwise with the first bike that found no slot. Weight is blamed exactly when that bike would fit, and then it's heavy and the slot is high. | losses.stet, surveys.stet |
+| The wall, pillar, rack or bike that a loss names is in the way. The layout is blamed exactly when the room is in the way, or a bike that would still be if both were plain ones. | losses.stet |
 | Each advertised place is counted once, as parked, free or lost. A row's figures and causes are those of its own slots, and the rows add up to the room. Each cause is listed once, with the worst first. | surveys.stet |
 | Parking the bikes and finding the free and lost slots always end, and never panic, given enough memory. | parking.stet, surveys.stet |
 | Rows and pillars are between the walls after a plan is opened, and stay there through every edit and refit that the page makes. | layout.stet, studies.stet, plans.stet |
@@ -71,18 +64,18 @@ The proofs stop at these, which are only tested:
 
 - **The measurements:** a bike's other parts, the size of each, how far it rises in a high slot, and
   the lengths of a rack and of the way out. The proofs take these as given.
-- **Which of the slots that fit** a rider takes, and the order in which riders arrive.
-- **The rest of a loss:** that the survey keeps the one that was found for that slot, which load or
-  fault of the layout is blamed, and the parts, the moment and the spot that are shown.
+- **Which of the slots that fit** a rider or an extra bike takes, and the order in which riders arrive.
+- **The rest of a loss:** which load or fault of the layout is blamed, and the parts, the moment and
+  the spot that are shown.
 - **Edits:** that one does what was asked, and doesn't panic. That the first visit's example, saving
   and Undo leave a plan between its walls is checked after every event of the page's tests.
 - **The page:** that it hands its own mix and settings to the rules, the chart's averages, saving, and
   all that's drawn. The proof about the page's edits relies on Stet's experimental model of pages.
 
 Generated mornings are also compared with a slow model (slow_model.tests), which lays out its own
-slots and racks, parks the riders itself and moves each bike out in steps. Each loss is checked
-against what it touches first. It shares only the sizes of a level bike's parts and the queue of
-riders.
+slots and racks, parks the riders and the extra bikes itself and moves each bike out in steps. Each
+loss is checked against what it touches first. It shares only the sizes of a level bike's parts, the
+queue of riders and where each extra bike starts to look.
 
 The limits below, and that no two rows or kinds of bike share an id, are checked at run time. A file
 that breaks one is refused.
@@ -96,11 +89,14 @@ that breaks one is refused.
   it would trap another. Tilting, wriggling and the walk to the door aren't modelled.
 - **Riders** take the first slot that fits, from a random start or from the first slot, and nobody
   moves a parked bike. So the result is one likely morning, and not the best possible packing.
-- **Usable** means parked or free. Each empty slot is tried in turn with a plain bike, which stays
-  there if it fits, so two slots that exclude each other count once. A free high slot is usable even
-  if heavy bikes were turned away, and the list of those says so.
-- **A loss** has one cause. The layout is blamed if plain bikes would lose the slot too. Of a
-  neighbour's parts, or of the walls, pillars and racks, the one that would be touched first is named.
+- **Usable** means parked or free, which is what the room holds when as many bikes come as it
+  advertises. The headline, the rows, the plan and the chart all count this way. An extra bike chooses
+  as a rider does, with a random start of its own, and is never listed as turned away.
+- **A loss** has one cause. If a plain bike doesn't fit the slot, that's the neighbour's handlebars or
+  load. If it does, it's the handlebars or load of the first bike that found no slot, or its weight if
+  nothing else stops it. The layout is blamed before any of those, if the bike would hit a wall, a
+  pillar or a rack, or if plain bikes in both slots would clash too. Of the parts, or of the walls,
+  pillars and racks, the one that would be touched first is named.
 - **The best spacing** is the one that parks the most bikes, on average over five mornings, or two in
   a room of over 400 slots. The averages are rounded to whole bikes first, and a tie goes to the most
   usable places. So the best may be a fraction of a bike behind another.

@@ -42,7 +42,7 @@ body { background: var(--paper) }
 
 .panel h2 { margin: 0 0 0.6rem; font-size: 1.1rem }
 
-/* The plain bike that an empty slot is tested with, and the spot where it hits something. */
+/* The bike that an empty slot is tried with, and the spot where it hits something. */
 .ghost-bike { --kind: var(--lost); --ink: var(--kind); --steel: var(--kind); opacity: 0.65; pointer-events: none }
 .ghost-bike.would-fit { --kind: var(--spare); opacity: 0.4 }
 .spot { fill: var(--sign-yellow); fill-opacity: 0.35; stroke: var(--lost); stroke-width: 28; pointer-events: none }

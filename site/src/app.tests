@@ -19,6 +19,7 @@ test "the first visit shows a room, whose drawing agrees with its figures" {
   expect usable == parked + tab.count(css("#floor-plan .spare"))
   expect lost == tab.count(css("#floor-plan .lost")) and lost > 0
   expect parked + turned_away == 125
+  expect figures(tab) == "130 102 28 23" and tab.is_visible("Morning 5")
 }
 
 test "changes can be undone and redone, and outlast a reload" {

@@ -2,8 +2,8 @@
 .close-up > svg { flex: 1 1 17rem; min-width: 0; max-width: 27rem; user-select: none }
 
 .account { display: grid; flex: 1 1 17rem; gap: 0.3rem }
-.account :is(p, h3) { margin: 0 }
-.account h3 { font-size: 1.25rem; overflow-wrap: anywhere }
+.account :is(p, h3) { margin: 0; overflow-wrap: anywhere }
+.account h3 { font-size: 1.25rem }
 .account .row { --gap: 0.4rem }
 
 /* Room for three lines keeps the buttons still from one slot to the next. */

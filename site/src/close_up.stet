@@ -1,7 +1,6 @@
 // One slot and its neighbours seen end on, where the heights of their parts show.
 import icons { Icon }
 import ./bike_art { BikeFromBehind }
-import ./bikes
 import ./editor
 import ./explanations
 import ./geometry { Block, Span }
@@ -22,7 +21,9 @@ pub view CloseUp(place: Place) {
       <h3 class.danger={place.loss() is not none}>
         {explanations.headline(place, editor.plan.mix)}
       </h3>
-      <p class="detail" aria-live="polite">{explanations.detail(place, editor.places)}</p>
+      <p class="detail" aria-live="polite">
+        {explanations.detail(place, editor.places, editor.plan.mix)}
+      </p>
       <div class="row">
         <button class="icon" aria-label="Previous slot" on.click={selection.step_slot(-1)}>
           <Icon name={icons.chevron_left}/>
@@ -80,11 +81,11 @@ view EndOn(place: Place) {
         is_chosen={other.slot == place.slot}
       />
     }
-    if place.loss() is some(loss) {
+    if place.loss()?.collision() is some(hit) {
       <circle
         class="spot"
-        cx={across(loss.spot, place.slot).middle()}
-        cy={-loss.spot.z.middle()}
+        cx={across(hit.spot, place.slot).middle()}
+        cy={-hit.spot.z.middle()}
         r="115"
       />
     }
@@ -109,9 +110,9 @@ view SlotEndOn(place: Place, x: Int, is_chosen: Bool) {
         bike={rider.bike}
         lift={@lift}
       />
-      :spare => <BikeFromBehind class="ghost-bike would-fit" bike={bikes.plain} lift={@lift}/>
-      :lost(_) => if is_chosen {
-        <BikeFromBehind class="ghost-bike" bike={bikes.plain} lift={@lift}/>
+      :spare(extra) => <BikeFromBehind class="ghost-bike would-fit" bike={extra.bike} lift={@lift}/>
+      :lost(loss) => if is_chosen {
+        <BikeFromBehind class="ghost-bike" bike={loss.bike()} lift={@lift}/>
       }
     }
     <rect class="tag" x="-140" y="55" width="280" height="145" rx="40"/>

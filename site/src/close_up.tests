@@ -9,7 +9,8 @@ fn account(tab: BrowserTab) -> Text { tab.texts(css(".account > :is(p, h3)")).jo
 
 fn slot_shown(tab: BrowserTab) -> Text { tab.texts(css(".account > .muted"))[0] }
 
-// The wide bikes take A1 and A3, and cost A2 and A4. B1 is against the wall.
+// The wide bikes take A1 and A3, an extra one takes A5, and they cost A2, A4 and A6. B1 is against
+// the wall, and they're too heavy for B2.
 fn open_wide_bikes() -> BrowserTab {
   wide = kind(0, "Wide", 2, bike: Bike { bar_width: 640, is_heavy: true })
   open_plan(small_plan([wide], rows: [
@@ -51,6 +52,8 @@ test "the buttons go round the room, by slot, by loss or by cause" {
     == "Slot B1, low | Lost to walls and obstacles | A plain bike's handlebars would hit the wall."
   expect tab.value("Slots") == "2"
   tab.click("Next lost slot")
+  expect account(tab).starts_with("Slot B2, high | Lost to weight")
+  tab.click("Next lost slot")
   expect slot_shown(tab) == "Slot A2, high"
 }
 
@@ -60,6 +63,48 @@ test "a slot that's lost to an empty one says so" {
     == "Slot A2, low | Lost to tight spacing | A plain bike's handlebars would "
       + "hit the handlebars of a plain bike in A1, 101 to 109 cm above the floor. Not even plain "
       + "bikes can use both slots."
+}
+
+test "a free slot says which kind of bike it's free for, and shows one" {
+  tab = open_plan(small_plan([
+    kind(4, "Unseen", 0),
+    kind(0, "Wide", 1, bike: Bike { bar_width: 640 }),
+  ]))
+  tab.click(css("[data-slot=A3] .target"))
+  expect account(tab)
+    == "Slot A3, low | Free | Nobody took this slot, but an extra “Wide” would fit in it and roll out."
+  expect tab.attribute(css(".end-on.chosen .would-fit .handlebars"), "width") == "640"
+  tab.click("Next slot")
+  expect account(tab).contains("the handlebars of an extra bike in A3")
+
+  empty = open_plan(small_plan([kind(0, "Unseen", 0, bike: Bike { front: :crate })]))
+  expect account(empty)
+    .ends_with("Nobody took this slot, but a plain bike would fit in it and roll out.")
+}
+
+test "a slot that a plain bike would fit shows the bike that it stops" {
+  tab = open_plan(small_plan([kind(0, "Crate bike", each(1, 6), bike: Bike { front: :crate })]))
+  expect account(tab)
+    == "Slot A2, high | Lost to crates and baskets | A plain bike would fit, but “Crate bike” is "
+      + "the first to find no slot. On its way out, its crate would hit the handlebars of the bike "
+      + "in A1, 106.7 to 109 cm above the floor."
+  expect tab.count(css(".end-on.chosen .ghost-bike .crate")) == 1
+  expect tab.count(css("#floor-plan .ghost-bike .crate:not(.hollow)")) == 1
+  expect tab.count(css(".spot")) == 2
+}
+
+test "a slot that's lost to weight shows the heavy bike, and marks no spot" {
+  tab = open_plan(small_plan([kind(0, "E-bike", 1, bike: Bike { bar_width: 500, is_heavy: true })]))
+  expect account(tab)
+    == "Slot A2, high | Lost to weight | A plain bike would fit, but “E-bike” is the first to find "
+      + "no slot. It's too heavy for a high slot."
+  expect tab.attribute(css(".end-on.chosen .ghost-bike .handlebars"), "width") == "500"
+  expect tab.count(css(".spot")) == 0
+}
+
+test "a heavy bike's load is blamed where it wouldn't fit the high slot anyway" {
+  tab = open_plan(small_plan([kind(0, "Both", 1, bike: Bike { front: :crate, is_heavy: true })]))
+  expect tab.texts(css(".causes li")) == ["3 to crates and baskets"]
 }
 
 test "a slot is chosen on the plan, and gives way when its row is shortened or removed" {
@@ -117,4 +162,14 @@ test "a long name doesn't push the close-up's buttons off a phone" {
   tab = open_plan(small_plan([kind(0, "MOEDERFIETSMETVOORDRAGERENKRAT", 6)]))
   tab.resize(360, 740)
   expect tab.bounding_box("Previous slot").x >= 0.0
+}
+
+test "the widest name fits a phone in the account of a lost slot, and of a free one" {
+  tab = open_plan(small_plan([kind(0, "W".repeat(30), 1, bike: Bike { front: :crate })]))
+  tab.resize(360, 740)
+  for _ in 0..2 {
+    box = tab.bounding_box(css(".detail"))
+    expect account(tab).contains("WWW") and 0.0 <= box.x and box.x + box.width <= 360.0
+    tab.click("Next slot")
+  }
 }

@@ -16,7 +16,7 @@ var draft: Plan? = none
 
 pub live plan = @draft else @store.value
 pub live parking = @plan.park()
-pub live places = surveys.survey(@parking)
+pub live places = @plan.survey(@parking)
 pub live total = surveys.tally(@places)
 
 // Opening a plan and changing one are both proved to keep this. Saving and Undo are what's tested.

@@ -1,6 +1,6 @@
 // Says in words what became of a slot.
-import ./losses { Loss, Obstacle }
-import ./mixes { Kind }
+import ./losses { Collision, Obstacle }
+import ./mixes { Kind, Rider }
 import ./rooms
 import ./surveys { Place }
 import ./units
@@ -8,46 +8,66 @@ import ./units
 pub fn headline(place: Place, mix: [Kind]) -> Text {
   match place.outcome {
     :parked(rider) => mix[rider.kind].name
-    :spare => "Free"
-    :lost(loss) => "Lost to {loss.cause.label}"
+    :spare(_) => "Free"
+    :lost(loss) => "Lost to {loss.cause().label}"
   }
 }
 
 // `places` is the whole survey, where a loss's neighbour is looked up.
-pub fn detail(place: Place, places: [Place]) -> Text {
+pub fn detail(place: Place, places: [Place], mix: [Kind]) -> Text {
   match place.outcome {
     :parked(_) => "It fits, and rolls straight out without touching anything."
-    :spare => "Nobody took this slot, but a plain bike would fit in it and roll out."
-    :lost(loss) => {
-      aside = if loss.cause is :spacing { " Not even plain bikes can use both slots." } else { "" }
-      "{collision(loss, places)}{height(loss)}.{aside}"
+    :spare(extra) => {
+      bike = if mix.get(extra.kind) is some(kind) {
+        "an extra “{kind.name}”"
+      } else {
+        "a plain bike"
+      }
+
+      "Nobody took this slot, but {bike} would fit in it and roll out."
     }
+    :lost(:stops_plain(hit)) => {
+      aside = if hit.cause is :spacing { " Not even plain bikes can use both slots." } else { "" }
+      "{collision(hit, "A plain bike's", places, mix)}{aside}"
+    }
+    :lost(:stops_rider(rider, hit)) =>
+      "{first_refused(rider, mix)} {collision(hit, "Its", places, mix)}"
+    :lost(:too_heavy(rider)) => "{first_refused(rider, mix)} It's too heavy for a high slot."
   }
 }
 
-fn collision(loss: Loss, places: [Place]) -> Text {
-  (part, obstacle) = (loss.part.label, name_of(loss.obstacle, places))
-  match loss.timing {
-    :at_rest => "A plain bike's {part} would hit {obstacle}"
-    :way_out => "On its way out, a plain bike's {part} would hit {obstacle}"
-    :their_way_out => "A plain bike's {part} would block the way out for {obstacle}"
+fn first_refused(rider: Rider, mix: [Kind]) -> Text {
+  "A plain bike would fit, but “{mix[rider.kind].name}” is the first to find no slot."
+}
+
+// `whose` names the bike that's tried in the slot, as a sentence would begin.
+fn collision(hit: Collision, whose: Str, places: [Place], mix: [Kind]) -> Text {
+  (part, obstacle) = (hit.part.label, "{name_of(hit.obstacle, places, mix)}{height(hit)}")
+  match hit.timing {
+    :at_rest => "{whose} {part} would hit {obstacle}."
+    :way_out => "On its way out, {whose.lower_ascii()} {part} would hit {obstacle}."
+    :their_way_out => "{whose} {part} would block the way out for {obstacle}."
   }
 }
 
-fn name_of(obstacle: Obstacle, places: [Place]) -> Text {
+fn name_of(obstacle: Obstacle, places: [Place], mix: [Kind]) -> Text {
   match obstacle {
     :wall => "the wall"
     :pillar => "a pillar"
     :rack(row) => "the rack of row {rooms.letter(row)}"
     :bike(at, part) => {
-      owner = if places[at].outcome is :spare { "a plain bike" } else { "the bike" }
+      owner = match places[at].outcome {
+        :spare(extra) => if extra.kind < mix.size { "an extra bike" } else { "a plain bike" }
+        else => "the bike"
+      }
+
       "the {part.label} of {owner} in {places[at].slot.name()}"
     }
   }
 }
 
 // Walls and pillars are in the way at any height, so it's only worth giving for a bike.
-fn height(loss: Loss) -> Text {
-  if loss.obstacle is not :bike(_, _) { return "" }
-  ", {units.Unit.cm.number(loss.spot.z.from)} to {units.cm(loss.spot.z.to)} above the floor"
+fn height(hit: Collision) -> Text {
+  if hit.obstacle is not :bike(_, _) { return "" }
+  ", {units.Unit.cm.number(hit.spot.z.from)} to {units.cm(hit.spot.z.to)} above the floor"
 }

@@ -42,8 +42,10 @@ pub view FloorPlan(cut: Int?, is_filling: Bool) {
     }
     if cut is some(height) { <Cut height={height}/> }
     if selection.place is some(place) and place.loss() is some(loss) {
-      <InSlot slot={place.slot}><BikeFromAbove class="ghost-bike" bike={bikes.plain}/></InSlot>
-      <circle class="spot" cx={loss.spot.x.middle()} cy={loss.spot.y.middle()} r="150"/>
+      <InSlot slot={place.slot}><BikeFromAbove class="ghost-bike" bike={loss.bike()}/></InSlot>
+      if loss.collision() is some(hit) {
+        <circle class="spot" cx={hit.spot.x.middle()} cy={hit.spot.y.middle()} r="150"/>
+      }
     }
     for row in @room.rows { <RowSign room={@room} row={row}/> }
   </svg>
@@ -155,7 +157,7 @@ view SlotDrawing(place: Place, width: Int) {
         style.--arrival="{rider.arrival * filling_ms / mixes.whims}ms"
         bike={rider.bike}
       />
-      :spare => <circle class="spare" cy="1500" r="85"/>
+      :spare(_) => <circle class="spare" cy="1500" r="85"/>
       :lost(_) => <g class="lost">
         <rect x={30 - width / 2} y="620" width={width - 60} height={bikes.length - 640}/>
         <path d="M-70 1430 l140 140 m0 -140 l-140 140"/>

@@ -15,9 +15,12 @@ pub view Help<T: Copy + Equal + Owned>(commands: [shortcuts.Command<T>], on.clos
       "The bikes arrive in a shuffled order, and nobody moves anyone else's. A bike takes a slot only if it can be rolled {units.metres(stands.roll_out)} straight back, and every other bike still can. A heavy bike never takes a high slot."
     </p>
     <p>
-      "Then each empty slot is tried with a plain bike, which has {units.cm(bikes.plain.bar_width)} handlebars and no load. If that fits, the slot is "
-      <b>"free"</b>", and if not it's "<b>"lost"</b>". The "<b>"usable"</b>
-      " places are those that are filled or free."
+      "Then extra bikes come, until there has been one for each advertised place. They're the morning's bikes again, in the same order and under the same rules, or plain ones if there were none. A slot that one of them takes is "
+      <b>"free"</b>", and one that stays empty is "<b>"lost"</b>". The "<b>"usable"</b>
+      " places are those that are filled or free. An extra bike never counts as parked or turned away."
+    </p>
+    <p>
+      "A lost slot is put down to whatever stops a plain bike there, which has {units.cm(bikes.plain.bar_width)} handlebars and no load. If that would fit, it's put down to what stops the first bike that found no slot: its handlebars, a load, the layout or its weight."
     </p>
     <p>
       "Real people tilt and wriggle their bikes, so they may squeeze in a few more. The walk from the aisle to the door isn't checked."

@@ -1,7 +1,8 @@
 // Works out why a bike can't use an empty slot, and what is to blame. The bike that's tried there
 // is called the probe.
-import ./bikes { Part }
+import ./bikes { Bike, Part }
 import ./geometry { Block, Direction }
+import ./mixes { Rider }
 import ./racks { Racks, paths_decide }
 import ./rooms { RowId }
 import ./shapes { Shape, Solid }
@@ -13,6 +14,7 @@ pub table Cause | label: Str            | is_layout: Bool {
   crates        | "crates and baskets"  | false
   child_seats   | "child seats"         | false
   panniers      | "panniers"            | false
+  weight        | "weight"              | false
   spacing       | "tight spacing"       | true
   aisle         | "a blocked aisle"     | true
   obstacle      | "walls and obstacles" | true
@@ -24,53 +26,94 @@ pub type Timing = at_rest | way_out | their_way_out
 pub type Obstacle = wall | pillar | rack(RowId) | bike(at: Size, part: Part)
 
 // The probe's `part` meets the obstacle, in the space `spot`.
-pub data Loss { cause: Cause, timing: Timing, part: Part, obstacle: Obstacle, spot: Block }
+pub data Collision { cause: Cause, timing: Timing, part: Part, obstacle: Obstacle, spot: Block }
+  where cause is not :weight
+
+// A lost slot either stops a plain bike, or would take one and stops this rider's.
+pub type Loss = stops_plain(Collision) | stops_rider(Rider, Collision) | too_heavy(Rider)
+
+pub fn Loss.collision(self) -> Collision? {
+  match self {
+    :stops_plain(hit) | :stops_rider(_, hit) => hit
+    :too_heavy(_) => none
+  }
+}
+
+pub fn Loss.cause(self) -> Cause { @collision()?.cause else :weight }
+
+// The bike that's shown in the slot.
+pub fn Loss.bike(self) -> Bike {
+  match self {
+    :stops_plain(_) => bikes.plain
+    :stops_rider(rider, _) | :too_heavy(rider) => rider.bike
+  }
+}
+
+// Why an empty slot is lost, given a rider who couldn't use it. As in the list of bikes that were
+// turned away, weight is only the reason if the bike would otherwise fit.
+pub fn explain(racks: Racks, at: Size, refused: Rider) -> Loss {
+  require at < racks.slots.size
+  proved require racks.stands[at] is none and not racks.can_park(at, refused.bike)
+  claim never panics
+  claim (result is :stops_plain(_)) == not racks.has_space_at(at, bikes.plain)
+  claim result.bike() == if result is :stops_plain(_) { bikes.plain } else { refused.bike }
+  claim result.collision() == find(racks, Stand(result.bike(), racks.slots[at]))
+
+  // Weight is blamed only for a high slot that the bike would fit, and only if it is heavy.
+  claim (result.cause() is :weight) == racks.has_space_at(at, result.bike())
+  claim if result.cause() is :weight { result.bike().is_heavy and racks.slots[at].lift > 0 }
+
+  slot = racks.slots[at]
+  if find(racks, Stand(bikes.plain, slot)) is some(hit) { return :stops_plain(hit) }
+  if find(racks, Stand(refused.bike, slot)) is some(hit) { return :stops_rider(refused, hit) }
+  :too_heavy(refused)
+}
 
 // Returns none if nothing is in the way. The layout is blamed before any bike's load, since such a
-// slot would be lost whoever parked there.
-pub fn find(racks: Racks, probe: Stand) -> Loss? {
+// slot would be lost whoever parked beside it.
+pub fn find(racks: Racks, probe: Stand) -> Collision? {
   claim never panics
   claim (result is none) == racks.leaves_room_for(probe)
 
   // What's named really is in the way.
-  claim if result is some(loss) { is_in_the_way(loss.obstacle, racks, probe) }
+  claim if result is some(hit) { is_in_the_way(hit.obstacle, racks, probe) }
 
   // No bike is blamed for a slot that the room would cost, or that two plain bikes would.
-  claim if result is some(loss) {
-    loss.cause.is_layout
+  claim if result is some(hit) {
+    hit.cause.is_layout
       == (not is_clear(racks, probe, probe.path)
         or any held in racks.stands { held is some(other) and is_too_near(probe, other) })
   }
 
   proof paths_decide(racks, probe)
 
-  var losses = List<Loss>()
+  var hits = List<Collision>()
   if against_room(racks, probe, probe.path, :way_out) is some(on_way_out) {
-    losses.push(against_room(racks, probe, probe.body, :at_rest) else on_way_out)
+    hits.push(against_room(racks, probe, probe.body, :at_rest) else on_way_out)
   }
 
-  prove losses.is_empty() == is_clear(racks, probe, probe.path)
-  prove every loss in losses { is_in_the_way(loss.obstacle, racks, probe) }
+  prove hits.is_empty() == is_clear(racks, probe, probe.path)
+  prove every hit in hits { is_in_the_way(hit.obstacle, racks, probe) }
 
   // So far, whatever was found is the room's fault.
-  prove losses.is_empty() or losses[0].cause.is_layout
-  prove losses.any(loss => loss.cause.is_layout) == not losses.is_empty()
+  prove hits.is_empty() or hits[0].cause.is_layout
+  prove hits.any(hit => hit.cause.is_layout) == not hits.is_empty()
   for at, held in racks.stands {
-    invariant every loss in losses { is_in_the_way(loss.obstacle, racks, probe) }
-    invariant losses.is_empty()
+    invariant every hit in hits { is_in_the_way(hit.obstacle, racks, probe) }
+    invariant hits.is_empty()
       == (is_clear(racks, probe, probe.path) and every earlier in racks.stands[..at] {
         if earlier is some(it) { probe.gets_along_with(it) }
       })
 
-    invariant losses.any(loss => loss.cause.is_layout)
+    invariant hits.any(hit => hit.cause.is_layout)
       == (not is_clear(racks, probe, probe.path)
         or any earlier in racks.stands[..at] { earlier is some(it) and is_too_near(probe, it) })
 
     other = held else continue
-    if against_bike(probe, other, at) is some(loss) { losses.push(loss) }
+    if against_bike(probe, other, at) is some(hit) { hits.push(hit) }
   }
 
-  losses.min_by(loss => (not loss.cause.is_layout, Int(loss.timing)))
+  hits.min_by(hit => (not hit.cause.is_layout, Int(hit.timing)))
 }
 
 spec fn is_in_the_way(obstacle: Obstacle, racks: Racks, probe: Stand) -> Bool {
@@ -107,15 +150,21 @@ spec fn is_clear(racks: Racks, probe: Stand, shape: Shape) -> Bool {
 // so the one that would `overrun` the spot by the most is the one that gets there first.
 data Contact { part: Part, obstacle: Obstacle, spot: Block, overrun: i128 }
 
-fn against_room(racks: Racks, probe: Stand, shape: Shape, timing: Timing) -> Loss? {
+fn against_room(racks: Racks, probe: Stand, shape: Shape, timing: Timing) -> Collision? {
   claim (result is none) == is_clear(racks, probe, shape)
-  claim if result is some(loss) {
-    loss.cause.is_layout and meets(shape, loss.obstacle, racks, probe.slot.row)
+  claim if result is some(hit) {
+    hit.cause.is_layout and meets(shape, hit.obstacle, racks, probe.slot.row)
   }
 
   Contact { part, obstacle, spot, .. } =
     try room_contacts(racks, probe, shape).max_by(it => it.overrun)
-  Loss { cause: if timing is :at_rest { :obstacle } else { :aisle }, timing, part, obstacle, spot }
+  Collision {
+    cause: if timing is :at_rest { :obstacle } else { :aisle },
+    timing,
+    part,
+    obstacle,
+    spot,
+  }
 }
 
 fn room_contacts(racks: Racks, probe: Stand, shape: Shape) -> List<Contact> {
@@ -147,14 +196,14 @@ fn contact_at(probe: Stand, solid: Solid, obstacle: Obstacle, spot: Block) -> Co
   }
 }
 
-fn against_bike(probe: Stand, other: Stand, at: Size) -> Loss? {
+fn against_bike(probe: Stand, other: Stand, at: Size) -> Collision? {
   claim (result is none) == probe.gets_along_with(other)
-  claim if result is some(loss) { loss.obstacle is :bike(named, _) and named == at }
-  claim if result is some(loss) { loss.cause.is_layout == is_too_near(probe, other) }
+  claim if result is some(hit) { hit.obstacle is :bike(named, _) and named == at }
+  claim if result is some(hit) { hit.cause.is_layout == is_too_near(probe, other) }
 
   if probe.gets_along_with(other) { return none }
   (timing, mine, theirs) = try parts_that_meet(probe, other)
-  Loss {
+  Collision {
     cause: blame(probe, other, mine.part, theirs.part, timing),
     timing,
     part: mine.part,

@@ -13,13 +13,13 @@ fn loss_at(
   at: Size,
   parked: List<(Size, Bike)> = [],
   probe: Bike = bikes.plain,
-) -> Loss {
+) -> Collision {
   var filled = Racks(room)
   for (slot, bike) in parked { expect filled.park(slot, bike) }
   find(filled, Stand(probe, filled.slots[at])) else panic("nothing is in the way")
 }
 
-fn gist(loss: Loss) -> (Cause, Timing, Part, Obstacle) {
+fn gist(loss: Collision) -> (Cause, Timing, Part, Obstacle) {
   (loss.cause, loss.timing, loss.part, loss.obstacle)
 }
 

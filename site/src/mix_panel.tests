@@ -18,18 +18,18 @@ test "bikes beyond the racks' capacity are turned away" {
   expect tab.texts(role(:alert)) == ["Enter 0 to 999."] and tab.is_visible("9 bikes")
 }
 
-test "bikes that are marked heavy leave the high slots free" {
+test "bikes that are marked heavy lose the high slots" {
   tab = open_town_bikes(6)
   tab.click("Too heavy for a high slot")
-  expect figures(tab) == "6 6 0 3" and tab.is_visible("56 cm bars, heavy")
-  expect tab.count(css("#floor-plan .slot:has(.raised) .spare")) == 3
+  expect figures(tab) == "6 3 3 3" and tab.is_visible("56 cm bars, heavy")
+  expect tab.count(css("#floor-plan .slot:has(.raised) .lost")) == 3
   expect tab.count(css("#floor-plan .slot:has(.raised) .bike")) == 0
 }
 
 test "wider handlebars and loads cost places" {
   tab = open_town_bikes(1)
   enter(tab, "Handlebar width", "64")
-  expect figures(tab) == "6 5 1 0"
+  expect figures(tab) == "6 3 3 0"
   enter(tab, "Handlebar height", "110")
   expect figures(tab) == "6 6 0 0"
   enter(tab, "Handlebar height", "90")
@@ -38,7 +38,7 @@ test "wider handlebars and loads cost places" {
   expect figures(tab) == "6 6 0 0"
   tab.click("Crate")
   tab.click("Panniers")
-  expect figures(tab) == "6 5 1 0" and tab.is_visible("56 cm bars, crate, panniers")
+  expect figures(tab) == "6 3 3 0" and tab.is_visible("56 cm bars, crate, panniers")
   tab.click(in_row("On the front", "Child seat"))
   tab.click(in_row("On the back", "Child seat"))
   expect tab.is_visible("56 cm bars, two child seats")

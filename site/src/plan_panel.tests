@@ -28,7 +28,7 @@ test "a crate is drawn where the rules have it, whichever way its row faces" {
   tab = open_plan(small_plan([kind(0, "Crate", 1, bike: Bike { front: :crate })], rows: [row]))
   tab.click("Cut at one height")
   tab.type("Height of the cut", "800")
-  drawn = tab.bounding_box(css("#floor-plan .crate:not(.hollow)"))
+  drawn = tab.bounding_box(css("#floor-plan .slot .crate:not(.hollow)"))
   ruled = tab.bounding_box(css(".cut [data-part=crate]"))
   gaps = [
     drawn.x - ruled.x,

@@ -4,6 +4,7 @@ import ./layout
 import ./mixes { Mix }
 import ./parking { Habit, Parking }
 import ./rooms { Room }
+import ./surveys { Place }
 
 const last_morning = 9999
 
@@ -17,6 +18,11 @@ pub fn Plan.park(self) -> Parking {
   claim result.racks.are_those_of(@room)
 
   parking.park(@room, @mix, @morning, @habit)
+}
+
+// `parked` is this plan's morning, which the caller may need too.
+pub fn Plan.survey(self, parked: Parking) -> List<Place> {
+  surveys.survey(parked, @mix, @morning, @habit)
 }
 
 pub fn Plan.next_morning(edit self) { @morning = @morning % last_morning + 1 }

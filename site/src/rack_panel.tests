@@ -1,6 +1,7 @@
 import test_tabs { BrowserTab, css, role }
 import ./bikes { Bike }
 import ./helpers { enter, figures, kind, open_plan, short_row, small_plan }
+import ./rooms { Row }
 
 with test_tabs
 
@@ -19,11 +20,13 @@ test "a flat row loses every other slot, until the handlebars clear each other" 
 
 test "high slots have to rise enough for their handlebars to pass over a child seat" {
   // The seat's top is at 124 cm, and handlebars that start at 101 cm rise by 0.8 of the lift.
-  tab = open_plan(small_plan([kind(0, "Family", 1, bike: Bike { rear: :child_seat })]))
+  family = kind(1, "Family", 1, bike: Bike { rear: :child_seat })
+  tab = open_plan(small_plan([family, kind(0, "Town", 1)], rows: [Row { ..short_row, slots: 2 }]))
+  expect tab.count(css("[data-slot=A1] .kind-1")) == 1
   enter(tab, "High slots rise by", "29")
-  expect figures(tab) == "6 6 0 0"
+  expect figures(tab) == "2 2 0 0"
   enter(tab, "High slots rise by", "28")
-  expect figures(tab) == "6 5 1 0"
+  expect figures(tab) == "2 1 1 1"
 }
 
 test "a row that backs onto a wall is no use" {

@@ -57,7 +57,7 @@ pub fn next_loss(cause: Cause?) {
   at = position() else return
   onward = editor.places[at + 1..] + editor.places[..at + 1]
   found = onward.first_where(
-    other => other.loss() is some(loss) and (cause is none or cause == loss.cause)
+    other => other.loss() is some(loss) and (cause is none or cause == loss.cause())
   )
   if found is some(lost) { choose_slot(lost.slot) }
 }

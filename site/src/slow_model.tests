@@ -150,26 +150,33 @@ pub fn all_roll_out(room: Room, standing: [(Spot, Bike)]) -> Bool {
 }
 
 // Whether the slot is empty and has room for the bike, whatever that weighs.
-fn fits(room: Room, standing: [(Spot, Bike)], spot: Spot, bike: Bike) -> Bool {
+pub fn fits(room: Room, standing: [(Spot, Bike)], spot: Spot, bike: Bike) -> Bool {
   not standing.any(it => it.0 == spot)
     and rolls_out(room, spot, bike, standing.flat_map(it => parts(it.0, it.1)))
     and standing.all(it => rolls_out(room, it.0, it.1, parts(spot, bike)))
 }
 
-pub type Fate = parked(Rider) | free | lost
+// A free slot has the kind of the extra bike that takes it, or none for a plain one.
+pub type Fate = parked(Rider) | free(kind: Size?, bike: Bike) | lost
 
-// What became of each slot, and of each bike that found none.
-pub data Morning { fates: List<Fate>, refusals: List<(Rider, Refusal)> }
+// What became of each slot, and of each bike that found none. `first_refused` may be an extra bike.
+pub data Morning { fates: List<Fate>, refusals: List<(Rider, Refusal)>, first_refused: Bike? }
 
-pub fn morning(room: Room, queue: [Rider], habit: Habit) -> Morning {
+fn choose(room: Room, standing: [(Spot, Bike)], bike: Bike, whim: Int, habit: Habit) -> Int? {
+  all = spots(room)
+  start = if habit is :anywhere { whim * all.size / 1_000_000 } else { 0 }
+  walk = List.filled_by(all.size, step => (start + step) % all.size)
+  allowed = walk.filter(at => not (bike.is_heavy and all[at].is_high()))
+  allowed.first_where(at => fits(room, standing, all[at], bike))
+}
+
+// `whims` says where each extra bike starts to look, and may have more than are needed.
+pub fn morning(room: Room, queue: [Rider], whims: [Int], habit: Habit) -> Morning {
   all = spots(room)
   var fates = List.filled(all.size, Fate.lost)
   var standing = List<(Spot, Bike)>(), turned_away = List<Rider>()
   for rider in queue {
-    start = if habit is :anywhere { rider.whim * all.size / 1_000_000 } else { 0 }
-    walk = List.filled_by(all.size, step => (start + step) % all.size)
-    allowed = walk.filter(at => not (rider.bike.is_heavy and all[at].is_high()))
-    if allowed.first_where(at => fits(room, standing, all[at], rider.bike)) is some(at) {
+    if choose(room, standing, rider.bike, rider.whim, habit) is some(at) {
       standing.push((all[at], rider.bike))
       fates[at] = :parked(rider)
     } else {
@@ -178,14 +185,19 @@ pub fn morning(room: Room, queue: [Rider], habit: Habit) -> Morning {
   }
 
   refusals = turned_away.map(rider => (rider, refusal(room, standing, rider.bike)))
-  for at, spot in all {
-    if fits(room, standing, spot, bikes.plain) {
-      standing.push((spot, bikes.plain))
-      fates[at] = :free
+  var first_refused = turned_away.first()?.bike
+  for come in queue.size..max(all.size, queue.size) {
+    again = queue.get(come % max(queue.size, 1))
+    bike = again?.bike else bikes.plain
+    if choose(room, standing, bike, whims[come - queue.size], habit) is some(at) {
+      standing.push((all[at], bike))
+      fates[at] = :free(again?.kind, bike)
+    } else if first_refused is none {
+      first_refused = bike
     }
   }
 
-  Morning { fates, refusals }
+  Morning { fates, refusals, first_refused }
 }
 
 fn refusal(room: Room, standing: [(Spot, Bike)], bike: Bike) -> Refusal {

@@ -46,7 +46,7 @@ pub fn mornings_for(room: Room) -> Int {
 pub fn try_morning(plan: Plan, design: Design, morning: Morning) -> Tally {
   var refitted = Plan { ..plan, morning }
   refit(edit refitted.room, design)
-  surveys.tally(surveys.survey(refitted.park()))
+  surveys.tally(refitted.survey(refitted.park()))
 }
 
 pub fn average(design: Design, mornings: [Tally]) -> Trial {

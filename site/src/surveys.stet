@@ -1,14 +1,13 @@
 // Compares the places that the racks advertise with those that can be used.
-import ./bikes
 import ./losses { Cause, Loss }
-import ./mixes { Rider }
-import ./parking { Parking }
+import ./mixes { Kind, Rider }
+import ./parking { Habit, Parking }
 import ./racks { Racks }
 import ./rooms { Room, Row, RowId, Slot }
 import ./stands { Stand }
 
-// A spare slot is empty, and would still take a plain bike.
-pub type Outcome = parked(Rider) | spare | lost(Loss)
+// A spare slot is empty after the morning, and is taken by this extra bike.
+pub type Outcome = parked(Rider) | spare(Rider) | lost(Loss)
 
 pub data Place { slot: Slot, outcome: Outcome }
 
@@ -16,98 +15,72 @@ pub fn Place.rider(self) -> Rider? {
   if @outcome is :parked(rider) { rider } else { none }
 }
 
+// The bike that makes the place usable, whether it's parked there or is an extra one.
+pub fn Place.user(self) -> Rider? {
+  if @outcome is :parked(rider) | :spare(rider) { rider } else { none }
+}
+
 pub fn Place.loss(self) -> Loss? {
   if @outcome is :lost(loss) { loss } else { none }
 }
 
-// An empty slot isn't lost just because nobody came for it. So a plain bike is tried in each, and
-// left there, so that two slots which can't both be used are only counted once.
-pub fn survey(parking: Parking) -> List<Place> {
+// An empty slot isn't lost just because nobody came for it. So extra bikes come, until there has
+// been one for each slot, and what's lost is what they leave empty.
+pub fn survey(parking: Parking, mix: [Kind], morning: Int, habit: Habit) -> List<Place> {
+  spec after = parking.topped_up(mix, morning, habit)
   claim result.size == parking.owners.size
   claim result.map(place => place.slot) == parking.racks.slots
   claim every at, place in result {
     place.slot == parking.racks.slots[at] and place.rider() == parking.owners[at]
   }
 
-  // An empty slot is free if a plain bike fits there, beside the parked bikes and a plain bike in
-  // each free slot before it. Otherwise it's lost.
+  // An empty slot is free if an extra bike takes it. Otherwise it's lost, and is explained by the
+  // first bike that found no slot.
+  claim every at, place in result { place.user() == after.owners[at] }
   claim every at, place in result {
-    if parking.owners[at] is none {
-      (place.outcome is :spare) == takes_plain_bike(parking.racks, result[..at], place.slot)
+    if place.loss() is some(loss) {
+      after.turned_away.first() is some(refused)
+        and loss == losses.explain(after.racks, at, refused)
     }
   }
 
-  // What the mechanics rely on: the free slots can all be used at once, with nobody trapped.
+  // What the mechanics rely on: the usable places can all be used at once, with nobody trapped.
   claim every at, place in result {
-    if place.outcome is :spare {
-      parking.racks.leaves_room_for(Stand(bikes.plain, place.slot))
-        and every other_at, other in result {
-          if other_at != at and other.outcome is :spare { can_both_be_used(place.slot, other.slot) }
+    if place.user() is some(rider) {
+      may_stand(Stand(rider.bike, place.slot), parking.racks) and every other_at, other in result {
+        if other_at != at and other.user() is some(neighbour) {
+          Stand(rider.bike, place.slot).rolls_past_bike(Stand(neighbour.bike, other.slot))
         }
+      }
     }
   }
 
   // Once as many bikes have come as there are places, none that they left empty is called usable.
   claim if parking.handled() >= result.size {
-    every place in result { place.outcome is not :spare }
+    every place in result { place.outcome is not :spare(_) }
   }
 
   claim never panics
   claim terminates
 
-  var filled = parking.racks, places = List<Place>()
-  for at, slot in parking.racks.slots {
-    invariant filled.slots == parking.racks.slots
-      and filled.inside == parking.racks.inside
-      and filled.fixtures == parking.racks.fixtures
-    invariant places.size == at
-    invariant every done, place in places {
-      place.slot == parking.racks.slots[done] and place.rider() == parking.owners[done]
-    }
-
-    invariant every other, held in filled.stands {
-      held
-        == if other < at and places[other].outcome is :spare {
-          some(Stand(bikes.plain, filled.slots[other]))
-        } else {
-          parking.racks.stands[other]
-        }
-    }
-
-    invariant every done, place in places {
-      if parking.owners[done] is none {
-        (place.outcome is :spare) == takes_plain_bike(parking.racks, places[..done], place.slot)
-      }
-    }
-
-    prove filled.leaves_room_for(Stand(bikes.plain, slot))
-      == takes_plain_bike(parking.racks, places, slot)
-    outcome = if parking.owners[at] is some(rider) {
-      Outcome.parked(rider)
-    } else if filled.park(at, bikes.plain) {
-      Outcome.spare
-    } else {
-      Outcome.lost(
-        losses.find(filled, Stand(bikes.plain, slot)) else panic("nothing is in the way")
-      )
-    }
-
-    places.push(Place { slot, outcome })
-  }
-
-  places
+  full = parking.topped_up(mix, morning, habit)
+  List.filled_by(full.owners.size, at => Place {
+    slot: full.racks.slots[at],
+    outcome: match (parking.owners[at], full.owners[at]) {
+      (some(rider), _) => :parked(rider)
+      (none, some(extra)) => :spare(extra)
+      (none, none) => :lost(losses.explain(full.racks, at, full.turned_away[0]))
+    },
+  })
 }
 
-spec fn takes_plain_bike(racks: Racks, earlier: [Place], slot: Slot) -> Bool {
-  racks.leaves_room_for(Stand(bikes.plain, slot)) and every place in earlier {
-    if place.outcome is :spare { can_both_be_used(place.slot, slot) }
-  }
-}
-
-// Whether a plain bike in each of two slots could roll out past the other.
-spec fn can_both_be_used(first: Slot, second: Slot) -> Bool {
-  (a, b) = (Stand(bikes.plain, first), Stand(bikes.plain, second))
-  a.rolls_past_bike(b) and b.rolls_past_bike(a)
+// Whether the bike isn't a heavy one in a high slot, and rolls out without touching the room.
+spec fn may_stand(stand: Stand, racks: Racks) -> Bool {
+  not (stand.bike.is_heavy and stand.slot.lift > 0)
+    and stand.stays_in(racks.inside)
+    and every fixture in racks.fixtures {
+      if fixture.rack_of != stand.slot.row { stand.rolls_past(fixture.block) }
+    }
 }
 
 // `causes` has one entry for each slot that's lost.
@@ -123,19 +96,19 @@ pub fn tally(places: [Place]) -> Tally {
   claim never panics
   claim result.advertised == places.size
   claim result.parked == places.count(place => place.outcome is :parked(_))
-  claim result.spare == places.count(place => place.outcome is :spare)
+  claim result.spare == places.count(place => place.outcome is :spare(_))
   claim result.lost() == places.count(place => place.outcome is :lost(_))
   claim result.usable() == places.count(place => place.outcome is not :lost(_))
   claim every cause: Cause {
-    result.lost_to(cause) == places.count(place => place.loss()?.cause == cause)
+    result.lost_to(cause) == places.count(place => place.loss()?.cause() == cause)
   }
 
   var parked = 0, spare = 0, causes = List<Cause>()
   for place in places {
     match place.outcome {
       :parked(_) => parked += 1
-      :spare => spare += 1
-      :lost(loss) => causes.push(loss.cause)
+      :spare(_) => spare += 1
+      :lost(loss) => causes.push(loss.cause())
     }
   }
 
@@ -147,13 +120,13 @@ pub fn tally_row(places: [Place], row: RowId) -> Tally {
   claim result.advertised == places.count(place => place.slot.row == row)
   claim result.parked
     == places.count(place => place.slot.row == row and place.outcome is :parked(_))
-  claim result.spare == places.count(place => place.slot.row == row and place.outcome is :spare)
+  claim result.spare == places.count(place => place.slot.row == row and place.outcome is :spare(_))
   claim result.lost() == places.count(place => place.slot.row == row and place.outcome is :lost(_))
   claim result.usable()
     == places.count(place => place.slot.row == row and place.outcome is not :lost(_))
   claim every cause: Cause {
     result.lost_to(cause)
-      == places.count(place => place.slot.row == row and place.loss()?.cause == cause)
+      == places.count(place => place.slot.row == row and place.loss()?.cause() == cause)
   }
 
   tally(places.filter(place => place.slot.row == row))

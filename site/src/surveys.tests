@@ -10,7 +10,11 @@ import ./slow_model { Cuboid, Fate, Spot, all_roll_out, cuboid, first_touch, mee
 
 fn tally_of(pattern: Pattern, count: Int, bike: Bike) -> Tally {
   room = Room { width: 9000, depth: 4000, rows: [Row { id: 0, x: 500, y: 0, slots: 6, pattern }] }
-  tally(survey(parking.park(room, [Kind { id: 0, name: "Bike", count, bike }], 1, :in_order)))
+  tally(survey_of(room, [Kind { id: 0, name: "Bike", count, bike }], 1, :in_order))
+}
+
+fn survey_of(room: Room, mix: [Kind], morning: Int, habit: Habit) -> List<Place> {
+  survey(parking.park(room, mix, morning, habit), mix, morning, habit)
 }
 
 test "an empty slot counts as usable, unless another empty one has to give way to it" {
@@ -21,15 +25,16 @@ test "an empty slot counts as usable, unless another empty one has to give way t
   expect flat.losses() == [(:spacing, 3)] and flat.percent() == 50
 }
 
-test "two bikes with wide handlebars cost the two slots beside them" {
-  // They take slots 1 and 3, and catch the saddles in 2 and 4.
+test "bikes with wide handlebars cost the slots beside them" {
+  // They take slots 1 and 3, an extra one takes 5, and they catch the saddles in 2, 4 and 6.
   wide = tally_of(:low_first, 2, Bike { bar_width: 700, is_heavy: true })
-  expect (wide.parked, wide.spare, wide.losses()) == (2, 2, [(:handlebars, 2)])
+  expect (wide.parked, wide.spare, wide.losses()) == (2, 1, [(:handlebars, 3)])
 }
 
 // The rest compares whole mornings with a slow model, in a room so small that everything collides.
 type Step = Int where 0 <= it <= 12
 type Few = Int where 1 <= it <= 6
+type FewOrNone = Int where 0 <= it <= 6
 
 data RowSketch {
   x: Step,
@@ -55,7 +60,7 @@ fn room_of(sketches: [RowSketch], pillar: (Step, Step)) -> Room {
   }
 }
 
-test "usable slots can all be used at once, and no lost slot can be added to them" (
+test "usable slots can all be used at once, and each lost slot stops the bike that it shows" (
   first: RowSketch,
   second: RowSketch,
   pillar: (Step, Step),
@@ -69,19 +74,18 @@ test "usable slots can all be used at once, and no lost slot can be added to the
     Kind { id: 0, name: "A", count: 3, bike: odd.0 },
     Kind { id: 1, name: "B", count: 2, bike: odd.1 },
   ]
-  places = survey(parking.park(room, mix, morning, habit))
-  var standing = List<(Spot, Bike)>(), lost = List<Spot>()
+  places = survey_of(room, mix, morning, habit)
+  var standing = List<(Spot, Bike)>(), lost = List<(Spot, Bike)>()
   for at, spot in slow_model.spots(room) {
     match places[at].outcome {
-      :parked(rider) => standing.push((spot, rider.bike))
-      :spare => standing.push((spot, bikes.plain))
-      :lost(_) => lost.push(spot)
+      :parked(rider) | :spare(rider) => standing.push((spot, rider.bike))
+      :lost(loss) => lost.push((spot, loss.bike()))
     }
   }
 
-  expect all_roll_out(room, standing)
-  for spot in lost {
-    expect not all_roll_out(room, standing + [(spot, bikes.plain)])
+  expect all_roll_out(room, standing) and not standing.any(it => it.1.is_heavy and it.0.is_high())
+  for (spot, bike) in lost {
+    expect (bike.is_heavy and spot.is_high()) or not all_roll_out(room, standing + [(spot, bike)])
   }
 }
 
@@ -93,25 +97,43 @@ test "usable is what a room parks once it has had as many of its bikes as it adv
   count: Few,
 ) {
   room = room_of([first, second], pillar)
-  few = parking.park(room, [kind(0, "A", count, bike: bike)], 1, :in_order)
-  crowd = parking.park(room, [kind(0, "A", few.owners.size, bike: bike)], 1, :in_order)
-  expect survey(few).map(place => place.loss() is none) == crowd.owners.map(it => it is not none)
+  few = survey_of(room, [kind(0, "A", count, bike: bike)], 1, :in_order)
+  crowd = parking.park(room, [kind(0, "A", few.size, bike: bike)], 1, :in_order)
+  expect few.map(place => place.loss() is none) == crowd.owners.map(it => it is not none)
 }
 
-fn fate_of(place: Place) -> Fate {
+fn fate_of(place: Place, mix: [Kind]) -> Fate {
   match place.outcome {
     :parked(rider) => :parked(rider)
-    :spare => :free
+    :spare(extra) => :free(if extra.kind < mix.size { extra.kind } else { none }, extra.bike)
     :lost(_) => :lost
+  }
+}
+
+// A lost slot shows a plain bike if that doesn't fit, and otherwise the first that found no slot.
+fn compare_losses(room: Room, places: [Place], first_refused: Bike?) {
+  spots = slow_model.spots(room)
+  var standing = List<(Spot, Bike)>()
+  for at, place in places {
+    if place.user() is some(rider) { standing.push((spots[at], rider.bike)) }
+  }
+
+  for at, place in places {
+    loss = place.loss() else continue
+    takes_plain = slow_model.fits(room, standing, spots[at], bikes.plain)
+    expect loss.bike() == if takes_plain { first_refused } else { bikes.plain }
+    expect (loss.cause() is :weight) == slow_model.fits(room, standing, spots[at], loss.bike())
   }
 }
 
 // Returns the morning, so that a test can see that it was a telling one.
 fn compare_with_model(plan: Plan) -> slow_model.Morning {
-  expected = slow_model.morning(plan.room, mixes.riders(plan.mix, plan.morning), plan.habit)
   parked = plan.park()
-  places = survey(parked)
-  expect places.map(fate_of) == expected.fates
+  places = plan.survey(parked)
+  whims = mixes.extra_riders(plan.mix, plan.morning, places.size).map(extra => Int(extra.whim))
+  expected = slow_model.morning(plan.room, mixes.riders(plan.mix, plan.morning), whims, plan.habit)
+  expect places.map(place => fate_of(place, plan.mix)) == expected.fates
+  compare_losses(plan.room, places, expected.first_refused)
   expect parked.turned_away.map(rider => (rider, parked.refusal(rider.bike))) == expected.refusals
 
   var from = 0
@@ -129,7 +151,7 @@ test "each bike, slot and row ends up as it does in the slow model" (
   second: RowSketch,
   pillar: (Step, Step),
   odd: (Bike, Bike),
-  counts: (Few, Few),
+  counts: (FewOrNone, FewOrNone),
   morning: plans.Morning,
   habit: Habit,
 ) {
@@ -155,18 +177,29 @@ test "rows that face any two ways agree with the slow model" {
         Row { id: 3, x: 3800, y: 3800, exit: second, slots: 5, spacing: 415, pattern: :high_first },
       ]
 
-      seen = compare_with_model(Plan { room: Room { width: 7500, depth: 7500, rows }, mix })
-      fates.extend(seen.fates)
-      reasons.extend(seen.refusals.map(it => it.1))
+      // The whole mix is too many for these racks, and leaves no slot free.
+      for come in [mix, mix[..2].list()] {
+        seen = compare_with_model(Plan { room: Room { width: 7500, depth: 7500, rows }, mix: come })
+        fates.extend(seen.fates)
+        reasons.extend(seen.refusals.map(it => it.1))
+      }
     }
   }
 
-  expect fates.has(:free) and fates.has(:lost) and reasons.has(:too_heavy) and reasons.has(:no_fit)
+  expect fates.any(it => it is :free(_, _))
+    and fates.has(:lost)
+    and reasons.has(:too_heavy)
+    and reasons.has(:no_fit)
 }
 
 // The bike rolls until it first touches any of `around`. What it touches then is `named`, with the
 // part that the loss gives, and the loss's spot is on both of them.
-fn expect_first_touch(loss: Loss, mover: (Spot, Bike, Part), named: [Cuboid], around: [Cuboid]) {
+fn expect_first_touch(
+  loss: losses.Collision,
+  mover: (Spot, Bike, Part),
+  named: [Cuboid],
+  around: [Cuboid],
+) {
   (spot, bike, part) = mover
   distance = first_touch(spot, bike, around) else panic("nothing is in the way")
   expect (distance == 0) == (loss.timing is :at_rest)
@@ -181,10 +214,11 @@ fn is_on(it: Cuboid, point: (Int, Int)) -> Bool {
 }
 
 fn check_losses(plan: Plan) {
-  (room, spots, places) = (plan.room, slow_model.spots(plan.room), survey(plan.park()))
+  (room, spots, places) = (plan.room, slow_model.spots(plan.room), plan.survey(plan.park()))
   for at, place in places {
-    loss = place.loss() else continue
-    probe = (spots[at], bikes.plain, loss.part)
+    lost = place.loss() else continue
+    loss = lost.collision() else continue
+    probe = (spots[at], lost.bike(), loss.part)
     fixed = slow_model.fixed(room, spots[at])
     match loss.obstacle {
       :wall => {
@@ -200,8 +234,8 @@ fn check_losses(plan: Plan) {
         expect_first_touch(loss, probe, racks, fixed)
       }
       :bike(other_at, part) => {
-        expect places[other_at].loss() is none
-        other = (spots[other_at], places[other_at].rider()?.bike else bikes.plain, part)
+        neighbour = places[other_at].user() else panic("that slot is empty")
+        other = (spots[other_at], neighbour.bike, part)
         (mover, still) = if loss.timing is :their_way_out { (other, probe) } else { (probe, other) }
         named = named_part(still.0, still.1, still.2)
         expect_first_touch(loss, mover, [named], slow_model.parts(still.0, still.1))

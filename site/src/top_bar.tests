@@ -46,6 +46,11 @@ test "the help opens from its button or its key" {
   tab = open_tab("/")
   tab.click("How it works")
   expect tab.has_text(role(:dialog), "rolled 1.8 m straight back")
+  expect tab.has_text(
+    role(:dialog),
+    "extra bikes come, until there has been one for each advertised place",
+  )
+  expect tab.has_text(role(:dialog), "The walk from the aisle to the door isn't checked.")
   tab.click("Close")
   expect tab.count(role(:dialog)) == 0
   tab.press("?")
