@@ -1,4 +1,4 @@
-import test_tabs { BrowserTab, css, wait }
+import test_tabs { BrowserTab, css, open_tab, wait }
 import ./bikes { Bike }
 import ./helpers { enter, figures, kind, open_plan, short_row, small_plan }
 import ./mixes { Kind }
@@ -72,4 +72,26 @@ test "a bar is the average of the first five mornings, as the summary gives them
   average = (F64(parked.sum()) / 5.0).round()
   expect average != F64(parked[0])
   expect tab.texts(css(".bar[aria-pressed=true] b")) == [average.to_fixed(0)]
+}
+
+fn press_bar(tab: BrowserTab, spacing: Str) {
+  wait(2s)
+  tab.click(css("[aria-label^='{spacing} cm, high and low']"))
+}
+
+fn slots(tab: BrowserTab) -> Text {
+  tab.texts(css(".sign")).map(sign => sign.cut_last(' ').1 else "").join(" ")
+}
+
+test "the station's rows get their slots back after other refits, and after a reload" {
+  set_time_limit(120s)
+  tab = open_tab("/")
+  for spacing in ["70", "55", "45"] { press_bar(tab, spacing) }
+  tab.reload()
+  press_bar(tab, "37.5")
+  expect slots(tab) == "40 39 40 20"
+  enter(tab, "Slots", "20")
+  expect tab.is_visible("7.5 m long")
+  press_bar(tab, "50")
+  expect slots(tab) == "15 29 30 15"
 }
