@@ -30,6 +30,17 @@ pub fn refit(edit room: Room, design: Design) {
   }
 }
 
+// Trying a bar costs nothing: the next one gives each row the slots that it would have anyway.
+pub proof fn refits_leave_no_trace(room: Room, tried: Design, chosen: Design) {
+  claim refitted(refitted(room, tried), chosen).rows.map(row => row.slots)
+    == refitted(room, chosen).rows.map(row => row.slots)
+}
+
+fn refitted(take room: Room, design: Design) -> Room {
+  refit(edit room, design)
+  room
+}
+
 fn is_alternating(row: Row) -> Bool { row.pattern is not :flat }
 
 pub fn is_fitted(room: Room, design: Design) -> Bool {

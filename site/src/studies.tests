@@ -14,6 +14,20 @@ test "a refit keeps each row within its length, and keeps which slots are the hi
   expect is_fitted(room, design)
 }
 
+test "the slots that a bar gives don't depend on the bars before it" (
+  row: Row,
+  sides: (rooms.Side, rooms.Side),
+  earlier: List<Design>,
+  last: Design,
+) {
+  var direct = Room { width: sides.0, depth: sides.1, rows: [row] }
+  layout.resize(edit direct, sides.0, sides.1)
+  var roundabout = copy direct
+  for design in earlier + [last] { refit(edit roundabout, design) }
+  refit(edit direct, last)
+  expect roundabout.rows[0].slots == direct.rows[0].slots
+}
+
 test "an average is rounded to the nearest place" {
   design = Design { spacing: 375, is_alternating: true }
   mornings = [1, 2, 2].map(count => try_morning(small_plan([kind(0, "Town", count)]), design, 1))
