@@ -57,6 +57,7 @@ every other bike can still roll out past it.
 | Each advertised place is counted once, as parked, free or lost. A row's figures and causes are those of its own slots, and the rows add up to the room. Each cause is listed once, with the worst first. | surveys.stet |
 | Parking the bikes and finding the free and lost slots always end, and never panic, given enough memory. | parking.stet, surveys.stet |
 | Rows and pillars are between the walls after a plan is opened, and stay there through every edit and refit that the page makes. | layout.stet, studies.stet, plans.stet |
+| A refit gives each row as many slots as fit both in the length that it was given and between the walls, and at least one. It keeps that length, so the slots don't depend on the bars that were pressed before. | studies.stet, layout.stet |
 | A file opens with its own bikes and settings, and with its own room if all of that is between the walls. | plans.stet |
 | Of the spacings on the chart, none shows more bikes parked than the one that's called best. | studies.stet |
 
@@ -67,8 +68,9 @@ The proofs stop at these, which are only tested:
 - **Which of the slots that fit** a rider or an extra bike takes, and the order in which riders arrive.
 - **The rest of a loss:** which load or fault of the layout is blamed, and the parts, the moment and
   the spot that are shown.
-- **Edits:** that one does what was asked, and doesn't panic. That the first visit's example, saving
-  and Undo leave a plan between its walls is checked after every event of the page's tests.
+- **Edits:** that one does what was asked and doesn't panic, and which of them give a row a new
+  length. That the first visit's example, saving and Undo leave a plan between its walls is checked
+  after every event of the page's tests.
 - **The page:** that it hands its own mix and settings to the rules, the chart's averages, saving, and
   all that's drawn. The proof about the page's edits relies on Stet's experimental model of pages.
 
@@ -100,8 +102,10 @@ that breaks one is refused.
 - **The best spacing** is the one that parks the most bikes, on average over five mornings, or two in
   a room of over 400 slots. The averages are rounded to whole bikes first, and a tie goes to the most
   usable places. So the best may be a fraction of a bike behind another.
-- **A row** stays between the walls, and gives up slots if it's too long for them. Rows may overlap,
-  and then lose places.
+- **A row** stays between the walls, and gives up slots if it's too long for them.
+- **A row's length,** which a refit fills, is the one that it showed just after it was added or its
+  slots or spacing were last set by hand. A refit, a turn or a wall that's moved in doesn't change
+  that, and it's saved with the plan. In an older plan, it's the row's slots times its spacing.
 - **Limits:** a room of 4 to 40 m each way, 16 rows of 60 slots, 24 pillars, and 10 kinds of up to
   999 bikes. In a room that large, dragging is jerky.
 

@@ -25,6 +25,11 @@ pub fn open_plan(plan: Plan) -> BrowserTab {
   tab
 }
 
+pub fn open_text(tab: BrowserTab, text: Str) {
+  tab.add_file("room.json", "application/json", text.bytes)
+  tab.type(css("input[type=file]"), "room.json")
+}
+
 // The places advertised, usable and lost, and the bikes turned away.
 pub fn figures(tab: BrowserTab) -> Text { tab.texts(css(".figures dd")).join(" ") }
 

@@ -23,9 +23,17 @@ pub fn furthest(room: Room, block: Block) -> (Int, Int) {
 }
 
 // The row, moved as near to a point as the walls allow, and shortened if it's too long for them.
-fn row_near(room: Room, row: Row, x: Int, y: Int) -> Row {
+pub fn row_near(room: Room, row: Row, x: Int, y: Int) -> Row {
   claim room.inside().covers(result.footprint())
-  claim result == Row { ..row, x: result.x, y: result.y, slots: result.slots }
+  claim result == Row {
+    ..row,
+    x: result.x,
+    y: result.y,
+    slots: result.slots,
+    remembered_length: result.remembered_length,
+  }
+
+  claim result.given_length() == row.given_length()
 
   // It keeps its slots unless one more would be too many, and only a wall stops it short.
   spec wall_to_wall = room.inside().across(row.exit).length()
@@ -38,7 +46,8 @@ fn row_near(room: Room, row: Row, x: Int, y: Int) -> Row {
     or (y < 0 and result.y == 0)
     or (y > result.y and result.footprint().y.to == room.depth)
 
-  short = Row { ..row, slots: min(row.slots, most_slots(room, row)) }
+  most = most_slots(room, row)
+  short = if row.slots > most { row.with_slots(most, row.spacing) } else { row }
   (most_x, most_y) = furthest(room, short.footprint())
   Row { ..short, x: x.clamp(0, most_x), y: y.clamp(0, most_y) }
 }
@@ -58,6 +67,13 @@ pub fn change_row(edit room: Room, id: RowId, make_change: fn(edit Row)) {
   var row = copy room.rows[at]
   make_change(edit row)
   room.rows[at] = row_near(room, row, row.x, row.y)
+}
+
+// Makes the row's length, as it stands, the one that later refits fill.
+pub fn give_length(edit room: Room, id: RowId) {
+  claim if (old room).holds_everything() { room.holds_everything() }
+
+  change_row(edit room, id, row => row.remembered_length = none)
 }
 
 pub fn shift(edit room: Room, item: Item, dx: Int, dy: Int) {
@@ -110,7 +126,7 @@ pub fn add_row(edit room: Room, model: Row) -> RowId? {
   claim if (old room).holds_everything() { room.holds_everything() }
 
   id = try List.filled_by(rooms.max_rows, it => it).first_where(it => room.row(it) is none)
-  long = row_near(room, Row { ..model, id }, 0, 0)
+  long = Row { ..row_near(room, model, 0, 0), id, remembered_length: none }
   short = Row { ..long, slots: min(long.slots, short_row_slots) }
   (most_x, most_y) = furthest(room, short.footprint())
   row = on_free_floor(room, long)

@@ -19,6 +19,7 @@ test "a row stops at the walls" {
 test "a row that outgrows the room gives up slots" {
   var room = room_with([row])
   change_row(edit room, 0, it => it.spacing = 700)
+  give_length(edit room, 0)
   expect room.rows == [Row { ..row, spacing: 700, slots: 8 }]
 }
 
@@ -111,7 +112,7 @@ test "any run of edits goes through, and leaves every row between the walls" (ed
       :new_pillar => add_pillar(edit room)
       :move_pillar(at, dx, dy) => shift(edit room, :pillar(at), dx, dy)
       :walls(width, depth) => resize(edit room, width, depth)
-      :refit(design) => studies.refit(edit room, design)
+      :refit(design) => room = studies.refitted(room, design)
     }
 
     for it in room.rows {

@@ -130,9 +130,10 @@ table exit_label(exit: Direction) -> Str {
 
 view RowDial(id: RowId, measure: Measure, amount: Int, least: Int, most: Int) {
   fn preview(new_amount: Int) {
-    editor.preview(
-      plan => layout.change_row(edit plan.room, id, row => measure.set(edit row, new_amount))
-    )
+    editor.preview(plan => {
+      layout.change_row(edit plan.room, id, row => measure.set(edit row, new_amount))
+      if measure is :slots | :spacing { layout.give_length(edit plan.room, id) }
+    })
   }
 
   <Dial

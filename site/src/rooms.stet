@@ -21,6 +21,7 @@ pub type Side = Int where min_side <= it <= max_side
 pub type Position = Int where 0 <= it <= max_side
 pub type SlotCount = Int where 1 <= it <= max_slots
 pub type Spacing = Int where min_spacing <= it <= max_spacing
+pub type RowLength = Int where min_spacing <= it <= max_slots * max_spacing
 pub type Lift = Int where min_lift <= it <= max_lift
 pub type SlotIndex = Int where 0 <= it < max_slots
 pub type SlotLift = Int where 0 <= it <= max_lift
@@ -34,7 +35,8 @@ pub table Pattern | label: Str {
 }
 
 // `x` and `y` are the top left corner of the floor that the row and its bikes stand on. The bikes
-// roll out backward, toward `exit`.
+// roll out backward, toward `exit`. `remembered_length` is the length that the mechanic gave the
+// row, if a refit or a wall has since left it with another.
 pub data Row {
   key id: RowId,
   x: Position,
@@ -44,6 +46,7 @@ pub data Row {
   spacing: Spacing = 375,
   pattern: Pattern = :low_first,
   lift: Lift = 300,
+  remembered_length: RowLength? = none,
 }
 
 pub data Pillar { x: Position, y: Position }
@@ -70,6 +73,19 @@ pub data Room { width: Side, depth: Side, rows: Rows = [], pillars: Pillars = []
 pub fn letter(id: RowId) -> Text { "{Char(u8(id) + 'A')}" }
 
 pub fn Row.length(self) -> Int { @slots * @spacing }
+
+// The length that the mechanic last gave the row, which is what a refit fills.
+pub fn Row.given_length(self) -> RowLength { @remembered_length else @length() }
+
+// The row with slots and a spacing that the mechanic didn't set by hand.
+pub fn Row.with_slots(self, slots: SlotCount, spacing: Spacing) -> Row {
+  claim result == Row { ..self, slots, spacing, remembered_length: result.remembered_length }
+  claim result.given_length() == @given_length()
+
+  given = @given_length()
+  remembered_length: RowLength? = if given == slots * spacing { none } else { given }
+  Row { ..self, slots, spacing, remembered_length }
+}
 
 // The floor that the row takes up with its bikes in it.
 pub fn Row.footprint(self) -> Block {

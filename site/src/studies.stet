@@ -15,30 +15,40 @@ pub const designs: List<Design> = [true, false].flat_map(is_alternating => {
 // How a design did, on average over some mornings, to the nearest whole place.
 pub data Trial { design: Design, advertised: Int, usable: Int, parked: Int }
 
-// Gives every row the design, with as many slots as fit in the length that the row has now.
-pub fn refit(edit room: Room, design: Design) {
-  claim if (old room).holds_everything() { room.holds_everything() }
-
-  for id in room.rows.map(row => row.id) {
-    layout.change_row(edit room, id, row => {
-      row.slots = (row.length() / design.spacing).clamp(1, rooms.max_slots)
-      row.spacing = design.spacing
-      if design.is_alternating != is_alternating(row) {
-        row.pattern = if design.is_alternating { :low_first } else { :flat }
-      }
-    })
+// Gives every row the design, with as many slots as fit in the length that the mechanic gave it.
+pub fn refitted(room: Room, design: Design) -> Room {
+  claim if room.holds_everything() { result.holds_everything() }
+  claim result == Room { ..room, rows: result.rows } and result.rows.size == room.rows.size
+  claim every at, row in room.rows {
+    result.rows[at].given_length() == row.given_length()
+      and result.rows[at].exit == row.exit
+      and result.rows[at].spacing == design.spacing
+      and result.rows[at].slots == slots_that_fit(room, row, design.spacing)
   }
+
+  Room { ..room, rows: room.rows.map(row => refitted_row(room, row, design)) }
+}
+
+// A row keeps one slot, however short it is.
+spec fn slots_that_fit(room: Room, row: Row, spacing: Spacing) -> Int {
+  wall_to_wall = room.inside().across(row.exit).length()
+  min(max(min(row.given_length(), wall_to_wall) / spacing, 1), rooms.max_slots)
+}
+
+fn refitted_row(room: Room, row: Row, design: Design) -> Row {
+  slots = (row.given_length() / design.spacing).clamp(1, rooms.max_slots)
+  var fitted = row.with_slots(slots, design.spacing)
+  if design.is_alternating != is_alternating(row) {
+    fitted.pattern = if design.is_alternating { :low_first } else { :flat }
+  }
+
+  layout.row_near(room, fitted, row.x, row.y)
 }
 
 // Trying a bar costs nothing: the next one gives each row the slots that it would have anyway.
 pub proof fn refits_leave_no_trace(room: Room, tried: Design, chosen: Design) {
   claim refitted(refitted(room, tried), chosen).rows.map(row => row.slots)
     == refitted(room, chosen).rows.map(row => row.slots)
-}
-
-fn refitted(take room: Room, design: Design) -> Room {
-  refit(edit room, design)
-  room
 }
 
 fn is_alternating(row: Row) -> Bool { row.pattern is not :flat }
@@ -55,9 +65,8 @@ pub fn mornings_for(room: Room) -> Int {
 }
 
 pub fn try_morning(plan: Plan, design: Design, morning: Morning) -> Tally {
-  var refitted = Plan { ..plan, morning }
-  refit(edit refitted.room, design)
-  surveys.tally(refitted.survey(refitted.park()))
+  tried = Plan { ..plan, room: refitted(plan.room, design), morning }
+  surveys.tally(tried.survey(tried.park()))
 }
 
 pub fn average(design: Design, mornings: [Tally]) -> Trial {

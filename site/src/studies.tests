@@ -8,7 +8,7 @@ test "a refit keeps each row within its length, and keeps which slots are the hi
   ]).room
   design = Design { spacing: 500, is_alternating: true }
   expect not is_fitted(room, design)
-  refit(edit room, design)
+  room = refitted(room, design)
   expect room.rows.map(row => (row.slots, row.spacing, row.pattern))
     == [(4, 500, :high_first), (1, 500, :low_first)]
   expect is_fitted(room, design)
@@ -23,9 +23,24 @@ test "the slots that a bar gives don't depend on the bars before it" (
   var direct = Room { width: sides.0, depth: sides.1, rows: [row] }
   layout.resize(edit direct, sides.0, sides.1)
   var roundabout = copy direct
-  for design in earlier + [last] { refit(edit roundabout, design) }
-  refit(edit direct, last)
-  expect roundabout.rows[0].slots == direct.rows[0].slots
+  for design in earlier + [last] { roundabout = refitted(roundabout, design) }
+  expect roundabout.rows[0].slots == refitted(direct, last).rows[0].slots
+}
+
+test "the walls limit a refit, but a row that they've cut short keeps its length" {
+  design = Design { spacing: 500, is_alternating: true }
+  var room = small_plan([], rows: [Row { ..short_row, slots: 16 }]).room
+  layout.resize(edit room, 4200, 6000)
+  room = refitted(room, design)
+  expect room.rows[0].slots == 8
+  layout.resize(edit room, 8000, 6000)
+  expect room.rows[0].slots == 8 and refitted(room, design).rows[0].slots == 12
+}
+
+test "a refit back to a row's own design gives the very same room" {
+  room = small_plan([]).room
+  other = refitted(room, Design { spacing: 700, is_alternating: false })
+  expect refitted(other, Design { spacing: 375, is_alternating: true }) == room
 }
 
 test "an average is rounded to the nearest place" {

@@ -38,7 +38,7 @@ pub view StudyChart() {
   <section class="panel study" class.stale={@is_stale}>
     <h2>"Would another spacing do better?"</h2>
     <p class="muted">
-      "Each bar refits every row, in the length that it has now, and is the average of {@mornings} mornings. Press one to use it."
+      "Each bar refits every row, in the length that you last gave it, and is the average of {@mornings} mornings. Press one to use it."
     </p>
     <p class="advice">
       if @is_stale { "Trying each rack…" } else { {advice(@best)} }
@@ -90,7 +90,7 @@ fn advice(best: Trial?) -> Text {
 }
 
 fn use_design(design: Design) {
-  editor.change(plan => studies.refit(edit plan.room, design))
+  editor.change(plan => plan.room = studies.refitted(plan.room, design))
   toasts.show("Every row is now {name_of(design)}.")
 }
 

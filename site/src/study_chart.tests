@@ -1,6 +1,6 @@
 import test_tabs { BrowserTab, css, open_tab, wait }
 import ./bikes { Bike }
-import ./helpers { enter, figures, kind, open_plan, short_row, small_plan }
+import ./helpers { enter, figures, kind, open_plan, open_text, short_row, small_plan }
 import ./mixes { Kind }
 import ./rooms { Row }
 
@@ -94,4 +94,83 @@ test "the station's rows get their slots back after other refits, and after a re
   expect tab.is_visible("7.5 m long")
   press_bar(tab, "50")
   expect slots(tab) == "15 29 30 15"
+}
+
+// The row was given 6 m, and now has 8 slots in 5.6 m.
+fn open_refitted() -> BrowserTab {
+  tab = open_study()
+  press_bar(tab, "70")
+  tab
+}
+
+test "only a row's slots or spacing, set by hand, give it a new length, and Undo takes that back" {
+  (field, amount, expected) = each(
+    ("Slots", "6", "11"),
+    ("Spacing", "60", "12"),
+    ("From the left wall", "2", "16"),
+    ("From the top wall", "1", "16"),
+    ("High slots rise by", "35", "16"),
+  )
+
+  tab = open_refitted()
+  enter(tab, field, amount)
+  press_bar(tab, "37.5")
+  expect slots(tab) == expected
+  tab.click("Undo")
+  tab.click("Undo")
+  press_bar(tab, "37.5")
+  expect slots(tab) == "16"
+}
+
+test "a row keeps its length when it's moved, turned or given other heights" {
+  tab = open_refitted()
+  tab.press_in(css(".rack-row"), "right")
+  tab.click("→ Right")
+  tab.click("High, low")
+  press_bar(tab, "37.5")
+  expect slots(tab) == "16"
+}
+
+test "a spacing that the walls cut short gives the row the length that it then shows" {
+  tab = open_study()
+  enter(tab, "Spacing", "90")
+  expect tab.is_visible("7.2 m long")
+  press_bar(tab, "40")
+  expect slots(tab) == "18"
+}
+
+test "a new row has the length that it was added with, and not its model's" {
+  tab = open_refitted()
+  tab.click("Add row")
+  press_bar(tab, "37.5")
+  expect slots(tab) == "16 14"
+}
+
+test "a row's length survives a download" {
+  first = open_refitted()
+  first.click("Download this plan")
+  second = open_tab("/", browser: "other")
+  open_text(second, first.downloads()[0].text())
+  press_bar(second, "37.5")
+  expect slots(second) == "16"
+}
+
+test "a plan from before rows had a length opens with its slots times its spacing" {
+  row = `{"id":0,"x":1000,"y":0,"exit":"down","slots":8,"spacing":700,"pattern":"flat","lift":300}`
+  older = `{"room":{"width":8000,"depth":6000,"rows":[ROW],"pillars":[]},"mix":[],"morning":3,"habit":"in_order"}`.replace(
+    "ROW",
+    row,
+  )
+
+  tab = open_study()
+  if each(true, false) {
+    open_text(tab, older)
+  } else {
+    tab.store(:local, "plan", older)
+    tab.reload()
+  }
+
+  expect figures(tab) == "8 8 0 0" and tab.is_visible("Morning 3")
+  press_bar(tab, "37.5")
+  expect slots(tab) == "14"
 }

@@ -1,13 +1,8 @@
 import test_tabs { BrowserTab, css, open_tab, role }
-import ./helpers { figures, kind, open_plan, short_row, small_plan }
+import ./helpers { figures, kind, open_plan, open_text, short_row, small_plan }
 import ./rooms { Row }
 
 with test_tabs
-
-fn open_text(tab: BrowserTab, text: Str) {
-  tab.add_file("room.json", "application/json", text.bytes)
-  tab.type(css("input[type=file]"), "room.json")
-}
 
 test "a plan that's downloaded opens the same in another browser" {
   first = open_plan(small_plan([kind(0, "Town bike", 8)]))
