@@ -174,3 +174,16 @@ test "a plan from before rows had a length opens with its slots times its spacin
   press_bar(tab, "37.5")
   expect slots(tab) == "14"
 }
+
+test "a long row gets all the slots that fit in it" {
+  set_time_limit(120s)
+  row = Row { ..short_row, slots: 60, spacing: 600, pattern: :flat }
+  var plan = small_plan([kind(0, "Town bike", 96)], rows: [row])
+  plan.room.width = 40_000
+  tab = open_plan(plan)
+  wait(2s)
+  expect tab.name_of(css(".bar.best"))
+    == "37.5 cm, high and low: 96 parked, with 96 of 96 places usable"
+  tab.click(css(".bar.best"))
+  expect tab.value("Slots") == "96" and figures(tab) == "96 96 0 0"
+}
