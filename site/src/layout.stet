@@ -13,6 +13,9 @@ const short_row_slots = 8
 
 // The most slots that the row could have before it reached from wall to wall.
 pub fn most_slots(room: Room, row: Row) -> Int {
+  spec wall_to_wall = room.inside().across(row.exit).length()
+  claim result * row.spacing <= wall_to_wall < (result + 1) * row.spacing
+
   side = if row.exit.is_vertical() { room.width } else { room.depth }
   min(side / row.spacing, rooms.max_slots)
 }

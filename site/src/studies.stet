@@ -32,7 +32,7 @@ pub fn refitted(room: Room, design: Design) -> Room {
 // A row keeps one slot, however short it is.
 spec fn slots_that_fit(room: Room, row: Row, spacing: Spacing) -> Int {
   wall_to_wall = room.inside().across(row.exit).length()
-  min(max(min(row.given_length(), wall_to_wall) / spacing, 1), rooms.max_slots)
+  max(min(row.given_length(), wall_to_wall) / spacing, 1)
 }
 
 fn refitted_row(room: Room, row: Row, design: Design) -> Row {
