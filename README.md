@@ -106,8 +106,9 @@ that breaks one is refused.
 - **A row's length,** which a refit fills, is the one that it showed just after it was added or its
   slots or spacing were last set by hand. A refit, a turn or a wall that's moved in doesn't change
   that, and it's saved with the plan. In an older plan, it's the row's slots times its spacing.
-- **Limits:** a room of 4 to 40 m each way, 16 rows of 60 slots, 24 pillars, and 10 kinds of up to
-  999 bikes. In a room that large, dragging is jerky.
+- **Limits:** a room of 4 to 40 m each way, 16 rows, 24 pillars, and 10 kinds of up to 999 bikes.
+  A row may have as many slots as fit between the walls, which is at most 133, at 30 cm in 40 m. In a
+  room that large, dragging is jerky.
 
 ## Stet's parts
 

@@ -121,7 +121,7 @@ test "a saved row that's outside the room is moved in, and Undo can't take it ba
 fn largest_plan() -> Plan {
   rows = List.filled_by(16, id => {
     exit = if id % 2 == 0 { Direction.down } else { :up }
-    Row { id, x: 500, y: id / 2 * 4800 + id % 2 * 3000, exit, slots: 60 }
+    Row { id, x: 50, y: id / 2 * 4800 + id % 2 * 3000, exit, slots: 133, spacing: 300 }
   })
 
   mix = List.filled_by(10, id => kind(id, "Kind {id}", 999, bike: Bike {
@@ -134,9 +134,9 @@ fn largest_plan() -> Plan {
 test "the largest plan accounts for all of its bikes" {
   set_time_limit(120s)
   tab = open_plan(largest_plan())
-  enter(tab, "Spacing", "40")
+  enter(tab, "High slots rise by", "40")
   turned_away = 9990 - tab.count(css("#floor-plan .slot .bike"))
-  expect figures(tab).starts_with("960 ") and figures(tab).ends_with(" {turned_away}")
+  expect figures(tab).starts_with("2128 ") and figures(tab).ends_with(" {turned_away}")
 }
 
 test "every page of the settings fits a phone" {

@@ -17,7 +17,7 @@ pub fn most_slots(room: Room, row: Row) -> Int {
   claim result * row.spacing <= wall_to_wall < (result + 1) * row.spacing
 
   side = if row.exit.is_vertical() { room.width } else { room.depth }
-  min(side / row.spacing, rooms.max_slots)
+  side / row.spacing
 }
 
 // The furthest that a block's top left corner can be from the room's.

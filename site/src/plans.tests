@@ -14,7 +14,7 @@ test "a file is refused if it breaks a limit, or gives two rows or two kinds one
     (`"id":8`, `"id":7`),
     (`"id":8`, `"id":10`),
     (`"count":999`, `"count":1000`),
-    (`"slots":6`, `"slots":61`),
+    (`"slots":6`, `"slots":134`),
     (`"width":8000`, `"width":40001`),
     (`"depth":6000`, `"depth":3999`),
   )

@@ -49,6 +49,17 @@ test "an amount that's out of range is explained, and changes nothing" {
   expect tab.count(role(:alert)) == 0 and tab.value("Slots") == "6"
 }
 
+test "a row can be given as many slots as fit between the furthest walls" {
+  var plan = small_plan([], rows: [Row { ..short_row, spacing: 300 }])
+  plan.room.width = 40_000
+  tab = open_plan(plan)
+  enter(tab, "Slots", "134")
+  expect tab.texts(role(:alert)) == ["Enter 1 to 133."]
+  enter(tab, "Slots", "133")
+  tab.reload()
+  expect tab.value("Slots") == "133" and figures(tab).starts_with("133 ")
+}
+
 test "a new row is a copy of the chosen one, and is then changed by itself" {
   tab = open_six_bikes()
   tab.click("Add row")

@@ -4,9 +4,9 @@ import ./geometry { Block, Direction, Span, span }
 
 pub const min_side = 4000
 pub const max_side = 40_000
-pub const max_slots = 60
 pub const min_spacing = 300
 pub const max_spacing = 900
+pub const max_slots = max_side / min_spacing
 pub const min_lift = 100
 pub const max_lift = 450
 pub const max_rows = 16
