@@ -187,3 +187,12 @@ test "a long row gets all the slots that fit in it" {
   tab.click(css(".bar.best"))
   expect tab.value("Slots") == "96" and figures(tab) == "96 96 0 0"
 }
+
+test "the station's best refit is compared with the room as it is, over the same mornings" {
+  set_time_limit(120s)
+  tab = open_tab("/")
+  wait(2s)
+  expect tab.texts(css(".as-it-is b")) == ["108"] and tab.texts(css(".bar.best b")) == ["110"]
+  expect tab.has_text(css(".advice"), "It parks 2 more bikes than the room as it is.")
+  expect tab.has_text(css(".summary"), "These figures are for one morning, number 5.")
+}
