@@ -196,3 +196,38 @@ test "the station's best refit is compared with the room as it is, over the same
   expect tab.has_text(css(".advice"), "It parks 2 more bikes than the room as it is.")
   expect tab.has_text(css(".summary"), "These figures are for one morning, number 5.")
 }
+
+// The bikes that the plan shows parked, to the nearest one, on average over mornings 1 to 5.
+fn average_on_show(tab: BrowserTab) -> Int {
+  var parked = 0
+  for _ in 0..5 {
+    parked += tab.count(css(".slot .bike"))
+    tab.click("Another morning")
+  }
+
+  for _ in 0..5 { tab.click("Undo") }
+  (F64(parked) / 5.0).round().to_int() else panic("it's too large")
+}
+
+test "the gain that the chart promises is what pressing its best bar gives" (
+  spacing: rooms.Spacing,
+  pattern: rooms.Pattern,
+  odd: Bike,
+) {
+  set_time_limit(120s)
+  mix: List<Kind> = [kind(0, "Town bike", 4), kind(1, "Odd", 4, bike: odd)]
+  tab = open_plan(Plan {
+    ..small_plan(mix, rows: [Row { ..short_row, spacing, pattern }]),
+    habit: :anywhere,
+  })
+
+  before = average_on_show(tab)
+  wait(2s)
+  advice = tab.texts(css(".advice"))[0]
+  as_it_is = tab.texts(css(".as-it-is b"))
+  tab.click(css(".bar.best"))
+  gain = average_on_show(tab) - before
+  expect advice.contains("parks {gain} more") == (gain > 0)
+  expect advice.contains("No spacing on the chart parks more") == (gain <= 0)
+  expect as_it_is == ["{before}"]
+}
