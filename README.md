@@ -29,6 +29,8 @@ seats and weight. It's a web page with no server, written in Stet, whose pages a
   that height, and **Another morning** brings the same bikes in another order.
 - Below the plan are each row's advertised and usable places, the bikes that were turned away, and a
   chart of what other spacings would do. Press a bar to refit the room.
+- The figures are one morning's. The chart averages several, has a bar for the room as it is over the
+  same ones, and says how many more bikes the best spacing parks than that.
 
 The plan is saved in the browser, and can be downloaded and opened again. Changes to it can be undone
 until the page is reloaded or another tab changes it.
@@ -59,7 +61,7 @@ every other bike can still roll out past it.
 | Rows and pillars are between the walls after a plan is opened, and stay there through every edit and refit that the page makes. | layout.stet, studies.stet, plans.stet |
 | A refit gives each row as many slots as fit both in the length that it was given and between the walls, and at least one. It keeps that length, so the slots don't depend on the bars that were pressed before. | studies.stet, layout.stet |
 | A file opens with its own bikes and settings, and with its own room if all of that is between the walls. | plans.stet |
-| Of the spacings on the chart, none shows more bikes parked than the one that's called best. | studies.stet |
+| Of the spacings on the chart, none shows more bikes parked than the one that's called best. Its gain is the difference from the bar for the room as it is, and there's none exactly when no spacing shows more than that. | studies.stet |
 
 The proofs stop at these, which are only tested:
 
@@ -101,7 +103,8 @@ that breaks one is refused.
   pillars and racks, the one that would be touched first is named.
 - **The best spacing** is the one that parks the most bikes, on average over five mornings, or two in
   a room of over 400 slots. The averages are rounded to whole bikes first, and a tie goes to the most
-  usable places. So the best may be a fraction of a bike behind another.
+  usable places. So the best may be a fraction of a bike behind another. Its gain over the room as it
+  is goes by the rounded figures too.
 - **A row** stays between the walls, and gives up slots if it's too long for them.
 - **A row's length,** which a refit fills, is the one that it showed just after it was added or its
   slots or spacing were last set by hand. A refit, a turn or a wall that's moved in doesn't change

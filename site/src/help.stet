@@ -23,6 +23,9 @@ pub view Help<T: Copy + Equal + Owned>(commands: [shortcuts.Command<T>], on.clos
       "A lost slot is put down to whatever stops a plain bike there, which has {units.cm(bikes.plain.bar_width)} handlebars and no load. If that would fit, it's put down to what stops the first bike that found no slot: its handlebars, a load, the layout or its weight."
     </p>
     <p>
+      "The figures at the top, the plan and the rows show one morning, which may be a lucky or an unlucky one. The chart averages several, so compare a refit with its bar for the room as it is."
+    </p>
+    <p>
       "Real people tilt and wriggle their bikes, so they may squeeze in a few more. The walk from the aisle to the door isn't checked."
     </p>
     <h3>"Keys"</h3>

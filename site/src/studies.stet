@@ -12,8 +12,10 @@ pub const designs: List<Design> = [true, false].flat_map(is_alternating => {
   spacings.map(spacing => Design { spacing, is_alternating })
 })
 
-// How a design did, on average over some mornings, to the nearest whole place.
-pub data Trial { design: Design, advertised: Int, usable: Int, parked: Int }
+// How a room did over some mornings, to the nearest whole place.
+pub data Average { advertised: Int, usable: Int, parked: Int }
+
+pub data Trial { design: Design, average: Average }
 
 // Gives every row the design, with as many slots as fit in the length that the mechanic gave it.
 pub fn refitted(room: Room, design: Design) -> Room {
@@ -26,7 +28,7 @@ pub fn refitted(room: Room, design: Design) -> Room {
       and result.rows[at].slots == slots_that_fit(room, row, design.spacing)
   }
 
-  Room { ..room, rows: room.rows.map(row => refitted_row(room, row, design)) }
+  Room { ..copy room, rows: room.rows.map(row => refitted_row(room, row, design)) }
 }
 
 // A row keeps one slot, however short it is.
@@ -64,16 +66,15 @@ pub fn mornings_for(room: Room) -> Int {
   if room.rows.sum(row => row.slots) <= 400 { 5 } else { 2 }
 }
 
-pub fn try_morning(plan: Plan, design: Design, morning: Morning) -> Tally {
-  tried = Plan { ..plan, room: refitted(plan.room, design), morning }
+pub fn try_morning(plan: Plan, morning: Morning) -> Tally {
+  tried = Plan { ..plan, morning }
   surveys.tally(tried.survey(tried.park()))
 }
 
-pub fn average(design: Design, mornings: [Tally]) -> Trial {
+pub fn average(mornings: [Tally]) -> Average {
   require not mornings.is_empty()
 
-  Trial {
-    design,
+  Average {
     advertised: mornings[0].advertised,
     usable: rounded(mornings.sum(tally => tally.usable()), mornings.size),
     parked: rounded(mornings.sum(tally => tally.parked), mornings.size),
@@ -86,7 +87,7 @@ fn rounded(total: Int, count: Int) -> Int { (2 * total + count) / (2 * count) }
 // that do equally well, the one that loses fewer places wins.
 pub fn best(trials: [Trial]) -> Trial? {
   claim if result is some(winner) {
-    trials.has(winner) and every trial in trials { trial.parked <= winner.parked }
+    trials.has(winner) and every trial in trials { trial.average.parked <= winner.average.parked }
   } else {
     trials.is_empty()
   }
@@ -94,12 +95,23 @@ pub fn best(trials: [Trial]) -> Trial? {
   // A tie goes to the most usable places, and then to the fewest that are lost.
   claim if result is some(winner) {
     every trial in trials {
-      if trial.parked == winner.parked {
-        trial.usable < winner.usable
-          or trial.usable == winner.usable and trial.advertised >= winner.advertised
+      if trial.average.parked == winner.average.parked {
+        trial.average.usable < winner.average.usable
+          or trial.average.usable == winner.average.usable
+            and trial.average.advertised >= winner.average.advertised
       }
     }
   }
 
-  trials.max_by(trial => (trial.parked, trial.usable, -trial.advertised))
+  trials.max_by(trial => (trial.average.parked, trial.average.usable, -trial.average.advertised))
+}
+
+// How many more bikes the best design parks than the room as it is, or none if no design parks
+// more.
+pub fn gain(trials: [Trial], as_it_is: Average) -> Int? {
+  claim (result is none) == every trial in trials { trial.average.parked <= as_it_is.parked }
+  claim if result is some(more) { best(trials)?.average.parked == as_it_is.parked + more }
+
+  more = (try best(trials)).average.parked - as_it_is.parked
+  if more > 0 { more } else { none }
 }

@@ -44,21 +44,22 @@ test "a refit back to a row's own design gives the very same room" {
 }
 
 test "an average is rounded to the nearest place" {
-  design = Design { spacing: 375, is_alternating: true }
-  mornings = [1, 2, 2].map(count => try_morning(small_plan([kind(0, "Town", count)]), design, 1))
-  expect average(design, mornings) == Trial { design, advertised: 6, usable: 6, parked: 2 }
+  mornings = [1, 2, 2].map(count => try_morning(small_plan([kind(0, "Town", count)]), 1))
+  expect average(mornings) == Average { advertised: 6, usable: 6, parked: 2 }
 }
 
-test "heavy bikes do best on a flat rack, though high and low has more usable slots" {
+test "heavy bikes do best on a flat rack, though high and low advertises more slots" {
   plan = small_plan([kind(0, "Heavy", 30, bike: Bike { is_heavy: true })], rows: [
     Row { ..short_row, slots: 16 },
   ])
-  trials = designs.map(design => average(design, [try_morning(plan, design, 1)]))
+  trials = designs.map(design => Trial {
+    design,
+    average: average([try_morning(Plan { ..plan, room: refitted(plan.room, design) }, 1)]),
+  })
+
   expect best(trials) == Trial {
     design: Design { spacing: 600, is_alternating: false },
-    advertised: 10,
-    usable: 10,
-    parked: 10,
+    average: Average { advertised: 10, usable: 10, parked: 10 },
   }
 }
 

@@ -1,13 +1,14 @@
 p { margin: 0 0 0.3rem }
-.advice { font-weight: 600 }
+.advice { min-height: 2lh; font-weight: 600 }
 .stale .bars { opacity: 0.45 }
 
-.families { display: flex; flex-wrap: wrap; gap: 0.75rem 2rem; margin-top: 0.75rem }
-.family { flex: 1 1 18rem; text-align: center }
+.families { display: flex; flex-wrap: wrap; gap: 0.75rem min(2rem, 2vw); margin-top: 0.75rem }
+.family { flex: 8 1 15rem; text-align: center }
+.as-it-is { flex: 1 0 2rem; max-width: 5rem }
 .bars { display: flex; gap: 0.15rem; height: 13rem; transition: opacity 0.2s }
 
 .bar { position: relative; display: flex; flex: 1; flex-direction: column; align-items: stretch; justify-content: end; gap: 0.3rem; min-width: 0; padding: 0.2rem; border-radius: 8px; text-align: center }
-.bar:hover { background: var(--paper) }
+button.bar:hover { background: var(--paper) }
 .bar b { position: absolute; bottom: 2.1rem; left: 50%; translate: -50%; padding: 0 0.2rem; border-radius: 4px; background: var(--usable); color: var(--panel); font-size: 0.85rem }
 .bar .spacing { border-radius: 5px; font-size: 0.85rem }
 .bar[aria-pressed=true] .spacing { background: var(--sign-yellow); color: var(--sign-blue); font-weight: 700 }

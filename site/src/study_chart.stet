@@ -2,11 +2,12 @@
 import widgets/toasts
 import ./editor
 import ./plans { Plan }
-import ./studies { Design, Trial }
+import ./studies { Average, Design, Trial }
 import ./surveys { Tally }
 import ./units
 
 pub view StudyChart() {
+  var as_it_is: Average? = none
   var trials = List<Trial>()
   var is_stale = true
 
@@ -14,36 +15,44 @@ pub view StudyChart() {
   live plan = Plan { ..editor.plan, morning: 1 }
   live mornings = studies.mornings_for(@plan.room)
   live best = studies.best(@trials)
+  live tallest =
+    max(@trials.map(it => it.average.advertised).max() else 1, @as_it_is?.advertised else 1)
 
-  // It waits for a pause in the editing, and lets the page answer between one morning and the next.
+  // It waits for a pause in the editing.
   task study {
     restart on @plan
 
     @is_stale = true
     await sleep(300ms)
+    unchanged = await try_mornings(@plan, @mornings)
     var found = List<Trial>()
     for design in studies.designs {
-      var tallies = List<Tally>()
-      for morning in 1..=@mornings {
-        tallies.push(studies.try_morning(@plan, design, morning))
-        await sleep(1ms)
-      }
-
-      found.push(studies.average(design, tallies))
+      tried = Plan { ..@plan, room: studies.refitted(@plan.room, design) }
+      average = await try_mornings(tried, @mornings)
+      found.push(Trial { design, average })
     }
 
-    (@trials, @is_stale) = (found, false)
+    (@as_it_is, @trials, @is_stale) = (unchanged, found, false)
   }
 
   <section class="panel study" class.stale={@is_stale}>
     <h2>"Would another spacing do better?"</h2>
     <p class="muted">
-      "Each bar refits every row, in the length that you last gave it, and is the average of {@mornings} mornings. Press one to use it."
+      "Each bar is the average of the same {@mornings} mornings, where the figures at the top are of one. The first is the room as it is. Each of the others refits every row, in the length that you last gave it. Press one to use it."
     </p>
     <p class="advice">
-      if @is_stale { "Trying each rack…" } else { {advice(@best)} }
+      if not @is_stale and @as_it_is is some(unchanged) {
+        "{advice(@best)} {comparison(studies.gain(@trials, unchanged))}"
+      } else {
+        "Trying each rack…"
+      }
     </p>
     <div class="families">
+      <div class="family as-it-is">
+        <div class="bars">
+          if @as_it_is is some(unchanged) { <UnchangedBar average={unchanged} tallest={@tallest}/> }
+        </div>
+      </div>
       for is_alternating in [true, false] {
         <div class="family" role="group" aria-label={family(is_alternating)}>
           <div class="bars">
@@ -52,8 +61,8 @@ pub view StudyChart() {
                 key trial.design.spacing {
               <Bar
                 trial={trial}
-                tallest={@trials.map(it => it.advertised).max() else 0}
-                is_best={trial == @best and trial.usable > 0}
+                tallest={@tallest}
+                is_best={trial == @best and trial.average.usable > 0}
               />
             }
           </div>
@@ -69,6 +78,17 @@ pub view StudyChart() {
   </section>
 }
 
+// It lets the page answer between one morning and the next.
+fn try_mornings(take plan: Plan, mornings: Int) -> Average {
+  var tallies = List<Tally>()
+  for morning in 1..=mornings {
+    tallies.push(studies.try_morning(plan, morning))
+    await sleep(1ms)
+  }
+
+  studies.average(tallies)
+}
+
 fn family(is_alternating: Bool) -> Str {
   if is_alternating { "high and low" } else { "all low" }
 }
@@ -77,16 +97,21 @@ fn name_of(design: Design) -> Text {
   "{units.cm(design.spacing)}, {family(design.is_alternating)}"
 }
 
-fn outcome(trial: Trial) -> Text {
-  "{trial.parked} parked, with {trial.usable} of {trial.advertised} places usable"
+fn outcome(average: Average) -> Text {
+  "{average.parked} parked, with {average.usable} of {average.advertised} places usable"
 }
 
 fn advice(best: Trial?) -> Text {
-  if best is some(trial) and trial.usable > 0 {
-    "The best of these is {name_of(trial.design)}: {outcome(trial)}."
+  if best is some(trial) and trial.average.usable > 0 {
+    "The best of these is {name_of(trial.design)}: {outcome(trial.average)}."
   } else {
     "No rack would help here. The room needs rows, each with an aisle behind it."
   }
+}
+
+fn comparison(gain: Int?) -> Text {
+  more = gain else return "No spacing on the chart parks more than the room as it is."
+  "It parks {more.with_noun("more bike", "more bikes")} than the room as it is."
 }
 
 fn use_design(design: Design) {
@@ -95,7 +120,7 @@ fn use_design(design: Design) {
 }
 
 view Bar(trial: Trial, tallest: Int, is_best: Bool) {
-  live words = "{name_of(trial.design)}: {outcome(trial)}"
+  live words = "{name_of(trial.design)}: {outcome(trial.average)}"
 
   <button
     class="plain bar"
@@ -105,12 +130,25 @@ view Bar(trial: Trial, tallest: Int, is_best: Bool) {
     aria-pressed={studies.is_fitted(editor.plan.room, trial.design)}
     on.click={use_design(trial.design)}
   >
-    <span class="column" style.height="{trial.advertised * 160 / max(tallest, 1)}px">
-      <span class="lost" style.flex-grow="{trial.advertised - trial.usable}"></span>
-      <span class="spare" style.flex-grow="{trial.usable - trial.parked}"></span>
-      <span class="parked" style.flex-grow="{trial.parked}"></span>
-    </span>
-    <b>{trial.parked}</b>
+    <Column average={trial.average} tallest={tallest}/>
     <span class="spacing">{units.Unit.cm.number(trial.design.spacing)}</span>
   </button>
+}
+
+view UnchangedBar(average: Average, tallest: Int) {
+  live words = "The room as it is: {outcome(average)}"
+
+  <div class="bar" role="img" aria-label={@words} data-tip={@words}>
+    <Column average={average} tallest={tallest}/>
+    <span class="spacing">"Now"</span>
+  </div>
+}
+
+view Column(average: Average, tallest: Int) {
+  <span class="column" style.height="{average.advertised * 160 / max(tallest, 1)}px">
+    <span class="lost" style.flex-grow="{average.advertised - average.usable}"></span>
+    <span class="spare" style.flex-grow="{average.usable - average.parked}"></span>
+    <span class="parked" style.flex-grow="{average.parked}"></span>
+  </span>
+  <b>{average.parked}</b>
 }

@@ -2,7 +2,7 @@ import test_tabs { BrowserTab, css, open_tab, wait }
 import ./bikes { Bike }
 import ./helpers { enter, figures, kind, open_plan, open_text, short_row, small_plan }
 import ./mixes { Kind }
-import ./rooms { Row }
+import ./rooms { Pattern, Row }
 
 with test_tabs
 
@@ -19,9 +19,31 @@ test "each bar has the bikes that its rack would park" {
   // At 32.5 cm, low handlebars catch the next saddle. A flat rack needs 56 cm for handlebars.
   expect tab.texts(css("[aria-label='high and low'] .bar b")).join(" ") == "9 16 15 13 12 10 10 8"
   expect tab.texts(css("[aria-label='all low'] .bar b")).join(" ") == "9 8 8 7 6 5 10 8"
-  expect tab.texts(css(".advice"))
-    == ["The best of these is 37.5 cm, high and low: 16 parked, with 16 of 16 places usable."]
+  expect tab.texts(css(".advice")) == [
+    "The best of these is 37.5 cm, high and low: 16 parked, with 16 of 16 places usable. "
+      + "No spacing on the chart parks more than the room as it is.",
+  ]
   expect tab.texts(css(".bar.best[aria-pressed=true] .spacing")) == ["37.5"]
+}
+
+test "the room as it is has a bar, which may beat every spacing on the chart" {
+  // These handlebars just clear each other at 56 cm, and the chart's next spacing is 60.
+  row = Row { ..short_row, x: 0, slots: 14, spacing: 560, pattern: :flat }
+  tab = open_plan(small_plan([kind(0, "Heavy", 20, bike: Bike { is_heavy: true })], rows: [row]))
+  wait(2s)
+  expect tab.name_of(css(".as-it-is .bar"))
+    == "The room as it is: 14 parked, with 14 of 14 places usable"
+  expect tab.texts(css(".bar.best b")) == ["13"]
+  expect tab.has_text(css(".advice"), "No spacing on the chart parks more")
+}
+
+test "the chart counts usable places by the mix's own bikes" {
+  heavy = kind(0, "Heavy", 4, bike: Bike { is_heavy: true })
+  tab = open_plan(small_plan([heavy], rows: [Row { ..short_row, slots: 16 }]))
+  wait(2s)
+  for bar in [css(".as-it-is .bar"), css(".bar[aria-pressed=true]")] {
+    expect tab.name_of(bar).ends_with("4 parked, with 8 of 16 places usable")
+  }
 }
 
 test "pressing a bar refits the room, and Undo takes that back" {
@@ -209,12 +231,10 @@ fn average_on_show(tab: BrowserTab) -> Int {
   (F64(parked) / 5.0).round().to_int() else panic("it's too large")
 }
 
-test "the gain that the chart promises is what pressing its best bar gives" (
-  spacing: rooms.Spacing,
-  pattern: rooms.Pattern,
-  odd: Bike,
-) {
+test "the gain that the chart promises is what pressing its best bar gives" {
   set_time_limit(120s)
+  (spacing, pattern) = (each(300, 375, 560), each(Pattern.flat, :low_first))
+  odd = each(Bike { front: :crate }, Bike { bar_width: 700, is_heavy: true })
   mix: List<Kind> = [kind(0, "Town bike", 4), kind(1, "Odd", 4, bike: odd)]
   tab = open_plan(Plan {
     ..small_plan(mix, rows: [Row { ..short_row, spacing, pattern }]),

@@ -1,6 +1,8 @@
 /* Its height never changes, or the plan below would jump about under a row that's being dragged. */
 .summary { display: grid; grid-template-columns: minmax(0, 1fr); gap: 0.6rem; white-space: nowrap }
 
+.summary p { margin: 0 0 -0.5rem; font-size: 0.85rem }
+
 .figures { display: flex; gap: 2.25rem; margin: 0 }
 .figures div { display: flex; flex-direction: row-reverse; align-items: baseline; gap: 0.5rem }
 .figures dt { color: var(--muted-foreground); font-size: 1rem; text-transform: lowercase }

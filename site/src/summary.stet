@@ -8,6 +8,7 @@ pub view Summary() {
   live turned_away = editor.parking.turned_away.size
 
   <section class="summary" aria-label="Summary">
+    <p class="muted">"These figures are for one morning, number {editor.plan.morning}."</p>
     <dl class="figures">
       <div><dt>"Advertised"</dt><dd>{@total.advertised}</dd></div>
       <div class="usable"><dt>"Usable"</dt><dd>{@total.usable()}</dd></div>
