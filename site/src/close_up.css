@@ -6,8 +6,9 @@
 .account h3 { font-size: 1.25rem }
 .account .row { --gap: 0.4rem }
 
-/* Room for three lines keeps the buttons still from one slot to the next. */
-.detail { min-height: 3lh; max-width: 36rem }
+/* Room for the longest account keeps the buttons still from one slot to the next. */
+.detail { min-height: 4lh; max-width: 36rem }
+@media (max-width: 30rem) { .detail { min-height: 5lh } }
 
 text { fill: var(--muted-foreground); font-size: 100px; text-anchor: middle }
 text.height { text-anchor: end; font-size: 90px }
