@@ -150,7 +150,13 @@ fn Parking.find_slot(self, rider: Rider, habit: Habit) -> Size? {
   if @turned_away.any(earlier => earlier.bike == rider.bike) { return none }
 
   count = @racks.slots.size
-  start = if habit is :anywhere { rider.whim * count / mixes.whims } else { 0 }
+  start = match habit {
+    :anywhere => rider.whim * count / mixes.whims
+
+    // Nor is there in trying the slots that the last such bike had to pass.
+    :in_order => @owners.find_last_where(owner => owner?.bike == rider.bike) else 0
+  }
+
   @first_that_takes(rider.bike, start, count) else @first_that_takes(rider.bike, 0, start)
 }
 
