@@ -67,7 +67,8 @@ The proofs stop at these, which are only tested:
 
 - **The measurements:** a bike's other parts, the size of each, how far it rises in a high slot, and
   the lengths of a rack and of the way out. The proofs take these as given.
-- **Which of the slots that fit** a rider or an extra bike takes, and the order in which riders arrive.
+- **Which of the slots that fit** a rider or an extra bike takes, and the order in which they take
+  their turns, which decides who is the first to find no slot.
 - **The rest of a loss:** which load or fault of the layout is blamed, and the parts, the moment and
   the spot that are shown.
 - **Edits:** that one does what was asked and doesn't panic, and which of them give a row a new

@@ -93,6 +93,7 @@ pub fn park(room: Room, mix: [Kind], morning: Int, habit: Habit) -> Parking {
 // The racks as they'd be if extra bikes came after this morning, until there had been one for each
 // slot.
 pub fn Parking.topped_up(self, mix: [Kind], morning: Int, habit: Habit) -> Parking {
+  spec extras = mixes.extra_riders(mix, morning, max(@owners.size - @handled(), 0))
   claim never panics
   claim terminates
   claim result.handled() == max(@handled(), @owners.size)
@@ -100,9 +101,9 @@ pub fn Parking.topped_up(self, mix: [Kind], morning: Int, habit: Habit) -> Parki
   claim result.racks.slots == @racks.slots
   claim result.racks.inside == @racks.inside and result.racks.fixtures == @racks.fixtures
 
-  // Nobody's bike is moved, and whoever was turned away first still is.
-  claim every at, owner in @owners {
-    if owner is not none { result.owners[at] == owner }
+  // Nobody's bike is moved, only extra ones are added, and whoever was turned away first still is.
+  claim every at, owner in result.owners {
+    owner == @owners[at] or (@owners[at] is none and owner is some(extra) and extras.has(extra))
   }
 
   claim if not @turned_away.is_empty() { result.turned_away.first() == @turned_away.first() }

@@ -110,7 +110,10 @@ pub fn best(trials: [Trial]) -> Trial? {
 // more.
 pub fn gain(trials: [Trial], as_it_is: Average) -> Int? {
   claim (result is none) == every trial in trials { trial.average.parked <= as_it_is.parked }
-  claim if result is some(more) { best(trials)?.average.parked == as_it_is.parked + more }
+  claim if result is some(more) {
+    (any trial in trials { trial.average.parked == as_it_is.parked + more })
+      and every trial in trials { trial.average.parked <= as_it_is.parked + more }
+  }
 
   more = (try best(trials)).average.parked - as_it_is.parked
   if more > 0 { more } else { none }

@@ -64,6 +64,7 @@ pub fn survey(parking: Parking, mix: [Kind], morning: Int, habit: Habit) -> List
   claim terminates
 
   full = parking.topped_up(mix, morning, habit)
+  proof all_stand_at_once(full)
   List.filled_by(full.owners.size, at => Place {
     slot: full.racks.slots[at],
     outcome: match (parking.owners[at], full.owners[at]) {
@@ -72,6 +73,36 @@ pub fn survey(parking: Parking, mix: [Kind], morning: Int, habit: Habit) -> List
       (none, none) => :lost(losses.explain(full.racks, at, full.turned_away[0]))
     },
   })
+}
+
+proof fn all_stand_at_once(parking: Parking) {
+  spec slots = parking.racks.slots
+  claim every at, owner in parking.owners {
+    if owner is some(rider) {
+      may_stand(Stand(rider.bike, slots[at]), parking.racks)
+        and every other_at, other in parking.owners {
+          if other_at != at and other is some(neighbour) {
+            Stand(rider.bike, slots[at]).rolls_past_bike(Stand(neighbour.bike, slots[other_at]))
+          }
+        }
+    }
+  }
+
+  prove every at, held in parking.racks.stands {
+    if held is some(stand) {
+      Stand(stand.bike, slots[at]).body.solids == stand.body.solids
+    }
+  }
+
+  prove every at, held in parking.racks.stands {
+    if held is some(stand) {
+      may_stand(stand, parking.racks) and every other_at, other in parking.racks.stands {
+        if other_at != at and other is some(neighbour) { stand.rolls_past_bike(neighbour) }
+      }
+    }
+  } by {
+    if held is some(stand) { racks.every_bike_rolls_out(parking.racks, at, stand) }
+  }
 }
 
 // Whether the bike isn't a heavy one in a high slot, and rolls out without touching the room.
