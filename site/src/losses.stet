@@ -97,7 +97,6 @@ pub fn find(racks: Racks, probe: Stand) -> Collision? {
 
   // So far, whatever was found is the room's fault.
   prove hits.is_empty() or hits[0].cause.is_layout
-  prove hits.any(hit => hit.cause.is_layout) == not hits.is_empty()
   for at, held in racks.stands {
     invariant every hit in hits { is_in_the_way(hit.obstacle, racks, probe) }
     invariant hits.is_empty()

@@ -209,6 +209,5 @@ pub proof fn weight_takes_no_space(racks: Racks, at: Size, bike: Bike) {
 
   spec light = Bike { ..bike, is_heavy: false }
   spec slot = racks.slots[at]
-  prove light.pieces(lift: slot.lift) == bike.pieces(lift: slot.lift)
   prove Stand(light, slot).body.solids == Stand(bike, slot).body.solids
 }

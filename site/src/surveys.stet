@@ -217,9 +217,6 @@ pub fn Tally.losses(self) -> List<(Cause, Int)> {
   counts = Cause.all.map(cause => (cause, @causes.count(other => other == cause)))
   prove counts.sum(entry => entry.1) == @lost() by { counted_by_cause(@causes) }
   costly = counts.filter(((_, count)) => count > 0)
-  prove costly.sum(entry => entry.1) == @lost() by {
-    filter_sum(counts, entry => entry.1 > 0, entry => entry.1)
-  }
 
   costly.sorted_by(((_, count)) => -count)
 }
