@@ -22,7 +22,8 @@ seats and weight. It's a web page with no server, written in Stet, whose pages a
 
 ## Using it
 
-- **Racks:** add rows, drag them about the plan, and set their spacing and their high and low slots.
+- **Racks:** add rows, drag them about the plan, and set their spacing, their high and low slots, and
+  the kinds of bike that they're reserved for.
 - **Bikes:** enter how many of each kind you see, what they carry, and which are heavy.
 - **Room:** set the walls and add pillars.
 - Press a slot to see it end on, and why it's lost. **Cut at one height** shows only the parts at
@@ -31,9 +32,34 @@ seats and weight. It's a web page with no server, written in Stet, whose pages a
   chart of what other spacings would do. Press a bar to refit the room.
 - The figures are one morning's. The chart averages several, has a bar for the room as it is over the
   same ones, and says how many more bikes the best spacing parks than that.
+- The chart refits every row, or just one that you pick. Either way its bars count the whole room. The
+  choice isn't saved or undone, and goes back to every row if that row is removed or another plan is
+  opened.
 
 The plan is saved in the browser, and can be downloaded and opened again. Changes to it can be undone
 until the page is reloaded or another tab changes it.
+
+## Reserved rows
+
+A row is open to all, or has a sign that reserves it for one or more kinds in the mix. The plan marks
+such a row, and **Row by row** names its kinds.
+
+- **A sign goes by kind,** even if another kind's bikes are identical, and follows a kind that's renamed
+  or changed. Removing a kind takes it off every sign, and a row with no kind left is open. A new kind
+  is on no sign, and a new row is open.
+- **Signs are part of the plan,** so they're saved, downloaded and undone with it, and a refit keeps
+  them. An older plan opens with every row open. A file whose sign names a kind that isn't in its mix is
+  refused.
+- **A rider** tries the rows that are reserved for their kind, then the open rows, and never any others.
+  In each of the two groups they choose as if those were the room's only slots. Extra bikes do the same.
+- **A bike that's turned away** is said to fit a slot that's reserved for other bikes if, at the end of
+  the morning, an empty slot would take it but for the sign.
+- **A slot is lost to reserved rows,** before any other cause, if a bike that found no slot, extra or
+  not, could park there but for the sign, beside the parked and extra bikes. The close-up shows the first
+  such bike, and says whom the row is for.
+- **What the signs are worth:** while any row is reserved, the chart says how many more or fewer bikes
+  the room as it is parks than it would with every row open, by the rounded averages of the chart's
+  mornings. Every bar is tried with the signs in place.
 
 ## The rules
 
