@@ -20,7 +20,7 @@ pub live places = @plan.survey(@parking)
 pub live total = surveys.tally(@places)
 
 // Opening a plan and changing one are both proved to keep this. Saving and Undo are what's tested.
-tested claim @plan.room.holds_everything()
+tested claim @plan.room.holds_everything() and @plan.knows_its_signs()
 
 pub live can_undo = @history.can_undo()
 pub live can_redo = @history.can_redo()

@@ -123,13 +123,13 @@ pub fn resize(edit room: Room, width: Side, depth: Side) {
   }
 }
 
-// Adds a row like `model` on free floor. If there's no space it tries a short one, and then puts
-// that in the middle of the room. Returns none if the room has all the rows that it can.
+// Adds an open row like `model` on free floor. If there's no space it tries a short one, and then
+// puts that in the middle of the room. Returns none if the room has all the rows that it can.
 pub fn add_row(edit room: Room, model: Row) -> RowId? {
   claim if (old room).holds_everything() { room.holds_everything() }
 
   id = try List.filled_by(rooms.max_rows, it => it).first_where(it => room.row(it) is none)
-  long = Row { ..row_near(room, model, 0, 0), id, remembered_length: none }
+  long = Row { ..row_near(room, model, 0, 0), id, remembered_length: none, sign: [] }
   short = Row { ..long, slots: min(long.slots, short_row_slots) }
   (most_x, most_y) = furthest(room, short.footprint())
   row = on_free_floor(room, long)

@@ -141,10 +141,7 @@ view KindSettings(kind: Kind) {
       />
       "Too heavy for a high slot"
     </label>
-    <button
-      class="ghost small"
-      on.click={editor.change(plan => plan.mix.retain(it => it.id != kind.id))}
-    >
+    <button class="ghost small" on.click={editor.change(plan => plan.remove_kind(kind.id))}>
       <Icon name={icons.trash_2}/>"Remove this kind"
     </button>
   </div>

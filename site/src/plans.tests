@@ -21,3 +21,46 @@ test "a file is refused if it breaks a limit, or gives two rows or two kinds one
 
   expect read(text.replace(sound, broken)) is none
 }
+
+const signed = small_plan([kind(7, "Staff", 2), kind(2, "Town", 6)], rows: [
+  Row { ..short_row, sign: [7] },
+  Row { ..short_row, id: 1, y: 3000, sign: [7, 2] },
+])
+
+fn signs_of(plan: Plan) -> List<rooms.Sign> { plan.room.rows.map(row => row.sign) }
+
+test "a file keeps its signs, and is refused if one names a kind that isn't in its mix" {
+  text = json.encode(signed)
+  expect read(text) == signed
+
+  // Ids 0 and 1 are positions in this mix, but no kind has them.
+  stray = each("0", "1", "7,3", "10", "-1")
+  expect read(text.replace(`"sign":[7]`, "\"sign\":[{stray}]")) is none
+}
+
+test "a plan from before there were signs opens with every row open" {
+  older = json.encode(signed).replace(`,"sign":[7]`, "").replace(`,"sign":[7,2]`, "")
+  expect not older.contains("sign") and read(older).map(signs_of) == [[], []]
+}
+
+test "a removed kind leaves every sign, and the new kind that gets its id is on none" {
+  var plan = signed
+  plan.remove_kind(7)
+  expect signs_of(plan) == [[], [2]]
+  for _ in 0..9 { _ = mixes.add_kind(edit plan.mix) }
+  expect plan.mix.any(it => it.id == 7) and signs_of(plan) == [[], [2]]
+}
+
+test "a row is only reserved for kinds that are in the mix, and the other rows keep their signs" {
+  var plan = signed
+  plan.reserve(0, [2, 5, 2])
+  expect signs_of(plan) == [[2], [7, 2]]
+  plan.reserve(1, [])
+  expect signs_of(plan) == [[2], []]
+}
+
+test "a new row is open, even if its model is reserved" {
+  var plan = signed
+  _ = layout.add_row(edit plan.room, signed.room.rows[0])
+  expect signs_of(plan) == [[7], [7, 2], []]
+}

@@ -1,6 +1,7 @@
 // A bicycle room: its walls, its pillars, and its rows of racks.
 import ./bikes
 import ./geometry { Block, Direction, Span, span }
+import ./mixes { KindId }
 
 pub const min_side = 4000
 pub const max_side = 40_000
@@ -28,6 +29,9 @@ pub type SlotLift = Int where 0 <= it <= max_lift
 pub type SlotPosition = Int where 0 <= it <= max_side + max_slots * max_spacing
 pub type RowId = Int where 0 <= it < max_rows
 
+// The kinds of bike that a row is reserved for. With none, it's open to all.
+pub type Sign = List<KindId>
+
 pub table Pattern | label: Str {
   flat            | "All low"
   low_first       | "Low, high"
@@ -47,6 +51,7 @@ pub data Row {
   pattern: Pattern = :low_first,
   lift: Lift = 300,
   remembered_length: RowLength? = none,
+  sign: Sign = [],
 }
 
 pub data Pillar { x: Position, y: Position }
@@ -71,6 +76,8 @@ pub type Pillars = List<Pillar> where it.size <= max_pillars
 pub data Room { width: Side, depth: Side, rows: Rows = [], pillars: Pillars = [] }
 
 pub fn letter(id: RowId) -> Text { "{Char(u8(id) + 'A')}" }
+
+pub fn Row.is_reserved(self) -> Bool { not @sign.is_empty() }
 
 pub fn Row.length(self) -> Int { @slots * @spacing }
 
