@@ -18,6 +18,18 @@ pub fn small_plan(mix: List<Kind>, rows: List<Row> = [short_row]) -> Plan {
   Plan { room: Room { width: 8000, depth: 6000, rows }, mix, habit: :in_order }
 }
 
+// Two flat rows of four slots. Row A is open, and row B is reserved for Staff, whose bikes are just
+// like Town's. Neither kind's id is its position in the mix.
+pub fn staff_plan(staff: Int, town: Int, bike: Bike = bikes.plain) -> Plan {
+  open = Row { id: 0, x: 1000, y: 0, slots: 4, spacing: 600, pattern: :flat }
+  reserved = Row { ..open, id: 1, y: 4200, exit: :up, sign: [1] }
+  Plan {
+    room: Room { width: 10_000, depth: 6000, rows: [open, reserved] },
+    mix: [kind(1, "Staff", staff, bike: bike), kind(0, "Town", town, bike: bike)],
+    habit: :in_order,
+  }
+}
+
 pub fn open_plan(plan: Plan) -> BrowserTab {
   tab = open_blank_tab()
   tab.store(:local, "plan", json.encode(plan))

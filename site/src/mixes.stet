@@ -21,11 +21,16 @@ pub data Kind { key id: KindId, name: Name, count: Count, bike: Bike }
 pub type Mix = List<Kind>
   where Set.of(it.map(kind => kind.id)).size == it.size, "two kinds of bike have the same id"
 
-// One bike of the mix, which is number `nth` of the kind at position `kind`. `whim` says how far
-// along the racks its rider starts to look.
-pub data Rider { kind: Size, nth: Int, bike: Bike, arrival: Int, whim: Whim }
+// One bike of the mix, which is number `nth` of the kind at position `kind`. Signs go by `kind_id`.
+// `whim` says how far along the racks its rider starts to look.
+pub data Rider { kind: Size, kind_id: KindId?, nth: Int, bike: Bike, arrival: Int, whim: Whim }
 
 pub fn Rider.is_bike(self, kind: Int, nth: Int) -> Bool { @kind == kind and @nth == nth }
+
+// Whether every slot treats the two the same.
+pub fn Rider.is_like(self, other: Rider) -> Bool {
+  @kind_id == other.kind_id and @bike == other.bike
+}
 
 pub spec fn copies(list: [Rider], kind: Int, nth: Int) -> Int {
   list.count(rider => rider.is_bike(kind, nth))
@@ -36,6 +41,7 @@ pub spec fn copies(list: [Rider], kind: Int, nth: Int) -> Int {
 pub fn riders(mix: [Kind], morning: Int) -> List<Rider> {
   claim result.size == mix.sum(kind => kind.count)
   claim every rider in result { rider.kind < mix.size and rider.bike == mix[rider.kind].bike }
+  claim every rider in result { rider.kind_id == mix[rider.kind].id }
   claim every at, kind in mix {
     every nth in 0..kind.count { copies(result, at, nth) == 1 }
   }
@@ -56,7 +62,7 @@ pub fn riders(mix: [Kind], morning: Int) -> List<Rider> {
 
       var luck = random.stream(morning, kind.id * (max_count + 1) + nth)
       (arrival, whim) = (luck.below(whims), luck.below(whims))
-      queue.push(Rider { kind: at, nth, bike: kind.bike, arrival, whim })
+      queue.push(Rider { kind: at, kind_id: kind.id, nth, bike: kind.bike, arrival, whim })
     }
   }
 
@@ -78,10 +84,19 @@ pub fn extra_riders(mix: [Kind], morning: Int, count: Size) -> List<Rider> {
     }
   }
 
+  claim every extra in result { extra.kind_id == mix.get(extra.kind)?.id }
+
   if count == 0 { return [] }
   var queue = riders(mix, morning)
   if queue.is_empty() {
-    queue.push(Rider { kind: mix.size, nth: 0, bike: bikes.plain, arrival: 0, whim: 0 })
+    queue.push(Rider {
+      kind: mix.size,
+      kind_id: none,
+      nth: 0,
+      bike: bikes.plain,
+      arrival: 0,
+      whim: 0,
+    })
   }
 
   List.filled_by(count, at => {

@@ -3,6 +3,7 @@ import ./bikes { Bike }
 import ./mixes { Kind, Rider }
 import ./racks { Racks }
 import ./rooms { Room }
+import ./signs { Signs }
 
 pub table Habit | label: Str {
   anywhere      | "Anywhere it fits"
@@ -12,13 +13,34 @@ pub table Habit | label: Str {
 // `owners` says whose bike is in each slot.
 pub type Parking {
   pub readonly racks: Racks,
+  pub readonly signs: Signs,
   pub readonly owners: List<Rider?>,
   pub readonly turned_away: List<Rider>,
 }
-  claim @owners.size == @racks.stands.size
+  claim @owners.size == @racks.stands.size == @signs.by_slot.size
   claim every at, owner in @owners { owner?.bike == @racks.stands[at]?.bike }
+  // No bike is in a row that's reserved only for other kinds.
+  claim every at, owner in @owners {
+    if owner is some(rider) { @signs.allow(at, rider.kind_id) }
+  }
+  // Nobody is in an open row while a slot that's reserved for them would take their bike.
+  claim every at, owner in @owners {
+    if owner is some(rider) and @signs.by_slot[at].is_empty() { @reserved_are_full_for(rider) }
+  }
   // Nobody is turned away while there's a slot that they could use.
-  claim every rider in @turned_away { @racks.is_full_for(rider.bike) }
+  claim every rider in @turned_away { @is_full_for(rider) }
+
+spec fn Parking.reserved_are_full_for(self, rider: Rider) -> Bool {
+  every at in 0..@racks.slots.size {
+    if @signs.reserve(at, rider.kind_id) { not @racks.can_park(at, rider.bike) }
+  }
+}
+
+spec fn Parking.is_full_for(self, rider: Rider) -> Bool {
+  every at in 0..@racks.slots.size {
+    if @signs.allow(at, rider.kind_id) { not @racks.can_park(at, rider.bike) }
+  }
+}
 
 // The number of slots that hold this bike, plus the times that it's listed as turned away.
 spec fn Parking.mentions(self, kind: Int, nth: Int) -> Int {
@@ -64,14 +86,15 @@ pub fn park(room: Room, mix: [Kind], morning: Int, habit: Habit) -> Parking {
     }
   }
 
-  claim result.racks.are_those_of(room)
+  claim result.racks.are_those_of(room) and result.signs.are_those_of(room)
 
   empty = Racks(room)
   owners = List<Rider?>.filled(empty.slots.size, none)
-  var parking = Parking { racks: empty, owners, turned_away: [] }
+  var parking = Parking { racks: empty, signs: Signs(room), owners, turned_away: [] }
   queue = mixes.riders(mix, morning)
   for done, rider in queue {
     invariant parking.handled() == done and parking.racks.are_those_of(room)
+    invariant parking.signs.are_those_of(room)
     invariant every kind: Int {
       every nth: Int {
         parking.mentions(kind, nth) == mixes.copies(queue[..done], kind, nth)
@@ -98,7 +121,7 @@ pub fn Parking.topped_up(self, mix: [Kind], morning: Int, habit: Habit) -> Parki
   claim terminates
   claim result.handled() == max(@handled(), @owners.size)
   claim if @handled() >= @owners.size { result == self }
-  claim result.racks.slots == @racks.slots
+  claim result.racks.slots == @racks.slots and result.signs == @signs
   claim result.racks.inside == @racks.inside and result.racks.fixtures == @racks.fixtures
 
   // Nobody's bike is moved, only extra ones are added, and whoever was turned away first still is.
@@ -117,7 +140,7 @@ pub fn Parking.topped_up(self, mix: [Kind], morning: Int, habit: Habit) -> Parki
 }
 
 fn Parking.admit(edit self, rider: Rider, habit: Habit) {
-  claim @racks.slots == old @racks.slots
+  claim @racks.slots == old @racks.slots and @signs == old @signs
   claim @racks.inside == old @racks.inside and @racks.fixtures == old @racks.fixtures
   claim @handled() == (old self).handled() + 1
   claim every kind: Int {
@@ -139,53 +162,82 @@ fn Parking.admit(edit self, rider: Rider, habit: Habit) {
   }
 }
 
-// A rider walks on from where they start, and then tries the slots before that.
+// A rider tries the slots that are reserved for their kind, and then the open ones.
 fn Parking.find_slot(self, rider: Rider, habit: Habit) -> Size? {
   claim if result is some(at) {
     @racks.can_park(at, rider.bike)
+      and @signs.allow(at, rider.kind_id)
+      and (@signs.reserve(at, rider.kind_id) or @reserved_are_full_for(rider))
   } else {
-    @racks.is_full_for(rider.bike)
+    @is_full_for(rider)
   }
 
-  // The racks only get fuller, so there's no point in looking again for the same kind of bike.
-  if @turned_away.any(earlier => earlier.bike == rider.bike) { return none }
-
-  count = @racks.slots.size
-  start = match habit {
-    :anywhere => rider.whim * count / mixes.whims
-
-    // Nor is there in trying the slots that the last such bike had to pass.
-    :in_order => @owners.find_last_where(owner => owner?.bike == rider.bike) else 0
+  // The racks only get fuller, so there's no point in looking again where the same kind of bike has
+  // found nothing.
+  if @turned_away.any(earlier => earlier.is_like(rider)) { return none }
+  reserved = @signs.reserved_for(rider.kind_id)
+  if not reserved.is_empty() and not @signs.open.any(at => @holds_one_like(at, rider)) {
+    if @choose_among(reserved, rider, habit) is some(at) { return at }
   }
 
-  @first_that_takes(rider.bike, start, count) else @first_that_takes(rider.bike, 0, start)
+  @choose_among(@signs.open, rider, habit)
 }
 
-fn Parking.first_that_takes(self, bike: Bike, from: Size, to: Size) -> Size? {
-  require to <= @racks.slots.size
+fn Parking.holds_one_like(self, at: Size, rider: Rider) -> Bool {
+  @owners[at]?.is_like(rider) else false
+}
+
+// A rider walks on from where they start in the group, and then tries its slots before that.
+fn Parking.choose_among(self, group: [Size], rider: Rider, habit: Habit) -> Size? {
+  proved require every at in group { at < @racks.slots.size }
   claim if result is some(at) {
-    @racks.can_park(at, bike)
+    group.has(at) and @racks.can_park(at, rider.bike)
   } else {
-    every at in from..to { not @racks.can_park(at, bike) }
+    every at in group { not @racks.can_park(at, rider.bike) }
   }
 
-  for at in from..to {
-    if @racks.can_park(at, bike) { return at }
+  start = match habit {
+    :anywhere => rider.whim * group.size / mixes.whims
+
+    // There's no point in starting with the slots that the last such bike had to pass.
+    :in_order => group.find_last_where(at => @holds_one_like(at, rider)) else 0
   }
 
-  none
+  group[start..].first_where(at => @racks.can_park(at, rider.bike))
+    else group[..start].first_where(at => @racks.can_park(at, rider.bike))
 }
 
-pub type Refusal = full | too_heavy | no_fit
+fn Parking.has_slot_for(self, bike: Bike) -> Bool {
+  claim result == any at in 0..@racks.slots.size { @racks.can_park(at, bike) }
+
+  for at in 0..@racks.slots.size {
+    if @racks.can_park(at, bike) { return true }
+  }
+
+  false
+}
+
+// Whether the slot would take the rider's bike but for its row's sign.
+pub spec fn Parking.keeps_out(self, at: Size, rider: Rider) -> Bool {
+  not @signs.allow(at, rider.kind_id) and @racks.can_park(at, rider.bike)
+}
+
+pub type Refusal = full | reserved | too_heavy | no_fit
 
 // Why the racks couldn't take a bike that was turned away.
 pub fn Parking.refusal(self, bike: Bike) -> Refusal {
   claim never panics
   claim (result is :full) == every held in @racks.stands { held is not none }
 
-  // Weight is only given as the reason if it is one: the bike is heavy, and fits an empty high
-  // slot.
-  claim if @racks.is_full_for(bike) {
+  // A sign is given as the reason exactly when it's all that keeps the bike out of some slot.
+  claim every rider in @turned_away {
+    if rider.bike == bike {
+      (result is :reserved) == any at in 0..@racks.slots.size { @keeps_out(at, rider) }
+    }
+  }
+
+  // Failing that, weight is given exactly when the bike is heavy, and fits an empty high slot.
+  claim if result is not :reserved {
     (result is :too_heavy)
       == (bike.is_heavy
         and any at, slot in @racks.slots { slot.lift > 0 and @racks.has_space_at(at, bike) })
@@ -196,6 +248,7 @@ pub fn Parking.refusal(self, bike: Bike) -> Refusal {
   }
 
   if @owners.all(owner => owner is not none) { return :full }
+  if @has_slot_for(bike) { return :reserved }
   light = Bike { ..bike, is_heavy: false }
   prove every at in 0..@racks.slots.size {
     @racks.can_park(at, light) == @racks.has_space_at(at, bike)
@@ -203,5 +256,5 @@ pub fn Parking.refusal(self, bike: Bike) -> Refusal {
     racks.weight_takes_no_space(@racks, at, bike)
   }
 
-  if @first_that_takes(light, 0, @owners.size) is none { :no_fit } else { :too_heavy }
+  if @has_slot_for(light) { :too_heavy } else { :no_fit }
 }

@@ -1,4 +1,6 @@
 import ./examples
+import ./helpers { staff_plan }
+import ./plans { Plan }
 import ./rooms { Pattern, Row }
 
 fn one_row(slots: Int, pattern: Pattern) -> Room {
@@ -53,4 +55,39 @@ test "extra bikes come until there has been one for each slot, and keep the same
     full = park(one_row(6, :low_first), mix, 1, :in_order).topped_up(mix, 1, :in_order)
     expect picture(full) == "b.b.b." and full.turned_away.size == turned_away
   }
+}
+
+// The initial of the kind that's in each slot.
+fn initials(plan: Plan) -> Text {
+  plan.park().owners
+    .map(it => it.map(rider => "{plan.mix[rider.kind].name[..1]}") else ".")
+    .join("")
+}
+
+test "riders try the rows that are reserved for them, then the open ones, and no others" (
+  morning: plans.Morning,
+) {
+  expect initials(Plan { ..staff_plan(2, 6), morning }) == "TTTTSS.."
+  expect initials(Plan { ..staff_plan(2, 0), morning }) == "....SS.."
+  expect initials(Plan { ..staff_plan(0, 2), morning }) == "TT......"
+
+  spilled = initials(Plan { ..staff_plan(6, 2), morning })
+  expect spilled.ends_with("SSSS") and spilled[..4].bytes.sorted() == "SSTT".bytes
+}
+
+test "a rider who parks anywhere chooses in a group as if it were the only slots" (
+  morning: plans.Morning,
+) {
+  (staff, town, row) = each((2, 0, 1), (0, 2, 0))
+  plan = Plan { ..staff_plan(staff, town), morning, habit: :anywhere }
+  var alone = copy plan
+  alone.room.rows = [Row { ..plan.room.rows[row], sign: [] }]
+  expect initials(plan)[row * 4..row * 4 + 4] == initials(alone)
+}
+
+test "a kind isn't turned away just because one with identical bikes was" (
+  morning: plans.Morning,
+  habit: Habit,
+) {
+  expect initials(Plan { ..staff_plan(4, 40), morning, habit }).ends_with("SSSS")
 }

@@ -160,8 +160,11 @@ pub fn Racks.park(edit self, at: Size, bike: Bike) -> ignorable Bool {
     identical(self, old self)
   }
 
+  // The racks only get fuller.
   claim every other: Bike {
-    if (old self).is_full_for(other) { @is_full_for(other) }
+    every other_at in 0..@slots.size {
+      if @can_park(other_at, other) { (old self).can_park(other_at, other) }
+    }
   }
 
   if @stands[at] is not none { return false }
@@ -189,12 +192,6 @@ pub proof fn every_bike_rolls_out(racks: Racks, at: Size, stand: Stand) {
     every step in 0..=stands.roll_out {
       racks.inside.holds_after(solid.block, stand.slot.exit, step)
     }
-  }
-}
-
-pub spec fn Racks.is_full_for(self, bike: Bike) -> Bool {
-  every at, slot in @slots {
-    if @stands[at] is none { not @accepts(at, Stand(bike, slot)) }
   }
 }
 

@@ -37,6 +37,7 @@ view KindTurnedAway(kind: Kind, count: Int) {
 
 table reason(refusal: parking.Refusal) -> Str {
   :full      => "No slot is empty."
+  :reserved  => "They'd fit a slot that's reserved for other bikes."
   :too_heavy => "They'd fit a high slot, but are too heavy."
   :no_fit    => "They don't fit any empty slot."
 }

@@ -1,6 +1,6 @@
 import test_tabs { css }
 import ./bikes { Bike }
-import ./helpers { kind, open_plan, small_plan }
+import ./helpers { kind, open_plan, small_plan, staff_plan }
 
 with test_tabs
 
@@ -30,4 +30,11 @@ test "each of a full mix's kinds is listed with its own count" {
   mix = List.filled_by(10, at => kind(9 - at, "Kind {at}", at + 1))
   expect open_plan(small_plan(mix, rows: [])).texts(css(".turned-away b"))
     == List.filled_by(10, at => "Kind {at}: {at + 1} of {at + 1}")
+}
+
+test "a sign is the reason if it's all that keeps a bike out of an empty slot" {
+  expect open_plan(staff_plan(2, 6)).texts(css(".turned-away li"))
+    == ["Town: 2 of 6 They'd fit a slot that's reserved for other bikes."]
+  expect open_plan(staff_plan(4, 6)).texts(css(".turned-away li"))
+    == ["Town: 2 of 6 No slot is empty."]
 }
