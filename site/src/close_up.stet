@@ -22,7 +22,7 @@ pub view CloseUp(place: Place) {
         {explanations.headline(place, editor.plan.mix)}
       </h3>
       <p class="detail" aria-live="polite">
-        {explanations.detail(place, editor.places, editor.plan.mix)}
+        {explanations.detail(place, editor.places, editor.plan)}
       </p>
       <div class="row">
         <button class="icon" aria-label="Previous slot" on.click={selection.step_slot(-1)}>

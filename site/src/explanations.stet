@@ -1,7 +1,8 @@
 // Says in words what became of a slot.
 import ./losses { Collision, Obstacle }
 import ./mixes { Kind, Rider }
-import ./rooms
+import ./plans { Plan }
+import ./rooms { RowId }
 import ./surveys { Place }
 import ./units
 
@@ -14,7 +15,8 @@ pub fn headline(place: Place, mix: [Kind]) -> Text {
 }
 
 // `places` is the whole survey, where a loss's neighbour is looked up.
-pub fn detail(place: Place, places: [Place], mix: [Kind]) -> Text {
+pub fn detail(place: Place, places: [Place], plan: Plan) -> Text {
+  mix = plan.mix
   match place.outcome {
     :parked(_) => "It fits, and rolls straight out without touching anything."
     :spare(extra) => {
@@ -26,6 +28,7 @@ pub fn detail(place: Place, places: [Place], mix: [Kind]) -> Text {
 
       "Nobody took this slot, but {bike} would fit in it and roll out."
     }
+    :lost(:reserved(rider)) => "{kept_out(rider, mix)} {reservation(place.slot.row, plan)}"
     :lost(:stops_plain(hit)) => {
       aside = if hit.cause is :spacing { " Not even plain bikes can use both slots." } else { "" }
       "{collision(hit, "A plain bike's", places, mix)}{aside}"
@@ -34,6 +37,16 @@ pub fn detail(place: Place, places: [Place], mix: [Kind]) -> Text {
       "{first_refused(rider, mix)} {collision(hit, "Its", places, mix)}"
     :lost(:too_heavy(rider)) => "{first_refused(rider, mix)} It's too heavy for a high slot."
   }
+}
+
+fn kept_out(rider: Rider, mix: [Kind]) -> Text {
+  bike = if mix.get(rider.kind) is some(kind) { "“{kind.name}”" } else { "A plain bike" }
+  "{bike} found no slot, and would fit this one."
+}
+
+fn reservation(row: RowId, plan: Plan) -> Text {
+  names = plan.kinds_on_sign(row).map(kind => "“{kind.name}”")
+  "Row {rooms.letter(row)} is reserved for {names.join(", ")}."
 }
 
 fn first_refused(rider: Rider, mix: [Kind]) -> Text {

@@ -10,6 +10,7 @@ import ./stands { Stand }
 
 // A label completes the phrase "lost to".
 pub table Cause | label: Str            | is_layout: Bool {
+  reserved      | "reserved rows"       | false
   handlebars    | "handlebars"          | false
   crates        | "crates and baskets"  | false
   child_seats   | "child seats"         | false
@@ -27,34 +28,38 @@ pub type Obstacle = wall | pillar | rack(RowId) | bike(at: Size, part: Part)
 
 // The probe's `part` meets the obstacle, in the space `spot`.
 pub data Collision { cause: Cause, timing: Timing, part: Part, obstacle: Obstacle, spot: Block }
-  where cause is not :weight
+  where cause is not :weight and cause is not :reserved
 
-// A lost slot either stops a plain bike, or would take one and stops this rider's.
-pub type Loss = stops_plain(Collision) | stops_rider(Rider, Collision) | too_heavy(Rider)
+// A lost slot would take this rider's bike but for its sign. Failing that, it either stops a plain
+// bike, or would take one and stops this rider's.
+pub type Loss = reserved(Rider) | stops_plain(Collision) | stops_rider(Rider, Collision) | too_heavy(Rider)
 
 pub fn Loss.collision(self) -> Collision? {
   match self {
     :stops_plain(hit) | :stops_rider(_, hit) => hit
-    :too_heavy(_) => none
+    :reserved(_) | :too_heavy(_) => none
   }
 }
 
-pub fn Loss.cause(self) -> Cause { @collision()?.cause else :weight }
+pub fn Loss.cause(self) -> Cause {
+  if self is :reserved(_) { :reserved } else { @collision()?.cause else :weight }
+}
 
 // The bike that's shown in the slot.
 pub fn Loss.bike(self) -> Bike {
   match self {
     :stops_plain(_) => bikes.plain
-    :stops_rider(rider, _) | :too_heavy(rider) => rider.bike
+    :reserved(rider) | :stops_rider(rider, _) | :too_heavy(rider) => rider.bike
   }
 }
 
-// Why an empty slot is lost, given a rider who couldn't use it. As in the list of bikes that were
+// Why an empty slot is lost, given a rider who couldn't use it even with no sign. As in the list of bikes that were
 // turned away, weight is only the reason if the bike would otherwise fit.
 pub fn explain(racks: Racks, at: Size, refused: Rider) -> Loss {
   require at < racks.slots.size
   proved require racks.stands[at] is none and not racks.can_park(at, refused.bike)
   claim never panics
+  claim result.cause() is not :reserved
   claim (result is :stops_plain(_)) == not racks.has_space_at(at, bikes.plain)
   claim result.bike() == if result is :stops_plain(_) { bikes.plain } else { refused.bike }
   claim result.collision() == find(racks, Stand(result.bike(), racks.slots[at]))

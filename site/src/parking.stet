@@ -218,8 +218,25 @@ fn Parking.has_slot_for(self, bike: Bike) -> Bool {
 }
 
 // Whether the slot would take the rider's bike but for its row's sign.
-pub spec fn Parking.keeps_out(self, at: Size, rider: Rider) -> Bool {
+pub fn Parking.keeps_out(self, at: Size, rider: Rider) -> Bool {
   not @signs.allow(at, rider.kind_id) and @racks.can_park(at, rider.bike)
+}
+
+// For each slot, the first bike that was turned away and that only the sign keeps out of it.
+pub fn Parking.first_kept_out(self) -> List<Rider?> {
+  claim never panics
+  claim result.size == @owners.size
+  claim every at, found in result {
+    found == @turned_away.first_where(rider => @keeps_out(at, rider))
+  }
+
+  // Thousands may be turned away, but they're of a few kinds.
+  var unlike = List<Rider>()
+  for rider in @turned_away {
+    if not unlike.any(earlier => earlier.is_like(rider)) { unlike.push(rider) }
+  }
+
+  List.filled_by(@owners.size, at => unlike.first_where(rider => @keeps_out(at, rider)))
 }
 
 pub type Refusal = full | reserved | too_heavy | no_fit

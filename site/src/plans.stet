@@ -1,7 +1,7 @@
 // A plan is everything that the mechanics enter. All that the page shows is worked out from it.
 import json { Json }
 import ./layout
-import ./mixes { KindId, Mix }
+import ./mixes { Kind, KindId, Mix }
 import ./parking { Habit, Parking }
 import ./rooms { Room, Row, RowId }
 import ./surveys { Place }
@@ -30,6 +30,11 @@ pub fn Plan.next_morning(edit self) { @morning = @morning % last_morning + 1 }
 // Whether every kind on a sign is in the mix. A stray id would pass to the next kind that's added.
 pub fn Plan.knows_its_signs(self) -> Bool {
   @room.rows.all(row => row.sign.all(id => @mix.any(kind => kind.id == id)))
+}
+
+// The kinds on the row's sign, in the mix's order.
+pub fn Plan.kinds_on_sign(self, row: RowId) -> List<Kind> {
+  @mix.filter(kind => @room.row(row)?.sign.has(kind.id) else false)
 }
 
 // Reserves the row for just these kinds, less any that another tab has removed in the meantime.

@@ -44,10 +44,10 @@ pub fn Signs.reserved_for(self, kind: KindId?) -> [Size] {
   if kind is some(id) { @reserved[id] } else { [] }
 }
 
-pub spec fn Signs.reserve(self, at: Int, kind: KindId?) -> Bool {
+pub fn Signs.reserve(self, at: Size, kind: KindId?) -> Bool {
   kind is some(id) and @by_slot[at].has(id)
 }
 
-pub spec fn Signs.allow(self, at: Int, kind: KindId?) -> Bool {
+pub fn Signs.allow(self, at: Size, kind: KindId?) -> Bool {
   @by_slot[at].is_empty() or @reserve(at, kind)
 }

@@ -2,7 +2,7 @@
 // from the program, and works out everything else for itself, so don't have it call more than that.
 import ./bikes { Bike, Part }
 import ./geometry { Block }
-import ./mixes { Rider }
+import ./mixes { Kind, Rider }
 import ./parking { Habit, Refusal }
 import ./rooms { Room, Row }
 
@@ -159,24 +159,45 @@ pub fn fits(room: Room, standing: [(Spot, Bike)], spot: Spot, bike: Bike) -> Boo
 // A free slot has the kind of the extra bike that takes it, or none for a plain one.
 pub type Fate = parked(Rider) | free(kind: Size?, bike: Bike) | lost
 
-// What became of each slot, and of each bike that found none. `first_refused` may be an extra bike.
-pub data Morning { fates: List<Fate>, refusals: List<(Rider, Refusal)>, first_refused: Bike? }
+// A bike that has come, with the id of its kind. A plain extra one has none.
+pub data Comer { id: Int?, bike: Bike }
 
-fn choose(room: Room, standing: [(Spot, Bike)], bike: Bike, whim: Int, habit: Habit) -> Int? {
+// What became of each slot, and of each bike that found none. `refused` has the extra bikes too.
+pub data Morning { fates: List<Fate>, refusals: List<(Rider, Refusal)>, refused: List<Comer> }
+
+pub fn Spot.is_open(self) -> Bool { @row.sign.size == 0 }
+
+pub fn Spot.is_for(self, id: Int?) -> Bool { @row.sign.any(named => named == id) }
+
+fn takes(room: Room, standing: [(Spot, Bike)], spot: Spot, bike: Bike) -> Bool {
+  not (bike.is_heavy and spot.is_high()) and fits(room, standing, spot, bike)
+}
+
+// Whether the slot would take the bike but for its row's sign.
+pub fn keeps_out(room: Room, standing: [(Spot, Bike)], spot: Spot, comer: Comer) -> Bool {
+  not spot.is_open() and not spot.is_for(comer.id) and takes(room, standing, spot, comer.bike)
+}
+
+fn choose(room: Room, standing: [(Spot, Bike)], comer: Comer, whim: Int, habit: Habit) -> Int? {
   all = spots(room)
-  start = if habit is :anywhere { whim * all.size / 1_000_000 } else { 0 }
-  walk = List.filled_by(all.size, step => (start + step) % all.size)
-  allowed = walk.filter(at => not (bike.is_heavy and all[at].is_high()))
-  allowed.first_where(at => fits(room, standing, all[at], bike))
+  for group in [all.filter(it => it.is_for(comer.id)), all.filter(it => it.is_open())] {
+    start = if habit is :anywhere { whim * group.size / 1_000_000 } else { 0 }
+    for step in 0..group.size {
+      spot = group[(start + step) % group.size]
+      if takes(room, standing, spot, comer.bike) { return all.find(spot) }
+    }
+  }
+
+  none
 }
 
 // `whims` says where each extra bike starts to look, and may have more than are needed.
-pub fn morning(room: Room, queue: [Rider], whims: [Int], habit: Habit) -> Morning {
+pub fn morning(room: Room, mix: [Kind], queue: [Rider], whims: [Int], habit: Habit) -> Morning {
   all = spots(room)
   var fates = List.filled(all.size, Fate.lost)
   var standing = List<(Spot, Bike)>(), turned_away = List<Rider>()
   for rider in queue {
-    if choose(room, standing, rider.bike, rider.whim, habit) is some(at) {
+    if choose(room, standing, comer_of(rider, mix), rider.whim, habit) is some(at) {
       standing.push((all[at], rider.bike))
       fates[at] = :parked(rider)
     } else {
@@ -184,23 +205,29 @@ pub fn morning(room: Room, queue: [Rider], whims: [Int], habit: Habit) -> Mornin
     }
   }
 
-  refusals = turned_away.map(rider => (rider, refusal(room, standing, rider.bike)))
-  var first_refused = turned_away.first()?.bike
+  refusals = turned_away.map(rider => (rider, refusal(room, standing, comer_of(rider, mix))))
+  var refused = turned_away.map(rider => comer_of(rider, mix))
   for come in queue.size..max(all.size, queue.size) {
     again = queue.get(come % max(queue.size, 1))
-    bike = again?.bike else bikes.plain
-    if choose(room, standing, bike, whims[come - queue.size], habit) is some(at) {
-      standing.push((all[at], bike))
-      fates[at] = :free(again?.kind, bike)
-    } else if first_refused is none {
-      first_refused = bike
+    extra = again.map(rider => comer_of(rider, mix)) else Comer { id: none, bike: bikes.plain }
+    if choose(room, standing, extra, whims[come - queue.size], habit) is some(at) {
+      standing.push((all[at], extra.bike))
+      fates[at] = :free(again?.kind, extra.bike)
+    } else {
+      refused.push(extra)
     }
   }
 
-  Morning { fates, refusals, first_refused }
+  Morning { fates, refusals, refused }
 }
 
-fn refusal(room: Room, standing: [(Spot, Bike)], bike: Bike) -> Refusal {
-  if standing.size == spots(room).size { return :full }
-  if spots(room).any(spot => fits(room, standing, spot, bike)) { :too_heavy } else { :no_fit }
+pub fn comer_of(rider: Rider, mix: [Kind]) -> Comer {
+  Comer { id: mix.get(rider.kind)?.id, bike: rider.bike }
+}
+
+fn refusal(room: Room, standing: [(Spot, Bike)], comer: Comer) -> Refusal {
+  all = spots(room)
+  if all.any(spot => keeps_out(room, standing, spot, comer)) { return :reserved }
+  if standing.size == all.size { return :full }
+  if all.any(spot => fits(room, standing, spot, comer.bike)) { :too_heavy } else { :no_fit }
 }

@@ -34,13 +34,17 @@ pub fn survey(parking: Parking, mix: [Kind], morning: Int, habit: Habit) -> List
     place.slot == parking.racks.slots[at] and place.rider() == parking.owners[at]
   }
 
-  // An empty slot is free if an extra bike takes it. Otherwise it's lost, and is explained by the
-  // first bike that found no slot.
+  // An empty slot is free if an extra bike takes it. Otherwise it's lost: to its sign if that's all
+  // that keeps out some bike that found no slot, or else to what stops the first of those.
   claim every at, place in result { place.user() == after.owners[at] }
   claim every at, place in result {
     if place.loss() is some(loss) {
-      after.turned_away.first() is some(refused)
-        and loss == losses.explain(after.racks, at, refused)
+      if after.turned_away.first_where(rider => after.keeps_out(at, rider)) is some(rider) {
+        loss == :reserved(rider)
+      } else {
+        after.turned_away.first() is some(refused)
+          and loss == losses.explain(after.racks, at, refused)
+      }
     }
   }
 
@@ -65,12 +69,14 @@ pub fn survey(parking: Parking, mix: [Kind], morning: Int, habit: Habit) -> List
 
   full = parking.topped_up(mix, morning, habit)
   proof all_stand_at_once(full)
+  kept_out = full.first_kept_out()
   List.filled_by(full.owners.size, at => Place {
     slot: full.racks.slots[at],
-    outcome: match (parking.owners[at], full.owners[at]) {
-      (some(rider), _) => :parked(rider)
-      (none, some(extra)) => :spare(extra)
-      (none, none) => :lost(losses.explain(full.racks, at, full.turned_away[0]))
+    outcome: match (parking.owners[at], full.owners[at], kept_out[at]) {
+      (some(rider), _, _) => :parked(rider)
+      (none, some(extra), _) => :spare(extra)
+      (none, none, some(rider)) => :lost(:reserved(rider))
+      (none, none, none) => :lost(losses.explain(full.racks, at, full.turned_away[0]))
     },
   })
 }

@@ -110,9 +110,10 @@ fn fate_of(place: Place, mix: [Kind]) -> Fate {
   }
 }
 
-// A lost slot shows a plain bike if that doesn't fit, and otherwise the first that found no slot.
-fn compare_losses(room: Room, places: [Place], first_refused: Bike?) {
-  spots = slow_model.spots(room)
+// A lost slot shows the first bike that only its sign keeps out. Failing that, it shows a plain
+// bike if that doesn't fit, and otherwise the first that found no slot.
+fn compare_losses(plan: Plan, places: [Place], refused: [slow_model.Comer]) {
+  (room, spots) = (plan.room, slow_model.spots(plan.room))
   var standing = List<(Spot, Bike)>()
   for at, place in places {
     if place.user() is some(rider) { standing.push((spots[at], rider.bike)) }
@@ -120,8 +121,15 @@ fn compare_losses(room: Room, places: [Place], first_refused: Bike?) {
 
   for at, place in places {
     loss = place.loss() else continue
+    kept_out = refused.first_where(it => slow_model.keeps_out(room, standing, spots[at], it))
+    expect (loss.cause() is :reserved) == (kept_out is not none)
+    if loss is :reserved(rider) {
+      expect slow_model.comer_of(rider, plan.mix) == kept_out and loss.bike() == rider.bike
+      continue
+    }
+
     takes_plain = slow_model.fits(room, standing, spots[at], bikes.plain)
-    expect loss.bike() == if takes_plain { first_refused } else { bikes.plain }
+    expect loss.bike() == if takes_plain { refused[0].bike } else { bikes.plain }
     expect (loss.cause() is :weight) == slow_model.fits(room, standing, spots[at], loss.bike())
   }
 }
@@ -131,9 +139,10 @@ fn compare_with_model(plan: Plan) -> slow_model.Morning {
   parked = plan.park()
   places = plan.survey(parked)
   whims = mixes.extra_riders(plan.mix, plan.morning, places.size).map(extra => Int(extra.whim))
-  expected = slow_model.morning(plan.room, mixes.riders(plan.mix, plan.morning), whims, plan.habit)
+  queue = mixes.riders(plan.mix, plan.morning)
+  expected = slow_model.morning(plan.room, plan.mix, queue, whims, plan.habit)
   expect places.map(place => fate_of(place, plan.mix)) == expected.fates
-  compare_losses(plan.room, places, expected.first_refused)
+  compare_losses(plan, places, expected.refused)
   expect parked.turned_away.map(rider => (rider, parked.refusal(rider.bike))) == expected.refusals
 
   var from = 0
@@ -158,6 +167,45 @@ test "each bike, slot and row ends up as it does in the slow model" (
   set_time_limit(120s)
   mix: List<Kind> = [kind(7, "A", counts.0, bike: odd.0), kind(2, "B", counts.1, bike: odd.1)]
   _ = compare_with_model(Plan { room: room_of([first, second], pillar), mix, morning, habit })
+}
+
+// The rows share no floor, but their bikes meet at the ends and in the aisle. Two kinds are
+// identical.
+test "a room with signs agrees with the slow model" (
+  named: [(Bool, Bool, Bool); 3],
+  spacing: Spacing,
+  pattern: Pattern,
+  odd: Bike,
+  counts: [FewOrNone; 3],
+  morning: plans.Morning,
+  habit: Habit,
+) {
+  set_time_limit(120s)
+  row = Row { id: 0, x: 500, y: 0, slots: 3, spacing, pattern }
+  var plan = Plan {
+    room: Room {
+      width: 7000,
+      depth: 5300,
+      rows: [
+        Row { ..row, id: 4 },
+        Row { ..row, id: 1, x: 500 + 3 * spacing },
+        Row { id: 2, x: 500, y: 3500, exit: :up, slots: 4 },
+      ],
+    },
+    mix: [kind(7, "A", counts[0]), kind(0, "B", counts[1], bike: odd), kind(1, "C", counts[2])],
+    morning,
+    habit,
+  }
+
+  // Drawn signs would seldom leave a row open.
+  for at, (a, b, c) in named {
+    if (morning + at) % 3 == 0 { continue }
+    for (id, is_named) in [(7, a), (0, b), (1, c)] {
+      if is_named { plan.room.rows[at].sign.push(id) }
+    }
+  }
+
+  _ = compare_with_model(plan)
 }
 
 // Generated rows are often against a wall. These two are clear of the walls, and share some floor.
