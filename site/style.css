@@ -15,6 +15,7 @@
   --usable: light-dark(#1747a6, #7ea6f5);
   --spare: light-dark(#1c9160, #4fce97);
   --lost: light-dark(#d42a2a, #ff7a70);
+  --reserved: light-dark(#7a1fa2, #d9a3f5);
   --hatching: repeating-linear-gradient(-45deg, var(--lost) 0 4px, color-mix(in srgb, var(--lost) 45%, var(--panel)) 4px 8px);
 }
 

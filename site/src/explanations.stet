@@ -28,7 +28,10 @@ pub fn detail(place: Place, places: [Place], plan: Plan) -> Text {
 
       "Nobody took this slot, but {bike} would fit in it and roll out."
     }
-    :lost(:reserved(rider)) => "{kept_out(rider, mix)} {reservation(place.slot.row, plan)}"
+    :lost(:reserved(rider)) => {
+      names = whom_for(place.slot.row, plan) else panic("an open row kept a bike out")
+      "{kept_out(rider, mix)} Row {rooms.letter(place.slot.row)} is reserved for {names}."
+    }
     :lost(:stops_plain(hit)) => {
       aside = if hit.cause is :spacing { " Not even plain bikes can use both slots." } else { "" }
       "{collision(hit, "A plain bike's", places, mix)}{aside}"
@@ -44,9 +47,10 @@ fn kept_out(rider: Rider, mix: [Kind]) -> Text {
   "{bike} found no slot, and would fit this one."
 }
 
-fn reservation(row: RowId, plan: Plan) -> Text {
+// The names on a row's sign, or none if it's open. They're quoted, since one may have a comma in it.
+pub fn whom_for(row: RowId, plan: Plan) -> Text? {
   names = plan.kinds_on_sign(row).map(kind => "“{kind.name}”")
-  "Row {rooms.letter(row)} is reserved for {names.join(", ")}."
+  if names.is_empty() { none } else { names.join(", ") }
 }
 
 fn first_refused(rider: Rider, mix: [Kind]) -> Text {

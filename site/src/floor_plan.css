@@ -9,6 +9,8 @@
 .footprint.chosen { stroke: var(--sign-yellow); stroke-width: 50 }
 .aisle { fill: var(--sign-yellow); fill-opacity: 0.12; rx: 60px; pointer-events: none }
 .rack { fill: color-mix(in srgb, var(--steel) 35%, var(--floor)); rx: 40px }
+/* Its line is as thick on a phone as anywhere. */
+.cordon { fill: var(--reserved); fill-opacity: 0.1; stroke: var(--reserved); stroke-width: 2px; stroke-dasharray: 6 3; vector-effect: non-scaling-stroke; rx: 60px; pointer-events: none }
 .gutter { fill: var(--steel); rx: 55px }
 .gutter.raised { fill: var(--floor); stroke: var(--steel); stroke-width: 28 }
 
@@ -18,6 +20,7 @@
 
 .sign { pointer-events: none; font-size: 14px; fill: #fff }
 .sign rect { fill: var(--sign-blue) }
+.sign.reserved rect { stroke: var(--reserved); stroke-width: 3 }
 .sign .letter { font-weight: 800; fill: var(--sign-yellow) }
 .sign.chosen rect { fill: var(--sign-yellow) }
 .sign.chosen, .sign.chosen .letter { fill: var(--sign-blue) }

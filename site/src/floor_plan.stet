@@ -86,12 +86,13 @@ view RowOfBikes(row: Row) {
   <Movable
     item={:row(row.id)}
     class="rack-row"
-    aria-label="Rack {rooms.letter(row.id)}"
+    aria-label="Rack {rooms.letter(row.id)}{if row.is_reserved() { ", reserved" } else { "" }}"
     on.grab={selection.choose_row(row.id)}
   >
     <Area class="footprint" class.chosen={row.id == selection.row?.id} block={row.footprint()}/>
     <Area class="rack" block={row.rack()}/>
     for place in @places key place.slot.index { <SlotDrawing place={place} width={row.spacing}/> }
+    if row.is_reserved() { <Area class="cordon" block={row.footprint()}/> }
   </Movable>
 }
 
@@ -104,6 +105,7 @@ view RowSign(room: Room, row: Row) {
 
   <g
     class="sign"
+    class.reserved={row.is_reserved()}
     class.chosen={row.id == selection.row?.id}
     transform="translate({@corner.0} {@corner.1}) scale({F64(@height) / 24.0})"
   >

@@ -1,6 +1,6 @@
 // What the page tests share.
 import json
-import test_tabs { BrowserTab, css, open_blank_tab }
+import test_tabs { BrowserTab, css, open_blank_tab, role }
 import ./bikes { Bike }
 import ./mixes { Kind }
 import ./plans { Plan }
@@ -48,4 +48,10 @@ pub fn figures(tab: BrowserTab) -> Text { tab.texts(css(".figures dd")).join(" "
 pub fn enter(tab: BrowserTab, field: Str, text: Str) {
   tab.type(field, text)
   tab.press("enter")
+}
+
+// Adds a kind to the sign of the row whose settings are on show.
+pub fn reserve_for(tab: BrowserTab, name: Str) {
+  tab.type("Reserved for", name)
+  tab.click(role(:option, name))
 }

@@ -32,7 +32,11 @@ pub data Collision { cause: Cause, timing: Timing, part: Part, obstacle: Obstacl
 
 // A lost slot would take this rider's bike but for its sign. Failing that, it either stops a plain
 // bike, or would take one and stops this rider's.
-pub type Loss = reserved(Rider) | stops_plain(Collision) | stops_rider(Rider, Collision) | too_heavy(Rider)
+pub type Loss =
+  | reserved(Rider)
+  | stops_plain(Collision)
+  | stops_rider(Rider, Collision)
+  | too_heavy(Rider)
 
 pub fn Loss.collision(self) -> Collision? {
   match self {
@@ -53,8 +57,8 @@ pub fn Loss.bike(self) -> Bike {
   }
 }
 
-// Why an empty slot is lost, given a rider who couldn't use it even with no sign. As in the list of bikes that were
-// turned away, weight is only the reason if the bike would otherwise fit.
+// Why an empty slot is lost, given a rider who couldn't use it even with no sign. As in the list of
+// bikes that were turned away, weight is only the reason if the bike would otherwise fit.
 pub fn explain(racks: Racks, at: Size, refused: Rider) -> Loss {
   require at < racks.slots.size
   proved require racks.stands[at] is none and not racks.can_park(at, refused.bike)

@@ -57,5 +57,6 @@ view Key() {
     <li><i class="high"></i>"high"</li>
     <li><i class="free"></i>"free"</li>
     <li><Icon class="danger" name={icons.x}/>"lost"</li>
+    if editor.plan.room.has_signs() { <li><i class="reserved"></i>"reserved"</li> }
   </ul>
 }

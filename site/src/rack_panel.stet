@@ -1,10 +1,13 @@
 // The side panel's page for the rows of racks.
 import icons { Icon }
+import unicode
+import widgets/combobox { MultiSelect, Option }
 import widgets/toasts
 import ./controls { Choice, Dial }
 import ./editor
 import ./geometry { Direction }
 import ./layout
+import ./mixes { Kind }
 import ./rooms { Pattern, Row, RowId }
 import ./selection
 import ./units { Unit }
@@ -119,6 +122,45 @@ view RowSettings(row: Row) {
   </Choice>
   <RowDial id={row.id} measure={:x} amount={row.x} least={0} most={@furthest.0}/>
   <RowDial id={row.id} measure={:y} amount={row.y} least={0} most={@furthest.1}/>
+  <SignField id={row.id}/>
+}
+
+view SignField(id: RowId) {
+  var search = ""
+  live chosen = editor.plan.kinds_on_sign(id).map(option_for)
+  live options = editor.plan.mix
+    .filter(kind => unicode.lower(kind.name).contains(unicode.lower(unicode.trim(@search))))
+    .map(option_for)
+
+  fn reserve(picked: [Option]) {
+    kinds = picked.filter_map(option => mixes.KindId.of(try option.value.to_int()))
+    editor.change(plan => plan.reserve(id, kinds))
+  }
+
+  <div class="sign-field">
+    <label for="reserved-for">"Reserved for"</label>
+    <MultiSelect
+      id="reserved-for"
+      placeholder={if @chosen.is_empty() { "Open to all" } else { "Add…" }}
+      chosen={@chosen}
+      options={@options}
+      no_options="No other kind in the mix"
+      on.search={@search = value}
+      on.change={reserve(value)}
+    >
+      view row(option) { <KindName option={option}/> }
+      view chip(option) { <KindName option={option}/> }
+    </MultiSelect>
+  </div>
+}
+
+fn option_for(kind: Kind) -> Option { Option { value: "{kind.id}", label: kind.name } }
+
+// Two kinds may have one name, but never one colour.
+view KindName(option: Option) {
+  <span class="kind-name kind-{option.value.to_int() else panic("it isn't an id")}">
+    {option.label}
+  </span>
 }
 
 table exit_label(exit: Direction) -> Str {

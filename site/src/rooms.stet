@@ -215,6 +215,8 @@ pub fn Room.holds_everything(self) -> Bool {
     and @pillars.all(pillar => @inside().covers(pillar.block()))
 }
 
+pub fn Room.has_signs(self) -> Bool { @rows.any(row => row.is_reserved()) }
+
 pub fn Room.row(self, id: RowId) -> Row? { @rows.first_where(row => row.id == id) }
 
 // Every slot that the racks advertise, row by row.

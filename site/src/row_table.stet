@@ -2,6 +2,7 @@
 import fields
 import extra/data_table
 import ./editor
+import ./explanations
 import ./rooms { Row, RowId }
 import ./selection
 import ./summary { CapacityBar }
@@ -68,6 +69,12 @@ pub view RowTable() {
           >
             "Row {line.letter}"
           </button>
+          "rack" => <span>
+            {line.rack}
+            if explanations.whom_for(line.id, editor.plan) is some(names) {
+              <span class="reservation">"Reserved for {names}"</span>
+            }
+          </span>
           "percent" => <span class="share">
             <CapacityBar tally={surveys.tally_row(editor.places, line.id)}/>
             <span>"{line.percent}%"</span>

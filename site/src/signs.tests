@@ -1,6 +1,7 @@
-import test_tabs { BrowserTab, css }
+import json
+import test_tabs { BrowserTab, css, open_tab, role }
 import ./bikes { Bike }
-import ./helpers { figures, kind, open_plan, staff_plan }
+import ./helpers { enter, figures, kind, open_plan, open_text, reserve_for, staff_plan }
 import ./rooms { Row }
 
 with test_tabs
@@ -90,4 +91,104 @@ test "the close-up shows the first bike that would fit, which needn't be the fir
   expect account(tab, "B2").contains("“Racer” found")
     and tab.attribute(handlebars, "width") == "420"
   expect account(tab, "B2").ends_with("Row B is reserved for “Staff”, “Town”.")
+}
+
+// What "Row by row" says of each reserved row.
+fn reservations(tab: BrowserTab) -> List<Text> { tab.texts(css(".row-table .reservation")) }
+
+test "a sign is set in the row's settings, and shows on the plan and in the table" {
+  tab = open_plan(staff_plan(2, 6))
+  expect tab.count(css(".cordon")) == 1
+  expect tab.count(css("[aria-label='Rack B, reserved'] .cordon")) == 1
+  expect tab.has_text(css(".row-table tbody tr:nth-child(2)"), "Reserved for “Staff”")
+  expect tab.is_visible("reserved") and tab.count(css(".chip")) == 0
+
+  tab.click("Row B")
+  reserve_for(tab, "Town")
+  expect reservations(tab) == ["Reserved for “Staff”, “Town”"] and figures(tab) == "8 8 0 0"
+  tab.click("Remove: Staff")
+  expect reservations(tab) == ["Reserved for “Town”"] and picture(tab).ends_with("TTTT")
+  tab.click("Remove: Town")
+  expect reservations(tab).is_empty() and tab.count(css(".cordon")) == 0
+  expect not tab.is_visible("reserved")
+  tab.click("Undo")
+  expect reservations(tab) == ["Reserved for “Town”"]
+  expect tab.texts(css(".chip .kind-name")) == ["Town"]
+}
+
+test "the sign's field offers the kinds that match what's typed, and the rest after a pick" {
+  tab = open_tab("/")
+  tab.type("Reserved for", " RA")
+  expect tab.texts(role(:option)) == ["Crate bike", "Racing bike"]
+  tab.click(role(:option, "Crate bike"))
+  tab.click("Reserved for")
+  expect tab.count(role(:option)) == 7
+}
+
+test "the close-up moves on when the sign that it blames is taken down" {
+  tab = open_plan(staff_plan(2, 6))
+  expect account(tab, "B4").starts_with("Lost to reserved rows")
+  tab.click("Remove: Staff")
+  expect tab.has_text(css(".detail"), "It fits, and rolls straight out")
+}
+
+test "a sign follows a kind that's renamed or changed, even to another's name" {
+  tab = open_plan(staff_plan(2, 6))
+  tab.click("Bikes")
+  tab.click("Change Staff")
+  enter(tab, "Handlebar width", "50")
+  enter(tab, "Name", "Town")
+  expect reservations(tab) == ["Reserved for “Town”"] and picture(tab) == "TTTT SSxx"
+}
+
+test "removing a kind opens its row, a new kind doesn't close it, and Undo brings the sign back" {
+  tab = open_plan(staff_plan(2, 6))
+  tab.click("Bikes")
+  tab.click("Change Staff")
+  tab.click("Remove this kind")
+  expect reservations(tab).is_empty() and picture(tab) == "TTTT TToo"
+  tab.click("Add a kind")
+  expect reservations(tab).is_empty() and figures(tab) == "8 8 0 8"
+  tab.click("Undo")
+  tab.click("Undo")
+  tab.reload()
+  expect reservations(tab) == ["Reserved for “Staff”"] and picture(tab) == "TTTT SSxx"
+}
+
+test "a sign survives a download, and a file with a stray kind on one is refused" {
+  first = open_plan(staff_plan(2, 6))
+  first.click("Download this plan")
+  text = first.downloads()[0].text()
+  second = open_tab("/", browser: "other")
+  open_text(second, text.replace(`"sign":[1]`, `"sign":[1,2]`))
+  expect second.is_visible("“room.json” isn't a plan from this page.")
+    and second.is_disabled("Undo")
+  open_text(second, text)
+  expect reservations(second) == ["Reserved for “Staff”"] and picture(second) == "TTTT SSxx"
+}
+
+test "a kind that another tab has just removed doesn't get onto a sign" {
+  tab = open_plan(staff_plan(2, 6))
+  var theirs = staff_plan(2, 6)
+  theirs.remove_kind(0)
+  tab.store(:local, "plan", json.encode(theirs), is_heard: false)
+  reserve_for(tab, "Town")
+  tab.reload()
+  expect reservations(tab) == ["Reserved for “Staff”"] and figures(tab) == "8 8 0 0"
+}
+
+test "a sign with ten of the widest names fits a phone, wherever it's shown" {
+  set_time_limit(120s)
+  var plan = staff_plan(0, 0)
+  plan.mix = List.filled_by(10, id => kind(id, "{"W".repeat(29)}{id}", 0))
+  plan.reserve(0, plan.mix.map(it => it.id))
+  tab = open_plan(plan)
+  tab.resize(360, 740)
+  expect tab.has_text(css(".detail"), "W9”.")
+  for part in [".detail", ".reservation", ".chip", ".kind-name", ".chip-remove", ".key li"] {
+    boxes = tab.bounding_boxes(css(part))
+    expect not boxes.is_empty() and boxes.all(box => 0.0 <= box.x and box.x + box.width <= 360.0)
+  }
+
+  expect not tab.overflows_horizontally(css("html"))
 }
