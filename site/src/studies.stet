@@ -61,6 +61,15 @@ pub fn is_fitted(room: Room, design: Design) -> Bool {
   )
 }
 
+// The room that the signs are measured against.
+pub fn without_signs(room: Room) -> Room {
+  claim not result.has_signs()
+  claim result == Room { ..room, rows: result.rows } and result.rows.size == room.rows.size
+  claim every at, row in room.rows { Row { ..result.rows[at], sign: row.sign } == row }
+
+  Room { ..copy room, rows: room.rows.map(row => Row { ..row, sign: [] }) }
+}
+
 // One morning can be lucky. A large room evens that out by itself, and takes longer to fill.
 pub fn mornings_for(room: Room) -> Int {
   if room.rows.sum(row => row.slots) <= 400 { 5 } else { 2 }

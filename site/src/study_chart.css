@@ -1,5 +1,6 @@
 p { margin: 0 0 0.3rem }
 .advice { min-height: 2lh; font-weight: 600 }
+.worth { color: var(--reserved) }
 .stale .bars { opacity: 0.45 }
 
 .families { display: flex; flex-wrap: wrap; gap: 0.75rem min(2rem, 2vw); margin-top: 0.75rem }

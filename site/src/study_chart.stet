@@ -8,6 +8,7 @@ import ./units
 
 pub view StudyChart() {
   var as_it_is: Average? = none
+  var all_open: Average? = none
   var trials = List<Trial>()
   var is_stale = true
 
@@ -25,6 +26,12 @@ pub view StudyChart() {
     @is_stale = true
     await sleep(300ms)
     unchanged = await try_mornings(@plan, @mornings)
+    var opened: Average? = none
+    if @plan.room.has_signs() {
+      opened =
+        await try_mornings(Plan { ..@plan, room: studies.without_signs(@plan.room) }, @mornings)
+    }
+
     var found = List<Trial>()
     for design in studies.designs {
       tried = Plan { ..@plan, room: studies.refitted(@plan.room, design) }
@@ -32,7 +39,7 @@ pub view StudyChart() {
       found.push(Trial { design, average })
     }
 
-    (@as_it_is, @trials, @is_stale) = (unchanged, found, false)
+    (@as_it_is, @all_open, @trials, @is_stale) = (unchanged, opened, found, false)
   }
 
   <section class="panel study" class.stale={@is_stale}>
@@ -42,11 +49,20 @@ pub view StudyChart() {
     </p>
     <p class="advice">
       if not @is_stale and @as_it_is is some(unchanged) {
-        "{advice(@best)} {comparison(studies.gain(@trials, unchanged))}"
+        "{advice(@best, @plan.room.has_signs())} {comparison(studies.gain(@trials, unchanged))}"
       } else {
         "Trying each rack…"
       }
     </p>
+    if @plan.room.has_signs() {
+      <p class="worth">
+        if not @is_stale and @as_it_is is some(unchanged) and @all_open is some(opened) {
+          "{worth(unchanged.parked - opened.parked)} Every bar is tried with the signs in place."
+        } else {
+          "Trying the room with every row open…"
+        }
+      </p>
+    }
     <div class="families">
       <div class="family as-it-is">
         <div class="bars">
@@ -101,9 +117,11 @@ fn outcome(average: Average) -> Text {
   "{average.parked} parked, with {average.usable} of {average.advertised} places usable"
 }
 
-fn advice(best: Trial?) -> Text {
+fn advice(best: Trial?, has_signs: Bool) -> Text {
   if best is some(trial) and trial.average.usable > 0 {
     "The best of these is {name_of(trial.design)}: {outcome(trial.average)}."
+  } else if has_signs {
+    "No rack would help here. The room needs rows that its bikes may use, each with an aisle behind it."
   } else {
     "No rack would help here. The room needs rows, each with an aisle behind it."
   }
@@ -112,6 +130,17 @@ fn advice(best: Trial?) -> Text {
 fn comparison(gain: Int?) -> Text {
   more = gain else return "No spacing on the chart parks more than the room as it is."
   "It parks {more.with_noun("more bike", "more bikes")} than the room as it is."
+}
+
+// `more` is how many more bikes are parked with the signs than without.
+fn worth(more: Int) -> Text {
+  if more == 0 {
+    return "The room as it is parks as many bikes as it would with every row open."
+  }
+
+  word = if more > 0 { "more" } else { "fewer" }
+  bikes = more.abs().with_noun("{word} bike", "{word} bikes")
+  "The room as it is parks {bikes} than it would with every row open."
 }
 
 fn use_design(design: Design) {

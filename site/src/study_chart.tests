@@ -1,6 +1,8 @@
 import test_tabs { BrowserTab, css, open_tab, wait }
 import ./bikes { Bike }
-import ./helpers { enter, figures, kind, open_plan, open_text, short_row, small_plan }
+import ./helpers {
+  enter, figures, kind, open_plan, open_text, reserve_for, short_row, small_plan, staff_plan,
+}
 import ./mixes { Kind }
 import ./rooms { Pattern, Row }
 
@@ -250,4 +252,57 @@ test "the gain that the chart promises is what pressing its best bar gives" {
   expect advice.contains("parks {gain} more") == (gain > 0)
   expect advice.contains("No spacing on the chart parks more") == (gain <= 0)
   expect as_it_is == ["{before}"]
+}
+
+fn worth_on_show(tab: BrowserTab) -> Text {
+  wait(2s)
+  tab.texts(css(".worth")).join("")
+}
+
+test "while a row is reserved, the chart says what the signs are worth" {
+  (staff, town, expected) =
+    each((2, 6, "2 fewer bikes than"), (2, 5, "1 fewer bike than"), (6, 2, "as many bikes as"))
+
+  tab = open_plan(staff_plan(staff, town))
+  expect worth_on_show(tab)
+    == "The room as it is parks {expected} it would with every row open. "
+      + "Every bar is tried with the signs in place."
+  tab.click("Row B")
+  tab.click("Remove: Staff")
+  expect tab.count(css(".worth")) == 0 and worth_on_show(tab) == ""
+  tab.click("Undo")
+  expect tab.texts(css(".worth")) == ["Trying the room with every row open…"]
+}
+
+test "every bar is tried with the signs in place, and a refit keeps them" {
+  tab = open_plan(staff_plan(2, 10))
+  wait(2s)
+
+  // Each row gets six slots, and the Town bikes may only have row A's.
+  tab.click("40 cm, high and low: 8 parked, with 8 of 12 places usable")
+  expect figures(tab) == "12 8 4 4" and tab.is_visible("Reserved for “Staff”")
+}
+
+test "if the signs shut every bike out, the advice doesn't only blame the aisles" {
+  var plan = staff_plan(0, 6)
+  plan.reserve(0, [1])
+  tab = open_plan(plan)
+  expect worth_on_show(tab).contains("6 fewer bikes")
+  expect tab.has_text(css(".advice"), "needs rows that its bikes may use")
+}
+
+test "the station gains by keeping row D for crate bikes, and loses by keeping row B" {
+  set_time_limit(120s)
+  tab = open_tab("/")
+  tab.click("Row D")
+  reserve_for(tab, "Crate bike")
+  expect figures(tab) == "130 108 22 17" and worth_on_show(tab).contains("parks 3 more bikes than")
+  expect tab.texts(css(".as-it-is b")) == ["111"]
+
+  tab.click("Remove: Crate bike")
+  tab.click("Row B")
+  reserve_for(tab, "Crate bike")
+  expect figures(tab) == "130 96 34 29" and worth_on_show(tab).contains("parks 11 fewer bikes than")
+  expect tab.texts(css(".as-it-is b")) == ["97"]
+  expect tab.texts(css(".causes li")).has("19 to reserved rows")
 }
