@@ -6,13 +6,16 @@ import ./plans { Plan }
 import ./surveys
 
 live store =
-  storage.slot("plan", examples.station, from_text: plans.read, on.outside_change: forget_history())
+  storage.slot("plan", examples.station, from_text: plans.read, on.outside_change: follow_other_tab())
 
 // A plan is a few kilobytes at most, and a held key makes hundreds of steps, so none is forgotten.
 var history = undo.History<Plan>.new(max_steps: Size.largest())
 
 // What a drag or a slider would make of the plan. It's shown, but isn't saved until that ends.
 var draft: Plan? = none
+
+// Goes up whenever another plan may have taken this one's place.
+pub var replacements = 0
 
 pub live plan = @draft else @store.value
 pub live parking = @plan.park()
@@ -48,6 +51,11 @@ pub fn change(make_change: fn(edit Plan)) {
   keep_preview()
 }
 
+pub fn replace_with(opened: Plan) {
+  if opened != @plan { @replacements += 1 }
+  change(plan => plan = opened.moved_in())
+}
+
 pub fn undo() {
   catch_up()
   drop_preview()
@@ -65,8 +73,12 @@ pub fn redo() {
 // A tab that's busy or asleep is late to hear of another's save, and would save over it.
 fn catch_up() { @store.read_again() }
 
-// Otherwise Undo would erase what another tab has saved.
-fn forget_history() {
+fn follow_other_tab() {
   drop_preview()
+
+  // Otherwise Undo would erase what that tab has saved.
   @history.clear()
+
+  // There's no telling whether it changed this plan or opened another.
+  @replacements += 1
 }

@@ -1,7 +1,7 @@
 // Tries other racks on the same floor, to find the spacing that suits the mix.
 import ./layout
 import ./plans { Morning, Plan }
-import ./rooms { Room, Row, Spacing }
+import ./rooms { Room, Row, RowId, Spacing }
 import ./surveys { Tally }
 
 const spacings: List<Spacing> = [325, 375, 400, 450, 500, 550, 600, 700]
@@ -17,19 +17,32 @@ pub data Average { advertised: Int, usable: Int, parked: Int }
 
 pub data Trial { design: Design, average: Average }
 
-// Gives every row the design, with as many slots as fit in the length that the mechanic gave it.
-pub fn refitted(room: Room, design: Design) -> Room {
+// Gives every row the design, or `only` one, with as many slots as fit in the length that the
+// mechanic gave it.
+pub fn refitted(room: Room, design: Design, only: RowId? = none) -> Room {
   claim if room.holds_everything() { result.holds_everything() }
   claim result == Room { ..room, rows: result.rows } and result.rows.size == room.rows.size
   claim every at, row in room.rows {
-    result.rows[at].given_length() == row.given_length()
-      and result.rows[at].exit == row.exit
-      and result.rows[at].spacing == design.spacing
-      and result.rows[at].slots == slots_that_fit(room, row, design.spacing)
+    if only is none or only == row.id {
+      result.rows[at].given_length() == row.given_length()
+        and result.rows[at].exit == row.exit
+        and result.rows[at].spacing == design.spacing
+        and result.rows[at].slots == slots_that_fit(room, row, design.spacing)
+    } else {
+      result.rows[at] == row
+    }
   }
 
-  Room { ..copy room, rows: room.rows.map(row => refitted_row(room, row, design)) }
+  claim every at, row in room.rows {
+    result.rows[at].id == row.id and result.rows[at].sign == row.sign
+  }
+
+  rows =
+    room.rows.map(row => if is_among(row, only) { refitted_row(room, row, design) } else { row })
+  Room { ..copy room, rows }
 }
+
+fn is_among(row: Row, only: RowId?) -> Bool { only is none or only == row.id }
 
 // A row keeps one slot, however short it is.
 spec fn slots_that_fit(room: Room, row: Row, spacing: Spacing) -> Int {
@@ -47,18 +60,29 @@ fn refitted_row(room: Room, row: Row, design: Design) -> Row {
   layout.row_near(room, fitted, row.x, row.y)
 }
 
-// Trying a bar costs nothing: the next one gives each row the slots that it would have anyway.
-pub proof fn refits_leave_no_trace(room: Room, tried: Design, chosen: Design) {
-  claim refitted(refitted(room, tried), chosen).rows.map(row => row.slots)
-    == refitted(room, chosen).rows.map(row => row.slots)
+// Trying a bar costs nothing: the next one gives each row that it refits the slots that it would
+// have anyway, whichever rows the first one was for.
+pub proof fn refits_leave_no_trace(
+  room: Room,
+  tried: Design,
+  tried_on: RowId?,
+  chosen: Design,
+  only: RowId?,
+) {
+  spec roundabout = refitted(refitted(room, tried, only: tried_on), chosen, only: only)
+  spec direct = refitted(room, chosen, only: only)
+  claim roundabout.rows.size == direct.rows.size
+  claim every at, row in room.rows {
+    if only is none or only == row.id { roundabout.rows[at].slots == direct.rows[at].slots }
+  }
 }
 
 fn is_alternating(row: Row) -> Bool { row.pattern is not :flat }
 
-pub fn is_fitted(room: Room, design: Design) -> Bool {
-  room.rows.all(
-    row => design == Design { spacing: row.spacing, is_alternating: is_alternating(row) }
-  )
+pub fn is_fitted(room: Room, design: Design, only: RowId? = none) -> Bool {
+  room.rows
+    .filter(row => is_among(row, only))
+    .all(row => design == Design { spacing: row.spacing, is_alternating: is_alternating(row) })
 }
 
 // The room that the signs are measured against.

@@ -69,3 +69,18 @@ test "a room of up to 400 slots gets five mornings, and a larger one gets two" {
   one_more = rows + [Row { ..short_row, id: 10, slots: 1 }]
   expect mornings_for(Room { width: 40_000, depth: 40_000, rows: one_more }) == 2
 }
+
+test "a refit of one row gives it what a refit of all would, and leaves the others" (
+  design: Design,
+) {
+  room = small_plan([], rows: [
+    Row { ..short_row, id: 2 },
+    Row { ..short_row, id: 0, slots: 9, spacing: 410, sign: [3] },
+  ]).room
+
+  one = refitted(room, design, only: 0)
+  expect one.rows == [room.rows[0], refitted(room, design).rows[1]] and one.rows[1].sign == [3]
+  expect is_fitted(one, design, only: 0)
+  expect is_fitted(room, design, only: 0)
+    == (design == Design { spacing: 410, is_alternating: true })
+}

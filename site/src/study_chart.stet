@@ -2,6 +2,7 @@
 import widgets/toasts
 import ./editor
 import ./plans { Plan }
+import ./rooms { RowId }
 import ./studies { Average, Design, Trial }
 import ./surveys { Tally }
 import ./units
@@ -12,6 +13,9 @@ pub view StudyChart() {
   var trials = List<Trial>()
   var is_stale = true
 
+  // The row that the bars refit, or none for every row.
+  var only: RowId? = none
+
   // The study has mornings of its own, so the one that's on show makes no difference to it.
   live plan = Plan { ..editor.plan, morning: 1 }
   live mornings = studies.mornings_for(@plan.room)
@@ -19,9 +23,22 @@ pub view StudyChart() {
   live tallest =
     max(@trials.map(it => it.average.advertised).max() else 1, @as_it_is?.advertised else 1)
 
+  // Another plan's row, or a new one, may have the same letter.
+  task forget_replaced_row {
+    restart on editor.replacements
+
+    @only = none
+  }
+
+  task forget_removed_row {
+    run while @only is some(id) and @plan.room.row(id) is none
+
+    @only = none
+  }
+
   // It waits for a pause in the editing.
   task study {
-    restart on @plan
+    restart on @plan, @only
 
     @is_stale = true
     await sleep(300ms)
@@ -34,7 +51,7 @@ pub view StudyChart() {
 
     var found = List<Trial>()
     for design in studies.designs {
-      tried = Plan { ..@plan, room: studies.refitted(@plan.room, design) }
+      tried = Plan { ..@plan, room: studies.refitted(@plan.room, design, only: @only) }
       average = await try_mornings(tried, @mornings)
       found.push(Trial { design, average })
     }
@@ -43,13 +60,27 @@ pub view StudyChart() {
   }
 
   <section class="panel study" class.stale={@is_stale}>
-    <h2>"Would another spacing do better?"</h2>
+    <header>
+      <h2>"Would another spacing do better?"</h2>
+      <label>
+        "Rows to refit"
+        <select
+          value={@only.map(rooms.letter) else "all"}
+          on.change={@only = @plan.room.rows.first_where(row => rooms.letter(row.id) == value)?.id}
+        >
+          <option value="all">"Every row"</option>
+          for row in @plan.room.rows {
+            <option value={rooms.letter(row.id)}>"Only row {rooms.letter(row.id)}"</option>
+          }
+        </select>
+      </label>
+    </header>
     <p class="muted">
-      "Each bar is the average of the same {@mornings} mornings, where the figures at the top are of one. The first is the room as it is. Each of the others refits every row, in the length that you last gave it. Press one to use it."
+      "Each bar is the average of the same {@mornings} mornings, where the figures at the top are of one. The first is the room as it is. Each of the others refits {rows_named(@only)}, in the length that you last gave it, and counts the whole room. Press one to use it."
     </p>
     <p class="advice">
       if not @is_stale and @as_it_is is some(unchanged) {
-        "{advice(@best, @plan.room.has_signs())} {comparison(studies.gain(@trials, unchanged))}"
+        "{advice(@best, @only, @plan.room.has_signs())} {comparison(studies.gain(@trials, unchanged))}"
       } else {
         "Trying each rack…"
       }
@@ -77,6 +108,7 @@ pub view StudyChart() {
                 key trial.design.spacing {
               <Bar
                 trial={trial}
+                only={@only}
                 tallest={@tallest}
                 is_best={trial == @best and trial.average.usable > 0}
               />
@@ -109,6 +141,10 @@ fn family(is_alternating: Bool) -> Str {
   if is_alternating { "high and low" } else { "all low" }
 }
 
+fn rows_named(only: RowId?) -> Text {
+  if only is some(id) { "only row {rooms.letter(id)}" } else { "every row" }
+}
+
 fn name_of(design: Design) -> Text {
   "{units.cm(design.spacing)}, {family(design.is_alternating)}"
 }
@@ -117,9 +153,10 @@ fn outcome(average: Average) -> Text {
   "{average.parked} parked, with {average.usable} of {average.advertised} places usable"
 }
 
-fn advice(best: Trial?, has_signs: Bool) -> Text {
+fn advice(best: Trial?, only: RowId?, has_signs: Bool) -> Text {
   if best is some(trial) and trial.average.usable > 0 {
-    "The best of these is {name_of(trial.design)}: {outcome(trial.average)}."
+    for_row = only.map(id => " for row {rooms.letter(id)}") else ""
+    "The best of these{for_row} is {name_of(trial.design)}: {outcome(trial.average)}."
   } else if has_signs {
     "No rack would help here. The room needs rows that its bikes may use, each with an aisle behind it."
   } else {
@@ -143,12 +180,13 @@ fn worth(more: Int) -> Text {
   "The room as it is parks {bikes} than it would with every row open."
 }
 
-fn use_design(design: Design) {
-  editor.change(plan => plan.room = studies.refitted(plan.room, design))
-  toasts.show("Every row is now {name_of(design)}.")
+fn use_design(design: Design, only: RowId?) {
+  editor.change(plan => plan.room = studies.refitted(plan.room, design, only: only))
+  rows = only.map(id => "Row {rooms.letter(id)}") else "Every row"
+  toasts.show("{rows} is now {name_of(design)}.")
 }
 
-view Bar(trial: Trial, tallest: Int, is_best: Bool) {
+view Bar(trial: Trial, only: RowId?, tallest: Int, is_best: Bool) {
   live words = "{name_of(trial.design)}: {outcome(trial.average)}"
 
   <button
@@ -156,8 +194,8 @@ view Bar(trial: Trial, tallest: Int, is_best: Bool) {
     class.best={is_best}
     aria-label={@words}
     data-tip={@words}
-    aria-pressed={studies.is_fitted(editor.plan.room, trial.design)}
-    on.click={use_design(trial.design)}
+    aria-pressed={studies.is_fitted(editor.plan.room, trial.design, only: only)}
+    on.click={use_design(trial.design, only)}
   >
     <Column average={trial.average} tallest={tallest}/>
     <span class="spacing">{units.Unit.cm.number(trial.design.spacing)}</span>

@@ -62,7 +62,7 @@ pub view TopBar(on.help) {
 
 fn replace_plan(opened: Plan, name: Str) {
   is_same = opened == editor.plan
-  editor.change(plan => plan = opened.moved_in())
+  editor.replace_with(opened)
   toasts.show(
     if is_same {
       "That plan is already open."
