@@ -26,7 +26,23 @@ pub view Help<T: Copy + Equal + Owned>(commands: [shortcuts.Command<T>], on.clos
       "The figures at the top, the plan and the rows show one morning, which may be a lucky or an unlucky one. The chart averages several, so compare a refit with its bar for the room as it is."
     </p>
     <p>
+      "The chart's bars refit every row, or only the one that you pick. Either way they count the whole room. It goes back to every row if that one is removed or another plan is opened."
+    </p>
+    <p>
       "Real people tilt and wriggle their bikes, so they may squeeze in a few more. The walk from the aisle to the door isn't checked."
+    </p>
+    <h3>"Reserved rows"</h3>
+    <p>
+      "A row is open to all, unless its settings give it a sign that reserves it for some kinds of bike. The plan draws a dashed line around such a row. A sign goes by kind, even if another kind's bikes are identical. Removing a kind takes it off every sign, and a row with no kind left is open."
+    </p>
+    <p>
+      "A rider first tries the rows that are reserved for their kind, then the open rows, and never any others. Extra bikes do the same. So a bike may be turned away though it would fit a slot that's reserved for other bikes."
+    </p>
+    <p>
+      "A slot is lost to "<b>"reserved rows"</b>", before any other cause, if a bike that found no slot could park there but for the sign. The close-up shows the first such bike, which may be an extra one."
+    </p>
+    <p>
+      "A badly chosen sign costs places, so the chart says how many more or fewer bikes the room parks than it would with every row open. Every bar is tried with the signs in place."
     </p>
     <h3>"Keys"</h3>
     <p>
