@@ -5,8 +5,12 @@ import ./examples
 import ./plans { Plan }
 import ./surveys
 
-live store =
-  storage.slot("plan", examples.station, from_text: plans.read, on.outside_change: follow_other_tab())
+live store = storage.slot(
+  "plan",
+  examples.station,
+  from_text: plans.read,
+  on.outside_change: follow_other_tab(),
+)
 
 // A plan is a few kilobytes at most, and a held key makes hundreds of steps, so none is forgotten.
 var history = undo.History<Plan>.new(max_steps: Size.largest())

@@ -47,7 +47,8 @@ fn kept_out(rider: Rider, mix: [Kind]) -> Text {
   "{bike} found no slot, and would fit this one."
 }
 
-// The names on a row's sign, or none if it's open. They're quoted, since one may have a comma in it.
+// The names on a row's sign, or none if it's open. They're quoted, since one may have a comma in
+// it.
 pub fn whom_for(row: RowId, plan: Plan) -> Text? {
   names = plan.kinds_on_sign(row).map(kind => "“{kind.name}”")
   if names.is_empty() { none } else { names.join(", ") }

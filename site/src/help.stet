@@ -39,7 +39,9 @@ pub view Help<T: Copy + Equal + Owned>(commands: [shortcuts.Command<T>], on.clos
       "A rider first tries the rows that are reserved for their kind, then the open rows, and never any others. Extra bikes do the same. So a bike may be turned away though it would fit a slot that's reserved for other bikes."
     </p>
     <p>
-      "A slot is lost to "<b>"reserved rows"</b>", before any other cause, if a bike that found no slot could park there but for the sign. The close-up shows the first such bike, which may be an extra one."
+      "A slot is lost to "
+      <b>"reserved rows"</b>
+      ", before any other cause, if a bike that found no slot could park there but for the sign. The close-up shows the first such bike, which may be an extra one."
     </p>
     <p>
       "A badly chosen sign costs places, so the chart says how many more or fewer bikes the room parks than it would with every row open. Every bar is tried with the signs in place."

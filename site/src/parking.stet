@@ -86,6 +86,22 @@ pub fn park(room: Room, mix: [Kind], morning: Int, habit: Habit) -> Parking {
     }
   }
 
+  // Nor is any bike in a row whose sign leaves its kind out.
+  claim every at, owner in result.owners {
+    if owner is some(rider) {
+      every row in room.rows {
+        if row.id == result.racks.slots[at].row {
+          row.sign.is_empty() or row.sign.has(mix[rider.kind].id)
+        }
+      }
+    }
+  }
+
+  claim every rider in result.turned_away { rider.kind_id == mix[rider.kind].id }
+  claim every owner in result.owners {
+    if owner is some(rider) { rider.kind_id == mix[rider.kind].id }
+  }
+
   claim result.racks.are_those_of(room) and result.signs.are_those_of(room)
 
   empty = Racks(room)
@@ -189,6 +205,7 @@ fn Parking.holds_one_like(self, at: Size, rider: Rider) -> Bool {
 
 // A rider walks on from where they start in the group, and then tries its slots before that.
 fn Parking.choose_among(self, group: [Size], rider: Rider, habit: Habit) -> Size? {
+  proved require group.size <= @racks.slots.size
   proved require every at in group { at < @racks.slots.size }
   claim if result is some(at) {
     group.has(at) and @racks.can_park(at, rider.bike)
@@ -232,7 +249,12 @@ pub fn Parking.first_kept_out(self) -> List<Rider?> {
 
   // Thousands may be turned away, but they're of a few kinds.
   var unlike = List<Rider>()
-  for rider in @turned_away {
+  for done, rider in @turned_away {
+    invariant every at in 0..@owners.size {
+      unlike.first_where(it => @keeps_out(at, it))
+        == @turned_away[..done].first_where(it => @keeps_out(at, it))
+    }
+
     if not unlike.any(earlier => earlier.is_like(rider)) { unlike.push(rider) }
   }
 

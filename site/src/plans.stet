@@ -39,11 +39,16 @@ pub fn Plan.kinds_on_sign(self, row: RowId) -> List<Kind> {
 
 // Reserves the row for just these kinds, less any that another tab has removed in the meantime.
 pub fn Plan.reserve(edit self, row: RowId, kinds: [KindId]) {
+  claim if (old @room).holds_everything() { @room.holds_everything() }
+  claim if (old self).knows_its_signs() { @knows_its_signs() }
+
   sign = @mix.map(kind => kind.id).filter(id => kinds.has(id))
   layout.change_row(edit @room, row, it => it.sign = copy sign)
 }
 
 pub fn Plan.remove_kind(edit self, id: KindId) {
+  claim if (old @room).holds_everything() { @room.holds_everything() }
+  claim if (old self).knows_its_signs() { @knows_its_signs() }
   claim @mix == (old @mix).filter(kind => kind.id != id)
   claim @room.rows.size == old @room.rows.size
   claim every at, row in old @room.rows {

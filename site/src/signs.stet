@@ -8,7 +8,8 @@ pub type Signs {
   pub readonly open: List<Size>,
   reserved: List<List<Size>>,
 }
-  claim @reserved.size == mixes.max_kinds
+  claim @reserved.size == mixes.max_kinds and @open.size <= @by_slot.size
+  claim every group in @reserved { group.size <= @by_slot.size }
   claim every at: Size {
     @open.has(at) == (at < @by_slot.size and @by_slot[at].is_empty())
   }

@@ -59,6 +59,11 @@ pub fn survey(parking: Parking, mix: [Kind], morning: Int, habit: Habit) -> List
     }
   }
 
+  // No bike, parked or extra, is in a row that's reserved only for other kinds.
+  claim every at, place in result {
+    if place.user() is some(rider) { parking.signs.allow(at, rider.kind_id) }
+  }
+
   // Once as many bikes have come as there are places, none that they left empty is called usable.
   claim if parking.handled() >= result.size {
     every place in result { place.outcome is not :spare(_) }
