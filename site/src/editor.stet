@@ -57,7 +57,7 @@ pub fn change(make_change: fn(edit Plan)) {
 
 pub fn replace_with(opened: Plan) {
   if opened != @plan { @replacements += 1 }
-  change(plan => plan = opened.moved_in())
+  change(plan => plan.replace_with(opened))
 }
 
 pub fn undo() {

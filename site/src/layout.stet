@@ -75,12 +75,14 @@ pub fn change_row(edit room: Room, id: RowId, make_change: fn(edit Row)) {
 // Makes the row's length, as it stands, the one that later refits fill.
 pub fn give_length(edit room: Room, id: RowId) {
   claim if (old room).holds_everything() { room.holds_everything() }
+  claim room.names_no_more_than(old room)
 
   change_row(edit room, id, row => row.remembered_length = none)
 }
 
 pub fn shift(edit room: Room, item: Item, dx: Int, dy: Int) {
   claim if (old room).holds_everything() { room.holds_everything() }
+  claim room.names_no_more_than(old room)
 
   match item {
     :row(id) => if room.rows.find_where(row => row.id == id) is some(at) {
@@ -95,6 +97,7 @@ pub fn shift(edit room: Room, item: Item, dx: Int, dy: Int) {
 
 pub fn remove(edit room: Room, item: Item) {
   claim if (old room).holds_everything() { room.holds_everything() }
+  claim room.names_no_more_than(old room)
 
   match item {
     :row(id) => room.rows.retain(row => row.id != id)
@@ -105,6 +108,7 @@ pub fn remove(edit room: Room, item: Item) {
 pub fn resize(edit room: Room, width: Side, depth: Side) {
   claim room.holds_everything() and room.width == width and room.depth == depth
   claim room.rows.size == old room.rows.size and room.pillars.size == old room.pillars.size
+  claim room.names_no_more_than(old room)
 
   // Only what would be outside the new walls is touched.
   claim every at, row in old room.rows {
@@ -127,6 +131,7 @@ pub fn resize(edit room: Room, width: Side, depth: Side) {
 // puts that in the middle of the room. Returns none if the room has all the rows that it can.
 pub fn add_row(edit room: Room, model: Row) -> RowId? {
   claim if (old room).holds_everything() { room.holds_everything() }
+  claim room.names_no_more_than(old room)
 
   id = try List.filled_by(rooms.max_rows, it => it).first_where(it => room.row(it) is none)
   long = Row { ..row_near(room, model, 0, 0), id, remembered_length: none, sign: [] }
@@ -143,6 +148,7 @@ pub fn add_row(edit room: Room, model: Row) -> RowId? {
 
 fn on_free_floor(room: Room, model: Row) -> Row? {
   claim if result is some(row) { room.inside().covers(row.footprint()) and row.id == model.id }
+  claim if result is some(row) { row.sign == model.sign }
 
   // The gap at the wall where the row starts is for the first bike's handlebars.
   gap = 2 * search_step
@@ -183,6 +189,7 @@ pub fn is_clear(room: Room, row: Row) -> Bool {
 // New pillars start side by side in the middle, so that they don't hide each other.
 pub fn add_pillar(edit room: Room) {
   claim if (old room).holds_everything() { room.holds_everything() }
+  claim room.names_no_more_than(old room)
 
   if room.pillars.size == rooms.max_pillars { return }
   (across, down) = (room.pillars.size % 6, room.pillars.size / 6)

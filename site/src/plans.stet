@@ -85,6 +85,14 @@ pub fn read(text: Str) -> Plan? {
   if plan.knows_its_signs() { plan.moved_in() } else { none }
 }
 
+// Neither a file that was read nor an example has a stray kind on a sign.
+pub fn Plan.replace_with(edit self, opened: Plan) {
+  require opened.knows_its_signs()
+  claim @room.holds_everything() and @knows_its_signs()
+
+  self = opened.moved_in()
+}
+
 pub fn Plan.moved_in(self) -> Plan {
   claim result.room.holds_everything() and result == Plan { ..self, room: result.room }
   claim if @room.holds_everything() { result == self }

@@ -217,6 +217,15 @@ pub fn Room.holds_everything(self) -> Bool {
 
 pub fn Room.has_signs(self) -> Bool { @rows.any(row => row.is_reserved()) }
 
+// Whether each kind that's on a sign here was on one in the earlier room.
+pub spec fn Room.names_no_more_than(self, earlier: Room) -> Bool {
+  every row in @rows {
+    every id in row.sign {
+      any other in earlier.rows { other.sign.has(id) }
+    }
+  }
+}
+
 pub fn Room.row(self, id: RowId) -> Row? { @rows.first_where(row => row.id == id) }
 
 // Every slot that the racks advertise, row by row.
