@@ -236,6 +236,12 @@ fn Parking.has_slot_for(self, bike: Bike) -> Bool {
 
 // Whether the slot would take the rider's bike but for its row's sign.
 pub fn Parking.keeps_out(self, at: Size, rider: Rider) -> Bool {
+  require at < @owners.size
+  claim never panics
+
+  // For a bike that was turned away, nothing else can explain an empty slot that would take it.
+  claim if @turned_away.has(rider) { result == @racks.can_park(at, rider.bike) }
+
   not @signs.allow(at, rider.kind_id) and @racks.can_park(at, rider.bike)
 }
 

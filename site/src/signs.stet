@@ -45,10 +45,21 @@ pub fn Signs.reserved_for(self, kind: KindId?) -> [Size] {
   if kind is some(id) { @reserved[id] } else { [] }
 }
 
+// Whether the slot's sign names the kind.
 pub fn Signs.reserve(self, at: Size, kind: KindId?) -> Bool {
+  require at < @by_slot.size
+  claim never panics
+  claim result == @reserved_for(kind).has(at)
+
   kind is some(id) and @by_slot[at].has(id)
 }
 
 pub fn Signs.allow(self, at: Size, kind: KindId?) -> Bool {
+  require at < @by_slot.size
+  claim never panics
+
+  // A slot is only barred if its sign names some kind, and names only others.
+  claim (not result) == (@by_slot[at].size > 0 and every id in @by_slot[at] { id != kind })
+
   @by_slot[at].is_empty() or @reserve(at, kind)
 }
