@@ -91,3 +91,12 @@ test "a kind isn't turned away just because one with identical bikes was" (
 ) {
   expect initials(Plan { ..staff_plan(4, 40), morning, habit }).ends_with("SSSS")
 }
+
+test "a rider in slot order doesn't skip their own row because an identical bike had to" (
+  morning: plans.Morning,
+) {
+  var plan = Plan { ..staff_plan(3, 3), morning }
+  plan.reserve(0, [1])
+  plan.reserve(1, [0, 1])
+  expect initials(plan) == "SSS.TTT."
+}

@@ -192,3 +192,8 @@ test "a sign with ten of the widest names fits a phone, wherever it's shown" {
 
   expect not tab.overflows_horizontally(css("html"))
 }
+
+test "nothing that a person does at random breaks a room with signs" {
+  set_time_limit(3m)
+  open_plan(staff_plan(2, 6)).run_random_steps(60)
+}
