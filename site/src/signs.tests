@@ -119,10 +119,10 @@ test "a sign is set in the row's settings, and shows on the plan and in the tabl
 test "the sign's field offers the kinds that match what's typed, and the rest after a pick" {
   tab = open_tab("/")
   tab.type("Reserved for", " RA")
-  expect tab.texts(role(:option)) == ["Crate bike", "Racing bike"]
+  expect tab.texts(css("[role=listbox] [role=option]")) == ["Crate bike", "Racing bike"]
   tab.click(role(:option, "Crate bike"))
   tab.click("Reserved for")
-  expect tab.count(role(:option)) == 7
+  expect tab.count(css("[role=listbox] [role=option]")) == 7
 }
 
 test "the close-up moves on when the sign that it blames is taken down" {
