@@ -75,17 +75,20 @@ every other bike can still roll out past it.
 | A bike that's marked heavy is never in a slot that its row's pattern makes high. | rooms.stet, racks.stet, parking.stet |
 | Slots are evenly spaced along their row, with the rack under their front wheels, and a bike's parts are centred on its slot, whichever way the row faces. | rooms.stet, stands.stet |
 | Every parked bike fits. | racks.stet, stands.stet |
-| A bike is only turned away if every slot is taken, is high while the bike is heavy, or is one that it doesn't fit. | stands.stet, racks.stet, parking.stet |
-| The reason is true of the racks at the end of the morning: no slot is empty, or the bike is heavy and fits an empty high slot, or it fits no empty slot. | parking.stet |
+| No bike, parked or extra, is in a row that's reserved only for other kinds. None is in an open row while a slot that's reserved for its kind would take it. | mixes.stet, signs.stet, parking.stet, surveys.stet |
+| A bike is only turned away if every slot that it may use is taken, is high while the bike is heavy, or is one that it doesn't fit. | stands.stet, racks.stet, signs.stet, parking.stet |
+| The reason is true of the racks at the end of the morning: no slot is empty, or an empty slot would take the bike but for its sign. Failing those, the bike is heavy and fits an empty high slot, or it fits no empty slot. | parking.stet |
 | Extra bikes come until there has been a bike for each advertised place. They're the morning's bikes again, in the same order, or plain ones if the mix is empty. They move no parked bike, and never count as parked. | mixes.stet, parking.stet, surveys.stet |
 | An empty slot is free if an extra bike takes it, and otherwise it's lost. None is free if the mix has a bike for each place. | surveys.stet |
 | The parked and extra bikes all fit at once, with no heavy one in a high slot. | surveys.stet |
-| A lost slot is explained with a plain bike if that doesn't fit it, and otherwise with the first bike that found no slot. Weight is blamed exactly when that bike would fit, and then it's heavy and the slot is high. | losses.stet, surveys.stet |
+| A slot is lost to reserved rows exactly when its sign is all that keeps out some bike that found no slot, and it's explained with the first such bike. | parking.stet, losses.stet, surveys.stet |
+| Any other lost slot is explained with a plain bike if that doesn't fit it, and otherwise with the first bike that found no slot. Weight is blamed exactly when that bike would fit, and then it's heavy and the slot is high. | losses.stet, surveys.stet |
 | The wall, pillar, rack or bike that a loss names is in the way. The layout is blamed exactly when the room is in the way, or a bike that would still be if both were plain ones. | losses.stet |
 | Each advertised place is counted once, as parked, free or lost. A row's figures and causes are those of its own slots, and the rows add up to the room. Each cause is listed once, with the worst first. | surveys.stet |
 | Parking the bikes and finding the free and lost slots always end, and never panic, given enough memory. | parking.stet, surveys.stet |
 | Rows and pillars are between the walls after a plan is opened, and stay there through every edit and refit that the page makes. | layout.stet, studies.stet, plans.stet |
-| A refit gives each row as many slots as fit both in the length that it was given and between the walls, and at least one. It keeps that length, so the slots don't depend on the bars that were pressed before. | studies.stet, layout.stet |
+| Every kind on a sign is in the mix after a file is opened, and after every edit that the page makes. Removing a kind takes it off every sign, and takes no other off. | layout.stet, plans.stet |
+| A refit gives every row, or just the picked one, as many slots as fit both in the length that it was given and between the walls, and at least one. It keeps that length, so the slots don't depend on the bars that were pressed before. It leaves the other rows, and every sign, as they were. | studies.stet, layout.stet |
 | A file opens with its own bikes and settings, and with its own room if all of that is between the walls. | plans.stet |
 | Of the spacings on the chart, none shows more bikes parked than the one that's called best. Its gain is the difference from the bar for the room as it is, and there's none exactly when no spacing shows more than that. | studies.stet |
 
@@ -93,20 +96,22 @@ The proofs stop at these, which are only tested:
 
 - **The measurements:** a bike's other parts, the size of each, how far it rises in a high slot, and
   the lengths of a rack and of the way out. The proofs take these as given.
-- **Which of the slots that fit** a rider or an extra bike takes, and the order in which they take
-  their turns, which decides who is the first to find no slot.
+- **Which of the slots that fit** a rider or an extra bike takes, among the reserved or the open ones,
+  and the order in which they take their turns, which decides who is the first to find no slot.
 - **The rest of a loss:** which load or fault of the layout is blamed, and the parts, the moment and
   the spot that are shown.
 - **Edits:** that one does what was asked and doesn't panic, and which of them give a row a new
-  length. That the first visit's example, saving and Undo leave a plan between its walls is checked
-  after every event of the page's tests.
-- **The page:** that it hands its own mix and settings to the rules, the chart's averages, saving, and
-  all that's drawn. The proof about the page's edits relies on Stet's experimental model of pages.
+  length. That the first visit's example, saving and Undo leave a plan between its walls, with no stray
+  kind on a sign, is checked after every event of the page's tests. An example's signs are checked
+  whenever it's opened.
+- **The page:** that it hands its own mix and settings to the rules, the chart's averages, what the
+  signs are worth, which row is picked, saving, and all that's drawn. The proof about the page's
+  edits relies on Stet's experimental model of pages.
 
 Generated mornings are also compared with a slow model (slow_model.tests), which lays out its own
-slots and racks, parks the riders and the extra bikes itself and moves each bike out in steps. Each
-loss is checked against what it touches first. It shares only the sizes of a level bike's parts, the
-queue of riders and where each extra bike starts to look.
+slots and racks, parks the riders and the extra bikes itself, by the signs, and moves each bike out in
+steps. Each loss is checked against what it touches first. It shares only the sizes of a level bike's
+parts, the queue of riders and where each extra bike starts to look.
 
 The limits below, and that no two rows or kinds of bike share an id, are checked at run time. A file
 that breaks one is refused.
@@ -123,15 +128,20 @@ that breaks one is refused.
 - **Usable** means parked or free, which is what the room holds when as many bikes come as it
   advertises. The headline, the rows, the plan and the chart all count this way. An extra bike chooses
   as a rider does, with a random start of its own, and is never listed as turned away.
-- **A loss** has one cause. If a plain bike doesn't fit the slot, that's the neighbour's handlebars or
-  load. If it does, it's the handlebars or load of the first bike that found no slot, or its weight if
-  nothing else stops it. The layout is blamed before any of those, if the bike would hit a wall, a
-  pillar or a rack, or if plain bikes in both slots would clash too. Of the parts, or of the walls,
-  pillars and racks, the one that would be touched first is named.
+- **The plain extra bikes** that come for an empty mix are of no kind, so they only use open rows.
+- **A loss** has one cause, which is reserved rows if that applies. Otherwise, if a plain bike doesn't
+  fit the slot, that's the neighbour's handlebars or load. If it does, it's the handlebars or load of
+  the first bike that found no slot, or its weight if nothing else stops it. The layout is blamed
+  before any of those, if the bike would hit a wall, a pillar or a rack, or if plain bikes in both
+  slots would clash too. Of the parts, or of the walls, pillars and racks, the one that would be
+  touched first is named.
 - **The best spacing** is the one that parks the most bikes, on average over five mornings, or two in
   a room of over 400 slots. The averages are rounded to whole bikes first, and a tie goes to the most
   usable places. So the best may be a fraction of a bike behind another. Its gain over the room as it
   is goes by the rounded figures too.
+- **The chart's picked row** also goes back to every row when another tab saves, since that may have
+  opened another plan. It's kept if a file is refused or is the plan that's already open, and through
+  Undo and Redo for as long as there's a row with its letter.
 - **A row** stays between the walls, and gives up slots if it's too long for them.
 - **A row's length,** which a refit fills, is the one that it showed just after it was added or its
   slots or spacing were last set by hand. A refit, a turn or a wall that's moved in doesn't change
@@ -142,7 +152,7 @@ that breaks one is refused.
 
 ## Stet's parts
 
-The page uses the starter's look, data_table, zoomable, sortable's dragging, undo, uploads, icons,
-and the dialog, menus, shortcuts, tabs, toasts and tooltips widgets. It leaves out panes, since the
-settings have one good width and move below the plan on a phone, and sortable's lists, since rows
+The page uses the starter's look, data_table, zoomable, sortable's dragging, undo, uploads, icons, and
+the combobox, dialog, menus, shortcuts, tabs, toasts and tooltips widgets. It leaves out panes, since
+the settings have one good width and move below the plan on a phone, and sortable's lists, since rows
 are placed on a floor and not put in order. Stet has no part for charts, so the bars are plain markup.
