@@ -92,7 +92,10 @@ fn with_each_field(check: fn(BrowserTab, Str)) {
     }
 
     fields = tab.texts(css(".dial .name")) + others
-    expect fields.size == tab.count(css("aside input:not([type=range], [type=checkbox])"))
+
+    // What's typed in a sign's field only searches the mix, so there's nothing for it to refuse.
+    typed_in = css("aside input:not([type=range], [type=checkbox], #reserved-for)")
+    expect fields.size == tab.count(typed_in)
     for field in fields { check(tab, field) }
   }
 }

@@ -125,6 +125,14 @@ test "the sign's field offers the kinds that match what's typed, and the rest af
   expect tab.count(css("[role=listbox] [role=option]")) == 7
 }
 
+test "a name that isn't in the mix finds nothing, and changes no sign" {
+  tab = open_plan(staff_plan(2, 6))
+  tab.type("Reserved for", "Tandem")
+  expect tab.is_visible("No other kind in the mix")
+  tab.press("enter")
+  expect tab.count(css(".chip")) == 0 and tab.is_disabled("Undo")
+}
+
 test "the close-up moves on when the sign that it blames is taken down" {
   tab = open_plan(staff_plan(2, 6))
   expect account(tab, "B4").starts_with("Lost to reserved rows")
