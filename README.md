@@ -24,7 +24,8 @@ seats and weight. It's a web page with no server, written in Stet, whose pages a
 
 - **Racks:** add rows, drag them about the plan, and set their spacing, their high and low slots, and
   the kinds of bike that they're reserved for.
-- **Bikes:** enter how many of each kind you see, what they carry, and which are heavy.
+- **Bikes:** enter how many of each kind you see, what they carry, which are heavy, and whether one
+  of them has a slot of its own.
 - **Room:** set the walls and add pillars.
 - Press a slot to see it end on, and why it's lost. **Cut at one height** shows only the parts at
   that height, and **Another morning** brings the same bikes in another order.
@@ -60,6 +61,27 @@ such a row, and **Row by row** names its kinds.
 - **What the signs are worth:** while any row is reserved, the chart says how many more or fewer bikes
   the room as it is parks than it would with every row open, by the rounded averages of the chart's
   mornings. Every bar is tried with the signs in place.
+
+## Own slots
+
+A kind may have an own slot, for a bike that stands in the same place every day. Its field takes a
+slot's name, such as A3, in either case and with any spaces around it. Emptying the field clears it, and
+text that names no slot of the room is refused.
+
+- **One bike of the kind,** the one that would have arrived first, is already there when the morning
+  begins, and counts as parked. These bikes are put there in the order of the mix. One that begins a
+  morning in its own slot is there on every morning of that plan, and on the chart's.
+- **Everyone else** arrives in the same order, and chooses in the same way, as with no own slots. The
+  extra bikes are the same too, and none has an own slot.
+- **An own slot in an open row** is used even if another row is reserved for the kind.
+- **An own slot bends no other rule.** It isn't to be had if the room has no slot of that name, its row
+  is reserved only for other kinds, an earlier kind's bike is in it, the bike doesn't fit it beside the
+  earlier kinds' bikes, or it's high and the bike is heavy. The bike then arrives like any other, and its
+  kind's entry in the mix gives the first of those reasons that applies.
+- **A kind with no bikes** holds no slot, and its entry has no remark.
+- **The setting goes by the slot's name,** and is kept through every edit and refit, so the bike is back
+  as soon as the slot is to be had, even in a new row with that letter. It's saved, downloaded and undone
+  with the plan. Older plans, the examples and a new kind have none.
 
 ## The rules
 
