@@ -1,6 +1,7 @@
 // The bikes that the mechanics see, and the order in which they turn up.
 import random
 import ./bikes { Bike }
+import ./rooms { SlotName }
 
 pub const max_kinds = 10
 pub const max_count = 999
@@ -14,8 +15,9 @@ pub type Count = Int where 0 <= it <= max_count
 pub type Whim = Int where 0 <= it < whims
 pub type Name = Text where not it.is_blank() and it.char_count() <= max_name
 
-// Some number of bikes that are all alike. The id also picks their colour.
-pub data Kind { key id: KindId, name: Name, count: Count, bike: Bike }
+// Some number of bikes that are all alike. The id also picks their colour. One of them stands in
+// `own_slot` every day, whenever that's to be had.
+pub data Kind { key id: KindId, name: Name, count: Count, bike: Bike, own_slot: SlotName? = none }
 
 // allow(slow-guard): a mix has at most 10 kinds.
 pub type Mix = List<Kind>

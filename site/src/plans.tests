@@ -1,5 +1,6 @@
+import ./examples
 import ./helpers { kind, short_row, small_plan }
-import ./rooms { Row }
+import ./rooms { Row, SlotName }
 
 test "a file is refused if it breaks a limit, or gives two rows or two kinds one id" {
   text = json.encode(small_plan([kind(7, "Town", 999), kind(8, "Other", 1)], rows: [
@@ -63,4 +64,18 @@ test "a new row is open, even if its model is reserved" {
   var plan = signed
   _ = layout.add_row(edit plan.room, signed.room.rows[0])
   expect signs_of(plan) == [[7], [7, 2], []]
+}
+
+test "a file keeps an own slot, even one that its room doesn't have" {
+  var plan = signed
+  plan.mix[1].own_slot = each(SlotName { row: 1, index: 5 }, SlotName { row: 15, index: 132 })
+  expect read(json.encode(plan)) == plan
+}
+
+test "a plan from before there were own slots has none, and nor has an example or a new kind" {
+  older = `{"room":{"width":8000,"depth":6000},"mix":[{"id":3,"name":"Town","count":2,"bike":{}}]}`
+  var plan = read(older) else panic("it was refused")
+  _ = mixes.add_kind(edit plan.mix)
+  expect plan.mix.map(it => it.own_slot) == [none, none]
+  expect examples.all.all(((_, example)) => example.mix.all(it => it.own_slot is none))
 }

@@ -1,4 +1,5 @@
 // A bicycle room: its walls, its pillars, and its rows of racks.
+import unicode
 import ./bikes
 import ./geometry { Block, Direction, Span, span }
 import ./mixes { KindId }
@@ -66,6 +67,9 @@ pub data Slot {
   exit: Direction,
   lift: SlotLift,
 }
+
+// What a slot is called. A name stays as it is when its slot is moved or removed.
+pub data SlotName { row: RowId, index: SlotIndex }
 
 // allow(slow-guard): a room has at most 16 rows.
 pub type Rows = List<Row>
@@ -172,8 +176,12 @@ spec fn Slot.middle(self) -> Int {
 
 pub fn Slot.is_raised(self) -> Bool { @lift > 0 }
 
-// A name such as "B7".
-pub fn Slot.name(self) -> Text { "{letter(@row)}{@index + 1}" }
+// Such as "B7".
+pub fn SlotName.text(self) -> Text { "{letter(@row)}{@index + 1}" }
+
+pub fn Slot.name(self) -> Text { @to_name().text() }
+
+pub fn Slot.to_name(self) -> SlotName { SlotName { row: @row, index: @index } }
 
 // Where a piece of a bike is in the room, when the bike stands in this slot.
 pub fn Slot.place(self, piece: bikes.Piece) -> Block {
@@ -227,6 +235,12 @@ pub spec fn Room.names_no_more_than(self, earlier: Room) -> Bool {
 }
 
 pub fn Room.row(self, id: RowId) -> Row? { @rows.first_where(row => row.id == id) }
+
+// Takes a name in either case, with any spaces around it. Returns none if no slot here has it.
+pub fn Room.read_slot_name(self, text: Str) -> SlotName? {
+  wanted = unicode.trim(text).upper_ascii()
+  @slots().first_where(slot => slot.name() == wanted)?.to_name()
+}
 
 // Every slot that the racks advertise, row by row.
 pub fn Room.slots(self) -> List<Slot> {

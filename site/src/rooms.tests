@@ -42,3 +42,17 @@ test "high and low slots alternate, starting with either" {
 test "two rows can't share a letter" {
   expect Rows.of([row_toward(:up), row_toward(:down)]) is none
 }
+
+fn read_name(text: Str) -> SlotName? {
+  rows: List<Row> = [Row { id: 15, x: 0, y: 0, slots: 133, spacing: 300 }, row_toward(:down)]
+  Room { width: 40_000, depth: 9000, rows }.read_slot_name(text)
+}
+
+test "a slot's name is read in either case, with any spaces around it" {
+  expect read_name(each("B3", "b3", " b3 ", "\tB3\u{a0}")) == SlotName { row: 1, index: 2 }
+  expect read_name("p133") == SlotName { row: 15, index: 132 }
+}
+
+test "text is only a slot's name if the room has a slot that's called just that" {
+  expect read_name(each("", "B", "3", "B0", "B5", "A1", "P134", "B03", "B+3", "B 3", "B3x")) is none
+}
