@@ -4,13 +4,19 @@ import test_tabs { BrowserTab, css, open_blank_tab, role }
 import ./bikes { Bike }
 import ./mixes { Kind }
 import ./plans { Plan }
-import ./rooms { Room, Row }
+import ./rooms { Room, Row, SlotName }
 
 // One row of six slots, 37.5 cm apart, of which 2, 4 and 6 are raised.
 pub const short_row = Row { id: 0, x: 1000, y: 0, slots: 6 }
 
 pub fn kind(id: Int, name: Str, count: Int, bike: Bike = bikes.plain) -> Kind {
   Kind { id, name, count, bike }
+}
+
+// The kind with an own slot such as "A3", which the room needn't have.
+pub fn owning(slot: Str, owner: Kind) -> Kind {
+  number = slot[1..].to_int() else panic("it isn't a slot's name")
+  Kind { ..owner, own_slot: SlotName { row: slot[0] - 'A', index: number - 1 } }
 }
 
 // The riders park in order, so that a test can work out by hand where each one ends up.
