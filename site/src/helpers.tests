@@ -24,6 +24,18 @@ pub fn small_plan(mix: List<Kind>, rows: List<Row> = [short_row]) -> Plan {
   Plan { room: Room { width: 8000, depth: 6000, rows }, mix, habit: :in_order }
 }
 
+// One flat row of five slots, and plain Staff and Town bikes. Neither kind's id is its position.
+pub fn five_slot_plan(staff: Int, town: Int) -> Plan {
+  var plan = staff_plan(staff, town)
+  plan.room.rows = [Row { ..plan.room.rows[0], slots: 5 }]
+  plan
+}
+
+pub fn with_own_slot(take plan: Plan, position: Int, slot: Str) -> Plan {
+  plan.mix[position] = owning(slot, plan.mix[position])
+  plan
+}
+
 // Two flat rows of four slots. Row A is open, and row B is reserved for Staff, whose bikes are just
 // like Town's. Neither kind's id is its position in the mix.
 pub fn staff_plan(staff: Int, town: Int, bike: Bike = bikes.plain) -> Plan {

@@ -24,8 +24,17 @@ pub type Mix = List<Kind>
   where Set.of(it.map(kind => kind.id)).size == it.size, "two kinds of bike have the same id"
 
 // One bike of the mix, which is number `nth` of the kind at position `kind`. Signs go by `kind_id`.
-// `whim` says how far along the racks its rider starts to look.
-pub data Rider { kind: Size, kind_id: KindId?, nth: Int, bike: Bike, arrival: Int, whim: Whim }
+// `whim` says how far along the racks its rider starts to look. Only a bike that was already
+// there when the morning began `is_in_own_slot`.
+pub data Rider {
+  kind: Size,
+  kind_id: KindId?,
+  nth: Int,
+  bike: Bike,
+  arrival: Int,
+  whim: Whim,
+  is_in_own_slot: Bool = false,
+}
 
 pub fn Rider.is_bike(self, kind: Int, nth: Int) -> Bool { @kind == kind and @nth == nth }
 

@@ -37,3 +37,9 @@ test "extra bikes start to look all along the racks, even if the mix has one bik
   starts = extra_riders(two_kinds(each(0, 1), 0), 1, 100).map(extra => extra.whim * 10 / whims)
   expect Set.of(starts).size == 10
 }
+
+test "an own slot changes nothing about the extra bikes" (morning: Int) {
+  var mix = two_kinds(2, 3)
+  mix[1].own_slot = SlotName { row: 0, index: 0 }
+  expect extra_riders(mix, morning, 12) == extra_riders(two_kinds(2, 3), morning, 12)
+}

@@ -1,6 +1,7 @@
 // Parks a morning's bikes, one after another. Nobody moves a bike that's already there.
 import ./bikes { Bike }
 import ./mixes { Kind, Rider }
+import ./own_slots { OwnSlots }
 import ./racks { Racks }
 import ./rooms { Room }
 import ./signs { Signs }
@@ -23,9 +24,12 @@ pub type Parking {
   claim every at, owner in @owners {
     if owner is some(rider) { @signs.allow(at, rider.kind_id) }
   }
-  // Nobody is in an open row while a slot that's reserved for them would take their bike.
+  // Nobody is in an open row while a slot that's reserved for them would take their bike, unless
+  // they're in their own slot.
   claim every at, owner in @owners {
-    if owner is some(rider) and @signs.by_slot[at].is_empty() { @reserved_are_full_for(rider) }
+    if owner is some(rider) and @signs.by_slot[at].is_empty() {
+      rider.is_in_own_slot or @reserved_are_full_for(rider)
+    }
   }
   // Nobody is turned away while there's a slot that they could use.
   claim every rider in @turned_away { @is_full_for(rider) }
@@ -104,10 +108,10 @@ pub fn park(room: Room, mix: [Kind], morning: Int, habit: Habit) -> Parking {
 
   claim result.racks.are_those_of(room) and result.signs.are_those_of(room)
 
-  empty = Racks(room)
-  owners = List<Rider?>.filled(empty.slots.size, none)
-  var parking = Parking { racks: empty, signs: Signs(room), owners, turned_away: [] }
-  queue = mixes.riders(mix, morning)
+  own = OwnSlots(room, mix)
+  var queue = mixes.riders(mix, morning)
+  owners = take_holders(edit queue, own.holders)
+  var parking = Parking { racks: own.racks, signs: own.signs, owners, turned_away: [] }
   for done, rider in queue {
     invariant parking.handled() == done and parking.racks.are_those_of(room)
     invariant parking.signs.are_those_of(room)
@@ -127,6 +131,18 @@ pub fn park(room: Room, mix: [Kind], morning: Int, habit: Habit) -> Parking {
   }
 
   parking
+}
+
+// For each slot that's held, takes the first bike of that kind out of the queue.
+fn take_holders(edit queue: List<Rider>, holders: [Size?]) -> List<Rider?> {
+  var owners = List<Rider?>.filled(holders.size, none)
+  for at, holder in holders {
+    kind = holder else continue
+    first = queue.find_where(rider => rider.kind == kind) else panic("the kind has no bike")
+    owners[at] = Rider { ..queue.remove(first), is_in_own_slot: true }
+  }
+
+  owners
 }
 
 // The racks as they'd be if extra bikes came after this morning, until there had been one for each
@@ -192,15 +208,16 @@ fn Parking.find_slot(self, rider: Rider, habit: Habit) -> Size? {
   // found nothing.
   if @turned_away.any(earlier => earlier.is_like(rider)) { return none }
   reserved = @signs.reserved_for(rider.kind_id)
-  if not reserved.is_empty() and not @signs.open.any(at => @holds_one_like(at, rider)) {
+  if not reserved.is_empty() and not @signs.open.any(at => @was_chosen_by_one_like(at, rider)) {
     if @choose_among(reserved, rider, habit) is some(at) { return at }
   }
 
   @choose_among(@signs.open, rider, habit)
 }
 
-fn Parking.holds_one_like(self, at: Size, rider: Rider) -> Bool {
-  @owners[at]?.is_like(rider) else false
+// A bike in its own slot tried no others, so it says nothing about where the next one would fit.
+fn Parking.was_chosen_by_one_like(self, at: Size, rider: Rider) -> Bool {
+  @owners[at] is some(owner) and owner.is_like(rider) and not owner.is_in_own_slot
 }
 
 // A rider walks on from where they start in the group, and then tries its slots before that.
@@ -217,7 +234,7 @@ fn Parking.choose_among(self, group: [Size], rider: Rider, habit: Habit) -> Size
     :anywhere => rider.whim * group.size / mixes.whims
 
     // There's no point in starting with the slots that the last such bike had to pass.
-    :in_order => group.find_last_where(at => @holds_one_like(at, rider)) else 0
+    :in_order => group.find_last_where(at => @was_chosen_by_one_like(at, rider)) else 0
   }
 
   group[start..].first_where(at => @racks.can_park(at, rider.bike))

@@ -1,5 +1,5 @@
 import ./examples
-import ./helpers { staff_plan }
+import ./helpers { five_slot_plan, staff_plan, with_own_slot }
 import ./plans { Plan }
 import ./rooms { Pattern, Row }
 
@@ -99,4 +99,43 @@ test "a rider in slot order doesn't skip their own row because an identical bike
   plan.reserve(0, [1])
   plan.reserve(1, [0, 1])
   expect initials(plan) == "SSS.TTT."
+}
+
+test "a bike is in its own slot on every morning, however many others come" (
+  morning: plans.Morning,
+  habit: Habit,
+) {
+  plan = Plan { ..with_own_slot(five_slot_plan(1, 6), 0, "A3"), morning, habit }
+  expect initials(plan) == "TTSTT" and plan.park().turned_away.map(it => it.kind) == [1, 1]
+}
+
+test "riders in slot order don't start from the slot that's their kind's own" (
+  morning: plans.Morning,
+) {
+  expect initials(Plan { ..with_own_slot(five_slot_plan(3, 0), 0, "A4"), morning }) == "SS.S."
+}
+
+test "an own slot in an open row is used, and the kind's other bikes still try their own row" (
+  morning: plans.Morning,
+) {
+  expect initials(Plan { ..with_own_slot(staff_plan(2, 0), 0, "A3"), morning }) == "..S.S..."
+}
+
+test "a bike whose own slot isn't to be had arrives like any other" (
+  morning: plans.Morning,
+  habit: Habit,
+) {
+  plan = Plan { ..staff_plan(2, 6), morning, habit }
+  expect with_own_slot(plan, 1, each("A5", "B1", "C1")).park().owners == plan.park().owners
+}
+
+test "it's the kind's first bike that has the slot, and the rest come in their order" (
+  morning: plans.Morning,
+) {
+  plan = Plan { ..with_own_slot(five_slot_plan(4, 4), 0, "A5"), morning }
+  var expected = mixes.riders(five_slot_plan(4, 4).mix, morning)
+  first = expected.remove(expected.find_where(it => it.kind == 0) else panic("no Staff came"))
+  expected.insert(4, Rider { ..first, is_in_own_slot: true })
+  parking = plan.park()
+  expect parking.owners.filter_map(it => it) + parking.turned_away == expected
 }

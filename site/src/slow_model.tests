@@ -169,6 +169,10 @@ pub fn Spot.is_open(self) -> Bool { @row.sign.size == 0 }
 
 pub fn Spot.is_for(self, id: Int?) -> Bool { @row.sign.any(named => named == id) }
 
+fn Spot.is_own_slot_of(self, kind: Kind) -> Bool {
+  kind.own_slot is some(name) and name.row == @row.id and name.index == @index
+}
+
 fn takes(room: Room, standing: [(Spot, Bike)], spot: Spot, bike: Bike) -> Bool {
   not (bike.is_heavy and spot.is_high()) and fits(room, standing, spot, bike)
 }
@@ -196,7 +200,20 @@ pub fn morning(room: Room, mix: [Kind], queue: [Rider], whims: [Int], habit: Hab
   all = spots(room)
   var fates = List.filled(all.size, Fate.lost)
   var standing = List<(Spot, Bike)>(), turned_away = List<Rider>()
+  var already_there = List<Rider>()
+  for position, kind in mix {
+    first = queue.first_where(rider => rider.kind == position) else continue
+    at = all.find_where(spot => spot.is_own_slot_of(kind)) else continue
+    spot = all[at]
+    if (spot.is_open() or spot.is_for(kind.id)) and takes(room, standing, spot, kind.bike) {
+      standing.push((spot, kind.bike))
+      fates[at] = :parked(Rider { ..first, is_in_own_slot: true })
+      already_there.push(first)
+    }
+  }
+
   for rider in queue {
+    if already_there.has(rider) { continue }
     if choose(room, standing, comer_of(rider, mix), rider.whim, habit) is some(at) {
       standing.push((all[at], rider.bike))
       fates[at] = :parked(rider)

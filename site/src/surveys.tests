@@ -5,7 +5,7 @@ import ./helpers { kind }
 import ./mixes { Kind }
 import ./parking { Habit }
 import ./plans { Plan }
-import ./rooms { Lift, Pattern, Pillar, Room, Row, Spacing }
+import ./rooms { Lift, Pattern, Pillar, Room, Row, SlotName, Spacing }
 import ./slow_model { Cuboid, Fate, Spot, all_roll_out, cuboid, first_touch, meet, named_part }
 
 fn tally_of(pattern: Pattern, count: Int, bike: Bike) -> Tally {
@@ -169,9 +169,7 @@ test "each bike, slot and row ends up as it does in the slow model" (
   _ = compare_with_model(Plan { room: room_of([first, second], pillar), mix, morning, habit })
 }
 
-// The rows share no floor, but their bikes meet at the ends and in the aisle. Two kinds are
-// identical.
-test "a room with signs agrees with the slow model" (
+data SignedSketch {
   named: [(Bool, Bool, Bool); 3],
   spacing: Spacing,
   pattern: Pattern,
@@ -179,8 +177,12 @@ test "a room with signs agrees with the slow model" (
   counts: [FewOrNone; 3],
   morning: plans.Morning,
   habit: Habit,
-) {
-  set_time_limit(120s)
+}
+
+// The rows share no floor, but their bikes meet at the ends and in the aisle. Two kinds are
+// identical.
+fn signed_plan(sketch: SignedSketch) -> Plan {
+  SignedSketch { named, spacing, pattern, odd, counts, morning, habit } = sketch
   row = Row { id: 0, x: 500, y: 0, slots: 3, spacing, pattern }
   var plan = Plan {
     room: Room {
@@ -203,6 +205,27 @@ test "a room with signs agrees with the slow model" (
     for (id, is_named) in [(7, a), (0, b), (1, c)] {
       if is_named { plan.room.rows[at].sign.push(id) }
     }
+  }
+
+  plan
+}
+
+test "a room with signs agrees with the slow model" (sketch: SignedSketch) {
+  set_time_limit(120s)
+  _ = compare_with_model(signed_plan(sketch))
+}
+
+// The names are so few that two kinds often want one slot, or two that are side by side. Only one
+// row has a fourth slot, and each of the three kinds sometimes asks for none.
+test "a room with signs and own slots agrees with the slow model" (
+  sketch: SignedSketch,
+  wishes: [Step; 3],
+) {
+  set_time_limit(120s)
+  var plan = signed_plan(sketch)
+  for at, wish in wishes {
+    plan.mix[at].own_slot =
+      plan.room.rows.get(wish / 4).map(row => SlotName { row: row.id, index: wish % 4 })
   }
 
   _ = compare_with_model(plan)
