@@ -1,6 +1,7 @@
 // The fields that the side panel is built from.
 import unicode
 import ./mixes { Name }
+import ./rooms { Room, SlotName }
 import ./units { Unit }
 
 // A field for an amount. What it can't accept stays in it, with a message, and changes nothing.
@@ -64,6 +65,37 @@ pub view NameField(name: Str, on.set: Name) {
     if @refused is not none {
       <Refusal>"A name has 1 to {mixes.max_name} characters."</Refusal>
     }
+  </div>
+}
+
+// It only takes the name of a slot that the room has, but goes on showing one that has since gone.
+pub view OwnSlotField(own_slot: SlotName?, room: Room, on.set: SlotName?) {
+  var refused: Text? = none
+
+  // A change to the room may make the message untrue.
+  task forget_refusal {
+    restart on own_slot, room
+
+    @refused = none
+  }
+
+  fn submit(text: Str) {
+    typed = room.read_slot_name(text)
+    @refused = if typed is none and not unicode.trim(text).is_empty() { text } else { none }
+    if @refused is none { on.set(typed) }
+  }
+
+  <div class="name-field">
+    <label>
+      "Own slot"
+      <input
+        placeholder="None"
+        value={@refused else own_slot?.text() else ""}
+        aria-invalid={@refused is not none}
+        on.change={submit(value)}
+      />
+    </label>
+    if @refused is not none { <Refusal>"The room has no such slot."</Refusal> }
   </div>
 }
 

@@ -87,7 +87,7 @@ fn with_each_field(check: fn(BrowserTab, Str)) {
     if subject == "Bikes" { tab.click("Change Town") }
     others: List<Text> = match subject {
       "Room" => ["Pillar 1 from the left wall", "Pillar 1 from the top wall"]
-      "Bikes" => ["Number of Town", "Name"]
+      "Bikes" => ["Number of Town", "Name", "Own slot"]
       else => []
     }
 

@@ -2,7 +2,7 @@
 import icons { Icon }
 import ./bike_art { BikeFromSide }
 import ./bikes { Bike, FrontLoad, RearLoad }
-import ./controls { AmountField, Choice, Dial, NameField }
+import ./controls { AmountField, Choice, Dial, NameField, OwnSlotField }
 import ./editor
 import ./mixes { Kind, KindId }
 import ./parking { Habit }
@@ -141,6 +141,11 @@ view KindSettings(kind: Kind) {
       />
       "Too heavy for a high slot"
     </label>
+    <OwnSlotField
+      own_slot={kind.own_slot}
+      room={editor.plan.room}
+      on.set={change(kind.id, it => it.own_slot = value)}
+    />
     <button class="ghost small" on.click={editor.change(plan => plan.remove_kind(kind.id))}>
       <Icon name={icons.trash_2}/>"Remove this kind"
     </button>

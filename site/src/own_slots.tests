@@ -1,5 +1,10 @@
+import test_tabs { BrowserTab, css, open_tab, role, wait }
 import ./bikes { Bike }
-import ./helpers { kind, owning, short_row, small_plan }
+import ./examples
+import ./helpers {
+  enter, figures, five_slot_plan, kind, open_plan, owning, short_row, small_plan, with_own_slot,
+}
+import ./plans { Plan }
 import ./rooms { Pillar, Row }
 
 // The position in the mix of the kind that's in each slot.
@@ -54,4 +59,120 @@ test "a bike that couldn't roll out of its own slot isn't put in it, and its wei
   own = OwnSlots(plan.room, plan.mix)
   expect picture(own) == "......"
   expect own.hindrances[0] is some(:no_fit(hit)) and hit.obstacle is :pillar
+}
+
+// The rest are tests of the page.
+fn open_settings(plan: Plan, name: Str = "Staff") -> BrowserTab {
+  tab = open_plan(plan)
+  show_settings(tab, name)
+  tab
+}
+
+fn show_settings(tab: BrowserTab, name: Str) {
+  tab.click("Bikes")
+  tab.click("Change {name}")
+}
+
+// A row of five as the plan draws it: with a Staff bike, a Town one, free, or crossed out.
+fn drawn(tab: BrowserTab, row: Str = "A") -> Text {
+  marks = [("S", "kind-1"), ("T", "kind-0"), ("o", "spare"), ("x", "lost")]
+  [1, 2, 3, 4, 5]
+    .flat_map(nth => marks.filter(mark => tab.count(css("[data-slot={row}{nth}] .{mark.1}")) == 1))
+    .map(mark => mark.0)
+    .join("")
+}
+
+fn bar_for_room(tab: BrowserTab) -> Text {
+  wait(2s)
+  tab.name_of(css(".as-it-is .bar"))
+}
+
+test "a bike that's given a slot in its kind's settings is in it on each morning" with test_tabs {
+  tab = open_settings(five_slot_plan(1, 6))
+  expect tab.value("Own slot") == ""
+  enter(tab, "Own slot", " a3 ")
+  expect tab.value("Own slot") == "A3"
+  for morning in 1..=5 {
+    expect tab.is_visible("Morning {morning}") and drawn(tab) == "TTSTT"
+    expect tab.texts(css(".turned-away li")) == ["Town: 2 of 6 No slot is empty."]
+    tab.click("Another morning")
+  }
+}
+
+test "the field shows a slot's name as the close-up does, even if it was already set"
+    with test_tabs {
+  tab = open_settings(with_own_slot(five_slot_plan(1, 6), 0, "A3"))
+  enter(tab, "Own slot", " a3 ")
+  expect tab.value("Own slot") == "A3" and tab.is_disabled("Undo")
+  enter(tab, "Own slot", "  ")
+  expect tab.value("Own slot") == "" and tab.count(role(:alert)) == 0
+}
+
+test "the kind's other bikes start at the first slot, and the extra ones have no own slot"
+    with test_tabs {
+  tab = open_settings(five_slot_plan(3, 0))
+  enter(tab, "Own slot", "A4")
+  expect drawn(tab) == "SSoSo"
+}
+
+test "a badly chosen own slot costs places, in the chart too" with test_tabs {
+  var plan = five_slot_plan(1, 4)
+  plan.room.rows[0].spacing = 400
+  tab = open_settings(plan)
+  expect drawn(tab).replace("S", "T") == "TxTxT" and figures(tab) == "5 3 2 2"
+  expect bar_for_room(tab) == "The room as it is: 3 parked, with 3 of 5 places usable"
+  enter(tab, "Own slot", "A2")
+  expect drawn(tab) == "xSxTx" and tab.texts(css(".causes li")) == ["3 to tight spacing"]
+  expect tab.texts(css(".turned-away b")) == ["Town: 3 of 4"]
+  expect bar_for_room(tab) == "The room as it is: 2 parked, with 2 of 5 places usable"
+  expect tab.is_visible("40 cm, all low: 2 parked, with 2 of 5 places usable")
+}
+
+test "an own slot in an open row is used, though another row is reserved for the kind"
+    with test_tabs {
+  var plan = five_slot_plan(2, 0)
+  plan.room.rows.push(Row { ..plan.room.rows[0], id: 1, y: 4200, exit: :up, sign: [1] })
+  tab = open_settings(plan)
+  enter(tab, "Own slot", "A3")
+  expect drawn(tab) == "ooSoo" and drawn(tab, row: "B") == "Soooo"
+}
+
+test "text that names no slot is refused, an empty field clears it, and Undo brings it back"
+    with test_tabs {
+  tab = open_settings(with_own_slot(five_slot_plan(1, 6), 0, "A3"))
+  for text in ["A6", "A0", "B1", "3", "A3x"] {
+    enter(tab, "Own slot", text)
+    expect tab.texts(role(:alert)) == ["The room has no such slot."]
+    expect drawn(tab) == "TTSTT" and tab.is_disabled("Undo")
+  }
+
+  enter(tab, "Own slot", "")
+  expect tab.value("Own slot") == "" and tab.count(role(:alert)) == 0
+  expect plans.read(tab.stored(:local, "plan") else "") == five_slot_plan(1, 6)
+  tab.click("Undo")
+  expect tab.value("Own slot") == "A3" and drawn(tab) == "TTSTT"
+}
+
+test "a refusal goes when a refit gives the room that slot" with test_tabs {
+  tab = open_settings(five_slot_plan(1, 0))
+  enter(tab, "Own slot", "A6")
+  wait(2s)
+  expect tab.count(role(:alert)) == 1
+  tab.click(css("[aria-label^='50 cm, all low']"))
+  expect tab.count(role(:alert)) == 0 and tab.value("Own slot") == ""
+}
+
+test "two kinds keep their own slots in the station, which then parks two fewer" with test_tabs {
+  set_time_limit(120s)
+  tab = open_settings(Plan { ..examples.station, morning: 1 }, name: "Mountain bike")
+  expect bar_for_room(tab).contains(": 108 parked")
+  enter(tab, "Own slot", "D2")
+  tab.click("Change Shopper")
+  enter(tab, "Own slot", "A11")
+  expect bar_for_room(tab) == "The room as it is: 106 parked, with 108 of 130 places usable"
+  for morning in 1..=5 {
+    expect tab.is_visible("Morning {morning}")
+    expect tab.count(css("[data-slot=D2] .kind-4, [data-slot=A11] .kind-7")) == 2
+    tab.click("Another morning")
+  }
 }
