@@ -1,6 +1,7 @@
-// Says in words what became of a slot.
+// Says in words what became of a slot, and why a bike can't have its own.
 import ./losses { Collision, Obstacle }
 import ./mixes { Kind, Rider }
+import ./own_slots { Hindrance }
 import ./plans { Plan }
 import ./rooms { RowId }
 import ./surveys { Place }
@@ -39,6 +40,22 @@ pub fn detail(place: Place, places: [Place], plan: Plan) -> Text {
     :lost(:stops_rider(rider, hit)) =>
       "{first_refused(rider, mix)} {collision(hit, "Its", places, mix)}"
     :lost(:too_heavy(rider)) => "{first_refused(rider, mix)} It's too heavy for a high slot."
+  }
+}
+
+// Why one of the kind's bikes isn't in its own slot.
+pub fn hindrance(kind: Kind, why: Hindrance, places: [Place], plan: Plan) -> Text {
+  name = kind.own_slot else panic("it has no own slot")
+  slot = name.text()
+  match why {
+    :no_such_slot => "The room has no slot {slot}."
+    :reserved => {
+      names = whom_for(name.row, plan) else panic("an open row kept a bike out")
+      "{slot} is in a row that's reserved for {names}."
+    }
+    :taken(by) => "“{plan.mix[by].name}” already has {slot}."
+    :no_fit(hit) => "It doesn't fit {slot}. {collision(hit, "Its", places, plan.mix)}"
+    :too_heavy => "It's too heavy for {slot}, which is a high slot."
   }
 }
 

@@ -7,3 +7,5 @@
 
 .kind-settings { display: grid; grid-template-columns: minmax(0, 1fr); gap: 0.75rem; padding: 0.75rem 0 0.25rem }
 .kind-settings > button { justify-self: start }
+
+.remark { margin: 0.25rem 0 0; font-size: 0.875em; line-height: 1.25; overflow-wrap: anywhere }

@@ -4,13 +4,16 @@ import ./bike_art { BikeFromSide }
 import ./bikes { Bike, FrontLoad, RearLoad }
 import ./controls { AmountField, Choice, Dial, NameField, OwnSlotField }
 import ./editor
+import ./explanations
 import ./mixes { Kind, KindId }
+import ./own_slots { OwnSlots }
 import ./parking { Habit }
 import ./units
 
 pub view MixPanel() {
   var open_kind: KindId? = none
   live mix = editor.plan.mix
+  live hindrances = OwnSlots(editor.plan.room, @mix).hindrances
 
   fn add_kind() {
     editor.change(plan => @open_kind = mixes.add_kind(edit plan.mix))
@@ -26,7 +29,7 @@ pub view MixPanel() {
     <p class="empty">"There are no bikes yet. Add the kinds that you see."</p>
   }
   <ul class="kinds" tabindex="-1">
-    for kind in @mix {
+    for at, kind in @mix {
       is_open = @open_kind == kind.id
       <li class="kind-{kind.id}" class.open={is_open}>
         <KindHeading
@@ -35,6 +38,13 @@ pub view MixPanel() {
           on.toggle={@open_kind = if is_open { none } else { kind.id }}
         />
         if is_open { <KindSettings kind={kind}/> }
+
+        // Above the settings, it would push a slider out from under the pointer as it came.
+        if @hindrances[at] is some(why) {
+          <p class="remark warning">
+            "It can't have its own slot. {explanations.hindrance(kind, why, editor.places, editor.plan)}"
+          </p>
+        }
       </li>
     }
   </ul>

@@ -2,7 +2,8 @@ import test_tabs { BrowserTab, css, open_tab, role, wait }
 import ./bikes { Bike }
 import ./examples
 import ./helpers {
-  enter, figures, five_slot_plan, kind, open_plan, owning, short_row, small_plan, with_own_slot,
+  enter, figures, five_slot_plan, kind, open_plan, open_text, owning, short_row, small_plan,
+  with_own_slot,
 }
 import ./plans { Plan }
 import ./rooms { Pillar, Row }
@@ -175,4 +176,106 @@ test "two kinds keep their own slots in the station, which then parks two fewer"
     expect tab.count(css("[data-slot=D2] .kind-4, [data-slot=A11] .kind-7")) == 2
     tab.click("Another morning")
   }
+}
+
+fn remarks(tab: BrowserTab) -> List<Text> { tab.texts(css(".kinds .remark")) }
+
+fn set_slots(tab: BrowserTab, slots: Str) {
+  tab.click("Racks")
+  enter(tab, "Slots", slots)
+  show_settings(tab, "Staff")
+}
+
+fn expect_a5_to_be_missed(tab: BrowserTab) {
+  expect drawn(tab) == "Sooo" and tab.value("Own slot") == "A5"
+  expect tab.texts(css("li.kind-1 .remark"))
+    == ["It can't have its own slot. The room has no slot A5."]
+}
+
+test "an own slot that has gone is kept and remarked on, and is used once it's back"
+    with test_tabs {
+  tab = open_settings(five_slot_plan(1, 0))
+  enter(tab, "Own slot", "A5")
+  set_slots(tab, "4")
+  expect_a5_to_be_missed(tab)
+  tab.reload()
+  show_settings(tab, "Staff")
+  expect_a5_to_be_missed(tab)
+
+  tab.click("Download this plan")
+  other = open_tab("/", browser: "other")
+  open_text(other, tab.downloads()[0].text())
+  show_settings(other, "Staff")
+  expect_a5_to_be_missed(other)
+
+  set_slots(tab, "5")
+  expect drawn(tab) == "ooooS" and remarks(tab).is_empty()
+}
+
+test "an own slot outlasts a refit, and the removal of its row" with test_tabs {
+  tab = open_settings(with_own_slot(five_slot_plan(1, 0), 0, "A5"))
+  wait(2s)
+  tab.click(css("[aria-label^='70 cm, all low']"))
+  expect_a5_to_be_missed(tab)
+  tab.click("Racks")
+  tab.click("Remove row")
+  tab.click("Bikes")
+  expect remarks(tab) == ["It can't have its own slot. The room has no slot A5."]
+  tab.click("Racks")
+  tab.click("Add row")
+  tab.click("Bikes")
+  expect drawn(tab).ends_with("S") and remarks(tab).is_empty()
+}
+
+test "a kind's entry says what else keeps its bike out of its own slot" with test_tabs {
+  rows: List<Row> = [
+    short_row,
+    Row { id: 1, x: 4000, y: 0, slots: 3, pattern: :flat, sign: [1] },
+    Row { id: 2, x: 6000, y: 4000, slots: 2 },
+  ]
+
+  mix: List<Kind> = [
+    owning("A1", kind(9, "Post", 1)),
+    owning("A1", kind(8, "Late", 1)),
+    owning("A4", kind(7, "Heavy", 1, bike: Bike { is_heavy: true })),
+    owning("B1", kind(6, "Guest", 1)),
+    owning("A2", kind(5, "Wide", 1, bike: Bike { bar_width: 900, bar_height: 850 })),
+    owning("C1", kind(4, "Trapped", 1)),
+    owning("D1", kind(3, "Away", 0)),
+    owning("B3", kind(1, "Staff", 1)),
+  ]
+
+  tab = open_plan(small_plan(mix, rows: rows))
+  tab.click("Bikes")
+  expect remarks(tab).map(it => it.strip_prefix("It can't have its own slot. ") else "?") == [
+    "“Post” already has A1.",
+    "It's too heavy for A4, which is a high slot.",
+    "B1 is in a row that's reserved for “Staff”.",
+    "It doesn't fit A2. Its handlebars would hit the handlebars of the bike in A1, 105 to 109 cm above the floor.",
+    "It doesn't fit C1. On its way out, its rear wheel would hit the wall.",
+  ]
+
+  expect [8, 7, 6, 5, 4].all(id => tab.count(css("li.kind-{id} .remark")) == 1)
+}
+
+test "a slot passes to the next kind that wants it when the first is removed" with test_tabs {
+  tab = open_settings(with_own_slot(with_own_slot(five_slot_plan(1, 1), 0, "A3"), 1, "A3"))
+  expect drawn(tab) == "ToSoo" and remarks(tab).size == 1
+  tab.click("Remove this kind")
+  expect drawn(tab) == "ooToo" and remarks(tab).is_empty()
+}
+
+test "a remark moves none of its kind's settings, and fits a phone with the widest name"
+    with test_tabs {
+  set_time_limit(120s)
+  var plan = with_own_slot(five_slot_plan(1, 1), 0, "A3")
+  plan.mix[0].name = "W".repeat(mixes.max_name)
+  tab = open_settings(plan, name: "Town")
+  tab.resize(360, 740)
+  tab.focus("Own slot")
+  controls = css(".kinds :is(button, input)")
+  before = tab.bounding_boxes(controls)
+  enter(tab, "Own slot", "A3")
+  expect remarks(tab).size == 1 and tab.bounding_boxes(controls) == before
+  expect not tab.overflows_horizontally(css("html"))
 }
