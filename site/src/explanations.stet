@@ -19,7 +19,10 @@ pub fn headline(place: Place, mix: [Kind]) -> Text {
 pub fn detail(place: Place, places: [Place], plan: Plan) -> Text {
   mix = plan.mix
   match place.outcome {
-    :parked(_) => "It fits, and rolls straight out without touching anything."
+    :parked(rider) => {
+      own = if rider.is_in_own_slot { "This is the bike's own slot. " } else { "" }
+      "{own}It fits, and rolls straight out without touching anything."
+    }
     :spare(extra) => {
       bike = if mix.get(extra.kind) is some(kind) {
         "an extra “{kind.name}”"

@@ -34,7 +34,7 @@
 .rolling { animation: roll-out 2.4s ease-in-out }
 @keyframes roll-out { 40%, 60% { transform: translateY(1800px) } }
 
-.filling .slot :global(.bike) { animation: roll-in 0.45s var(--arrival) ease-out backwards }
+.filling .slot :global(.bike):not(.already-there) { animation: roll-in 0.45s var(--arrival) ease-out backwards }
 .filling :is(.lost, .spare, .ghost-bike, .spot) { animation: appear 0.4s 2s backwards }
 @keyframes roll-in { from { transform: translateY(1200px); opacity: 0 } }
 @keyframes appear { from { opacity: 0 } }

@@ -155,6 +155,7 @@ view SlotDrawing(place: Place, width: Int) {
     match place.outcome {
       :parked(rider) => <BikeFromAbove
         class="kind-{editor.plan.mix[rider.kind].id}"
+        class.already-there={rider.is_in_own_slot}
         class.rolling={@is_chosen and selection.is_rolling}
         style.--arrival="{rider.arrival * filling_ms / mixes.whims}ms"
         bike={rider.bike}

@@ -279,3 +279,23 @@ test "a remark moves none of its kind's settings, and fits a phone with the wide
   expect remarks(tab).size == 1 and tab.bounding_boxes(controls) == before
   expect not tab.overflows_horizontally(css("html"))
 }
+
+fn detail_of(tab: BrowserTab, slot: Str) -> Text {
+  tab.click(css("[data-slot={slot}] .target"))
+  tab.texts(css(".account .detail")).join("")
+}
+
+test "the close-up says of just that slot that it's the bike's own" with test_tabs {
+  (staff, town) = each((1, 6), (3, 0))
+  tab = open_plan(with_own_slot(five_slot_plan(staff, town), 0, "A3"))
+  expect detail_of(tab, "A3")
+    == "This is the bike's own slot. It fits, and rolls straight out without touching anything."
+  expect detail_of(tab, "A1") == "It fits, and rolls straight out without touching anything."
+}
+
+test "only a bike in its own slot is marked not to roll in on another morning" with test_tabs {
+  tab = open_plan(with_own_slot(five_slot_plan(1, 6), 0, "A3"))
+  tab.click("Another morning")
+  expect tab.count(css(".filling .already-there")) == 1
+  expect tab.count(css(".filling [data-slot=A3] .bike.already-there")) == 1
+}
