@@ -46,6 +46,16 @@ pub view Help<T: Copy + Equal + Owned>(commands: [shortcuts.Command<T>], on.clos
     <p>
       "A badly chosen sign costs places, so the chart says how many more or fewer bikes the room parks than it would with every row open. Every bar is tried with the signs in place."
     </p>
+    <h3>"Own slots"</h3>
+    <p>
+      "A kind's settings can give it an own slot, such as A3. One of its bikes, the one that would have arrived first, is then already in that slot when each morning begins, and counts as parked. These bikes are put there in the order of the mix. Everyone else arrives and chooses as usual, and no extra bike has an own slot. The chart's mornings use own slots too."
+    </p>
+    <p>
+      "An own slot in an open row is used even if another row is reserved for that kind. But it isn't to be had if the room has no such slot, its row is reserved only for other kinds, an earlier kind has it, the bike doesn't fit, or it's high and the bike is heavy."
+    </p>
+    <p>
+      "The bike then arrives like any other, and its kind's entry in the mix says why. The setting goes by the slot's name and is kept through every edit and refit, so the bike is back in its own slot once that's to be had. Empty the field to clear it."
+    </p>
     <h3>"Keys"</h3>
     <p>
       "On the plan, the arrow keys move a row or a pillar, further with Shift, and Delete removes it."

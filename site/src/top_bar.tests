@@ -48,6 +48,7 @@ test "the help opens from its button or its key" {
   expect tab.has_text(role(:dialog), "The walk from the aisle to the door isn't checked.")
   expect tab.has_text(role(:dialog), "first tries the rows that are reserved for their kind")
   expect tab.has_text(role(:dialog), "refit every row, or only the one that you pick")
+  expect tab.has_text(role(:dialog), "already in that slot when each morning begins")
   tab.click("Close")
   expect tab.count(role(:dialog)) == 0
   tab.press("?")
