@@ -124,7 +124,7 @@ pub fn find(racks: Racks, probe: Stand) -> Collision? {
   hits.min_by(hit => (not hit.cause.is_layout, Int(hit.timing)))
 }
 
-spec fn is_in_the_way(obstacle: Obstacle, racks: Racks, probe: Stand) -> Bool {
+pub spec fn is_in_the_way(obstacle: Obstacle, racks: Racks, probe: Stand) -> Bool {
   if obstacle is :bike(at, _) {
     at < racks.stands.size and racks.stands[at] is some(other) and not probe.gets_along_with(other)
   } else {

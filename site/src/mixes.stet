@@ -52,7 +52,10 @@ pub spec fn copies(list: [Rider], kind: Int, nth: Int) -> Int {
 pub fn riders(mix: [Kind], morning: Int) -> List<Rider> {
   claim result.size == mix.sum(kind => kind.count)
   claim every rider in result { rider.kind < mix.size and rider.bike == mix[rider.kind].bike }
-  claim every rider in result { rider.kind_id == mix[rider.kind].id }
+  claim every rider in result {
+    rider.kind_id == mix[rider.kind].id and not rider.is_in_own_slot
+  }
+
   claim every at, kind in mix {
     every nth in 0..kind.count { copies(result, at, nth) == 1 }
   }
@@ -95,7 +98,9 @@ pub fn extra_riders(mix: [Kind], morning: Int, count: Size) -> List<Rider> {
     }
   }
 
-  claim every extra in result { extra.kind_id == mix.get(extra.kind)?.id }
+  claim every extra in result {
+    extra.kind_id == mix.get(extra.kind)?.id and not extra.is_in_own_slot
+  }
 
   if count == 0 { return [] }
   var queue = riders(mix, morning)

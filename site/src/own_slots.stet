@@ -18,12 +18,82 @@ pub type OwnSlots {
   pub readonly holders: List<Size?>,
   pub readonly hindrances: List<Hindrance?>,
 }
+  claim @holders.size == @racks.stands.size == @signs.by_slot.size
+  claim every at, holder in @holders { (holder is none) == (@racks.stands[at] is none) }
+
+// Whether the slot has a bike of this kind, is the one that the kind names, and is open to it.
+spec fn OwnSlots.is_home_to(self, at: Size, kind: Kind) -> Bool {
+  kind.count > 0
+    and kind.own_slot == @racks.slots[at].to_name()
+    and @racks.stands[at]?.bike == kind.bike
+    and @signs.allow(at, kind.id)
+}
+
+// Whether this is true of the own slot of the kind at `position`, and blames no later kind.
+spec fn OwnSlots.is_hindered(self, position: Int, kind: Kind, why: Hindrance) -> Bool {
+  if why is :no_such_slot {
+    return every slot in @racks.slots { slot.to_name() != kind.own_slot }
+  }
+
+  any at, slot in @racks.slots {
+    slot.to_name() == kind.own_slot and match why {
+      :no_such_slot => false
+      :reserved => not @signs.allow(at, kind.id)
+      :taken(by) => @holders[at] == by and by < position
+      :no_fit(hit) => losses.is_in_the_way(hit.obstacle, @racks, Stand(kind.bike, slot))
+        and if hit.obstacle is :bike(other, _) { @holders[other] is some(by) and by < position }
+      :too_heavy => kind.bike.is_heavy and slot.lift > 0
+    }
+  }
+}
 
 pub fn OwnSlots.new(room: Room, mix: [Kind]) -> OwnSlots {
+  claim never panics
+  claim result.racks.are_those_of(room) and result.signs.are_those_of(room)
+  claim result.hindrances.size == mix.size
+
+  // No slot is held by a kind that didn't ask for it, and no kind holds two.
+  claim every at, holder in result.holders {
+    if holder is some(position) { position < mix.size and result.is_home_to(at, mix[position]) }
+  }
+
+  claim every at, holder in result.holders {
+    every earlier in 0..at { holder is none or result.holders[earlier] != holder }
+  }
+
+  // A bike that has an own slot is either in it or is given a reason, and the reason is true.
+  claim every position, kind in mix {
+    (result.hindrances[position] is not none)
+      == (kind.own_slot is not none and kind.count > 0 and not result.holders.has(position))
+  }
+
+  claim every position, kind in mix {
+    if result.hindrances[position] is some(why) { result.is_hindered(position, kind, why) }
+  }
+
   empty = Racks(room)
   holders = List<Size?>.filled(empty.slots.size, none)
   var own = OwnSlots { racks: empty, signs: Signs(room), holders, hindrances: [] }
   for position, kind in mix {
+    invariant own.racks.are_those_of(room) and own.signs.are_those_of(room)
+    invariant own.hindrances.size == position
+    invariant every at, holder in own.holders {
+      if holder is some(done) { done < position and own.is_home_to(at, mix[done]) }
+    }
+
+    invariant every at, holder in own.holders {
+      every earlier in 0..at { holder is none or own.holders[earlier] != holder }
+    }
+
+    invariant every done, why in own.hindrances {
+      (why is not none)
+        == (mix[done].own_slot is not none and mix[done].count > 0 and not own.holders.has(done))
+    }
+
+    invariant every done, hindered in own.hindrances {
+      if hindered is some(why) { own.is_hindered(done, mix[done], why) }
+    }
+
     hindrance = if kind.own_slot is some(name) and kind.count > 0 {
       own.place(position, kind, name)
     } else {

@@ -52,6 +52,11 @@ spec fn Parking.mentions(self, kind: Int, nth: Int) -> Int {
     + mixes.copies(@turned_away, kind, nth)
 }
 
+// The position in the mix of the kind whose bike is in this slot as its own.
+spec fn Parking.holder_of(self, at: Int) -> Size? {
+  if @owners[at] is some(rider) and rider.is_in_own_slot { rider.kind } else { none }
+}
+
 // The number of bikes that have come.
 pub fn Parking.handled(self) -> Int {
   @owners.count(owner => owner is not none) + @turned_away.size
@@ -108,21 +113,35 @@ pub fn park(room: Room, mix: [Kind], morning: Int, habit: Habit) -> Parking {
 
   claim result.racks.are_those_of(room) and result.signs.are_those_of(room)
 
+  // The bikes in their own slots are just those that every morning begins with, and each is the one
+  // of its kind that would have arrived first.
+  claim every at, holder in OwnSlots(room, mix).holders { result.holder_of(at) == holder }
+  claim every at, owner in result.owners {
+    if owner is some(rider) and rider.is_in_own_slot {
+      mix[rider.kind].own_slot == result.racks.slots[at].to_name()
+        and mixes.riders(mix, morning).first_where(it => it.kind == rider.kind)
+          == Rider { ..rider, is_in_own_slot: false }
+    }
+  }
+
   own = OwnSlots(room, mix)
   var queue = mixes.riders(mix, morning)
   owners = take_holders(edit queue, own.holders)
   var parking = Parking { racks: own.racks, signs: own.signs, owners, turned_away: [] }
+  spec begun = parking
   for done, rider in queue {
-    invariant parking.handled() == done and parking.racks.are_those_of(room)
-    invariant parking.signs.are_those_of(room)
+    invariant parking.handled() == begun.handled() + done
+    invariant parking.racks.are_those_of(room) and parking.signs.are_those_of(room)
     invariant every kind: Int {
       every nth: Int {
-        parking.mentions(kind, nth) == mixes.copies(queue[..done], kind, nth)
+        parking.mentions(kind, nth)
+          == begun.mentions(kind, nth) + mixes.copies(queue[..done], kind, nth)
       }
     }
 
-    invariant every owner in parking.owners {
-      if owner is some(parked) { queue.has(parked) }
+    invariant every at, owner in parking.owners {
+      owner == begun.owners[at]
+        or (begun.owners[at] is none and owner is some(parked) and queue.has(parked))
     }
 
     invariant every refused in parking.turned_away { queue.has(refused) }
@@ -133,16 +152,79 @@ pub fn park(room: Room, mix: [Kind], morning: Int, habit: Habit) -> Parking {
   parking
 }
 
+// What the mechanics rely on: a bike that begins one morning in its own slot is there on any other,
+// however the riders park.
+pub proof fn own_slots_never_change(
+  room: Room,
+  mix: [Kind],
+  mornings: (Int, Int),
+  habits: (Habit, Habit),
+) {
+  claim if OwnSlots(room, mix) returns _
+      and park(room, mix, mornings.0, habits.0) returns one
+      and park(room, mix, mornings.1, habits.1) returns other {
+    every at, owner in one.owners {
+      if owner is some(rider) and rider.is_in_own_slot {
+        other.owners[at] is some(same) and same.is_in_own_slot and same.kind == rider.kind
+      }
+    }
+  }
+}
+
 // For each slot that's held, takes the first bike of that kind out of the queue.
 fn take_holders(edit queue: List<Rider>, holders: [Size?]) -> List<Rider?> {
+  proved require every at, holder in holders {
+    if holder is some(kind) {
+      queue.any(rider => rider.kind == kind) and every earlier in 0..at { holders[earlier] != kind }
+    }
+  }
+
+  claim never panics
+  claim result.size == holders.size
+  claim every at, holder in holders { result[at] == first_in_own_slot(old queue, holder) }
+
+  claim every rider in queue { (old queue).has(rider) }
+  claim result.count(owner => owner is not none) + queue.size == old queue.size
+  claim every kind: Int {
+    every nth: Int {
+      result.count(owner => owner is some(rider) and rider.is_bike(kind, nth))
+          + mixes.copies(queue, kind, nth)
+        == mixes.copies(old queue, kind, nth)
+    }
+  }
+
+  spec all = queue
   var owners = List<Rider?>.filled(holders.size, none)
   for at, holder in holders {
+    invariant every other, owner in owners {
+      owner == if other < at { first_in_own_slot(all, holders[other]) } else { none }
+    }
+
+    invariant every later in at..holders.size {
+      first_in_own_slot(queue, holders[later]) == first_in_own_slot(all, holders[later])
+    }
+
+    invariant every rider in queue { all.has(rider) }
+    invariant owners.count(owner => owner is not none) + queue.size == all.size
+    invariant every k: Int {
+      every n: Int {
+        owners.count(owner => owner is some(rider) and rider.is_bike(k, n))
+            + mixes.copies(queue, k, n)
+          == mixes.copies(all, k, n)
+      }
+    }
+
     kind = holder else continue
     first = queue.find_where(rider => rider.kind == kind) else panic("the kind has no bike")
     owners[at] = Rider { ..queue.remove(first), is_in_own_slot: true }
   }
 
   owners
+}
+
+spec fn first_in_own_slot(queue: [Rider], holder: Size?) -> Rider? {
+  kind = try holder
+  Rider { ..try queue.first_where(rider => rider.kind == kind), is_in_own_slot: true }
 }
 
 // The racks as they'd be if extra bikes came after this morning, until there had been one for each

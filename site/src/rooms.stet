@@ -181,7 +181,11 @@ pub fn SlotName.text(self) -> Text { "{letter(@row)}{@index + 1}" }
 
 pub fn Slot.name(self) -> Text { @to_name().text() }
 
-pub fn Slot.to_name(self) -> SlotName { SlotName { row: @row, index: @index } }
+pub fn Slot.to_name(self) -> SlotName {
+  claim result.row == @row and result.index == @index
+
+  SlotName { row: @row, index: @index }
+}
 
 // Where a piece of a bike is in the room, when the bike stands in this slot.
 pub fn Slot.place(self, piece: bikes.Piece) -> Block {

@@ -64,6 +64,11 @@ pub fn survey(parking: Parking, mix: [Kind], morning: Int, habit: Habit) -> List
     if place.user() is some(rider) { parking.signs.allow(at, rider.kind_id) }
   }
 
+  // No extra bike has an own slot.
+  claim every place in result {
+    if place.outcome is :spare(extra) { not extra.is_in_own_slot }
+  }
+
   // Once as many bikes have come as there are places, none that they left empty is called usable.
   claim if parking.handled() >= result.size {
     every place in result { place.outcome is not :spare(_) }
