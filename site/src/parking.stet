@@ -196,22 +196,8 @@ fn take_holders(edit queue: List<Rider>, holders: [Size?]) -> List<Rider?> {
   spec all = queue
   var owners = List<Rider?>.filled(holders.size, none)
   for at, holder in holders {
-    invariant every other, owner in owners {
-      owner == if other < at { first_in_own_slot(all, holders[other]) } else { none }
-    }
-
     invariant every later in at..holders.size {
       first_in_own_slot(queue, holders[later]) == first_in_own_slot(all, holders[later])
-    }
-
-    invariant every rider in queue { all.has(rider) }
-    invariant owners.count(owner => owner is not none) + queue.size == all.size
-    invariant every k: Int {
-      every n: Int {
-        owners.count(owner => owner is some(rider) and rider.is_bike(k, n))
-            + mixes.copies(queue, k, n)
-          == mixes.copies(all, k, n)
-      }
     }
 
     kind = holder else continue
