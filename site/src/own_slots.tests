@@ -299,3 +299,10 @@ test "only a bike in its own slot is marked not to roll in on another morning" w
   expect tab.count(css(".filling .already-there")) == 1
   expect tab.count(css(".filling [data-slot=A3] .bike.already-there")) == 1
 }
+
+test "nothing that a person does at random breaks a plan with own slots" with test_tabs {
+  set_time_limit(3m)
+  var plan = with_own_slot(with_own_slot(five_slot_plan(2, 6), 0, "A3"), 1, "A4")
+  plan.room.rows[0].spacing = 400
+  open_settings(plan).run_random_steps(60)
+}
