@@ -51,8 +51,9 @@ such a row, and **Row by row** names its kinds.
 - **Signs are part of the plan,** so they're saved, downloaded and undone with it, and a refit keeps
   them. An older plan opens with every row open. A file whose sign names a kind that isn't in its mix is
   refused.
-- **A rider** tries the rows that are reserved for their kind, then the open rows, and never any others.
-  In each of the two groups they choose as if those were the room's only slots. Extra bikes do the same.
+- **A rider** who isn't already in their own slot tries the rows that are reserved for their kind, then
+  the open rows, and never any others. In each of the two groups they choose as if those were the room's
+  only slots. Extra bikes do the same.
 - **A bike that's turned away** is said to fit a slot that's reserved for other bikes if, at the end of
   the morning, an empty slot would take it but for the sign.
 - **A slot is lost to reserved rows,** before any other cause, if a bike that found no slot, extra or
@@ -70,7 +71,9 @@ text that names no slot of the room is refused.
 
 - **One bike of the kind,** the one that would have arrived first, is already there when the morning
   begins, and counts as parked. These bikes are put there in the order of the mix. One that begins a
-  morning in its own slot is there on every morning of that plan, and on the chart's.
+  morning in its own slot is there on every morning of that plan.
+- **The chart's mornings** use own slots too. A bar's racks may not offer the same slots, and then the
+  bike arrives like any other for that bar.
 - **Everyone else** arrives in the same order, and chooses in the same way, as with no own slots. The
   extra bikes are the same too, and none has an own slot.
 - **An own slot in an open row** is used even if another row is reserved for the kind.
@@ -97,7 +100,9 @@ every other bike can still roll out past it.
 | A bike that's marked heavy is never in a slot that its row's pattern makes high. | rooms.stet, racks.stet, parking.stet |
 | Slots are evenly spaced along their row, with the rack under their front wheels, and a bike's parts are centred on its slot, whichever way the row faces. | rooms.stet, stands.stet |
 | Every parked bike fits. | racks.stet, stands.stet |
-| No bike, parked or extra, is in a row that's reserved only for other kinds. None is in an open row while a slot that's reserved for its kind would take it. | mixes.stet, signs.stet, parking.stet, surveys.stet |
+| No bike, parked or extra, is in a row that's reserved only for other kinds. None is in an open row while a slot that's reserved for its kind would take it, unless it's in its own slot. | mixes.stet, signs.stet, parking.stet, surveys.stet |
+| If a kind has a bike in its own slot on one morning, it has one there on every morning, however the riders park. It's the one of that kind that would have arrived first, in the slot that the kind names. No kind has two, and no extra bike has an own slot. | own_slots.stet, parking.stet, surveys.stet |
+| A kind that has bikes and an own slot either has one in it, or is given a reason why not. The reason is true, and any bike that it blames is in the own slot of a kind that's earlier in the mix. | own_slots.stet, parking.stet |
 | A bike is only turned away if every slot that it may use is taken, is high while the bike is heavy, or is one that it doesn't fit. | stands.stet, racks.stet, signs.stet, parking.stet |
 | The reason is true of the racks at the end of the morning: no slot is empty, or an empty slot would take the bike but for its sign. Failing those, the bike is heavy and fits an empty high slot, or it fits no empty slot. | parking.stet |
 | Extra bikes come until there has been a bike for each advertised place. They're the morning's bikes again, in the same order, or plain ones if the mix is empty. They move no parked bike, and never count as parked. | mixes.stet, parking.stet, surveys.stet |
@@ -120,6 +125,9 @@ The proofs stop at these, which are only tested:
   the lengths of a rack and of the way out. The proofs take these as given.
 - **Which of the slots that fit** a rider or an extra bike takes, among the reserved or the open ones,
   and the order in which they take their turns, which decides who is the first to find no slot.
+- **The rest of an own slot:** reading the name that's typed, that edits keep the setting, that the other
+  riders keep their order, and which reason is given if several are true. That a plan with no own slots
+  parks as it always has is tested by the figures that were pinned before there were any.
 - **The rest of a loss:** which load or fault of the layout is blamed, and the parts, the moment and
   the spot that are shown.
 - **Edits:** that one does what was asked and doesn't panic, and which of them give a row a new
@@ -131,9 +139,9 @@ The proofs stop at these, which are only tested:
   edits relies on Stet's experimental model of pages.
 
 Generated mornings are also compared with a slow model (slow_model.tests), which lays out its own
-slots and racks, parks the riders and the extra bikes itself, by the signs, and moves each bike out in
-steps. Each loss is checked against what it touches first. It shares only the sizes of a level bike's
-parts, the queue of riders and where each extra bike starts to look.
+slots and racks, parks the riders and the extra bikes itself, by the signs and own slots, and moves each
+bike out in steps. Each loss is checked against what it touches first. It shares only the sizes of a
+level bike's parts, the queue of riders and where each extra bike starts to look.
 
 The limits below, and that no two rows or kinds of bike share an id, are checked at run time. A file
 that breaks one is refused.
@@ -177,4 +185,6 @@ that breaks one is refused.
 The page uses the starter's look, data_table, zoomable, sortable's dragging, undo, uploads, icons, and
 the combobox, dialog, menus, shortcuts, tabs, toasts and tooltips widgets. It leaves out panes, since
 the settings have one good width and move below the plan on a phone, and sortable's lists, since rows
-are placed on a floor and not put in order. Stet has no part for charts, so the bars are plain markup.
+are placed on a floor and not put in order. An own slot is a plain field and not a combobox, since a name
+is a few characters that are read off the close-up, and a list of up to 2128 would add nothing. Stet has
+no part for charts, so the bars are plain markup.
