@@ -102,34 +102,41 @@ every other bike can still roll out past it.
 | Every parked bike fits. | racks.stet, stands.stet |
 | No bike, parked or extra, is in a row that's reserved only for other kinds. None is in an open row while a slot that's reserved for its kind would take it, unless it's in its own slot. | mixes.stet, signs.stet, parking.stet, surveys.stet |
 | If a kind has a bike in its own slot on one morning, it has one there on every morning, however the riders park. It's the one of that kind that would have arrived first, in the slot that the kind names. No kind has two, and no extra bike has an own slot. | own_slots.stet, parking.stet, surveys.stet |
-| A kind that has bikes and an own slot either has one in it, or is given a reason why not. The reason is true, and any bike that it blames is in the own slot of a kind that's earlier in the mix. | own_slots.stet, parking.stet |
+| A kind that has bikes and an own slot either has a bike in that slot, or is given a true reason why not. If the reason is another bike, that one is in its own slot, and its kind is earlier in the mix. | own_slots.stet, parking.stet |
 | A bike is only turned away if every slot that it may use is taken, is high while the bike is heavy, or is one that it doesn't fit. | stands.stet, racks.stet, signs.stet, parking.stet |
-| The reason is true of the racks at the end of the morning: no slot is empty, or an empty slot would take the bike but for its sign. Failing those, the bike is heavy and fits an empty high slot, or it fits no empty slot. | parking.stet |
-| Extra bikes come until there has been a bike for each advertised place. They're the morning's bikes again, in the same order, or plain ones if the mix is empty. They move no parked bike, and never count as parked. | mixes.stet, parking.stet, surveys.stet |
+| The reason for turning a bike away is the first of these that's true at the end of the morning: no slot is empty, only a sign keeps it out of one, it fits a high slot but is heavy, or it fits no empty slot. | parking.stet |
+| Extra bikes come until there has been a bike for each advertised place. One that takes a slot is a copy of one of the morning's bikes, or is plain if the mix is empty. No extra bike moves a parked one, or counts as parked. | mixes.stet, parking.stet, surveys.stet |
 | An empty slot is free if an extra bike takes it, and otherwise it's lost. None is free if the mix has a bike for each place. | surveys.stet |
 | The parked and extra bikes all fit at once, with no heavy one in a high slot. | surveys.stet |
 | A slot is lost to reserved rows exactly when its sign is all that keeps out some bike that found no slot, and it's explained with the first such bike. | parking.stet, losses.stet, surveys.stet |
-| Any other lost slot is explained with a plain bike if that doesn't fit it, and otherwise with the first bike that found no slot. Weight is blamed exactly when that bike would fit, and then it's heavy and the slot is high. | losses.stet, surveys.stet |
-| The wall, pillar, rack or bike that a loss names is in the way. The layout is blamed exactly when the room is in the way, or a bike that would still be if both were plain ones. | losses.stet |
-| Each advertised place is counted once, as parked, free or lost. A row's figures and causes are those of its own slots, and the rows add up to the room. Each cause is listed once, with the worst first. | surveys.stet |
+| Any other lost slot is explained with a plain bike if even that doesn't fit, and otherwise with the first bike that found no slot. Weight is blamed exactly when that bike would fit, and then it's heavy and the slot is high. | losses.stet, surveys.stet |
+| The wall, pillar, rack or bike that a loss names is in the way. The layout is blamed exactly when a wall, pillar or rack is in the way, or when two bikes clash in slots where plain ones would too. | losses.stet |
+| Each advertised place is counted once, as parked, free or lost. A row's figures and causes count just the slots in that row, and the rows add up to the room. Each cause is listed once, with the worst first. | surveys.stet |
 | Parking the bikes and finding the free and lost slots always end, and never panic, given enough memory. | parking.stet, surveys.stet |
 | Rows and pillars are between the walls after a plan is opened, and stay there through every edit and refit that the page makes. | layout.stet, studies.stet, plans.stet |
 | Every kind on a sign is in the mix after a file is opened, and after every edit that the page makes. Removing a kind takes it off every sign, and takes no other off. | layout.stet, plans.stet |
-| A refit gives every row, or just the picked one, as many slots as fit both in the length that it was given and between the walls, and at least one. It keeps that length, so the slots don't depend on the bars that were pressed before. It leaves the other rows, and every sign, as they were. | studies.stet, layout.stet |
-| A file opens with its own bikes and settings, and with its own room if all of that is between the walls. | plans.stet |
-| Of the spacings on the chart, none shows more bikes parked than the one that's called best. Its gain is the difference from the bar for the room as it is, and there's none exactly when no spacing shows more than that. | studies.stet |
+| A refit gives a row the bar's spacing, and as many slots as fit both in the length that it was given and between the walls, or one if none does. That number doesn't depend on the bars that were pressed before. Every sign stays as it was, and so do the other rows if just one is picked. | studies.stet, layout.stet |
+| Reading a file changes none of its bikes or settings. It changes the room only if something in that is outside the walls. | plans.stet |
+| No spacing on the chart shows more bikes parked than the one that's called best. Its gain is how many more it shows than the room as it is, and is given whenever that's above zero. | studies.stet |
 
 The proofs stop at these, which are only tested:
 
-- **The measurements:** a bike's other parts, the size of each, how far it rises in a high slot, and
-  the lengths of a rack and of the way out. The proofs take these as given.
+- **The measurements:** that the handlebars are at the height that was entered, a bike's other parts,
+  the size of each, how far it rises in a high slot, and the lengths of a rack and of the way out. The
+  proofs take these as given.
 - **Which of the slots that fit** a rider or an extra bike takes, among the reserved or the open ones,
   and the order in which they take their turns, which decides who is the first to find no slot.
-- **The rest of an own slot:** reading the name that's typed, that edits keep the setting, that the other
-  riders keep their order, and which reason is given if several are true. That a plan with no own slots
-  parks as it always has is tested by the figures that were pinned before there were any.
-- **The rest of a loss:** which load or fault of the layout is blamed, and the parts, the moment and
-  the spot that are shown.
+- **Which extra bikes come:** they're the morning's bikes again, in the same order, repeated as often as
+  needed. The usable and lost figures depend on this whenever the mix has fewer bikes than places.
+- **The rest of an own slot:** that a name such as A3 means the third slot of row A, that edits keep the
+  setting, that the other riders keep their order, which reason is given if several are true, and that
+  a plan with no own slots parks as it did before there were any.
+- **The details of a clash,** for a lost slot or an own one: which load or fault of the layout is blamed,
+  and the parts, the moment and the spot that are shown.
+- **The rest of a refit:** the row's heights and its place on the floor. These can depend on earlier
+  bars. A "High, low" row that's refitted all low comes back as "Low, high".
+- **The rest of a file:** that a download holds the whole plan, and that all of a file that's read takes
+  the place of the open plan.
 - **Edits:** that one does what was asked and doesn't panic, and which of them give a row a new
   length. That the first visit's example, saving and Undo leave a plan between its walls, with no stray
   kind on a sign, is checked after every event of the page's tests. An example's signs are checked
