@@ -1,6 +1,7 @@
 import json
 import test_tabs { BrowserTab, css, open_tab, wait }
 import ./bikes { Bike }
+import ./examples
 import ./helpers {
   enter, figures, kind, open_plan, open_text, reserve_for, short_row, small_plan, staff_plan,
 }
@@ -410,4 +411,45 @@ test "a bar for one row leaves the others alone, even if it's late to hear of an
   tab.store(:local, "plan", json.encode(staff_plan(3, 3)), is_heard: false)
   tab.click(css("[aria-label^='40 cm, high and low']"))
   expect slots(tab) == "4 6"
+}
+
+// Ten rows of 36 slots, so that some bars give the room more than 400 and others fewer.
+fn open_ten_rows() -> BrowserTab {
+  tab = open_tab("/")
+  tab.click("Examples")
+  tab.click("Empty room")
+  tab.click("Room")
+  enter(tab, "Width", "17")
+  enter(tab, "Depth", "40")
+  tab.click("Racks")
+  tab.click("Add row")
+  enter(tab, "Spacing", "45")
+  enter(tab, "Slots", "36")
+  for _ in 0..9 { tab.click("Add row") }
+  tab.click("Bikes")
+  for kind in examples.station.mix { enter(tab, "Number of {kind.name}", "{4 * kind.count}") }
+  wait(2s)
+  tab
+}
+
+test "following the advice in a room of about 400 slots comes to an end" {
+  set_time_limit(3m)
+  tab = open_ten_rows()
+  best = "366 parked, with 366 of 430 places usable"
+  advice = "The best of these is 37.5 cm, high and low: {best}."
+  expect tab.texts(css(".as-it-is b")) == ["333"]
+  expect tab.texts(css(".advice")) == ["{advice} It parks 33 more bikes than the room as it is."]
+
+  tab.click(css(".bar.best"))
+  wait(2s)
+  expect tab.name_of(css(".as-it-is .bar")) == "The room as it is: {best}"
+  expect tab.has_text(css(".study"), "the same 5 mornings")
+  expect tab.texts(css(".advice"))
+    == ["{advice} No spacing on the chart parks more than the room as it is."]
+
+  next_best = "365 parked, with 365 of 400 places usable"
+  tab.click("40 cm, high and low: {next_best}")
+  wait(2s)
+  expect tab.name_of(css(".as-it-is .bar")) == "The room as it is: {next_best}"
+  expect tab.texts(css(".advice")) == ["{advice} It parks 1 more bike than the room as it is."]
 }
