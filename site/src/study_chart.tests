@@ -6,7 +6,8 @@ import ./helpers {
   enter, figures, kind, open_plan, open_text, reserve_for, short_row, small_plan, staff_plan,
 }
 import ./mixes { Kind }
-import ./rooms { Pattern, Row }
+import ./plans
+import ./rooms { Pattern, Room, Row }
 
 with test_tabs
 
@@ -452,4 +453,67 @@ test "following the advice in a room of about 400 slots comes to an end" {
   wait(2s)
   expect tab.name_of(css(".as-it-is .bar")) == "The room as it is: {next_best}"
   expect tab.texts(css(".advice")) == ["{advice} It parks 1 more bike than the room as it is."]
+}
+
+// What a bar says after its name.
+fn outcome_of(tab: BrowserTab, bar: Str) -> Text { tab.name_of(bar).cut_text(": ").1 else "" }
+
+const room_as_it_is = css(".as-it-is .bar")
+
+// These bikes fare differently from one morning to the next.
+fn mixed_plan(rows: List<Row>) -> Plan {
+  mix = examples.station.mix.map(kind => Kind { ..kind, count: 4 * kind.count })
+  Plan { room: Room { width: 40_000, depth: 40_000, rows }, mix }
+}
+
+test "in a room of any size, a bar has the figures of mornings 1 to 5 in the room that it gives" {
+  set_time_limit(3m)
+
+  // From 70 slots to 45, from 350 to 480, and from 420 to 270.
+  (count, spacing) = each((1, "70"), (5, "32.5"), (6, "70"))
+  tab = open_plan(mixed_plan(List.filled_by(count, id => {
+    Row { id, x: 500, y: id * 3800, slots: 70, spacing: 450 }
+  })))
+
+  wait(2s)
+  bar = css("[aria-label^='{spacing} cm, high and low']")
+  promised = outcome_of(tab, bar)
+  tab.click(bar)
+  wait(2s)
+  expect outcome_of(tab, room_as_it_is) == promised
+
+  refitted = plans.read(tab.stored(:local, "plan") else "") else panic("nothing is saved")
+  mornings = [1, 2, 3, 4, 5].map(morning => studies.try_morning(refitted, morning))
+  expect promised == outcome(studies.average(mornings))
+}
+
+type Change = count | slots | other_bar | picked_row | undo
+
+test "however soon after a change a bar is pressed, any figures that it showed are the room's" {
+  set_time_limit(3m)
+  (change, pause) = (each(Change.count, :slots, :other_bar, :picked_row, :undo), each(0s, 2s))
+  row = Row { ..short_row, slots: 9, spacing: 450, pattern: :high_first }
+  tab = open_plan(mixed_plan([row, Row { ..row, id: 1, y: 4000 }]))
+  enter(tab, "Slots", "13")
+  wait(2s)
+  match change {
+    :count => {
+      tab.click("Bikes")
+      enter(tab, "Number of Town bike", "0")
+    }
+    :slots => enter(tab, "Slots", "5")
+    :other_bar => tab.click(css("[aria-label^='60 cm, all low']"))
+    :picked_row => pick(tab, "B")
+    :undo => tab.click("Undo")
+  }
+
+  wait(pause)
+  bar = css("[aria-label^='37.5 cm, high and low']")
+  (said, printed) = (outcome_of(tab, bar), tab.texts(css("[aria-label^='37.5 cm, high'] b"))[0])
+  tab.click(bar)
+  wait(2s)
+  if pause > 0s or said.contains("parked") { expect outcome_of(tab, room_as_it_is) == said }
+  if pause > 0s or printed.to_int() is not none {
+    expect tab.texts(css(".as-it-is b")) == [printed]
+  }
 }
