@@ -31,8 +31,10 @@ seats and weight. It's a web page with no server, written in Stet, whose pages a
   that height, and **Another morning** brings the same bikes in another order.
 - Below the plan are each row's advertised and usable places, the bikes that were turned away, and a
   chart of what other spacings would do. Press a bar to refit the room.
-- The figures are one morning's. The chart averages several, has a bar for the room as it is over the
-  same ones, and says how many more bikes the best spacing parks than that.
+- The figures are one morning's. The chart averages mornings 1 to 5, has a bar for the room as it is over
+  the same ones, and says how many more bikes the best spacing parks than that.
+- Once a bar is pressed, the room as it is has the figures that the bar showed. So after any change the
+  bars fade, and give no figures until they've been tried again. They can still be pressed.
 - The chart refits every row, or just one that you pick. Either way its bars count the whole room. The
   choice isn't saved or undone, and goes back to every row if that row is removed or another plan is
   opened.
@@ -172,8 +174,8 @@ that breaks one is refused.
   before any of those, if the bike would hit a wall, a pillar or a rack, or if plain bikes in both
   slots would clash too. Of the parts, or of the walls, pillars and racks, the one that would be
   touched first is named.
-- **The best spacing** is the one that parks the most bikes, on average over five mornings, or two in
-  a room of over 400 slots. The averages are rounded to whole bikes first, and a tie goes to the most
+- **The best spacing** is the one that parks the most bikes, on average over mornings 1 to 5,
+  whatever the room's size. The averages are rounded to whole bikes first, and a tie goes to the most
   usable places. So the best may be a fraction of a bike behind another. Its gain over the room as it
   is goes by the rounded figures too.
 - **The chart's picked row** also goes back to every row when another tab saves, since that may have
@@ -185,7 +187,8 @@ that breaks one is refused.
   that, and it's saved with the plan. In an older plan, it's the row's slots times its spacing.
 - **Limits:** a room of 4 to 40 m each way, 16 rows, 24 pillars, and 10 kinds of up to 999 bikes.
   A row may have as many slots as fit between the walls, which is at most 133, at 30 cm in 40 m. In a
-  room that large, dragging is jerky.
+  room that large, dragging is jerky, and the chart takes about ten seconds, while the page goes on
+  answering.
 
 ## Stet's parts
 

@@ -3,6 +3,7 @@ import widgets/dialog
 import widgets/shortcuts
 import ./bikes
 import ./stands
+import ./studies
 import ./units
 
 pub view Help<T: Copy + Equal + Owned>(commands: [shortcuts.Command<T>], on.close) {
@@ -23,7 +24,7 @@ pub view Help<T: Copy + Equal + Owned>(commands: [shortcuts.Command<T>], on.clos
       "A lost slot is put down to whatever stops a plain bike there, which has {units.cm(bikes.plain.bar_width)} handlebars and no load. If that would fit, it's put down to what stops the first bike that found no slot: its handlebars, a load, the layout or its weight."
     </p>
     <p>
-      "The figures at the top, the plan and the rows show one morning, which may be a lucky or an unlucky one. The chart averages several, so compare a refit with its bar for the room as it is."
+      "The figures at the top, the plan and the rows show one morning, which may be a lucky or an unlucky one. The chart averages mornings 1 to {studies.morning_count} in every room, so compare a refit with its bar for the room as it is. After a change, the bars give no figures until they've been tried again, which takes longer in a large room."
     </p>
     <p>
       "The chart's bars refit every row, or only the one that you pick. Either way they count the whole room. It goes back to every row if that one is removed or another plan is opened."

@@ -6,6 +6,9 @@ import ./surveys { Tally }
 
 const spacings: List<Spacing> = [325, 375, 400, 450, 500, 550, 600, 700]
 
+// One morning can be lucky. Every room gets the same ones, so that any two can be compared.
+pub const morning_count = 5
+
 pub data Design { spacing: Spacing, is_alternating: Bool }
 
 pub const designs: List<Design> = [true, false].flat_map(is_alternating => {
@@ -92,11 +95,6 @@ pub fn without_signs(room: Room) -> Room {
   claim every at, row in room.rows { Row { ..result.rows[at], sign: row.sign } == row }
 
   Room { ..copy room, rows: room.rows.map(row => Row { ..row, sign: [] }) }
-}
-
-// One morning can be lucky. A large room evens that out by itself, and takes longer to fill.
-pub fn mornings_for(room: Room) -> Int {
-  if room.rows.sum(row => row.slots) <= 400 { 5 } else { 2 }
 }
 
 pub fn try_morning(plan: Plan, morning: Morning) -> Tally {

@@ -63,13 +63,6 @@ test "heavy bikes do best on a flat rack, though high and low advertises more sl
   }
 }
 
-test "a room of up to 400 slots gets five mornings, and a larger one gets two" {
-  rows = List.filled_by(10, id => Row { ..short_row, id, slots: 40 })
-  expect mornings_for(Room { width: 40_000, depth: 40_000, rows }) == 5
-  one_more = rows + [Row { ..short_row, id: 10, slots: 1 }]
-  expect mornings_for(Room { width: 40_000, depth: 40_000, rows: one_more }) == 2
-}
-
 test "a refit of one row gives it what a refit of all would, and leaves the others" (
   design: Design,
 ) {

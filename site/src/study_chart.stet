@@ -18,7 +18,6 @@ pub view StudyChart() {
 
   // The study has mornings of its own, so the one that's on show makes no difference to it.
   live plan = Plan { ..editor.plan, morning: 1 }
-  live mornings = studies.mornings_for(@plan.room)
   live best = studies.best(@trials)
   live tallest =
     max(@trials.map(it => it.average.advertised).max() else 1, @as_it_is?.advertised else 1)
@@ -42,17 +41,16 @@ pub view StudyChart() {
 
     @is_stale = true
     await sleep(300ms)
-    unchanged = await try_mornings(@plan, @mornings)
+    unchanged = await try_mornings(@plan)
     var opened: Average? = none
     if @plan.room.has_signs() {
-      opened =
-        await try_mornings(Plan { ..@plan, room: studies.without_signs(@plan.room) }, @mornings)
+      opened = await try_mornings(Plan { ..@plan, room: studies.without_signs(@plan.room) })
     }
 
     var found = List<Trial>()
     for design in studies.designs {
       tried = Plan { ..@plan, room: studies.refitted(@plan.room, design, only: @only) }
-      average = await try_mornings(tried, @mornings)
+      average = await try_mornings(tried)
       found.push(Trial { design, average })
     }
 
@@ -76,7 +74,7 @@ pub view StudyChart() {
       </label>
     </header>
     <p class="muted">
-      "Each bar is the average of the same {@mornings} mornings, where the figures at the top are of one. The first is the room as it is. Each of the others refits {rows_named(@only)}, in the length that you last gave it, and counts the whole room. Press one to use it."
+      "Each bar is the average of the same {studies.morning_count} mornings, where the figures at the top are of one. The first is the room as it is. Each of the others refits {rows_named(@only)}, in the length that you last gave it, and counts the whole room. Press one to use it."
     </p>
     <p class="advice">
       if not @is_stale and @as_it_is is some(unchanged) {
@@ -97,7 +95,9 @@ pub view StudyChart() {
     <div class="families">
       <div class="family as-it-is">
         <div class="bars">
-          if @as_it_is is some(unchanged) { <UnchangedBar average={unchanged} tallest={@tallest}/> }
+          if @as_it_is is some(unchanged) {
+            <UnchangedBar average={unchanged} tallest={@tallest} is_stale={@is_stale}/>
+          }
         </div>
       </div>
       for is_alternating in [true, false] {
@@ -111,6 +111,7 @@ pub view StudyChart() {
                 only={@only}
                 tallest={@tallest}
                 is_best={trial == @best and trial.average.usable > 0}
+                is_stale={@is_stale}
               />
             }
           </div>
@@ -127,9 +128,9 @@ pub view StudyChart() {
 }
 
 // It lets the page answer between one morning and the next.
-fn try_mornings(take plan: Plan, mornings: Int) -> Average {
+fn try_mornings(take plan: Plan) -> Average {
   var tallies = List<Tally>()
-  for morning in 1..=mornings {
+  for morning in 1..=studies.morning_count {
     tallies.push(studies.try_morning(plan, morning))
     await sleep(1ms)
   }
@@ -186,8 +187,13 @@ fn use_design(design: Design, only: RowId?) {
   toasts.show("{rows} is now {name_of(design)}.")
 }
 
-view Bar(trial: Trial, only: RowId?, tallest: Int, is_best: Bool) {
-  live words = "{name_of(trial.design)}: {outcome(trial.average)}"
+// A stale bar's figures are those of an earlier plan, so they aren't what pressing it would give.
+fn bar_words(name: Str, average: Average, is_stale: Bool) -> Text {
+  "{name}: {if is_stale { "being tried" } else { outcome(average) }}"
+}
+
+view Bar(trial: Trial, only: RowId?, tallest: Int, is_best: Bool, is_stale: Bool) {
+  live words = bar_words(name_of(trial.design), trial.average, is_stale)
 
   <button
     class="plain bar"
@@ -197,25 +203,27 @@ view Bar(trial: Trial, only: RowId?, tallest: Int, is_best: Bool) {
     aria-pressed={studies.is_fitted(editor.plan.room, trial.design, only: only)}
     on.click={use_design(trial.design, only)}
   >
-    <Column average={trial.average} tallest={tallest}/>
+    <Column average={trial.average} tallest={tallest} is_stale={is_stale}/>
     <span class="spacing">{units.Unit.cm.number(trial.design.spacing)}</span>
   </button>
 }
 
-view UnchangedBar(average: Average, tallest: Int) {
-  live words = "The room as it is: {outcome(average)}"
+view UnchangedBar(average: Average, tallest: Int, is_stale: Bool) {
+  live words = bar_words("The room as it is", average, is_stale)
 
   <div class="bar" role="img" aria-label={@words} data-tip={@words}>
-    <Column average={average} tallest={tallest}/>
+    <Column average={average} tallest={tallest} is_stale={is_stale}/>
     <span class="spacing">"Now"</span>
   </div>
 }
 
-view Column(average: Average, tallest: Int) {
+view Column(average: Average, tallest: Int, is_stale: Bool) {
   <span class="column" style.height="{average.advertised * 160 / max(tallest, 1)}px">
     <span class="lost" style.flex-grow="{average.advertised - average.usable}"></span>
     <span class="spare" style.flex-grow="{average.usable - average.parked}"></span>
     <span class="parked" style.flex-grow="{average.parked}"></span>
   </span>
-  <b>{average.parked}</b>
+  <b>
+    if is_stale { "…" } else { {average.parked} }
+  </b>
 }
