@@ -1,5 +1,7 @@
 import test_tabs { BrowserTab, css, role, wait }
-import ./helpers { enter, figures, kind, open_plan, short_row, small_plan }
+import ./helpers {
+  enter, figures, is_untouched, kind, open_on_phone, open_plan, short_row, small_plan,
+}
 import ./bikes { Bike }
 import ./rooms { Pillar, Room, Row }
 import ./plans
@@ -138,4 +140,41 @@ test "no field's message moves a control, or is cut off" {
     expect message.y + message.height <= panel.y + panel.height
     enter(tab, field, good)
   })
+}
+
+fn top_of_page(tab: BrowserTab) -> F64 { tab.bounding_box(css(".app")).y }
+
+test "a swipe that starts on a slider scrolls the page, and leaves the station as it was" {
+  set_time_limit(120s)
+  (subject, field, amount) = each(("Racks", "Spacing", "37.5"), ("Room", "Width", "20"))
+  tab = open_on_phone()
+  tab.tap(subject)
+  tab.finger_down("{field} slider", 250.0, 8.0)
+  before = top_of_page(tab)
+  tab.finger_move("{field} slider", 250.0, -142.0)
+  tab.finger_up()
+  expect top_of_page(tab) < before - 100.0
+  expect tab.value(field) == amount and is_untouched(tab)
+  tab.reload()
+  expect tab.value("Slots") == "40" and is_untouched(tab)
+}
+
+test "a finger's sideways drag sets a slider as one step, unless it's interrupted" {
+  set_time_limit(120s)
+  tab = open_on_phone()
+  tab.finger_down("Spacing slider", 48.0, 8.0)
+  tab.finger_move("Spacing slider", 245.0, 8.0)
+  expect (tab.value("Slots"), tab.value("Spacing")) == ("26", "75")
+  if each(true, false) {
+    tab.cancel_touch()
+    expect is_untouched(tab)
+  } else {
+    tab.finger_up()
+    expect plans.read(tab.stored(:local, "plan") else "")?.room.rows[0].spacing == 750
+    tab.tap("Undo")
+  }
+
+  expect (tab.value("Slots"), tab.value("Spacing"), tab.value("Spacing slider"))
+    == ("40", "37.5", "375")
+  expect tab.is_disabled("Undo")
 }

@@ -73,3 +73,19 @@ pub fn reserve_for(tab: BrowserTab, name: Str) {
   tab.type("Reserved for", name)
   tab.click(role(:option, name))
 }
+
+// The first visit's example, on a touch screen.
+pub fn open_on_phone() -> BrowserTab {
+  tab = open_blank_tab()
+  tab.add_touch_screen()
+  tab.resize(390, 800)
+  tab.visit("/")
+  tab
+}
+
+pub const station_figures = "130 102 28 23"
+
+// Whether the station is on show as it was opened, and nothing has been saved.
+pub fn is_untouched(tab: BrowserTab) -> Bool {
+  figures(tab) == station_figures and tab.is_disabled("Undo") and tab.stored(:local, "plan") is none
+}
