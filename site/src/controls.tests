@@ -22,7 +22,17 @@ test "a slider that's dragged away and back saves what it then shows" {
   expect tab.value("Spacing") == "55"
 }
 
-type Gesture = away | away_and_back | released_outside | interrupted_touch
+table Gesture      | sets_it: Bool {
+  away             | true
+  away_and_back    | true
+  released_outside | true
+  tap              | true
+  sideways_touch   | true
+  interrupted_rest | false
+  interrupted_drag | false
+  swipe            | false
+  slanting_swipe   | false
+}
 
 fn slide(tab: BrowserTab, slider: Str, gesture: Gesture) {
   tab.focus(slider)
@@ -30,26 +40,39 @@ fn slide(tab: BrowserTab, slider: Str, gesture: Gesture) {
   travel = tab.bounding_box(slider).width - 16.0
   thumb = 8.0 + travel * (number(tab.value(slider)) - least) / (most - least)
   away = if thumb < travel / 2.0 { thumb + 60.0 } else { thumb - 60.0 }
-  if gesture is :interrupted_touch {
-    tab.finger_down(slider, thumb, 8.0)
-    tab.finger_move(slider, away, 8.0)
-    tab.cancel_touch()
-    return
+  match gesture {
+    :away | :away_and_back | :released_outside => {
+      tab.point_at(slider, thumb, 8.0)
+      tab.pointer_down()
+      tab.point_at(slider, away, 8.0)
+      if gesture is :away_and_back { tab.point_at(slider, thumb, 8.0) }
+      if gesture is :released_outside { tab.point_at(slider, thumb, -100.0) }
+      tab.pointer_up()
+      return
+    }
+    :tap | :interrupted_rest => tab.finger_down(slider, away, 8.0)
+    :sideways_touch | :interrupted_drag => {
+      tab.finger_down(slider, thumb, 8.0)
+      tab.finger_move(slider, away, 8.0)
+    }
+    :swipe | :slanting_swipe => {
+      tab.finger_down(slider, away, 8.0)
+      tab.finger_move(slider, if gesture is :swipe { away } else { thumb }, -80.0)
+    }
   }
 
-  tab.point_at(slider, thumb, 8.0)
-  tab.pointer_down()
-  tab.point_at(slider, away, 8.0)
-  if gesture is :away_and_back { tab.point_at(slider, thumb, 8.0) }
-  if gesture is :released_outside { tab.point_at(slider, thumb, -100.0) }
-  tab.pointer_up()
+  if gesture is :interrupted_rest | :interrupted_drag {
+    tab.cancel_touch()
+  } else {
+    tab.finger_up()
+  }
 }
 
 fn number(text: Text?) -> F64 { text?.to_float() else panic("it isn't a number") }
 
-test "however a slider is let go, the plan on show is the one that's saved" {
-  set_time_limit(120s)
-  gesture = each(Gesture.away, :away_and_back, :released_outside, :interrupted_touch)
+test "a slider saves what it shows when it's let go, and a scroll or an interruption saves nothing" {
+  set_time_limit(5m)
+  gesture = each(Gesture.all)
 
   // Every length is between two of its slider's steps.
   row = Row { ..short_row, x: 1010, y: 510, spacing: 560, lift: 303 }
@@ -60,15 +83,31 @@ test "however a slider is let go, the plan on show is the one that's saved" {
   for subject in ["Racks", "Room", "Bikes"] {
     tab.click(subject)
     if subject == "Bikes" { tab.click("Change Town") }
-    for label in tab.texts(css(".dial .name")) {
+    labels = tab.texts(css(".dial .name"))
+    expect labels.size == tab.count(css("aside [type=range]"))
+    for label in labels {
+      (saved, thumb) = (tab.stored(:local, "plan"), tab.value("{label} slider"))
       slide(tab, "{label} slider", gesture)
       tab.click("Download this plan")
       expect tab.downloads().last()?.text() == tab.stored(:local, "plan")
+
+      // These two end where they began, which only changes an amount that was between steps.
+      if gesture is not (:away_and_back | :released_outside) {
+        expect (tab.stored(:local, "plan") != saved) == gesture.sets_it
+        expect (tab.value("{label} slider") != thumb) == gesture.sets_it
+      }
+
       tried += 1
     }
   }
 
-  expect tried == 9 and plans.read(tab.stored(:local, "plan") else "") != plan
+  expect tried == 9 and tab.is_enabled("Undo") == gesture.sets_it
+  expect (plans.read(tab.stored(:local, "plan") else "") != plan) == gesture.sets_it
+
+  // No gesture leaves a slider deaf to the keys.
+  before = tab.stored(:local, "plan")
+  tab.press_in("Handlebar height slider", "end")
+  expect tab.stored(:local, "plan") != before
 }
 
 test "a name that's too long stays in its field, so that it can be shortened" {
