@@ -1,5 +1,6 @@
 // The fields that the side panel is built from.
 import unicode
+import ./editor
 import ./mixes { Name }
 import ./rooms { Room, SlotName }
 import ./units { Unit }
@@ -105,8 +106,8 @@ view Refusal(children: view()) {
   <small class="refusal danger" role="alert">children()</small>
 }
 
-// An amount to type or to slide. `on.slide` comes as the slider moves, and `on.set` when it's let
-// go.
+// An amount to type or to slide. `on.slide` comes as the slider moves, to preview the change, and
+// `on.set` when it's let go.
 pub view Dial(
   label: Str,
   amount: Int,
@@ -120,9 +121,23 @@ pub view Dial(
   // Where the slider has been moved to, until that's set.
   var slid_to: Int? = none
 
-  // The browser sends no change for a slider that ends where it began, or whose touch is cut short.
+  // A finger that has been taken for scrolling may go on moving the slider until it lifts.
+  var is_scrolling = false
+
+  fn slide(to: Int) {
+    if @is_scrolling { return }
+    @slid_to = to
+    on.slide(to)
+  }
+
+  // The browser sends no change for a slider that ends where it began.
   fn let_go() {
     if @slid_to.take() is some(last) { on.set(last) }
+  }
+
+  // The browser moves a slider as soon as a finger lands, before it knows what the finger will do.
+  fn give_up() {
+    if @slid_to.take() is not none { editor.drop_preview() }
   }
 
   <div class="dial">
@@ -143,16 +158,15 @@ pub view Dial(
       max={most}
       step={step}
       value={amount}
-      on.input={
-        @slid_to = value
-        on.slide(value)
-      }
-      on.change={
-        @slid_to = value
-        let_go()
-      }
+      on.input={slide(value)}
+      on.change={let_go()}
       on.pointerup={let_go()}
-      on.pointercancel={let_go()}
+      on.pointercancel={
+        @is_scrolling = event.touch
+        give_up()
+      }
+      on.touchend={@is_scrolling = false}
+      on.touchcancel={@is_scrolling = false}
     />
   </div>
 }
