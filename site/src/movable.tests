@@ -1,5 +1,5 @@
 import test_tabs { BrowserTab, css }
-import ./helpers { figures, kind, open_plan, short_row, small_plan }
+import ./helpers { figures, is_untouched, kind, open_on_phone, open_plan, short_row, small_plan }
 import ./plans
 import ./rooms { Pillar, Row }
 
@@ -144,4 +144,56 @@ fn pick(tab: BrowserTab, grip: Grip, x: F64, y: F64) {
   }
 
   test_tabs.wait(1s)
+}
+
+// How many times the plan has been enlarged, and where it has been panned to.
+fn scale(tab: BrowserTab) -> F64 {
+  tab.bounding_box(css(".zoomable-picture")).width / tab.bounding_box(css(".zoomable-frame")).width
+}
+
+fn pan(tab: BrowserTab) -> F64 { tab.bounding_box(plan).x }
+
+// Rows are picked in the settings, so that no test has to find one on a plan that has moved.
+fn left_of_row_b(tab: BrowserTab) -> Text {
+  tab.click("Row B")
+  tab.value("From the left wall")
+}
+
+test "a pinch on the station's row B zooms, and leaves the row alone" {
+  set_time_limit(120s)
+
+  // The aisle is 2.8 m from the top wall, and row B is at 4.8 m.
+  (rest, second_y) = each((0s, 4800.0), (400ms, 4800.0), (0s, 2800.0), (400ms, 2800.0))
+  tab = open_on_phone()
+  tab.finger_down(plan, 7000.0, 4800.0)
+  tab.finger_down(plan, 9000.0, second_y, finger: 2)
+  test_tabs.wait(rest)
+  tab.finger_move(plan, 4000.0, 4800.0)
+  tab.finger_move(plan, 12_000.0, second_y, finger: 2)
+  tab.finger_up()
+  tab.finger_up(finger: 2)
+  expect scale(tab) > 1.5 and left_of_row_b(tab) == "0.5" and is_untouched(tab)
+}
+
+test "on a zoomed plan a swipe from row B pans, and a drag goes back when a second finger lands" {
+  set_time_limit(120s)
+  tab = open_on_phone()
+  tab.tap("Zoom in")
+  test_tabs.wait(1s)
+  before = pan(tab)
+  tab.finger_down(plan, 12_000.0, 4800.0)
+  tab.finger_move(plan, 10_000.0, 4800.0)
+  tab.finger_up()
+  test_tabs.wait(1s)
+  panned = pan(tab)
+  expect panned < before - 30.0 and is_untouched(tab)
+
+  tab.finger_down(plan, 10_000.0, 4800.0)
+  test_tabs.wait(1s)
+  tab.finger_move(plan, 11_000.0, 4800.0)
+  expect tab.value("From the left wall") == "1.5" and pan(tab) == panned
+  tab.finger_down(plan, 13_000.0, 3000.0, finger: 2)
+  tab.finger_up()
+  tab.finger_up(finger: 2)
+  expect left_of_row_b(tab) == "0.5" and is_untouched(tab)
 }
