@@ -1,6 +1,6 @@
-import test_tabs { BrowserTab, css }
+import test_tabs { BoundingBox, BrowserTab, css }
 import ./helpers { figures, is_untouched, kind, open_on_phone, open_plan, short_row, small_plan }
-import ./plans
+import ./plans { Plan }
 import ./rooms { Pillar, Row }
 
 with test_tabs
@@ -196,4 +196,98 @@ test "on a zoomed plan a swipe from row B pans, and a drag goes back when a seco
   tab.finger_up()
   tab.finger_up(finger: 2)
   expect left_of_row_b(tab) == "0.5" and is_untouched(tab)
+}
+
+// Points of a furnished room, which are all in sight once it's zoomed in.
+table Ground | x: F64 | y: F64 {
+  floor      | 3000.0 | 4000.0
+  row        | 3500.0 | 2500.0
+  pillar     | 5200.0 | 3900.0
+}
+
+fn furnished() -> Plan {
+  var room = small_plan([kind(0, "Town", 3)], rows: [Row { ..short_row, x: 2500, y: 1500 }])
+  room.room.pillars.push(Pillar { x: 5000, y: 3700 })
+  room
+}
+
+fn open_zoomed(opened: Plan) -> BrowserTab {
+  tab = open_plan(opened)
+  tab.click("Zoom in")
+  test_tabs.wait(1s)
+  tab
+}
+
+fn is_unchanged(tab: BrowserTab, opened: Plan) -> Bool {
+  tab.click("Download this plan")
+  plans.read(tab.downloads().last()?.text() else "") == opened and tab.is_disabled("Undo")
+}
+
+type Look = swipe | pinch | rested_pinch | late_second_finger | pinch_then_one_finger
+
+// Where the plan is drawn after the gesture.
+fn look_around(tab: BrowserTab, look: Look, first: Ground, second: Ground) -> BoundingBox {
+  tab.finger_down(plan, first.x, first.y)
+  if look is :late_second_finger { test_tabs.wait(1s) }
+  if look is not :swipe {
+    tab.finger_down(plan, second.x + 100.0, second.y + 100.0, finger: 2)
+  }
+
+  if look is :rested_pinch { test_tabs.wait(1s) }
+  tab.finger_move(plan, first.x - 400.0, first.y - 300.0)
+  if look is not :swipe { tab.finger_up(finger: 2) }
+  if look is :pinch_then_one_finger {
+    test_tabs.wait(1s)
+    tab.finger_move(plan, first.x + 300.0, first.y)
+  }
+
+  tab.finger_up()
+  test_tabs.wait(1s)
+  tab.bounding_box(plan)
+}
+
+test "wherever the fingers land, they pan and zoom as on bare floor, and change nothing" {
+  set_time_limit(5m)
+  look = each(Look.swipe, :pinch, :rested_pinch, :late_second_finger, :pinch_then_one_finger)
+  (first, second) = each((Ground.row, Ground.pillar), (:pillar, :floor), (:floor, :row))
+  bare = open_zoomed(small_plan([], rows: []))
+  at_rest = bare.bounding_box(plan)
+  expected = look_around(bare, look, first, second)
+  bare.close()
+
+  tab = open_zoomed(furnished())
+  expect expected != at_rest and look_around(tab, look, first, second) == expected
+  expect is_unchanged(tab, furnished())
+}
+
+test "a finger's drag holds the plan still, and goes back wherever a second finger lands" {
+  set_time_limit(5m)
+  (held, shape) = each((Ground.row, css(".footprint")), (Ground.pillar, css(".pillar")))
+  tab = open_zoomed(furnished())
+  (still, home) = (tab.bounding_box(plan), tab.bounding_box(shape))
+
+  // The second finger lands on the floor, the row, the pillar, and then off the plan.
+  for landing in Ground.all.map(ground => some(ground)) + [none] {
+    tab.finger_down(plan, held.x, held.y)
+    test_tabs.wait(1s)
+    tab.finger_move(plan, held.x + 150.0, held.y - 400.0)
+    expect tab.bounding_box(shape).y < home.y - 10.0 and tab.bounding_box(plan) == still
+    match landing {
+      some(ground) => tab.finger_down(plan, ground.x, ground.y, finger: 2)
+      none => tab.finger_down(css("h1"), 10.0, 10.0, finger: 2)
+    }
+
+    test_tabs.wait(1s)
+    expect tab.bounding_box(shape) == home
+    tab.finger_up()
+    tab.finger_up(finger: 2)
+    expect is_unchanged(tab, furnished())
+  }
+}
+
+test "a tap picks a slot, and two quick ones don't zoom" {
+  tab = open_six_bikes()
+  for _ in 0..2 { tab.tap(css("[data-slot=A4] .target")) }
+  test_tabs.wait(1s)
+  expect tab.is_visible("Slot A4, high") and scale(tab) == 1.0 and tab.is_disabled("Undo")
 }
