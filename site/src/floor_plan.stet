@@ -32,11 +32,7 @@ pub view FloorPlan(cut: Int?, is_filling: Bool) {
     if selection.row is some(row) { <Area class="aisle" block={layout.aisle(row)}/> }
     for row in @room.rows { <RowOfBikes row={row}/> }
     for at, pillar in @room.pillars key at {
-      <Movable
-        item={:pillar(at)}
-        aria-label="Pillar {at + 1}"
-        on.grab={selection.choose_subject(:room)}
-      >
+      <Movable item={:pillar(at)} aria-label="Pillar {at + 1}">
         <Area class="pillar" block={pillar.block()}/>
       </Movable>
     }
@@ -87,7 +83,6 @@ view RowOfBikes(row: Row) {
     item={:row(row.id)}
     class="rack-row"
     aria-label="Rack {rooms.letter(row.id)}{if row.is_reserved() { ", reserved" } else { "" }}"
-    on.grab={selection.choose_row(row.id)}
   >
     <Area class="footprint" class.chosen={row.id == selection.row?.id} block={row.footprint()}/>
     <Area class="rack" block={row.rack()}/>

@@ -57,6 +57,10 @@ pub view Help<T: Copy + Equal + Owned>(commands: [shortcuts.Command<T>], on.clos
     <p>
       "The bike then arrives like any other, and its kind's entry in the mix says why. The setting goes by the slot's name and is kept through every edit and refit, so the bike is back in its own slot once that's to be had. Empty the field to clear it."
     </p>
+    <h3>"Touch"</h3>
+    <p>
+      "Pinch the plan to zoom, and swipe to pan. To drag a row or a pillar, rest one finger on it first. A second finger puts it back."
+    </p>
     <h3>"Keys"</h3>
     <p>
       "On the plan, the arrow keys move a row or a pillar, further with Shift, and Delete removes it."

@@ -2,55 +2,78 @@
 import browser
 import page
 import extra/sortable/dragging
+import extra/zoomable { Zoom, Zoomable }
 import ./editor
 import ./layout { Item }
+import ./selection
 
 // Things move in steps of this many millimetres, or ten times as far while Shift is held.
 const step = 50
 
-// `on.grab` comes when the item gets the focus or is picked up.
-pub view Movable(item: Item, on.grab, children: view(), ...g) {
-  // The point of the floor where the drag began.
-  var start = (0.0, 0.0)
+// The item that a finger has landed on, for as long as that's the only finger.
+var touched: Item? = none
 
-  live drag = dragging.drag<Item>(
-    on.lift: lift(),
-    on.follow: follow(),
-    on.drop: editor.keep_preview(),
-    on.cancel: editor.drop_preview(),
-  )
+// The item that was last picked up, and the point of the floor where its drag began.
+var carried: Item? = none
+var grip_point = (0.0, 0.0)
 
-  fn begin(event: PointerEvent) {
-    // Otherwise the picture would pan along with the item.
-    event.stop_propagation()
-    finish_typing()
-    @start = on_floor(event.client_x, event.client_y) else return
-    @drag.begin(item, event.handle)
+live drag = dragging.drag<Item>(
+  on.lift: lift(value),
+  on.follow: follow(),
+  on.drop: editor.keep_preview(),
+  on.cancel: editor.drop_preview(),
+)
+
+// Pans and zooms the plan. It hears every finger, even one that lands on an item, since that may be
+// the start of a swipe or a pinch.
+pub view Frame(label: Str, children: view()) {
+  var zoom = Zoom.new()
+  var zoom_before = Zoom.new()
+
+  // Two fingers are a pinch, wherever the second one lands.
+  task give_way_to_pinch {
+    run while @touched is not none
+
+    document.on_pointerdown(other => if not other.is_primary { put_back() }, capture: true)
   }
 
-  fn lift() {
-    on.grab()
-    follow()
+  // Zoomable can't be told to pass over an item's drag or tap, so what it makes of one is taken
+  // back.
+  fn settle(is_for_item: Bool) {
+    if is_for_item { @zoom = @zoom_before } else { @zoom_before = @zoom }
   }
 
-  fn put_back() {
-    @drag.stop()
-    editor.drop_preview()
-  }
+  // A drag keeps its press from the elements around it, so a finger's begins out here.
+  <div
+    on.pointerdown={
+      settle(false)
+      if event.touch and @touched is some(item) { begin(item, event) }
+    }
+  >
+    <Zoomable
+      label={label}
+      zoom={edit @zoom}
+      on.pointermove={settle(@touched is not none and @drag.is_lifted)}
+      on.pointerup={
+        settle(@touched is not none)
+        @touched = none
+      }
+      on.pointercancel={@touched = none}
+    >
+      children()
+    </Zoomable>
+  </div>
+}
 
-  fn follow() {
-    (x, y) = on_floor(@drag.pointer.x, @drag.pointer.y) else return
-    (dx, dy) = (snapped(x - @start.0), snapped(y - @start.1))
-    editor.preview(plan => layout.shift(edit plan.room, item, dx, dy))
-  }
-
+// It has to be inside a Frame.
+pub view Movable(item: Item, children: view(), ...g) {
   <g
     class="movable"
-    class.lifted={@drag.is_lifted}
+    class.lifted={@drag.is_lifted and @carried == item}
     tabindex="0"
     role="group"
-    on.focus={on.grab()}
-    on.pointerdown={begin(event)}
+    on.focus={choose(item)}
+    on.pointerdown={take_hold(item, event)}
     on.touchmove={if @drag.is_lifted { event.prevent_default() }}
     on.keydown={
       if not @drag.is_lifted { press(item, event) } else if event.key == "Escape" { put_back() }
@@ -59,6 +82,52 @@ pub view Movable(item: Item, on.grab, children: view(), ...g) {
   >
     children()
   </g>
+}
+
+fn choose(item: Item) {
+  match item {
+    :row(id) => selection.choose_row(id)
+    :pillar(_) => selection.choose_subject(:room)
+  }
+}
+
+fn take_hold(item: Item, event: PointerEvent) {
+  if not event.touch {
+    // Otherwise the picture would pan along with the item.
+    event.stop_propagation()
+    begin(item, event)
+  } else if is_first_finger(event) {
+    @touched = item
+  }
+}
+
+fn is_first_finger(event: PointerEvent) -> Bool {
+  browser.event_of(event.handle)?.as<browser.PointerEvent>()?.is_primary else false
+}
+
+fn begin(item: Item, event: PointerEvent) {
+  finish_typing()
+  point = on_floor(event.client_x, event.client_y) else return
+  if @drag.begin(item, event.handle) { @grip_point = point }
+}
+
+fn lift(item: Item) {
+  @carried = item
+  choose(item)
+  follow()
+}
+
+fn follow() {
+  item = @carried else return
+  (x, y) = on_floor(@drag.pointer.x, @drag.pointer.y) else return
+  (dx, dy) = (snapped(x - @grip_point.0), snapped(y - @grip_point.1))
+  editor.preview(plan => layout.shift(edit plan.room, item, dx, dy))
+}
+
+fn put_back() {
+  @touched = none
+  @drag.stop()
+  editor.drop_preview()
 }
 
 // A finger's drag doesn't move the focus, and may bring up other settings. A field that's removed

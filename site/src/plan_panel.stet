@@ -1,9 +1,9 @@
 // The floor plan, with its tools, its key and the close-up.
 import icons { Icon }
-import extra/zoomable { Zoomable }
 import ./close_up { CloseUp }
 import ./editor
 import ./floor_plan { FloorPlan }
+import ./movable { Frame }
 import ./selection
 import ./units
 
@@ -44,9 +44,9 @@ pub view PlanPanel() {
       }
       <Key/>
     </div>
-    <Zoomable label="Zoomable floor plan">
+    <Frame label="Zoomable floor plan">
       <FloorPlan cut={if @is_cut { @height } else { none }} is_filling={next_morning.running}/>
-    </Zoomable>
+    </Frame>
     if selection.place is some(place) { <CloseUp place={place}/> }
   </section>
 }
