@@ -1,5 +1,9 @@
-import test_tabs { BrowserTab, css, open_tab, wait }
-import ./helpers { figures, open_on_phone, station_figures }
+import json
+import test_tabs { BrowserTab, css, open_tab, role, wait }
+import ./bikes { Bike }
+import ./helpers { figures, kind, open_on_phone, open_plan, short_row, small_plan, station_figures }
+import ./plans { Plan }
+import ./rooms { Pillar, Room, Row }
 
 with test_tabs
 
@@ -64,4 +68,216 @@ test "a click on a bar counts though a new count moves the chart, and is a step 
   expect figures(tab) == "130 127 3 943"
   tab.click("Undo")
   expect figures(tab) == station_figures and tab.is_disabled("Undo")
+}
+
+// Most of these move what's below them on a narrow screen.
+table Entry | subject: Str | field: Str                   | text: Str {
+  depth     | "Room"       | "Depth"                      | "9"
+  shallow   | "Room"       | "Depth"                      | "4"
+  pillar    | "Room"       | "Pillar 1 from the top wall" | "4"
+  slots     | "Racks"      | "Slots"                      | "3"
+  spacing   | "Racks"      | "Spacing"                    | "60"
+  refused   | "Racks"      | "Spacing"                    | "3"
+  count     | "Bikes"      | "Number of Heavy"            | "99"
+  name      | "Bikes"      | "Name"                       | "A heavy bike, long named"
+  own_slot  | "Bikes"      | "Own slot"                   | "A2"
+}
+
+// Every slot of its row is filled, until an entry changes that.
+fn full_row() -> Plan {
+  var plan = small_plan(
+    [kind(0, "Heavy", 1, bike: Bike { is_heavy: true }), kind(1, "Town", 9)],
+    rows: [Row { ..short_row, y: 1000 }],
+  )
+
+  plan.room.pillars.push(Pillar { x: 6000, y: 3000 })
+  plan
+}
+
+fn start_typing(tab: BrowserTab, entry: Entry) {
+  tab.store(:local, "plan", json.encode(full_row()), is_heard: false)
+  tab.reload()
+  wait(1s)
+  tab.click(entry.subject)
+  if entry.subject == "Bikes" { tab.click("Change Heavy") }
+  tab.type(entry.field, entry.text)
+}
+
+fn open_narrow() -> BrowserTab {
+  tab = open_plan(full_row())
+  tab.resize(390, 800)
+  tab
+}
+
+fn saved(tab: BrowserTab) -> Plan {
+  plans.read(tab.stored(:local, "plan") else "") else panic("nothing is saved")
+}
+
+// What the page shows, and each plan that Undo goes back through.
+fn result_of(tab: BrowserTab) -> (Text, List<Plan>) {
+  wait(1s)
+  screen = tab.screen()
+  var steps: List<Plan> = [saved(tab)]
+  while tab.is_enabled(role(:button, "Undo")) {
+    tab.press_in(role(:button, "Undo"), "enter")
+    steps.push(saved(tab))
+  }
+
+  (screen, steps)
+}
+
+type Hand = mouse | finger
+
+fn press(tab: BrowserTab, hand: Hand, target: Str) {
+  box = tab.bounding_box(target)
+  (x, y) = (box.width * 0.4, box.height / 2.0)
+  if hand is :mouse {
+    tab.point_at(target, x, y)
+    tab.pointer_down()
+    wait(100ms)
+    tab.pointer_up()
+  } else {
+    tab.finger_down(target, x, y)
+    tab.finger_up()
+  }
+}
+
+fn expect_as_with_enter(hand: Hand, presses: [(Entry, Text)]) {
+  tab = open_narrow()
+  for (entry, target) in presses {
+    start_typing(tab, entry)
+    tab.press("enter")
+    press(tab, hand, target)
+    expected = result_of(tab)
+
+    start_typing(tab, entry)
+    press(tab, hand, target)
+    expect (entry, target, result_of(tab)) == (entry, target, expected)
+  }
+}
+
+test "typing and then pressing one of the settings is the same as with Enter in between" {
+  set_time_limit(5m)
+  expect_as_with_enter(each(Hand.mouse, :finger), [
+    (:depth, "Add pillar"),
+    (:depth, "Bikes"),
+    (:pillar, "Remove pillar 1"),
+    (:refused, "All low"),
+    (:spacing, "Add row"),
+    (:slots, "Reserved for"),
+    (:name, "Too heavy for a high slot"),
+    (:own_slot, "Anywhere it fits"),
+    (:count, "Change Heavy"),
+  ])
+}
+
+test "typing and then pressing a slider is the same as with Enter in between" {
+  set_time_limit(5m)
+  expect_as_with_enter(each(Hand.mouse, :finger), [
+    (:spacing, "Slots slider"),
+    (:spacing, "Spacing slider"),
+    (:slots, "From the left wall slider"),
+    (:depth, "Width slider"),
+    (:own_slot, "Handlebar width slider"),
+  ])
+}
+
+test "typing and then pressing one of the results is the same as with Enter in between" {
+  set_time_limit(5m)
+  expect_as_with_enter(each(Hand.mouse, :finger), [
+    (:depth, "Next slot"),
+    (:depth, "Choose row A"),
+    (:depth, css("[data-slot=A3] .target")),
+    (:depth, css(".end-on:nth-of-type(3) .target")),
+    (:count, css("[aria-label^='50 cm, all low']")),
+    (:count, "Another morning"),
+    (:count, "Examples"),
+
+    // The entry enables these.
+    (:count, role(:button, "Undo")),
+    (:shallow, "Next lost slot"),
+  ])
+}
+
+test "a press counts for nothing if the entry removes or disables its control" {
+  set_time_limit(5m)
+  hand = each(Hand.mouse, :finger)
+  tab = open_narrow()
+  for (entry, target) in [(Entry.slots, css("[data-slot=A5] .target")), (:shallow, "Roll it out")] {
+    start_typing(tab, entry)
+    tab.press("enter")
+    expected = result_of(tab)
+    start_typing(tab, entry)
+    press(tab, hand, target)
+    expect result_of(tab) == expected
+  }
+
+  // The last Undo has left a step to redo.
+  tab.click("Racks")
+  tab.type("Slots", "4")
+  press(tab, hand, "Redo")
+  expect saved(tab).room.depth == 6000 and saved(tab).room.rows[0].slots == 4
+}
+
+test "a press that's let go somewhere else leaves only the entry" {
+  tab = open_narrow()
+  start_typing(tab, :depth)
+  tab.hover("Add pillar")
+  tab.pointer_down()
+  tab.point_at("Remove pillar 1", 10.0, 10.0)
+  tab.pointer_up()
+  expect saved(tab).room == Room { ..full_row().room, depth: 9000 }
+}
+
+// Drags the row 30 pixels to the right. Points are the page's, since an entry rescales the plan.
+fn drag_row(tab: BrowserTab, hand: Hand) {
+  tab.hover(css("h1"))
+  (origin, row) = (tab.bounding_box(css(".app")), tab.bounding_box(css(".footprint")))
+  (x, y) = (row.x - origin.x + 20.0, row.y - origin.y + 20.0)
+  if hand is :mouse {
+    tab.point_at(css(".app"), x, y)
+    tab.pointer_down()
+    for moved in [10.0, 30.0] { tab.point_at(css(".app"), x + moved, y) }
+    tab.pointer_up()
+  } else {
+    tab.finger_down(css(".app"), x, y)
+    wait(1s)
+    tab.finger_move(css(".app"), x + 30.0, y)
+    tab.finger_up()
+  }
+}
+
+test "typing and then dragging a row is the same as with Enter in between" {
+  set_time_limit(5m)
+  hand = each(Hand.mouse, :finger)
+  tab = open_narrow()
+  start_typing(tab, :depth)
+  tab.press("enter")
+  drag_row(tab, hand)
+  expected = result_of(tab)
+  start_typing(tab, :depth)
+  drag_row(tab, hand)
+  expect expected.1.size == 3 and result_of(tab) == expected
+}
+
+test "a scroll or an interrupted touch leaves what's been typed in its field, and the plan as it was" {
+  set_time_limit(5m)
+  is_scroll = each(true, false)
+  tab = open_narrow()
+  for target in ["Spacing slider", "Slots slider", "All low", css("[data-slot=A3] .target")] {
+    start_typing(tab, :spacing)
+    thumb = tab.value("Slots slider")
+    tab.finger_down(target, 20.0, 8.0)
+    if is_scroll {
+      tab.finger_move(target, 20.0, if tab.bounding_box(target).y < 400.0 { 90.0 } else { -90.0 })
+      tab.finger_up()
+    } else {
+      tab.cancel_touch()
+    }
+
+    expect saved(tab) == full_row() and tab.is_disabled("Undo")
+    expect tab.value("Spacing") == "60" and tab.value("Slots slider") == thumb
+    tab.press("enter")
+    expect saved(tab).room.rows[0].spacing == 600
+  }
 }
