@@ -31,6 +31,9 @@ seats and weight. It's a web page with no server, written in Stet, whose pages a
   touch on one that turns into a scroll, or is interrupted, leaves the plan as it was.
 - On the plan, a swipe pans and a pinch zooms, wherever the fingers land. One finger that rests on a row
   or a pillar drags it, and it goes back if a second finger lands anywhere.
+- **What's typed in a field counts before the next press,** by mouse or finger, as if Enter had come in
+  between. The press goes to the control that it began on, unless the entry removes or disables that. A
+  finger's scroll, pan or pinch leaves the entry waiting in its field.
 - Press a slot to see it end on, and why it's lost. **Cut at one height** shows only the parts at
   that height, and **Another morning** brings the same bikes in another order.
 - Below the plan are each row's advertised and usable places, the bikes that were turned away, and a

@@ -11,6 +11,7 @@ import ./study_chart { StudyChart }
 import ./summary { Summary }
 import ./top_bar { TopBar }
 import ./turned_away { TurnedAway }
+import ./typing
 
 type Command = undo | redo | help
 
@@ -19,6 +20,8 @@ const commands: List<shortcuts.Command<Command>> = [
   shortcuts.Command { id: Command.redo, label: "Redo", keys: "mod+shift+z" },
   shortcuts.Command { id: Command.help, label: "How it works", keys: "?" },
 ]
+
+task watch_typing { typing.watch() }
 
 view Page() {
   var listener = shortcuts.Listener()

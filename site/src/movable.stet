@@ -6,6 +6,7 @@ import extra/zoomable { Zoom, Zoomable }
 import ./editor
 import ./layout { Item }
 import ./selection
+import ./typing
 
 // Things move in steps of this many millimetres, or ten times as far while Shift is held.
 const step = 50
@@ -13,9 +14,12 @@ const step = 50
 // The item that a finger has landed on, for as long as that's the only finger.
 var touched: Item? = none
 
+// The point of the window where an item was last pressed.
+var pressed_at = (0.0, 0.0)
+
 // The item that was last picked up, and the point of the floor where its drag began.
 var carried: Item? = none
-var grip_point = (0.0, 0.0)
+var grip_point: (F64, F64)? = none
 
 live drag = dragging.drag<Item>(
   on.lift: lift(value),
@@ -106,21 +110,24 @@ fn is_first_finger(event: PointerEvent) -> Bool {
 }
 
 fn begin(item: Item, event: PointerEvent) {
-  finish_typing()
-  point = on_floor(event.client_x, event.client_y) else return
-  if @drag.begin(item, event.handle) { @grip_point = point }
+  if @drag.begin(item, event.handle) { @pressed_at = (event.client_x, event.client_y) }
 }
 
-fn lift(item: Item) {
-  @carried = item
+// An entry may move the plan, and would be lost if the item's settings took the place of its field.
+action lift(item: Item) {
+  restart if running
+
+  (@carried, @grip_point) = (item, none)
+  await typing.finish()
+  @grip_point = on_floor(@pressed_at.0, @pressed_at.1)
   choose(item)
   follow()
 }
 
 fn follow() {
-  item = @carried else return
+  (some(item), some(start)) = (@carried, @grip_point) else return
   (x, y) = on_floor(@drag.pointer.x, @drag.pointer.y) else return
-  (dx, dy) = (snapped(x - @grip_point.0), snapped(y - @grip_point.1))
+  (dx, dy) = (snapped(x - start.0), snapped(y - start.1))
   editor.preview(plan => layout.shift(edit plan.room, item, dx, dy))
 }
 
@@ -128,12 +135,6 @@ fn put_back() {
   @touched = none
   @drag.stop()
   editor.drop_preview()
-}
-
-// A finger's drag doesn't move the focus, and may bring up other settings. A field that's removed
-// while it has the focus loses what's been typed in it.
-fn finish_typing() {
-  if document.active_element?.as<HTMLInputElement>() is some(field) { field.blur() }
 }
 
 // The point of the room that's under a point of the window, however the plan is zoomed or scrolled.

@@ -103,9 +103,10 @@ fn start_typing(tab: BrowserTab, entry: Entry) {
   tab.type(entry.field, entry.text)
 }
 
+// All of the page is in sight, so that no scrolling makes up for what an entry moves.
 fn open_narrow() -> BrowserTab {
   tab = open_plan(full_row())
-  tab.resize(390, 800)
+  tab.resize(390, 3200)
   tab
 }
 
@@ -113,10 +114,16 @@ fn saved(tab: BrowserTab) -> Plan {
   plans.read(tab.stored(:local, "plan") else "") else panic("nothing is saved")
 }
 
+// Whatever has moved under the mouse might show its tooltip, so that goes to a corner first.
+fn settled_screen(tab: BrowserTab) -> Text {
+  tab.point_at(css("body"), 2.0, 2.0)
+  wait(1s)
+  tab.screen()
+}
+
 // What the page shows, and each plan that Undo goes back through.
 fn result_of(tab: BrowserTab) -> (Text, List<Plan>) {
-  wait(1s)
-  screen = tab.screen()
+  screen = settled_screen(tab)
   var steps: List<Plan> = [saved(tab)]
   while tab.is_enabled(role(:button, "Undo")) {
     tab.press_in(role(:button, "Undo"), "enter")
@@ -126,18 +133,21 @@ fn result_of(tab: BrowserTab) -> (Text, List<Plan>) {
   (screen, steps)
 }
 
+const whole_page = css(".app")
+
 type Hand = mouse | finger
 
+// It goes by a point of the page, since a test can't aim at a disabled button.
 fn press(tab: BrowserTab, hand: Hand, target: Str) {
-  box = tab.bounding_box(target)
-  (x, y) = (box.width * 0.4, box.height / 2.0)
+  (origin, box) = (tab.bounding_box(whole_page), tab.bounding_box(target))
+  (x, y) = (box.x - origin.x + box.width * 0.7, box.y - origin.y + box.height / 2.0)
   if hand is :mouse {
-    tab.point_at(target, x, y)
+    tab.point_at(whole_page, x, y)
     tab.pointer_down()
     wait(100ms)
     tab.pointer_up()
   } else {
-    tab.finger_down(target, x, y)
+    tab.finger_down(whole_page, x, y)
     tab.finger_up()
   }
 }
@@ -147,8 +157,10 @@ fn expect_as_with_enter(hand: Hand, presses: [(Entry, Text)]) {
   for (entry, target) in presses {
     start_typing(tab, entry)
     tab.press("enter")
+    before = settled_screen(tab)
     press(tab, hand, target)
     expected = result_of(tab)
+    expect expected.0 != before
 
     start_typing(tab, entry)
     press(tab, hand, target)
@@ -188,7 +200,7 @@ test "typing and then pressing one of the results is the same as with Enter in b
     (:depth, "Next slot"),
     (:depth, "Choose row A"),
     (:depth, css("[data-slot=A3] .target")),
-    (:depth, css(".end-on:nth-of-type(3) .target")),
+    (:depth, css(".end-on:nth-of-type(3) text")),
     (:count, css("[aria-label^='50 cm, all low']")),
     (:count, "Another morning"),
     (:count, "Examples"),
@@ -231,18 +243,17 @@ test "a press that's let go somewhere else leaves only the entry" {
 
 // Drags the row 30 pixels to the right. Points are the page's, since an entry rescales the plan.
 fn drag_row(tab: BrowserTab, hand: Hand) {
-  tab.hover(css("h1"))
-  (origin, row) = (tab.bounding_box(css(".app")), tab.bounding_box(css(".footprint")))
+  (origin, row) = (tab.bounding_box(whole_page), tab.bounding_box(css(".footprint")))
   (x, y) = (row.x - origin.x + 20.0, row.y - origin.y + 20.0)
   if hand is :mouse {
-    tab.point_at(css(".app"), x, y)
+    tab.point_at(whole_page, x, y)
     tab.pointer_down()
-    for moved in [10.0, 30.0] { tab.point_at(css(".app"), x + moved, y) }
+    for moved in [10.0, 30.0] { tab.point_at(whole_page, x + moved, y) }
     tab.pointer_up()
   } else {
-    tab.finger_down(css(".app"), x, y)
+    tab.finger_down(whole_page, x, y)
     wait(1s)
-    tab.finger_move(css(".app"), x + 30.0, y)
+    tab.finger_move(whole_page, x + 30.0, y)
     tab.finger_up()
   }
 }
@@ -263,13 +274,14 @@ test "typing and then dragging a row is the same as with Enter in between" {
 test "a scroll or an interrupted touch leaves what's been typed in its field, and the plan as it was" {
   set_time_limit(5m)
   is_scroll = each(true, false)
-  tab = open_narrow()
+  tab = open_plan(full_row())
+  tab.resize(390, 800)
   for target in ["Spacing slider", "Slots slider", "All low", css("[data-slot=A3] .target")] {
     start_typing(tab, :spacing)
     thumb = tab.value("Slots slider")
-    tab.finger_down(target, 20.0, 8.0)
+    tab.finger_down(target, 8.0, 8.0)
     if is_scroll {
-      tab.finger_move(target, 20.0, if tab.bounding_box(target).y < 400.0 { 90.0 } else { -90.0 })
+      tab.finger_move(target, 8.0, if tab.bounding_box(target).y < 400.0 { 90.0 } else { -90.0 })
       tab.finger_up()
     } else {
       tab.cancel_touch()
