@@ -73,6 +73,23 @@ test "pillars never start on top of each other, and there's a limit to them" {
   expect room.pillars.size == 24 and Set.of(room.pillars).size == 24
 }
 
+// Whether each pillar is between the walls, and on no part of another.
+fn are_apart(room: Room) -> Bool {
+  room.pillars.all(it => {
+    on_it =
+      room.pillars.count(other => (it.x - other.x).abs() < 400 and (it.y - other.y).abs() < 400)
+    on_it == 1 and it.x + 400 <= room.width and it.y + 400 <= room.depth
+  })
+}
+
+test "the smallest room holds all of its pillars apart, after some are removed and added" {
+  var room = Room { width: 4000, depth: 4000 }
+  for _ in 0..24 { add_pillar(edit room) }
+  for at in [0, 4, 8] { remove(edit room, :pillar(at)) }
+  for _ in 0..3 { add_pillar(edit room) }
+  expect room.pillars.size == 24 and are_apart(room)
+}
+
 test "changing something that has gone does nothing" {
   var room = room_with([row])
   for item in [Item.row(7), Item.pillar(0)] {

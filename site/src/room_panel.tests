@@ -1,4 +1,4 @@
-import test_tabs
+import test_tabs { open_tab }
 import ./helpers { enter, figures, kind, open_plan, short_row, small_plan }
 import ./rooms { Row }
 
@@ -26,4 +26,17 @@ test "a shallower room takes away the aisle, and a narrower one shortens the row
   expect figures(tab) == "16 0 16 0"
   enter(tab, "Width", "4")
   expect figures(tab) == "10 0 10 0"
+}
+
+test "a pillar that's added after one is removed isn't hidden under another" {
+  tab = open_tab("/")
+  for control in ["Room", "Add pillar", "Remove pillar 1", "Add pillar"] { tab.click(control) }
+  corners = [1, 2].map(number => {
+    (
+      tab.value("Pillar {number} from the left wall"),
+      tab.value("Pillar {number} from the top wall"),
+    )
+  })
+
+  expect corners == [("8.8", "4.1"), ("9.4", "4.1")]
 }
