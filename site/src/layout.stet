@@ -191,6 +191,15 @@ pub fn add_pillar(edit room: Room) {
   claim if (old room).holds_everything() { room.holds_everything() }
   claim room.names_no_more_than(old room)
 
+  // Unless the room has all that it may, it gets one more, and nothing else changes.
+  spec earlier = old room.pillars
+  claim room == Room { ..old room, pillars: room.pillars }
+  claim room.pillars.size == min(earlier.size + 1, rooms.max_pillars)
+  claim room.pillars[..earlier.size] == earlier
+  claim every added in room.pillars[earlier.size..] {
+    every other in earlier { not added.block().overlaps(other.block()) }
+  }
+
   if room.pillars.size == rooms.max_pillars { return }
   (across, down) = (room.pillars.size % 6, room.pillars.size / 6)
   room.pillars.push(
