@@ -26,7 +26,7 @@ seats and weight. It's a web page with no server, written in Stet, whose pages a
   the kinds of bike that they're reserved for.
 - **Bikes:** enter how many of each kind you see, what they carry, which are heavy, and whether one
   of them has a slot of its own.
-- **Room:** set the walls and add pillars.
+- **Room:** set the walls and add pillars. A new one starts near the middle, clear of the others.
 - **Scrolling, panning and zooming never change the plan.** A tap or a sideways drag sets a slider, and a
   touch on one that turns into a scroll, or is interrupted, leaves the plan as it was.
 - On the plan, a swipe pans and a pinch zooms, wherever the fingers land. One finger that rests on a row
@@ -123,6 +123,7 @@ every other bike can still roll out past it.
 | Each advertised place is counted once, as parked, free or lost. A row's figures and causes count just the slots in that row, and the rows add up to the room. Each cause is listed once, with the worst first. | surveys.stet |
 | Parking the bikes and finding the free and lost slots always end, and never panic, given enough memory. | parking.stet, surveys.stet |
 | Rows and pillars are between the walls after a plan is opened, and stay there through every edit and refit that the page makes. | layout.stet, studies.stet, plans.stet |
+| Adding a pillar to a room that has fewer than 24 always adds one, on no part of another, and moves nothing else. | layout.stet |
 | Every kind on a sign is in the mix after a file is opened, and after every edit that the page makes. Removing a kind takes it off every sign, and takes no other off. | layout.stet, plans.stet |
 | A refit gives a row the bar's spacing, and as many slots as fit both in the length that it was given and between the walls, or one if none does. That number doesn't depend on the bars that were pressed before. Every sign stays as it was, and so do the other rows if just one is picked. | studies.stet, layout.stet |
 | Reading a file changes none of its bikes or settings. It changes the room only if something in that is outside the walls. | plans.stet |

@@ -10,6 +10,7 @@ pub type Item = row(RowId) | pillar(Size)
 const search_step = 200
 
 const short_row_slots = 8
+const wide_spots = 25
 
 // The most slots that the row could have before it reached from wall to wall.
 pub fn most_slots(room: Room, row: Row) -> Int {
@@ -186,13 +187,13 @@ pub fn is_clear(room: Room, row: Row) -> Bool {
     )
 }
 
-// New pillars start side by side in the middle, so that they don't hide each other.
 pub fn add_pillar(edit room: Room) {
   claim if (old room).holds_everything() { room.holds_everything() }
   claim room.names_no_more_than(old room)
 
   // Unless the room has all that it may, it gets one more, and nothing else changes.
   spec earlier = old room.pillars
+  claim never panics
   claim room == Room { ..old room, pillars: room.pillars }
   claim room.pillars.size == min(earlier.size + 1, rooms.max_pillars)
   claim room.pillars[..earlier.size] == earlier
@@ -201,8 +202,68 @@ pub fn add_pillar(edit room: Room) {
   }
 
   if room.pillars.size == rooms.max_pillars { return }
-  (across, down) = (room.pillars.size % 6, room.pillars.size / 6)
-  room.pillars.push(
-    pillar_near(room, room.width / 2 - 1800 + across * 600, room.depth / 2 - 600 + down * 600)
+  room.pillars.push(clear_spot(room) else panic("some spot is always clear"))
+}
+
+// New pillars start side by side in the middle. If others are in the way of every such spot, one of
+// the wider spots is clear, since there are more of those than pillars.
+fn clear_spot(room: Room) -> Pillar? {
+  claim result is not none
+  claim if result is some(spot) {
+    room.inside().covers(spot.block()) and is_clear_of_pillars(room, spot)
+  }
+
+  for turn in 0..rooms.max_pillars {
+    spot = close_spot(room, (room.pillars.size + turn) % rooms.max_pillars)
+    if is_clear_of_pillars(room, spot) { return spot }
+  }
+
+  for number in 0..wide_spots {
+    invariant every tried in 0..number { not is_clear_of_pillars(room, wide_spot(room, tried)) }
+
+    spot = wide_spot(room, number)
+    if is_clear_of_pillars(room, spot) { return spot }
+  }
+
+  prove every number in 0..wide_spots {
+    0 <= blocker(room, number) < room.pillars.size
+      and wide_spot(room, number).block().overlaps(room.pillars[blocker(room, number)].block())
+  }
+
+  prove every one in 0..wide_spots {
+    every other in 0..one { blocker(room, one) != blocker(room, other) }
+  }
+
+  proof pigeonhole_in_range(
+    range_list(0, wide_spots),
+    number => blocker(room, number),
+    0,
+    room.pillars.size,
   )
+  none
+}
+
+fn close_spot(room: Room, number: Int) -> Pillar {
+  pillar_near(
+    room,
+    room.width / 2 - 1800 + number % 6 * 600,
+    room.depth / 2 - 600 + number / 6 * 600,
+  )
+}
+
+// Five by five of these fit in the smallest room, too far apart for a pillar to be on two.
+fn wide_spot(room: Room, number: Int) -> Pillar {
+  pillar_near(
+    room,
+    room.width / 2 - 1800 + number % 5 * 800,
+    room.depth / 2 - 1800 + number / 5 * 800,
+  )
+}
+
+spec fn blocker(room: Room, number: Int) -> Int {
+  room.pillars.find_where(other => wide_spot(room, number).block().overlaps(other.block())) else 0
+}
+
+fn is_clear_of_pillars(room: Room, pillar: Pillar) -> Bool {
+  not room.pillars.any(other => pillar.block().overlaps(other.block()))
 }

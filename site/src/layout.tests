@@ -90,6 +90,14 @@ test "the smallest room holds all of its pillars apart, after some are removed a
   expect room.pillars.size == 24 and are_apart(room)
 }
 
+test "a new pillar finds clear floor when others have been dragged over all the usual spots" {
+  // Each of these is on four of them.
+  var room = Room { width: 4000, depth: 4000 }
+  room.pillars = List.filled_by(6, at => Pillar { x: 500 + at % 3 * 1200, y: 1700 + at / 3 * 1200 })
+  add_pillar(edit room)
+  expect room.pillars.size == 7 and room.pillars[6] == Pillar { x: 200, y: 200 } and are_apart(room)
+}
+
 test "changing something that has gone does nothing" {
   var room = room_with([row])
   for item in [Item.row(7), Item.pillar(0)] {
