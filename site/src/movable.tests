@@ -291,3 +291,20 @@ test "a tap picks a slot, and two quick ones don't zoom" {
   test_tabs.wait(1s)
   expect tab.is_visible("Slot A4, high") and scale(tab) == 1.0 and tab.is_disabled("Undo")
 }
+
+test "a finger whose slot is removed from under it leaves no hold on the row" {
+  set_time_limit(120s)
+  tab = open_zoomed(furnished())
+  tab.type("Slots", "2")
+  tab.finger_down(plan, 4500.0, 2500.0)
+  test_tabs.wait(1s)
+  tab.finger_move(css("h1"), 10.0, 10.0)
+  tab.finger_up()
+  (saved, before) = (tab.stored(:local, "plan"), pan(tab))
+
+  tab.finger_down(plan, 3000.0, 4000.0)
+  test_tabs.wait(1s)
+  tab.finger_move(plan, 3500.0, 4000.0)
+  tab.finger_up()
+  expect tab.value("Slots") == "2" and tab.stored(:local, "plan") == saved and pan(tab) > before
+}
