@@ -33,7 +33,8 @@ seats and weight. It's a web page with no server, written in Stet, whose pages a
   or a pillar drags it, and it goes back if a second finger lands anywhere.
 - **What's typed in a field counts before the next press,** by mouse or finger, as if Enter had come in
   between. The press goes to the control that it began on, unless the entry removes or disables that. A
-  finger's scroll, pan or pinch leaves the entry waiting in its field.
+  finger's scroll, pan or pinch leaves the entry waiting in its field. So does its drag of a slider, which
+  shows nothing of either until it lifts.
 - Press a slot to see it end on, and why it's lost. **Cut at one height** shows only the parts at
   that height, and **Another morning** brings the same bikes in another order.
 - Below the plan are each row's advertised and usable places, the bikes that were turned away, and a
@@ -154,6 +155,9 @@ The proofs stop at these, which are only tested:
 - **The page:** that it hands its own mix and settings to the rules, the chart's averages, what the
   signs are worth, which row is picked, saving, and all that's drawn. The proof about the page's
   edits relies on Stet's experimental model of pages.
+- **Presses and gestures:** that a pressed bar gives its figures, that scrolling, panning and zooming
+  change nothing, and that typing and then pressing is the same as with Enter in between. Touch is only
+  tested as Chromium emulates it.
 
 Generated mornings are also compared with a slow model (slow_model.tests), which lays out its own
 slots and racks, parks the riders and the extra bikes itself, by the signs and own slots, and moves each
