@@ -19,6 +19,11 @@ seats and weight. It's a web page with no server, written in Stet, whose pages a
   reload the old one is gone unless it was downloaded.
 - **Facing rows have no rule of their own.** Where an aisle is too short for both, whichever bike
   comes first keeps its slot.
+- A removed pillar's refused entry shows in the next pillar's field, though the plan is right.
+- A very slow swipe from a row or a pillar counts as a rest, and drags it.
+- A bar may take a bike's own slot away, and only its kind's entry says so.
+- A row that's turned and turned back doesn't regain the slots that it gave up.
+- The page isn't designed for print or high contrast.
 
 ## Using it
 
