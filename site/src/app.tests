@@ -2,7 +2,7 @@ import json
 import test_tabs { css, open_tab, role, wait }
 import ./bikes { Bike }
 import ./geometry { Direction }
-import ./helpers { enter, figures, kind, open_plan, small_plan }
+import ./helpers { enter, figures, kind, open_plan, open_six_bikes, saved_plan, small_plan }
 import ./mixes
 import ./plans { Plan }
 import ./rooms { Room, Row }
@@ -23,7 +23,7 @@ test "the first visit shows a room, whose drawing agrees with its figures" {
 }
 
 test "changes can be undone and redone, and outlast a reload" {
-  tab = open_plan(small_plan([kind(0, "Town bike", 6)]))
+  tab = open_six_bikes()
   expect tab.is_disabled("Undo")
   enter(tab, "Slots", "4")
   tab.click("All low")
@@ -39,7 +39,7 @@ test "changes can be undone and redone, and outlast a reload" {
 }
 
 test "a second tab follows the first, and can't undo its work" {
-  first = open_plan(small_plan([kind(0, "Town bike", 6)]))
+  first = open_six_bikes()
   second = open_tab("/")
   enter(second, "Slots", "5")
   enter(first, "Slots", "4")
@@ -48,7 +48,7 @@ test "a second tab follows the first, and can't undo its work" {
 
 // A tab that's busy with a large room, or asleep, is late to hear of another's save.
 test "a change doesn't erase a save that this tab hasn't heard of yet" {
-  tab = open_plan(small_plan([kind(0, "Town bike", 6)]))
+  tab = open_six_bikes()
   tab.store(:local, "plan", json.encode(small_plan([kind(0, "Town bike", 9)])), is_heard: false)
   enter(tab, "Slots", "4")
   tab.reload()
@@ -59,7 +59,7 @@ type Write = field | slider | button | key | wall | refit | morning | undo | red
 
 test "whatever a tab saves, it keeps the rest of another tab's unheard work" {
   write = each(Write.field, :slider, :button, :key, :wall, :refit, :morning, :undo, :redo)
-  tab = open_plan(small_plan([kind(0, "Town bike", 6)]))
+  tab = open_six_bikes()
   enter(tab, "Slots", "5")
   enter(tab, "Slots", "7")
   tab.click("Undo")
@@ -83,13 +83,13 @@ test "whatever a tab saves, it keeps the rest of another tab's unheard work" {
     :redo => tab.click("Redo")
   }
 
-  saved = plans.read(tab.stored(:local, "plan") else "") else panic("nothing is saved")
+  saved = saved_plan(tab)
   expect saved.mix == theirs.mix and saved.room.depth == 7000 and tab.is_disabled("Redo")
   expect (saved == theirs) == (write is :undo | :redo)
 }
 
 test "changes add up while they can't be saved, and are all saved once they can be" {
-  tab = open_plan(small_plan([kind(0, "Town bike", 6)]))
+  tab = open_six_bikes()
   tab.set_storage_full(true)
   enter(tab, "Slots", "4")
   tab.click("All low")

@@ -1,6 +1,6 @@
 import test_tabs { BrowserTab, css, wait }
 import ./bikes { Bike }
-import ./helpers { enter, kind, open_plan, short_row, small_plan }
+import ./helpers { causes, enter, kind, open_plan, short_row, small_plan }
 import ./rooms { Pillar, Row }
 
 with test_tabs
@@ -104,7 +104,7 @@ test "a slot that's lost to weight shows the heavy bike, and marks no spot" {
 
 test "a heavy bike's load is blamed where it wouldn't fit the high slot anyway" {
   tab = open_plan(small_plan([kind(0, "Both", 1, bike: Bike { front: :crate, is_heavy: true })]))
-  expect tab.texts(css(".causes li")) == ["3 to crates and baskets"]
+  expect causes(tab) == "3 to crates and baskets"
 }
 
 test "a slot is chosen on the plan, and gives way when its row is shortened or removed" {

@@ -1,10 +1,9 @@
 import test_tabs { BrowserTab, css, role, wait }
 import ./helpers {
-  enter, figures, is_untouched, kind, open_on_phone, open_plan, short_row, small_plan,
+  enter, figures, is_untouched, kind, open_on_phone, open_plan, saved_plan, short_row, small_plan,
 }
 import ./bikes { Bike }
 import ./rooms { Pillar, Room, Row }
-import ./plans
 
 with test_tabs
 
@@ -102,7 +101,7 @@ test "a slider saves what it shows when it's let go, and a scroll or an interrup
   }
 
   expect tried == 9 and tab.is_enabled("Undo") == gesture.sets_it
-  expect (plans.read(tab.stored(:local, "plan") else "") != plan) == gesture.sets_it
+  expect (saved_plan(tab) != plan) == gesture.sets_it
 
   // No gesture leaves a slider deaf to the keys.
   before = tab.stored(:local, "plan")
@@ -209,7 +208,7 @@ test "a finger's sideways drag sets a slider as one step, unless it's interrupte
     expect is_untouched(tab)
   } else {
     tab.finger_up()
-    expect plans.read(tab.stored(:local, "plan") else "")?.room.rows[0].spacing == 750
+    expect saved_plan(tab).room.rows[0].spacing == 750
     tab.tap("Undo")
   }
 

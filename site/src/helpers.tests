@@ -55,6 +55,8 @@ pub fn open_plan(plan: Plan) -> BrowserTab {
   tab
 }
 
+pub fn open_six_bikes() -> BrowserTab { open_plan(small_plan([kind(0, "Town bike", 6)])) }
+
 pub fn open_text(tab: BrowserTab, text: Str) {
   tab.add_file("room.json", "application/json", text.bytes)
   tab.type(css("input[type=file]"), "room.json")
@@ -62,6 +64,34 @@ pub fn open_text(tab: BrowserTab, text: Str) {
 
 // The places advertised, usable and lost, and the bikes turned away.
 pub fn figures(tab: BrowserTab) -> Text { tab.texts(css(".figures dd")).join(" ") }
+
+// Such as "3 to tight spacing, 2 to handlebars".
+pub fn causes(tab: BrowserTab) -> Text { tab.texts(css(".causes li")).join(", ") }
+
+const marks = [("S", ".bike.kind-1"), ("T", ".bike.kind-0"), ("o", ".spare"), ("x", ".lost")]
+
+// The slots as the plan draws them, with a space between rows. S is a Staff bike and T a Town one,
+// by the ids 1 and 0. A free slot is o, and a lost one is x.
+pub fn drawn(tab: BrowserTab) -> Text {
+  var rows = List<Text>()
+  for id in 0..tab.count(css(".rack-row")) {
+    row = rooms.letter(id)
+    var letters = ""
+    for number in 1..=tab.count(css("[data-slot^={row}]")) {
+      for (letter, shape) in marks {
+        if tab.count(css("[data-slot={row}{number}] {shape}")) == 1 { letters.add(letter) }
+      }
+    }
+
+    rows.push(letters)
+  }
+
+  rows.join(" ")
+}
+
+pub fn saved_plan(tab: BrowserTab) -> Plan {
+  plans.read(tab.stored(:local, "plan") else "") else panic("no plan is saved")
+}
 
 pub fn enter(tab: BrowserTab, field: Str, text: Str) {
   tab.type(field, text)

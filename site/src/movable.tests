@@ -1,13 +1,14 @@
 import test_tabs { BoundingBox, BrowserTab, css }
-import ./helpers { figures, is_untouched, kind, open_on_phone, open_plan, short_row, small_plan }
+import ./helpers {
+  figures, is_untouched, kind, open_on_phone, open_plan, open_six_bikes, saved_plan, short_row,
+  small_plan,
+}
 import ./plans { Plan }
 import ./rooms { Pillar, Row }
 
 with test_tabs
 
 const plan = css("#floor-plan")
-
-fn open_six_bikes() -> BrowserTab { open_plan(small_plan([kind(0, "Town bike", 6)])) }
 
 fn corner(tab: BrowserTab) -> (Text, Text) {
   (tab.value("From the left wall"), tab.value("From the top wall"))
@@ -126,7 +127,7 @@ test "whatever is picked on the plan, and however, what's been typed is saved" {
       pick(tab, grip, x, 5000.0)
     }
 
-    saved = plans.read(tab.stored(:local, "plan") else "") else panic("nothing is saved")
+    saved = saved_plan(tab)
     expect (saved.room.rows[0].slots, saved.mix[0].count, saved.room.depth)
       == (amount, amount, amount * 1000)
   }

@@ -2,8 +2,8 @@ import test_tabs { BrowserTab, css, open_tab, role, wait }
 import ./bikes { Bike }
 import ./examples
 import ./helpers {
-  enter, figures, five_slot_plan, kind, open_plan, open_text, owning, short_row, small_plan,
-  with_own_slot,
+  causes, drawn, enter, figures, five_slot_plan, kind, open_plan, open_text, owning, saved_plan,
+  short_row, small_plan, with_own_slot,
 }
 import ./plans { Plan }
 import ./rooms { Pillar, Row }
@@ -74,15 +74,6 @@ fn show_settings(tab: BrowserTab, name: Str) {
   tab.click("Change {name}")
 }
 
-// A row of five as the plan draws it: with a Staff bike, a Town one, free, or crossed out.
-fn drawn(tab: BrowserTab, row: Str = "A") -> Text {
-  marks = [("S", "kind-1"), ("T", "kind-0"), ("o", "spare"), ("x", "lost")]
-  [1, 2, 3, 4, 5]
-    .flat_map(nth => marks.filter(mark => tab.count(css("[data-slot={row}{nth}] .{mark.1}")) == 1))
-    .map(mark => mark.0)
-    .join("")
-}
-
 fn bar_for_room(tab: BrowserTab) -> Text {
   wait(2s)
   tab.name_of(css(".as-it-is .bar"))
@@ -123,7 +114,7 @@ test "a badly chosen own slot costs places, in the chart too" with test_tabs {
   expect drawn(tab).replace("S", "T") == "TxTxT" and figures(tab) == "5 3 2 2"
   expect bar_for_room(tab) == "The room as it is: 3 parked, with 3 of 5 places usable"
   enter(tab, "Own slot", "A2")
-  expect drawn(tab) == "xSxTx" and tab.texts(css(".causes li")) == ["3 to tight spacing"]
+  expect drawn(tab) == "xSxTx" and causes(tab) == "3 to tight spacing"
   expect tab.texts(css(".turned-away b")) == ["Town: 3 of 4"]
   expect bar_for_room(tab) == "The room as it is: 2 parked, with 2 of 5 places usable"
   expect tab.is_visible("40 cm, all low: 2 parked, with 2 of 5 places usable")
@@ -135,7 +126,7 @@ test "an own slot in an open row is used, though another row is reserved for the
   plan.room.rows.push(Row { ..plan.room.rows[0], id: 1, y: 4200, exit: :up, sign: [1] })
   tab = open_settings(plan)
   enter(tab, "Own slot", "A3")
-  expect drawn(tab) == "ooSoo" and drawn(tab, row: "B") == "Soooo"
+  expect drawn(tab) == "ooSoo Soooo"
 }
 
 test "text that names no slot is refused, an empty field clears it, and Undo brings it back"
@@ -149,7 +140,7 @@ test "text that names no slot is refused, an empty field clears it, and Undo bri
 
   enter(tab, "Own slot", "")
   expect tab.value("Own slot") == "" and tab.count(role(:alert)) == 0
-  expect plans.read(tab.stored(:local, "plan") else "") == five_slot_plan(1, 6)
+  expect saved_plan(tab) == five_slot_plan(1, 6)
   tab.click("Undo")
   expect tab.value("Own slot") == "A3" and drawn(tab) == "TTSTT"
 }
@@ -224,7 +215,7 @@ test "an own slot outlasts a refit, and the removal of its row" with test_tabs {
   tab.click("Racks")
   tab.click("Add row")
   tab.click("Bikes")
-  expect drawn(tab).ends_with("S") and remarks(tab).is_empty()
+  expect drawn(tab)[..5].ends_with("S") and remarks(tab).is_empty()
 }
 
 test "a kind's entry says what else keeps its bike out of its own slot" with test_tabs {

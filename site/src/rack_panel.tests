@@ -1,11 +1,9 @@
 import test_tabs { BrowserTab, css, role }
 import ./bikes { Bike }
-import ./helpers { enter, figures, kind, open_plan, short_row, small_plan }
+import ./helpers { enter, figures, kind, open_plan, open_six_bikes, short_row, small_plan }
 import ./rooms { Row }
 
 with test_tabs
-
-fn open_six_bikes() -> BrowserTab { open_plan(small_plan([kind(0, "Town bike", 6)])) }
 
 test "a flat row loses every other slot, until the handlebars clear each other" {
   tab = open_six_bikes()

@@ -1,6 +1,6 @@
 import test_tabs { css }
 import ./bikes { Bike }
-import ./helpers { kind, open_plan, short_row, small_plan }
+import ./helpers { causes, kind, open_plan, short_row, small_plan }
 
 with test_tabs
 
@@ -36,8 +36,7 @@ test "the room's bar is divided as its figures are, and its worst cause comes fi
   var plan = three_rows
   (plan.room.rows[1].slots, plan.room.rows[1].spacing) = (5, 400)
   tab = open_plan(plan)
-  expect tab.texts(css(".causes li"))
-    == ["3 to tight spacing", "2 to handlebars", "1 to walls and obstacles"]
+  expect causes(tab) == "3 to tight spacing, 2 to handlebars, 1 to walls and obstacles"
 
   parts = tab.bounding_boxes(css(".summary .capacity-bar span"))
   expect parts.map(part => (part.width / parts[0].width).round()) == [1.0, 7.0, 6.0]

@@ -1,28 +1,12 @@
 import json
 import test_tabs { BrowserTab, css, open_tab, role }
 import ./bikes { Bike }
-import ./helpers { enter, figures, kind, open_plan, open_text, reserve_for, staff_plan }
+import ./helpers {
+  causes, drawn, enter, figures, kind, open_plan, open_text, reserve_for, staff_plan,
+}
 import ./rooms { Row }
 
 with test_tabs
-
-// Rows A and B as the plan draws them: with a Staff bike, a Town one, free, or crossed out.
-fn picture(tab: BrowserTab) -> Text {
-  marks = [("S", "kind-1"), ("T", "kind-0"), ("o", "spare"), ("x", "lost")]
-  rows = ["A", "B"].map(row => {
-    [1, 2, 3, 4]
-      .flat_map(nth => {
-        marks
-          .filter(mark => tab.count(css("[data-slot={row}{nth}] .{mark.1}")) == 1)
-          .map(it => it.0)
-      })
-      .join("")
-  })
-
-  rows.join(" ")
-}
-
-fn causes(tab: BrowserTab) -> Text { tab.texts(css(".causes li")).join(", ") }
 
 fn turned_away(tab: BrowserTab) -> Text { tab.texts(css(".turned-away li")).join(", ") }
 
@@ -33,7 +17,7 @@ fn account(tab: BrowserTab, slot: Str) -> Text {
 
 test "slots that only a sign keeps empty are lost to reserved rows" {
   tab = open_plan(staff_plan(2, 6))
-  expect picture(tab) == "TTTT SSxx" and figures(tab) == "8 6 2 2"
+  expect drawn(tab) == "TTTT SSxx" and figures(tab) == "8 6 2 2"
   expect causes(tab) == "2 to reserved rows"
   expect account(tab, "B3")
     == "Lost to reserved rows | “Town” found no slot, and would fit this one. Row B is reserved for “Staff”."
@@ -42,22 +26,22 @@ test "slots that only a sign keeps empty are lost to reserved rows" {
 
 test "a kind that fills its own row goes on to the open one" {
   tab = open_plan(staff_plan(6, 2))
-  expect picture(tab).bytes.sorted() == " SSSSSSTT".bytes and picture(tab).ends_with(" SSSS")
+  expect drawn(tab).bytes.sorted() == " SSSSSSTT".bytes and drawn(tab).ends_with(" SSSS")
   expect figures(tab) == "8 8 0 0" and causes(tab) == "No place is lost."
 }
 
 test "extra bikes keep to the signs too" {
   staff = open_plan(staff_plan(2, 0))
-  expect picture(staff) == "oooo SSoo" and figures(staff) == "8 8 0 0"
+  expect drawn(staff) == "oooo SSoo" and figures(staff) == "8 8 0 0"
 
   town = open_plan(staff_plan(0, 2))
-  expect picture(town) == "TToo xxxx" and figures(town) == "8 4 4 0"
+  expect drawn(town) == "TToo xxxx" and figures(town) == "8 4 4 0"
   expect causes(town) == "4 to reserved rows"
 }
 
 test "the plain bikes that come for an empty mix keep out of a reserved row" {
   tab = open_plan(staff_plan(0, 0))
-  expect picture(tab) == "oooo xxxx"
+  expect drawn(tab) == "oooo xxxx"
   expect account(tab, "B1").contains("A plain bike found no slot, and would fit this one.")
 }
 
@@ -69,11 +53,11 @@ fn open_heavy(staff: Int, town: Int) -> BrowserTab {
 
 test "a sign isn't blamed for a high slot that a heavy bike couldn't use anyway" {
   staff = open_heavy(8, 0)
-  expect picture(staff) == "SSSS SxSx" and causes(staff) == "2 to weight"
+  expect drawn(staff) == "SSSS SxSx" and causes(staff) == "2 to weight"
   expect turned_away(staff) == "Staff: 2 of 8 They'd fit a high slot, but are too heavy."
 
   town = open_heavy(0, 8)
-  expect picture(town) == "TTTT xxxx" and causes(town) == "2 to reserved rows, 2 to weight"
+  expect drawn(town) == "TTTT xxxx" and causes(town) == "2 to reserved rows, 2 to weight"
   expect turned_away(town) == "Town: 4 of 8 They'd fit a slot that's reserved for other bikes."
   expect ["B1", "B2", "B3", "B4"].map(slot => account(town, slot).contains("Lost to reserved rows"))
     == [true, false, true, false]
@@ -107,7 +91,7 @@ test "a sign is set in the row's settings, and shows on the plan and in the tabl
   reserve_for(tab, "Town")
   expect reservations(tab) == ["Reserved for “Staff”, “Town”"] and figures(tab) == "8 8 0 0"
   tab.click("Remove: Staff")
-  expect reservations(tab) == ["Reserved for “Town”"] and picture(tab).ends_with("TTTT")
+  expect reservations(tab) == ["Reserved for “Town”"] and drawn(tab).ends_with("TTTT")
   tab.click("Remove: Town")
   expect reservations(tab).is_empty() and tab.count(css(".cordon")) == 0
   expect not tab.is_visible("reserved")
@@ -146,7 +130,7 @@ test "a sign follows a kind that's renamed or changed, even to another's name" {
   tab.click("Change Staff")
   enter(tab, "Handlebar width", "50")
   enter(tab, "Name", "Town")
-  expect reservations(tab) == ["Reserved for “Town”"] and picture(tab) == "TTTT SSxx"
+  expect reservations(tab) == ["Reserved for “Town”"] and drawn(tab) == "TTTT SSxx"
 }
 
 test "removing a kind opens its row, a new kind doesn't close it, and Undo brings the sign back" {
@@ -154,13 +138,13 @@ test "removing a kind opens its row, a new kind doesn't close it, and Undo bring
   tab.click("Bikes")
   tab.click("Change Staff")
   tab.click("Remove this kind")
-  expect reservations(tab).is_empty() and picture(tab) == "TTTT TToo"
+  expect reservations(tab).is_empty() and drawn(tab) == "TTTT TToo"
   tab.click("Add a kind")
   expect reservations(tab).is_empty() and figures(tab) == "8 8 0 8"
   tab.click("Undo")
   tab.click("Undo")
   tab.reload()
-  expect reservations(tab) == ["Reserved for “Staff”"] and picture(tab) == "TTTT SSxx"
+  expect reservations(tab) == ["Reserved for “Staff”"] and drawn(tab) == "TTTT SSxx"
 }
 
 test "a sign survives a download, and a file with a stray kind on one is refused" {
@@ -172,7 +156,7 @@ test "a sign survives a download, and a file with a stray kind on one is refused
   expect second.is_visible("“room.json” isn't a plan from this page.")
     and second.is_disabled("Undo")
   open_text(second, text)
-  expect reservations(second) == ["Reserved for “Staff”"] and picture(second) == "TTTT SSxx"
+  expect reservations(second) == ["Reserved for “Staff”"] and drawn(second) == "TTTT SSxx"
 }
 
 test "a kind that another tab has just removed doesn't get onto a sign" {

@@ -3,7 +3,8 @@ import test_tabs { BrowserTab, css, open_tab, wait }
 import ./bikes { Bike }
 import ./examples
 import ./helpers {
-  enter, figures, kind, open_plan, open_text, reserve_for, short_row, small_plan, staff_plan,
+  enter, figures, kind, open_plan, open_text, reserve_for, saved_plan, short_row, small_plan,
+  staff_plan,
 }
 import ./mixes { Kind }
 import ./plans
@@ -482,7 +483,7 @@ test "in a room of any size, a bar has the figures of mornings 1 to 5 in the roo
   wait(2s)
   expect outcome_of(tab, room_as_it_is) == promised
 
-  refitted = plans.read(tab.stored(:local, "plan") else "") else panic("nothing is saved")
+  refitted = saved_plan(tab)
   mornings = [1, 2, 3, 4, 5].map(morning => studies.try_morning(refitted, morning))
   expect promised == outcome(studies.average(mornings))
 }

@@ -1,6 +1,6 @@
 import test_tabs { css }
 import ./bikes { Bike }
-import ./helpers { kind, open_plan, small_plan, staff_plan }
+import ./helpers { kind, open_plan, open_six_bikes, small_plan, staff_plan }
 
 with test_tabs
 
@@ -23,7 +23,7 @@ test "a crowd gets some pictures and a count of the rest" {
 }
 
 test "the list says when nobody was turned away" {
-  expect open_plan(small_plan([kind(0, "Town bike", 6)])).is_visible("Nobody was turned away.")
+  expect open_six_bikes().is_visible("Nobody was turned away.")
 }
 
 test "each of a full mix's kinds is listed with its own count" {

@@ -1,7 +1,9 @@
 import json
 import test_tabs { BrowserTab, css, open_tab, role, wait }
 import ./bikes { Bike }
-import ./helpers { figures, kind, open_on_phone, open_plan, short_row, small_plan, station_figures }
+import ./helpers {
+  figures, kind, open_on_phone, open_plan, saved_plan, short_row, small_plan, station_figures,
+}
 import ./plans { Plan }
 import ./rooms { Pillar, Room, Row }
 
@@ -110,10 +112,6 @@ fn open_narrow() -> BrowserTab {
   tab
 }
 
-fn saved(tab: BrowserTab) -> Plan {
-  plans.read(tab.stored(:local, "plan") else "") else panic("nothing is saved")
-}
-
 // Whatever has moved under the mouse might show its tooltip, so that goes to a corner first.
 fn settled_screen(tab: BrowserTab) -> Text {
   tab.point_at(css("body"), 2.0, 2.0)
@@ -124,10 +122,10 @@ fn settled_screen(tab: BrowserTab) -> Text {
 // What the page shows, and each plan that Undo goes back through.
 fn result_of(tab: BrowserTab) -> (Text, List<Plan>) {
   screen = settled_screen(tab)
-  var steps: List<Plan> = [saved(tab)]
+  var steps: List<Plan> = [saved_plan(tab)]
   while tab.is_enabled(role(:button, "Undo")) {
     tab.press_in(role(:button, "Undo"), "enter")
-    steps.push(saved(tab))
+    steps.push(saved_plan(tab))
   }
 
   (screen, steps)
@@ -228,7 +226,7 @@ test "a press counts for nothing if the entry removes or disables its control" {
   tab.click("Racks")
   tab.type("Slots", "4")
   press(tab, hand, "Redo")
-  expect saved(tab).room.depth == 6000 and saved(tab).room.rows[0].slots == 4
+  expect saved_plan(tab).room.depth == 6000 and saved_plan(tab).room.rows[0].slots == 4
 }
 
 test "a press that's let go somewhere else leaves only the entry" {
@@ -238,7 +236,7 @@ test "a press that's let go somewhere else leaves only the entry" {
   tab.pointer_down()
   tab.point_at("Remove pillar 1", 10.0, 10.0)
   tab.pointer_up()
-  expect saved(tab).room == Room { ..full_row().room, depth: 9000 }
+  expect saved_plan(tab).room == Room { ..full_row().room, depth: 9000 }
 }
 
 // Drags the row 30 pixels to the right. Points are the page's, since an entry rescales the plan.
@@ -287,9 +285,9 @@ test "a scroll or an interrupted touch leaves what's been typed in its field, an
       tab.cancel_touch()
     }
 
-    expect saved(tab) == full_row() and tab.is_disabled("Undo")
+    expect saved_plan(tab) == full_row() and tab.is_disabled("Undo")
     expect tab.value("Spacing") == "60" and tab.value("Slots slider") == thumb
     tab.press("enter")
-    expect saved(tab).room.rows[0].spacing == 600
+    expect saved_plan(tab).room.rows[0].spacing == 600
   }
 }
