@@ -1,6 +1,7 @@
 import test_tabs { BrowserTab, css, role, wait }
 import ./helpers {
-  enter, figures, is_untouched, kind, open_on_phone, open_plan, saved_plan, short_row, small_plan,
+  enter, figures, is_untouched, kind, open_on_phone, open_plan, press, saved_plan, short_row,
+  small_plan, whole_page,
 }
 import ./bikes { Bike }
 import ./rooms { Pillar, Room, Row }
@@ -157,10 +158,7 @@ test "each field keeps what it refuses, and is marked as wrong only until that's
 test "a press that takes the focus from a refused entry still counts" {
   tab = open_plan(small_plan([kind(0, "Town", 6)]))
   tab.type("Spacing", "3")
-  tab.hover("All low")
-  tab.pointer_down()
-  wait(100ms)
-  tab.pointer_up()
+  press(tab, :mouse, "All low")
   expect figures(tab) == "6 3 3 3"
 }
 
@@ -180,7 +178,7 @@ test "no field's message moves a control, or is cut off" {
   })
 }
 
-fn top_of_page(tab: BrowserTab) -> F64 { tab.bounding_box(css(".app")).y }
+fn top_of_page(tab: BrowserTab) -> F64 { tab.bounding_box(whole_page).y }
 
 test "a swipe that starts on a slider scrolls the page, and leaves the station as it was" {
   set_time_limit(120s)

@@ -1,10 +1,12 @@
 // What the page tests share.
 import json
-import test_tabs { BrowserTab, css, open_blank_tab, role }
+import test_tabs { BrowserTab, css, open_blank_tab, role, wait }
 import ./bikes { Bike }
 import ./mixes { Kind }
 import ./plans { Plan }
 import ./rooms { Room, Row, SlotName }
+
+pub const whole_page = css(".app")
 
 // One row of six slots, 37.5 cm apart, of which 2, 4 and 6 are raised.
 pub const short_row = Row { id: 0, x: 1000, y: 0, slots: 6 }
@@ -96,6 +98,34 @@ pub fn saved_plan(tab: BrowserTab) -> Plan {
 pub fn enter(tab: BrowserTab, field: Str, text: Str) {
   tab.type(field, text)
   tab.press("enter")
+}
+
+pub type Hand = mouse | finger
+
+// Presses a point of the target, and lets go after `hold`. The pointer stays where it is, whatever
+// moves under it.
+pub fn press_at(tab: BrowserTab, hand: Hand, target: Str, x: F64, y: F64, hold: Duration) {
+  match hand {
+    :mouse => {
+      tab.point_at(target, x, y)
+      tab.pointer_down()
+    }
+    :finger => tab.finger_down(target, x, y)
+  }
+
+  if hold > 0s { wait(hold) }
+  match hand {
+    :mouse => tab.pointer_up()
+    :finger => tab.finger_up()
+  }
+}
+
+// A mouse is held down for long enough that the page is drawn again before the click. The press
+// goes by a point of the page, since a test can't aim at a disabled button.
+pub fn press(tab: BrowserTab, hand: Hand, target: Str) {
+  (origin, box) = (tab.bounding_box(whole_page), tab.bounding_box(target))
+  (x, y) = (box.x - origin.x + box.width * 0.7, box.y - origin.y + box.height / 2.0)
+  press_at(tab, hand, whole_page, x, y, if hand is :mouse { 100ms } else { 0s })
 }
 
 // Adds a kind to the sign of the row whose settings are on show.

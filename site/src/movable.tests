@@ -1,7 +1,7 @@
 import test_tabs { BoundingBox, BrowserTab, css }
 import ./helpers {
-  figures, is_untouched, kind, open_on_phone, open_plan, open_six_bikes, saved_plan, short_row,
-  small_plan,
+  Hand, figures, is_untouched, kind, open_on_phone, open_plan, open_six_bikes, press_at, saved_plan,
+  short_row, small_plan,
 }
 import ./plans { Plan }
 import ./rooms { Pillar, Row }
@@ -105,11 +105,9 @@ test "an amount that's been typed is kept when a finger picks up another row" {
   expect corner(tab) == ("1.5", "4") and figures(tab) == "15 15 0 0"
 }
 
-type Grip = mouse | tap | finger
-
 test "whatever is picked on the plan, and however, what's been typed is saved" {
   set_time_limit(120s)
-  grip = each(Grip.mouse, :tap, :finger)
+  (hand, hold) = each((Hand.mouse, 0s), (Hand.finger, 0s), (Hand.finger, 1s))
   var start = small_plan([kind(0, "Town", 1)], rows: [
     short_row,
     Row { ..short_row, id: 1, y: 4000, exit: :up },
@@ -124,27 +122,14 @@ test "whatever is picked on the plan, and however, what's been typed is saved" {
       tab.click("Choose row A")
       tab.click(subject)
       tab.type(field, "{amount}")
-      pick(tab, grip, x, 5000.0)
+      press_at(tab, hand, plan, x, 5000.0, hold)
+      test_tabs.wait(1s)
     }
 
     saved = saved_plan(tab)
     expect (saved.room.rows[0].slots, saved.mix[0].count, saved.room.depth)
       == (amount, amount, amount * 1000)
   }
-}
-
-fn pick(tab: BrowserTab, grip: Grip, x: F64, y: F64) {
-  if grip is :mouse {
-    tab.point_at(plan, x, y)
-    tab.pointer_down()
-    tab.pointer_up()
-  } else {
-    tab.finger_down(plan, x, y)
-    if grip is :finger { test_tabs.wait(1s) }
-    tab.finger_up()
-  }
-
-  test_tabs.wait(1s)
 }
 
 // How many times the plan has been enlarged, and where it has been panned to.

@@ -2,7 +2,8 @@ import json
 import test_tabs { BrowserTab, css, open_tab, role, wait }
 import ./bikes { Bike }
 import ./helpers {
-  figures, kind, open_on_phone, open_plan, saved_plan, short_row, small_plan, station_figures,
+  Hand, figures, kind, open_on_phone, open_plan, press, saved_plan, short_row, small_plan,
+  station_figures, whole_page,
 }
 import ./plans { Plan }
 import ./rooms { Pillar, Room, Row }
@@ -15,14 +16,6 @@ fn open_station() -> BrowserTab {
   tab
 }
 
-// The pointer stays where it is, whatever moves under it.
-fn click_slowly(tab: BrowserTab, target: Str) {
-  tab.hover(target)
-  tab.pointer_down()
-  wait(100ms)
-  tab.pointer_up()
-}
-
 fn type_own_slot(tab: BrowserTab) {
   tab.click("Bikes")
   tab.click("Change E-bike")
@@ -33,7 +26,8 @@ test "a click counts though an own slot's remark pushes its button down" {
   set_time_limit(120s)
   tab = open_station()
   type_own_slot(tab)
-  click_slowly(tab, "In slot order")
+  tab.hover("In slot order")  // This scrolls the settings down to it.
+  press(tab, :mouse, "In slot order")
   expect tab.has_text(css(".remark"), "heavy")
   expect tab.attribute("In slot order", "aria-pressed") == "true"
 }
@@ -52,7 +46,7 @@ test "a click on Next slot counts though a new depth moves the close-up" {
   tab = open_station()
   tab.click("Room")
   tab.type("Depth", "8")
-  click_slowly(tab, "Next slot")
+  press(tab, :mouse, "Next slot")
   expect figures(tab) == "130 76 54 49" and tab.has_text(css(".account"), "Slot A3,")
 }
 
@@ -64,7 +58,7 @@ test "a click on a bar counts though a new count moves the chart, and is a step 
   bar = css("[aria-label^='50 cm, all low']")
   tab.hover(bar)
   tab.type("Number of Town bike", "999")
-  click_slowly(tab, bar)
+  press(tab, :mouse, bar)
   expect figures(tab) == "104 52 52 1018"
   tab.click("Undo")
   expect figures(tab) == "130 127 3 943"
@@ -129,25 +123,6 @@ fn result_of(tab: BrowserTab) -> (Text, List<Plan>) {
   }
 
   (screen, steps)
-}
-
-const whole_page = css(".app")
-
-type Hand = mouse | finger
-
-// It goes by a point of the page, since a test can't aim at a disabled button.
-fn press(tab: BrowserTab, hand: Hand, target: Str) {
-  (origin, box) = (tab.bounding_box(whole_page), tab.bounding_box(target))
-  (x, y) = (box.x - origin.x + box.width * 0.7, box.y - origin.y + box.height / 2.0)
-  if hand is :mouse {
-    tab.point_at(whole_page, x, y)
-    tab.pointer_down()
-    wait(100ms)
-    tab.pointer_up()
-  } else {
-    tab.finger_down(whole_page, x, y)
-    tab.finger_up()
-  }
 }
 
 fn expect_as_with_enter(hand: Hand, presses: [(Entry, Text)]) {
