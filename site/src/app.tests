@@ -1,6 +1,7 @@
 import json
 import test_tabs { css, open_tab, role, wait }
 import ./bikes { Bike }
+import ./chart_helpers { bar, wait_for_chart }
 import ./geometry { Direction }
 import ./helpers { enter, figures, kind, open_plan, open_six_bikes, saved_plan, small_plan }
 import ./mixes
@@ -63,7 +64,7 @@ test "whatever a tab saves, it keeps the rest of another tab's unheard work" {
   enter(tab, "Slots", "5")
   enter(tab, "Slots", "7")
   tab.click("Undo")
-  wait(2s)
+  wait_for_chart(tab)
 
   var theirs = small_plan([kind(3, "Theirs", 9)])
   theirs.room.depth = 7000
@@ -77,7 +78,7 @@ test "whatever a tab saves, it keeps the rest of another tab's unheard work" {
       tab.click("Room")
       enter(tab, "Width", "9")
     }
-    :refit => tab.click(css("[aria-label^='50 cm, all low']"))
+    :refit => tab.click(bar("50 cm, all low"))
     :morning => tab.click("Another morning")
     :undo => tab.click("Undo")
     :redo => tab.click("Redo")
@@ -143,7 +144,7 @@ test "every page of the settings fits a phone" {
   set_time_limit(120s)
   tab = open_tab("/")
   tab.resize(360, 740)
-  wait(2s)
+  wait_for_chart(tab)
   for subject in ["Room", "Racks", "Bikes"] {
     tab.click(subject)
     expect not tab.overflows_horizontally(css("html"))

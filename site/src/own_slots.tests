@@ -1,5 +1,6 @@
 import test_tabs { BrowserTab, css, open_tab, role, wait }
 import ./bikes { Bike }
+import ./chart_helpers { bar, room_as_it_is, wait_for_chart }
 import ./examples
 import ./helpers {
   causes, drawn, enter, figures, five_slot_plan, kind, open_plan, open_text, owning, saved_plan,
@@ -75,8 +76,8 @@ fn show_settings(tab: BrowserTab, name: Str) {
 }
 
 fn bar_for_room(tab: BrowserTab) -> Text {
-  wait(2s)
-  tab.name_of(css(".as-it-is .bar"))
+  wait_for_chart(tab)
+  tab.name_of(room_as_it_is)
 }
 
 test "a bike that's given a slot in its kind's settings is in it on each morning" with test_tabs {
@@ -148,9 +149,9 @@ test "text that names no slot is refused, an empty field clears it, and Undo bri
 test "a refusal goes when a refit gives the room that slot" with test_tabs {
   tab = open_settings(five_slot_plan(1, 0))
   enter(tab, "Own slot", "A6")
-  wait(2s)
+  wait_for_chart(tab)
   expect tab.count(role(:alert)) == 1
-  tab.click(css("[aria-label^='50 cm, all low']"))
+  tab.click(bar("50 cm, all low"))
   expect tab.count(role(:alert)) == 0 and tab.value("Own slot") == ""
 }
 
@@ -205,8 +206,8 @@ test "an own slot that has gone is kept and remarked on, and is used once it's b
 
 test "an own slot outlasts a refit, and the removal of its row" with test_tabs {
   tab = open_settings(with_own_slot(five_slot_plan(1, 0), 0, "A5"))
-  wait(2s)
-  tab.click(css("[aria-label^='70 cm, all low']"))
+  wait_for_chart(tab)
+  tab.click(bar("70 cm, all low"))
   expect_a5_to_be_missed(tab)
   tab.click("Racks")
   tab.click("Remove row")

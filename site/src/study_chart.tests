@@ -1,6 +1,9 @@
 import json
 import test_tabs { BrowserTab, css, open_tab, wait }
 import ./bikes { Bike }
+import ./chart_helpers {
+  bar, open_study, pick_row, refit, room_as_it_is, slot_counts, wait_for_chart, worth_on_show,
+}
 import ./examples
 import ./helpers {
   enter, figures, kind, open_plan, open_text, reserve_for, saved_plan, short_row, small_plan,
@@ -11,13 +14,6 @@ import ./plans
 import ./rooms { Pattern, Room, Row }
 
 with test_tabs
-
-// The row is 6 m long, and there are more plain bikes than any rack could take.
-fn open_study() -> BrowserTab {
-  tab = open_plan(small_plan([kind(0, "Town bike", 20)], rows: [Row { ..short_row, slots: 16 }]))
-  wait(2s)
-  tab
-}
 
 test "each bar has the bikes that its rack would park" {
   tab = open_study()
@@ -36,9 +32,8 @@ test "the room as it is has a bar, which may beat every spacing on the chart" {
   // These handlebars just clear each other at 56 cm, and the chart's next spacing is 60.
   row = Row { ..short_row, x: 0, slots: 14, spacing: 560, pattern: :flat }
   tab = open_plan(small_plan([kind(0, "Heavy", 20, bike: Bike { is_heavy: true })], rows: [row]))
-  wait(2s)
-  expect tab.name_of(css(".as-it-is .bar"))
-    == "The room as it is: 14 parked, with 14 of 14 places usable"
+  wait_for_chart(tab)
+  expect tab.name_of(room_as_it_is) == "The room as it is: 14 parked, with 14 of 14 places usable"
   expect tab.texts(css(".bar.best b")) == ["13"]
   expect tab.has_text(css(".advice"), "No spacing on the chart parks more")
 }
@@ -46,9 +41,9 @@ test "the room as it is has a bar, which may beat every spacing on the chart" {
 test "the chart counts usable places by the mix's own bikes" {
   heavy = kind(0, "Heavy", 4, bike: Bike { is_heavy: true })
   tab = open_plan(small_plan([heavy], rows: [Row { ..short_row, slots: 16 }]))
-  wait(2s)
-  for bar in [css(".as-it-is .bar"), css(".bar[aria-pressed=true]")] {
-    expect tab.name_of(bar).ends_with("4 parked, with 8 of 16 places usable")
+  wait_for_chart(tab)
+  for same_room in [room_as_it_is, css(".bar[aria-pressed=true]")] {
+    expect tab.name_of(same_room).ends_with("4 parked, with 8 of 16 places usable")
   }
 }
 
@@ -64,19 +59,19 @@ test "the advice is withdrawn as soon as the plan changes, and then comes back" 
   tab = open_study()
   enter(tab, "Slots", "8")
   expect tab.texts(css(".advice")) == ["Trying each rack…"]
-  wait(2s)
+  wait_for_chart(tab)
   expect tab.has_text(css(".advice"), "8 of 8 places")
   tab.click("↑ Up")
-  wait(2s)
+  wait_for_chart(tab)
   expect tab.has_text(css(".advice"), "No rack would help") and tab.count(css(".best")) == 0
   tab.click("Remove row")
-  wait(2s)
+  wait_for_chart(tab)
   expect not tab.is_visible(css(".study"))
 }
 
 test "a bar is as tall as its rack advertises, and is divided into lost, free and parked" {
   tab = open_plan(small_plan([kind(0, "Town bike", 2)], rows: [Row { ..short_row, slots: 16 }]))
-  wait(2s)
+  wait_for_chart(tab)
 
   // The tallest bar has 18 slots in 160 pixels, and this one has 12.
   parts = tab.bounding_boxes(css("[aria-label^='50 cm, all low'] .column span"))
@@ -96,38 +91,29 @@ test "a bar is the average of the first five mornings, as the summary gives them
     tab.click("Another morning")
   }
 
-  wait(3s)
+  wait_for_chart(tab)
   average = (F64(parked.sum()) / 5.0).round()
   expect average != F64(parked[0])
   expect tab.texts(css(".bar[aria-pressed=true] b")) == [average.to_fixed(0)]
 }
 
-fn press_bar(tab: BrowserTab, spacing: Str) {
-  wait(2s)
-  tab.click(css("[aria-label^='{spacing} cm, high and low']"))
-}
-
-fn slots(tab: BrowserTab) -> Text {
-  tab.texts(css(".sign")).map(sign => sign.cut_last(' ').1 else "").join(" ")
-}
-
 test "the station's rows get their slots back after other refits, and after a reload" {
   set_time_limit(120s)
   tab = open_tab("/")
-  for spacing in ["70", "55", "45"] { press_bar(tab, spacing) }
+  for spacing in ["70", "55", "45"] { refit(tab, spacing) }
   tab.reload()
-  press_bar(tab, "37.5")
-  expect slots(tab) == "40 39 40 20"
+  refit(tab, "37.5")
+  expect slot_counts(tab) == "40 39 40 20"
   enter(tab, "Slots", "20")
   expect tab.is_visible("7.5 m long")
-  press_bar(tab, "50")
-  expect slots(tab) == "15 29 30 15"
+  refit(tab, "50")
+  expect slot_counts(tab) == "15 29 30 15"
 }
 
 // The row was given 6 m, and now has 8 slots in 5.6 m.
 fn open_refitted() -> BrowserTab {
   tab = open_study()
-  press_bar(tab, "70")
+  refit(tab, "70")
   tab
 }
 
@@ -142,12 +128,12 @@ test "only a row's slots or spacing, set by hand, give it a new length, and Undo
 
   tab = open_refitted()
   enter(tab, field, amount)
-  press_bar(tab, "37.5")
-  expect slots(tab) == expected
+  refit(tab, "37.5")
+  expect slot_counts(tab) == expected
   tab.click("Undo")
   tab.click("Undo")
-  press_bar(tab, "37.5")
-  expect slots(tab) == "16"
+  refit(tab, "37.5")
+  expect slot_counts(tab) == "16"
 }
 
 test "a row keeps its length when it's moved, turned or given other heights" {
@@ -155,23 +141,23 @@ test "a row keeps its length when it's moved, turned or given other heights" {
   tab.press_in(css(".rack-row"), "right")
   tab.click("→ Right")
   tab.click("High, low")
-  press_bar(tab, "37.5")
-  expect slots(tab) == "16"
+  refit(tab, "37.5")
+  expect slot_counts(tab) == "16"
 }
 
 test "a spacing that the walls cut short gives the row the length that it then shows" {
   tab = open_study()
   enter(tab, "Spacing", "90")
   expect tab.is_visible("7.2 m long")
-  press_bar(tab, "40")
-  expect slots(tab) == "18"
+  refit(tab, "40")
+  expect slot_counts(tab) == "18"
 }
 
 test "a new row has the length that it was added with, and not its model's" {
   tab = open_refitted()
   tab.click("Add row")
-  press_bar(tab, "37.5")
-  expect slots(tab) == "16 14"
+  refit(tab, "37.5")
+  expect slot_counts(tab) == "16 14"
 }
 
 test "a row's length survives a download" {
@@ -179,8 +165,8 @@ test "a row's length survives a download" {
   first.click("Download this plan")
   second = open_tab("/", browser: "other")
   open_text(second, first.downloads()[0].text())
-  press_bar(second, "37.5")
-  expect slots(second) == "16"
+  refit(second, "37.5")
+  expect slot_counts(second) == "16"
 }
 
 test "a plan from before rows had a length opens with its slots times its spacing" {
@@ -199,8 +185,8 @@ test "a plan from before rows had a length opens with its slots times its spacin
   }
 
   expect figures(tab) == "8 8 0 0" and tab.is_visible("Morning 3")
-  press_bar(tab, "37.5")
-  expect slots(tab) == "14"
+  refit(tab, "37.5")
+  expect slot_counts(tab) == "14"
 }
 
 test "a long row gets all the slots that fit in it" {
@@ -209,7 +195,7 @@ test "a long row gets all the slots that fit in it" {
   var plan = small_plan([kind(0, "Town bike", 96)], rows: [row])
   plan.room.width = 40_000
   tab = open_plan(plan)
-  wait(2s)
+  wait_for_chart(tab)
   expect tab.name_of(css(".bar.best"))
     == "37.5 cm, high and low: 96 parked, with 96 of 96 places usable"
   tab.click(css(".bar.best"))
@@ -219,7 +205,7 @@ test "a long row gets all the slots that fit in it" {
 test "the station's best refit is compared with the room as it is, over the same mornings" {
   set_time_limit(120s)
   tab = open_tab("/")
-  wait(2s)
+  wait_for_chart(tab)
   expect tab.texts(css(".as-it-is b")) == ["108"] and tab.texts(css(".bar.best b")) == ["110"]
   expect tab.has_text(css(".advice"), "It parks 2 more bikes than the room as it is.")
   expect tab.has_text(css(".summary"), "These figures are for one morning, number 5.")
@@ -248,7 +234,7 @@ test "the gain that the chart promises is what pressing its best bar gives" {
   })
 
   before = average_on_show(tab)
-  wait(2s)
+  wait_for_chart(tab)
   advice = tab.texts(css(".advice"))[0]
   as_it_is = tab.texts(css(".as-it-is b"))
   tab.click(css(".bar.best"))
@@ -256,11 +242,6 @@ test "the gain that the chart promises is what pressing its best bar gives" {
   expect advice.contains("parks {gain} more") == (gain > 0)
   expect advice.contains("No spacing on the chart parks more") == (gain <= 0)
   expect as_it_is == ["{before}"]
-}
-
-fn worth_on_show(tab: BrowserTab) -> Text {
-  wait(2s)
-  tab.texts(css(".worth")).join("")
 }
 
 test "while a row is reserved, the chart says what the signs are worth" {
@@ -280,7 +261,7 @@ test "while a row is reserved, the chart says what the signs are worth" {
 
 test "every bar is tried with the signs in place, and a refit keeps them" {
   tab = open_plan(staff_plan(2, 10))
-  wait(2s)
+  wait_for_chart(tab)
 
   // Each row gets six slots, and the Town bikes may only have row A's.
   tab.click("40 cm, high and low: 8 parked, with 8 of 12 places usable")
@@ -311,8 +292,6 @@ test "the station gains by keeping row D for crate bikes, and loses by keeping r
   expect tab.texts(css(".causes li")).has("19 to reserved rows")
 }
 
-fn pick(tab: BrowserTab, letter: Str) { tab.type("Rows to refit", "Only row {letter}") }
-
 // The chart's choice, and what it says that its bars refit.
 fn refits(tab: BrowserTab, letter: Str?) -> Bool {
   words = letter.map(it => "only row {it}") else "every row"
@@ -324,8 +303,8 @@ test "with one row picked, the bars refit only that, and count the whole room" {
   set_time_limit(120s)
   tab = open_tab("/")
   expect refits(tab, none)
-  pick(tab, "D")
-  wait(2s)
+  pick_row(tab, "D")
+  wait_for_chart(tab)
   expect refits(tab, "D") and tab.is_disabled("Undo")
   expect tab.texts(css(".advice")) == [
     "The best of these for row D is 40 cm, high and low: 112 parked, with 117 of 136 places usable. "
@@ -334,10 +313,10 @@ test "with one row picked, the bars refit only that, and count the whole room" {
 
   expect tab.texts(css("[aria-label='all low'] [aria-pressed=true] .spacing")) == ["60"]
   tab.click(css(".bar.best"))
-  expect slots(tab) == "40 37 40 19" and tab.value("Spacing") == "37.5"
+  expect slot_counts(tab) == "40 37 40 19" and tab.value("Spacing") == "37.5"
   expect tab.is_visible("Row D is now 40 cm, high and low.")
   tab.click("Undo")
-  expect slots(tab) == "40 37 40 13" and refits(tab, "D")
+  expect slot_counts(tab) == "40 37 40 13" and refits(tab, "D")
 }
 
 test "a reserved row can be refitted by itself, and keeps its sign" {
@@ -345,31 +324,31 @@ test "a reserved row can be refitted by itself, and keeps its sign" {
   tab = open_tab("/")
   tab.click("Row D")
   for name in ["Crate bike", "Mountain bike", "Family bike", "Shopper"] { reserve_for(tab, name) }
-  pick(tab, "D")
+  pick_row(tab, "D")
   expect worth_on_show(tab).contains("parks 5 more bikes than")
   expect tab.texts(css(".as-it-is b")) == ["113"]
   expect tab.name_of(css(".bar.best"))
     == "55 cm, high and low: 115 parked, with 118 of 131 places usable"
   tab.click(css(".bar.best"))
-  expect slots(tab) == "40 37 40 14"
+  expect slot_counts(tab) == "40 37 40 14"
   expect tab.is_visible("Reserved for “Crate bike”, “Mountain bike”, “Family bike”, “Shopper”")
 }
 
 fn open_with_row_b_picked() -> BrowserTab {
   tab = open_plan(staff_plan(2, 6))
-  pick(tab, "B")
+  pick_row(tab, "B")
   expect refits(tab, "B")
   tab
 }
 
 test "the chart can go back to every row by hand" {
   tab = open_with_row_b_picked()
-  press_bar(tab, "40")
-  expect slots(tab) == "4 6"
+  refit(tab, "40")
+  expect slot_counts(tab) == "4 6"
   tab.type("Rows to refit", "Every row")
   expect refits(tab, none) and tab.texts(css(".advice")) == ["Trying each rack…"]
-  press_bar(tab, "70")
-  expect slots(tab) == "3 3"
+  refit(tab, "70")
+  expect slot_counts(tab) == "3 3"
 }
 
 test "removing the picked row goes back to every row, even once its letter is in use again" {
@@ -378,7 +357,7 @@ test "removing the picked row goes back to every row, even once its letter is in
   tab.click("Remove row")
   expect refits(tab, none)
   tab.click(each("Undo", "Add row"))
-  expect slots(tab) == "4 4" and refits(tab, none)
+  expect slot_counts(tab) == "4 4" and refits(tab, none)
 }
 
 type Opening = file | example | other_tab | reload
@@ -404,15 +383,15 @@ test "the picked row outlasts other edits, and a file that opens no other plan" 
   open_text(tab, json.encode(staff_plan(2, 6)))
   tab.click("Another morning")
   tab.click("Remove row")
-  expect slots(tab) == "4" and refits(tab, "B")
+  expect slot_counts(tab) == "4" and refits(tab, "B")
 }
 
 test "a bar for one row leaves the others alone, even if it's late to hear of another tab" {
   tab = open_with_row_b_picked()
-  wait(2s)
+  wait_for_chart(tab)
   tab.store(:local, "plan", json.encode(staff_plan(3, 3)), is_heard: false)
-  tab.click(css("[aria-label^='40 cm, high and low']"))
-  expect slots(tab) == "4 6"
+  tab.click(bar("40 cm, high and low"))
+  expect slot_counts(tab) == "4 6"
 }
 
 // Ten rows of 36 slots, so that some bars give the room more than 400 and others fewer.
@@ -430,7 +409,7 @@ fn open_ten_rows() -> BrowserTab {
   for _ in 0..9 { tab.click("Add row") }
   tab.click("Bikes")
   for kind in examples.station.mix { enter(tab, "Number of {kind.name}", "{4 * kind.count}") }
-  wait(2s)
+  wait_for_chart(tab)
   tab
 }
 
@@ -443,23 +422,21 @@ test "following the advice in a room of about 400 slots comes to an end" {
   expect tab.texts(css(".advice")) == ["{advice} It parks 33 more bikes than the room as it is."]
 
   tab.click(css(".bar.best"))
-  wait(2s)
-  expect tab.name_of(css(".as-it-is .bar")) == "The room as it is: {best}"
+  wait_for_chart(tab)
+  expect tab.name_of(room_as_it_is) == "The room as it is: {best}"
   expect tab.has_text(css(".study"), "the same 5 mornings")
   expect tab.texts(css(".advice"))
     == ["{advice} No spacing on the chart parks more than the room as it is."]
 
   next_best = "365 parked, with 365 of 400 places usable"
   tab.click("40 cm, high and low: {next_best}")
-  wait(2s)
-  expect tab.name_of(css(".as-it-is .bar")) == "The room as it is: {next_best}"
+  wait_for_chart(tab)
+  expect tab.name_of(room_as_it_is) == "The room as it is: {next_best}"
   expect tab.texts(css(".advice")) == ["{advice} It parks 1 more bike than the room as it is."]
 }
 
 // What a bar says after its name.
-fn outcome_of(tab: BrowserTab, bar: Str) -> Text { tab.name_of(bar).cut_text(": ").1 else "" }
-
-const room_as_it_is = css(".as-it-is .bar")
+fn outcome_of(tab: BrowserTab, target: Str) -> Text { tab.name_of(target).cut_text(": ").1 else "" }
 
 // These bikes fare differently from one morning to the next.
 fn mixed_plan(rows: List<Row>) -> Plan {
@@ -476,11 +453,11 @@ test "in a room of any size, a bar has the figures of mornings 1 to 5 in the roo
     Row { id, x: 500, y: id * 3800, slots: 70, spacing: 450 }
   })))
 
-  wait(2s)
-  bar = css("[aria-label^='{spacing} cm, high and low']")
-  promised = outcome_of(tab, bar)
-  tab.click(bar)
-  wait(2s)
+  wait_for_chart(tab)
+  pressed = bar("{spacing} cm, high and low")
+  promised = outcome_of(tab, pressed)
+  tab.click(pressed)
+  wait_for_chart(tab)
   expect outcome_of(tab, room_as_it_is) == promised
 
   refitted = saved_plan(tab)
@@ -496,23 +473,23 @@ test "however soon after a change a bar is pressed, any figures that it showed a
   row = Row { ..short_row, slots: 9, spacing: 450, pattern: :high_first }
   tab = open_plan(mixed_plan([row, Row { ..row, id: 1, y: 4000 }]))
   enter(tab, "Slots", "13")
-  wait(2s)
+  wait_for_chart(tab)
   match change {
     :count => {
       tab.click("Bikes")
       enter(tab, "Number of Town bike", "0")
     }
     :slots => enter(tab, "Slots", "5")
-    :other_bar => tab.click(css("[aria-label^='60 cm, all low']"))
-    :picked_row => pick(tab, "B")
+    :other_bar => tab.click(bar("60 cm, all low"))
+    :picked_row => pick_row(tab, "B")
     :undo => tab.click("Undo")
   }
 
   wait(pause)
-  bar = css("[aria-label^='37.5 cm, high and low']")
-  (said, printed) = (outcome_of(tab, bar), tab.texts(css("[aria-label^='37.5 cm, high'] b"))[0])
-  tab.click(bar)
-  wait(2s)
+  pressed = bar("37.5 cm, high and low")
+  (said, printed) = (outcome_of(tab, pressed), tab.texts(css("[aria-label^='37.5 cm, high'] b"))[0])
+  tab.click(pressed)
+  wait_for_chart(tab)
   if pause > 0s or said.contains("parked") { expect outcome_of(tab, room_as_it_is) == said }
   if pause > 0s or printed.to_int() is not none {
     expect tab.texts(css(".as-it-is b")) == [printed]

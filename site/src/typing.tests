@@ -1,6 +1,7 @@
 import json
 import test_tabs { BrowserTab, css, open_tab, role, wait }
 import ./bikes { Bike }
+import ./chart_helpers { bar, wait_for_chart }
 import ./helpers {
   Hand, figures, kind, open_on_phone, open_plan, press, saved_plan, short_row, small_plan,
   station_figures, whole_page,
@@ -54,11 +55,11 @@ test "a click on a bar counts though a new count moves the chart, and is a step 
   set_time_limit(120s)
   tab = open_station()
   tab.click("Bikes")
-  wait(2s)
-  bar = css("[aria-label^='50 cm, all low']")
-  tab.hover(bar)
+  wait_for_chart(tab)
+  pressed = bar("50 cm, all low")
+  tab.hover(pressed)
   tab.type("Number of Town bike", "999")
-  press(tab, :mouse, bar)
+  press(tab, :mouse, pressed)
   expect figures(tab) == "104 52 52 1018"
   tab.click("Undo")
   expect figures(tab) == "130 127 3 943"
@@ -93,7 +94,7 @@ fn full_row() -> Plan {
 fn start_typing(tab: BrowserTab, entry: Entry) {
   tab.store(:local, "plan", json.encode(full_row()), is_heard: false)
   tab.reload()
-  wait(1s)
+  wait_for_chart(tab)
   tab.click(entry.subject)
   if entry.subject == "Bikes" { tab.click("Change Heavy") }
   tab.type(entry.field, entry.text)
@@ -174,7 +175,7 @@ test "typing and then pressing one of the results is the same as with Enter in b
     (:depth, "Choose row A"),
     (:depth, css("[data-slot=A3] .target")),
     (:depth, css(".end-on:nth-of-type(3) text")),
-    (:count, css("[aria-label^='50 cm, all low']")),
+    (:count, bar("50 cm, all low")),
     (:count, "Another morning"),
     (:count, "Examples"),
 
