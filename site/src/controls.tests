@@ -1,7 +1,8 @@
-import test_tabs { BrowserTab, css, role, wait }
+import test_tabs { BrowserTab, css, open_tab, role }
+import ./chart_helpers { bar, wait_for_chart }
 import ./helpers {
-  enter, figures, is_untouched, kind, open_on_phone, open_plan, press, saved_plan, short_row,
-  small_plan, whole_page,
+  enter, figures, is_untouched, kind, open_on_phone, open_plan, press, press_at, saved_plan,
+  short_row, small_plan, whole_page,
 }
 import ./bikes { Bike }
 import ./rooms { Pillar, Room, Row }
@@ -155,6 +156,36 @@ test "each field keeps what it refuses, and is marked as wrong only until that's
   })
 }
 
+test "a refused amount stays through other edits, until one changes its limits" {
+  tab = open_tab("/")
+  enter(tab, "Slots", "60")
+  expect tab.texts(role(:alert)) == ["Enter 1 to 53."] and is_untouched(tab)
+  enter(tab, "From the top wall", "0.2")
+  expect saved_plan(tab).room.rows[0].y == 200
+  expect tab.value("Slots") == "60" and tab.texts(role(:alert)) == ["Enter 1 to 53."]
+  enter(tab, "Spacing", "30")
+  expect tab.value("Slots") == "40" and tab.count(role(:alert)) == 0
+}
+
+test "a refit ends the refusal of an own slot, but not that of a name" {
+  set_time_limit(120s)
+  (no_name, no_slot) = ("A name has 1 to 30 characters.", "The room has no such slot.")
+  tab = open_tab("/")
+  tab.click("Bikes")
+  tab.click("Change E-bike")
+  enter(tab, "Name", "")
+  enter(tab, "Own slot", "E1")
+  expect tab.texts(role(:alert)) == [no_name, no_slot] and is_untouched(tab)
+  enter(tab, "Handlebar width", "60")
+  expect saved_plan(tab).mix[2].bike.bar_width == 600
+  expect tab.texts(role(:alert)) == [no_name, no_slot] and tab.value("Own slot") == "E1"
+
+  wait_for_chart(tab)
+  tab.click(bar("50 cm, all low"))
+  expect tab.value("Own slot") == "" and tab.value("Name") == ""
+  expect tab.texts(role(:alert)) == [no_name]
+}
+
 test "a press that takes the focus from a refused entry still counts" {
   tab = open_plan(small_plan([kind(0, "Town", 6)]))
   tab.type("Spacing", "3")
@@ -213,4 +244,20 @@ test "a finger's sideways drag sets a slider as one step, unless it's interrupte
   expect (tab.value("Slots"), tab.value("Spacing"), tab.value("Spacing slider"))
     == ("40", "37.5", "375")
   expect tab.is_disabled("Undo")
+}
+
+test "a slider that has been scrolled from takes the next tap, as one step" {
+  set_time_limit(120s)
+  tab = open_on_phone()
+  tab.finger_down("Spacing slider", 250.0, 8.0)
+  before = top_of_page(tab)
+  tab.finger_move("Spacing slider", 250.0, -142.0)
+  tab.finger_up()
+  expect top_of_page(tab) < before - 100.0 and is_untouched(tab)
+
+  right_end = tab.bounding_box("Spacing slider").width - 4.0
+  press_at(tab, :finger, "Spacing slider", right_end, 8.0, 0s)
+  expect (tab.value("Slots"), tab.value("Spacing")) == ("22", "90")
+  tab.tap("Undo")
+  expect (tab.value("Slots"), tab.value("Spacing")) == ("40", "37.5") and tab.is_disabled("Undo")
 }

@@ -1,8 +1,8 @@
-import test_tabs { BrowserTab, css, wait }
+import test_tabs { BrowserTab, css, open_tab, wait }
 import ./bikes { Bike }
-import ./chart_helpers { bar, open_study, pick_row, room_as_it_is, wait_for_chart }
+import ./chart_helpers { bar, open_study, pick_row, room_as_it_is, slot_counts, wait_for_chart }
 import ./examples
-import ./helpers { enter, kind, open_plan, saved_plan, short_row, small_plan }
+import ./helpers { enter, figures, kind, open_plan, saved_plan, short_row, small_plan }
 import ./mixes { Kind }
 import ./plans { Plan }
 import ./rooms { Room, Row }
@@ -74,6 +74,16 @@ test "the advice is withdrawn as soon as the plan changes, and then comes back" 
   tab.click("Remove row")
   wait_for_chart(tab)
   expect not tab.is_visible(css(".study"))
+}
+
+test "bars that are being tried give no figures, and can still be pressed" {
+  set_time_limit(120s)
+  tab = open_tab("/")
+  wait_for_chart(tab)
+  enter(tab, "Slots", "20")
+  expect tab.texts(css(".bar b")).join("") == "…".repeat(17)
+  tab.click("50 cm, all low: being tried")
+  expect slot_counts(tab) == "15 29 30 15" and figures(tab) == "89 48 41 77"
 }
 
 test "however soon after a change a bar is pressed, any figures that it showed are the room's" {

@@ -1,4 +1,4 @@
-import test_tabs { BoundingBox, BrowserTab, css }
+import test_tabs { BoundingBox, BrowserTab, css, open_tab, wait }
 import ./helpers {
   Hand, figures, is_untouched, kind, open_on_phone, open_plan, open_six_bikes, press_at, saved_plan,
   short_row, small_plan,
@@ -50,7 +50,7 @@ test "Escape puts a dragged row back" {
 test "a finger that rests on a row drags it, unless it's interrupted" {
   tab = open_six_bikes()
   tab.finger_down(plan, 2000.0, 1000.0)
-  test_tabs.wait(1s)
+  wait(1s)
   tab.finger_move(plan, 3000.0, 1500.0)
   expect corner(tab) == ("2", "0.5")
   tab.cancel_touch()
@@ -60,7 +60,7 @@ test "a finger that rests on a row drags it, unless it's interrupted" {
 test "a row follows the pointer on a plan that's zoomed in" {
   tab = open_plan(small_plan([], rows: [Row { id: 0, x: 3000, y: 2000, slots: 6 }]))
   tab.click("Zoom in")
-  test_tabs.wait(1s)
+  wait(1s)
   tab.point_at(plan, 4000.0, 3000.0)
   tab.pointer_down()
   tab.point_at(plan, 4600.0, 3200.0)
@@ -75,6 +75,23 @@ test "the keys move a row and remove it" {
   expect corner(tab) == ("1.05", "0.5")
   tab.press("delete")
   expect figures(tab) == "0 0 0 6"
+}
+
+fn pillar_corner(tab: BrowserTab) -> (Text, Text) {
+  (tab.value("Pillar 1 from the left wall"), tab.value("Pillar 1 from the top wall"))
+}
+
+test "the keys move a pillar and remove it, and each is a step to undo" {
+  set_time_limit(120s)
+  tab = open_tab("/")
+  tab.focus(css("[aria-label='Pillar 1']"))
+  tab.press("left")
+  tab.press("shift+up")
+  expect pillar_corner(tab) == ("16.35", "4") and figures(tab) == "130 101 29 24"
+  tab.press("backspace")
+  expect tab.count(css(".pillar")) == 0
+  for _ in 0..3 { tab.click("Undo") }
+  expect pillar_corner(tab) == ("16.4", "4.5") and tab.is_disabled("Undo")
 }
 
 test "holding an arrow key doesn't put the plan that was replaced out of Undo's reach" {
@@ -99,7 +116,7 @@ test "an amount that's been typed is kept when a finger picks up another row" {
   tab = open_plan(small_plan([], rows: [short_row, Row { ..short_row, id: 1, y: 4000, exit: :up }]))
   tab.type("Slots", "9")
   tab.finger_down(plan, 2000.0, 5000.0)
-  test_tabs.wait(1s)
+  wait(1s)
   tab.finger_move(plan, 2500.0, 5000.0)
   tab.finger_up()
   expect corner(tab) == ("1.5", "4") and figures(tab) == "15 15 0 0"
@@ -123,7 +140,7 @@ test "whatever is picked on the plan, and however, what's been typed is saved" {
       tab.click(subject)
       tab.type(field, "{amount}")
       press_at(tab, hand, plan, x, 5000.0, hold)
-      test_tabs.wait(1s)
+      wait(1s)
     }
 
     saved = saved_plan(tab)
@@ -153,7 +170,7 @@ test "a pinch on the station's row B zooms, and leaves the row alone" {
   tab = open_on_phone()
   tab.finger_down(plan, 7000.0, 4800.0)
   tab.finger_down(plan, 9000.0, second_y, finger: 2)
-  test_tabs.wait(rest)
+  wait(rest)
   tab.finger_move(plan, 4000.0, 4800.0)
   tab.finger_move(plan, 12_000.0, second_y, finger: 2)
   tab.finger_up()
@@ -165,17 +182,17 @@ test "on a zoomed plan a swipe from row B pans, and a drag goes back when a seco
   set_time_limit(120s)
   tab = open_on_phone()
   tab.tap("Zoom in")
-  test_tabs.wait(1s)
+  wait(1s)
   before = pan(tab)
   tab.finger_down(plan, 12_000.0, 4800.0)
   tab.finger_move(plan, 10_000.0, 4800.0)
   tab.finger_up()
-  test_tabs.wait(1s)
+  wait(1s)
   panned = pan(tab)
   expect panned < before - 30.0 and is_untouched(tab)
 
   tab.finger_down(plan, 10_000.0, 4800.0)
-  test_tabs.wait(1s)
+  wait(1s)
   tab.finger_move(plan, 11_000.0, 4800.0)
   expect tab.value("From the left wall") == "1.5" and pan(tab) == panned
   tab.finger_down(plan, 13_000.0, 3000.0, finger: 2)
@@ -200,7 +217,7 @@ fn furnished() -> Plan {
 fn open_zoomed(opened: Plan) -> BrowserTab {
   tab = open_plan(opened)
   tab.click("Zoom in")
-  test_tabs.wait(1s)
+  wait(1s)
   tab
 }
 
@@ -214,21 +231,21 @@ type Look = swipe | pinch | rested_pinch | late_second_finger | pinch_then_one_f
 // Where the plan is drawn after the gesture.
 fn look_around(tab: BrowserTab, look: Look, first: Ground, second: Ground) -> BoundingBox {
   tab.finger_down(plan, first.x, first.y)
-  if look is :late_second_finger { test_tabs.wait(1s) }
+  if look is :late_second_finger { wait(1s) }
   if look is not :swipe {
     tab.finger_down(plan, second.x + 100.0, second.y + 100.0, finger: 2)
   }
 
-  if look is :rested_pinch { test_tabs.wait(1s) }
+  if look is :rested_pinch { wait(1s) }
   tab.finger_move(plan, first.x - 400.0, first.y - 300.0)
   if look is not :swipe { tab.finger_up(finger: 2) }
   if look is :pinch_then_one_finger {
-    test_tabs.wait(1s)
+    wait(1s)
     tab.finger_move(plan, first.x + 300.0, first.y)
   }
 
   tab.finger_up()
-  test_tabs.wait(1s)
+  wait(1s)
   tab.bounding_box(plan)
 }
 
@@ -255,7 +272,7 @@ test "a finger's drag holds the plan still, and goes back wherever a second fing
   // The second finger lands on the floor, the row, the pillar, and then off the plan.
   for landing in Ground.all.map(ground => some(ground)) + [none] {
     tab.finger_down(plan, held.x, held.y)
-    test_tabs.wait(1s)
+    wait(1s)
     tab.finger_move(plan, held.x + 150.0, held.y - 400.0)
     expect tab.bounding_box(shape).y < home.y - 10.0 and tab.bounding_box(plan) == still
     match landing {
@@ -263,7 +280,7 @@ test "a finger's drag holds the plan still, and goes back wherever a second fing
       none => tab.finger_down(css("h1"), 10.0, 10.0, finger: 2)
     }
 
-    test_tabs.wait(1s)
+    wait(1s)
     expect tab.bounding_box(shape) == home
     tab.finger_up()
     tab.finger_up(finger: 2)
@@ -274,7 +291,7 @@ test "a finger's drag holds the plan still, and goes back wherever a second fing
 test "a tap picks a slot, and two quick ones don't zoom" {
   tab = open_six_bikes()
   for _ in 0..2 { tab.tap(css("[data-slot=A4] .target")) }
-  test_tabs.wait(1s)
+  wait(1s)
   expect tab.is_visible("Slot A4, high") and scale(tab) == 1.0 and tab.is_disabled("Undo")
 }
 
@@ -283,13 +300,13 @@ test "a finger whose slot is removed from under it leaves no hold on the row" {
   tab = open_zoomed(furnished())
   tab.type("Slots", "2")
   tab.finger_down(plan, 4500.0, 2500.0)
-  test_tabs.wait(1s)
+  wait(1s)
   tab.finger_move(css("h1"), 10.0, 10.0)
   tab.finger_up()
   (saved, before) = (tab.stored(:local, "plan"), pan(tab))
 
   tab.finger_down(plan, 3000.0, 4000.0)
-  test_tabs.wait(1s)
+  wait(1s)
   tab.finger_move(plan, 3500.0, 4000.0)
   tab.finger_up()
   expect tab.value("Slots") == "2" and tab.stored(:local, "plan") == saved and pan(tab) > before

@@ -1,4 +1,4 @@
-import test_tabs { BrowserTab, css, role }
+import test_tabs { BrowserTab, css, open_tab, role }
 import ./bikes { Bike }
 import ./helpers { enter, figures, kind, open_plan, open_six_bikes, short_row, small_plan }
 import ./rooms { Row }
@@ -73,6 +73,13 @@ test "a row that finds no free floor says so" {
   expect not tab.has_text(css("body"), "no free floor")
   tab.click("Add row")
   expect tab.has_text(css("body"), "no free floor") and tab.value("Slots") == "8"
+}
+
+test "rows can be added until there are 16" {
+  set_time_limit(120s)
+  tab = open_tab("/")
+  for _ in 0..12 { tab.click("Add row") }
+  expect tab.is_disabled("Add row") and tab.texts(css(".row-letter")).join("") == "ABCDEFGHIJKLMNOP"
 }
 
 test "with the last row gone, every bike is turned away" {

@@ -1,5 +1,5 @@
 import test_tabs { open_tab }
-import ./helpers { enter, figures, kind, open_plan, short_row, small_plan }
+import ./helpers { enter, figures, kind, open_plan, saved_plan, short_row, small_plan }
 import ./rooms { Row }
 
 with test_tabs
@@ -39,4 +39,14 @@ test "a pillar that's added after one is removed isn't hidden under another" {
   })
 
   expect corners == [("8.8", "4.1"), ("9.4", "4.1")]
+}
+
+test "pillars can be added until there are 24, and again once one is removed" {
+  set_time_limit(120s)
+  tab = open_tab("/")
+  tab.click("Room")
+  for _ in 0..23 { tab.click("Add pillar") }
+  expect tab.is_disabled("Add pillar") and saved_plan(tab).room.pillars.size == 24
+  tab.click("Remove pillar 24")
+  expect tab.is_enabled("Add pillar")
 }

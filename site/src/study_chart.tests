@@ -2,7 +2,9 @@ import test_tabs { BrowserTab, css, open_tab }
 import ./bikes { Bike }
 import ./chart_helpers { bar, open_study, room_as_it_is, wait_for_chart, worth_on_show }
 import ./examples
-import ./helpers { enter, figures, kind, open_plan, reserve_for, short_row, small_plan, staff_plan }
+import ./helpers {
+  causes, enter, figures, kind, open_plan, reserve_for, short_row, small_plan, staff_plan,
+}
 import ./mixes { Kind }
 import ./plans { Plan }
 import ./rooms { Pattern, Room, Row }
@@ -92,6 +94,25 @@ test "the station's best refit is compared with the room as it is, over the same
   expect tab.texts(css(".as-it-is b")) == ["108"] and tab.texts(css(".bar.best b")) == ["110"]
   expect tab.has_text(css(".advice"), "It parks 2 more bikes than the room as it is.")
   expect tab.has_text(css(".summary"), "These figures are for one morning, number 5.")
+}
+
+// This is the example in README.md.
+test "the old shed parks 18 more bikes with the chart's best bar" {
+  set_time_limit(120s)
+  tab = open_tab("/")
+  tab.click("Examples")
+  tab.click("Old shed with flat racks")
+  expect figures(tab) == "56 29 27 20" and causes(tab) == "27 to tight spacing"
+  wait_for_chart(tab)
+  best = "37.5 cm, high and low: 45 parked, with 49 of 58 places usable"
+  expect tab.texts(css(".as-it-is b")) == ["27"] and tab.name_of(css(".bar.best")) == best
+  expect tab.texts(css(".advice"))
+    == ["The best of these is {best}. It parks 18 more bikes than the room as it is."]
+
+  tab.click(best)
+  expect figures(tab) == "58 52 6 2" and tab.texts(css(".sign")) == ["A 25 of 29", "B 27 of 29"]
+  wait_for_chart(tab)
+  expect tab.has_text(css(".advice"), "No spacing on the chart parks more than the room as it is.")
 }
 
 test "the gain that the chart promises is what pressing its best bar gives" {

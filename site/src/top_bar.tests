@@ -1,5 +1,5 @@
 import test_tabs { BrowserTab, css, open_tab, role }
-import ./helpers { figures, kind, open_plan, open_text, short_row, small_plan }
+import ./helpers { figures, is_untouched, kind, open_plan, open_text, short_row, small_plan }
 import ./rooms { Row }
 
 with test_tabs
@@ -35,6 +35,13 @@ test "an example replaces the plan, until that's undone with the keys" {
   expect figures(tab) == "6 6 0 2"
   tab.press("ctrl+shift+z")
   expect figures(tab) == "0 0 0 125"
+}
+
+test "choosing the example that's open says so, and leaves nothing to undo" {
+  tab = open_tab("/")
+  tab.click("Examples")
+  tab.click("Station basement")
+  expect tab.is_visible("That plan is already open.") and is_untouched(tab)
 }
 
 test "the help opens from its button or its key" {

@@ -67,6 +67,26 @@ test "a click on a bar counts though a new count moves the chart, and is a step 
   expect figures(tab) == station_figures and tab.is_disabled("Undo")
 }
 
+test "a download has what was typed just before it" {
+  set_time_limit(120s)
+  tab = open_station()
+  tab.type("Slots", "20")
+  press(tab, :mouse, "Download this plan")
+  expect tab.downloads().map(file => plans.read(file.text())?.room.rows[0].slots) == [20]
+}
+
+test "a row that's removed straight after typing comes back with the entry, and then without" {
+  set_time_limit(120s)
+  tab = open_station()
+  tab.type("Slots", "20")
+  press(tab, :mouse, "Remove row")
+  expect figures(tab) == "90 81 9 44"
+  tab.click("Undo")
+  expect figures(tab) == "110 84 26 41"
+  tab.click("Undo")
+  expect figures(tab) == station_figures and tab.is_disabled("Undo")
+}
+
 // Most of these move what's below them on a narrow screen.
 table Entry | subject: Str | field: Str                   | text: Str {
   depth     | "Room"       | "Depth"                      | "9"
