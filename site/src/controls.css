@@ -6,9 +6,9 @@
 .amount { width: var(--amount-width, 6rem); min-height: 2rem }
 .amount input { min-width: 0; min-height: 0; text-align: right; font-variant-numeric: tabular-nums }
 
-.amount, .name-field { position: relative }
-.refusal { position: absolute; right: 0; bottom: calc(100% + 2px); z-index: 1; padding: 0 0.4rem; border: 1px solid; border-radius: 5px; background: var(--panel); white-space: nowrap; pointer-events: none }
-.name-field .refusal { top: 0; bottom: auto }
+.amount, .text-field { position: relative }
+.message { position: absolute; right: 0; bottom: calc(100% + 2px); z-index: 1; padding: 0 0.4rem; border: 1px solid; border-radius: 5px; background: var(--panel); white-space: nowrap; pointer-events: none }
+.text-field .message { top: 0.325rem; bottom: auto }
 
 .choice { display: grid; gap: 0.35rem }
 .choice .segmented { display: flex; width: 100% }

@@ -7,105 +7,104 @@ import ./rooms { Room, SlotName }
 import ./typing
 import ./units { Unit }
 
-// A field for an amount. What it can't accept stays in it, with a message, and changes nothing.
-pub view AmountField(label: Str, amount: Int, unit: Unit, least: Int, most: Int, on.set: Int) {
+// An entry that `read` makes nothing of is refused: it stays in the field, with `message`, and
+// changes nothing. `limits` is whatever decides which entries those are.
+view Field<T: Owned + Copy, Limits: Equal + Owned + Copy>(
+  label: Str,
+  shown: Str,
+  read: fn(Str) -> T?,
+  limits: Limits,
+  message: Str,
+  on.set: T,
+  children: view(),
+  ...input,
+) {
   var refused: Text? = none
 
-  // A new amount replaces the refused text, and new limits may make its message untrue.
+  // A new value replaces the refused text, and new limits may make the message untrue.
   task forget_refusal {
-    restart on amount, least, most
+    restart on shown, limits
 
     @refused = none
   }
 
   fn submit(text: Str) {
-    @refused = text
-    if unit.read(text) is some(typed) and least <= typed <= most {
-      @refused = none
-      on.set(typed)
-    }
+    typed = read(text)
+    @refused = if typed is none { text } else { none }
+    if typed is some(accepted) { on.set(accepted) }
   }
 
+  <input
+    aria-label={label}
+    aria-invalid={@refused is not none}
+    value={@refused else shown}
+    on.change={submit(value)}
+    ...
+  />
+  children()
+
+  // This comes as the focus leaves the field, which may be halfway through a press. So it floats
+  // over the page, where it can't push a button out from under the pointer.
+  if @refused is not none {
+    <small class="message danger" role="alert">{message}</small>
+  }
+}
+
+pub view AmountField(label: Str, amount: Int, unit: Unit, least: Int, most: Int, on.set: Int) {
   <span class="input amount">
-    <input
+    <Field
       inputmode="decimal"
-      aria-label={label}
-      aria-invalid={@refused is not none}
-      value={@refused else unit.number(amount)}
-      on.change={submit(value)}
-    />
-    if unit is not :whole { <span>{unit.symbol}</span> }
-    if @refused is not none {
-      <Refusal>"Enter {unit.number(least)} to {unit.show(most)}."</Refusal>
-    }
+      label={label}
+      shown={unit.number(amount)}
+      read={text => read_amount(text, unit, least, most)}
+      limits={(least, most)}
+      message="Enter {unit.number(least)} to {unit.show(most)}."
+      on.set={on.set(value)}
+    >
+      if unit is not :whole { <span>{unit.symbol}</span> }
+    </Field>
   </span>
 }
 
+fn read_amount(text: Str, unit: Unit, least: Int, most: Int) -> Int? {
+  amount = try unit.read(text)
+  if least <= amount <= most { amount } else { none }
+}
+
 pub view NameField(name: Str, on.set: Name) {
-  var refused: Text? = none
-
-  task forget_refusal {
-    restart on name
-
-    @refused = none
-  }
-
-  fn submit(text: Str) {
-    typed = Name.of(unicode.trim(text))
-    @refused = if typed is none { text } else { none }
-    if typed is some(valid) { on.set(valid) }
-  }
-
-  <div class="name-field">
-    <label>
-      "Name"
-      <input
-        value={@refused else name}
-        aria-invalid={@refused is not none}
-        on.change={submit(value)}
-      />
-    </label>
-    if @refused is not none {
-      <Refusal>"A name has 1 to {mixes.max_name} characters."</Refusal>
-    }
-  </div>
+  <label class="text-field">
+    "Name"
+    <Field
+      label="Name"
+      shown={name}
+      read={text => Name.of(unicode.trim(text))}
+      limits={mixes.max_name}
+      message="A name has 1 to {mixes.max_name} characters."
+      on.set={on.set(value)}
+    />
+  </label>
 }
 
 // It only takes the name of a slot that the room has, but goes on showing one that has since gone.
 pub view OwnSlotField(own_slot: SlotName?, room: Room, on.set: SlotName?) {
-  var refused: Text? = none
-
-  // A change to the room may make the message untrue.
-  task forget_refusal {
-    restart on own_slot, room
-
-    @refused = none
-  }
-
-  fn submit(text: Str) {
-    typed = room.read_slot_name(text)
-    @refused = if typed is none and not unicode.trim(text).is_empty() { text } else { none }
-    if @refused is none { on.set(typed) }
-  }
-
-  <div class="name-field">
-    <label>
-      "Own slot"
-      <input
-        placeholder="None"
-        value={@refused else own_slot?.text() else ""}
-        aria-invalid={@refused is not none}
-        on.change={submit(value)}
-      />
-    </label>
-    if @refused is not none { <Refusal>"The room has no such slot."</Refusal> }
-  </div>
+  <label class="text-field">
+    "Own slot"
+    <Field
+      placeholder="None"
+      label="Own slot"
+      shown={own_slot?.text() else ""}
+      read={text => read_own_slot(text, room)}
+      limits={room}
+      message="The room has no such slot."
+      on.set={on.set(value)}
+    />
+  </label>
 }
 
-// A field's message comes as the focus leaves it, which may be halfway through a press. So it
-// floats over the page, where it can't push a button out from under the pointer.
-view Refusal(children: view()) {
-  <small class="refusal danger" role="alert">children()</small>
+// A blank entry is accepted, and means no own slot.
+fn read_own_slot(text: Str, room: Room) -> SlotName?? {
+  if unicode.trim(text).is_empty() { return some(none) }
+  some(some(try room.read_slot_name(text)))
 }
 
 // An amount to type or to slide. `on.slide` comes as the slider moves, to preview the change, and
