@@ -107,8 +107,8 @@ fn read_own_slot(text: Str, room: Room) -> SlotName?? {
   some(some(try room.read_slot_name(text)))
 }
 
-// An amount to type or to slide. `on.slide` comes as the slider moves, to preview the change, and
-// `on.set` when it's let go.
+// An amount of the plan, to type or to slide. `on.preview` has to give the editor a preview of the
+// plan with a new amount, which the dial keeps once that's entered or its slider is let go.
 pub view Dial(
   label: Str,
   amount: Int,
@@ -116,9 +116,13 @@ pub view Dial(
   least: Int,
   most: Int,
   step: Int,
-  on.slide: Int,
-  on.set: Int,
+  on.preview: Int,
 ) {
+  fn set(new_amount: Int) {
+    on.preview(new_amount)
+    editor.keep_preview()
+  }
+
   <div class="dial">
     <span class="name">{label}</span>
     <AmountField
@@ -127,7 +131,7 @@ pub view Dial(
       unit={unit}
       least={least}
       most={most}
-      on.set={on.set(value)}
+      on.set={set(value)}
     />
     <Slider
       aria-label="{label} slider"
@@ -136,8 +140,8 @@ pub view Dial(
       least={least}
       most={most}
       step={step}
-      on.slide={on.slide(value)}
-      on.set={on.set(value)}
+      on.slide={on.preview(value)}
+      on.set={set(value)}
     />
   </div>
 }

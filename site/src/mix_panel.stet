@@ -63,8 +63,7 @@ fn preview(id: KindId, make_change: fn(edit Kind)) {
 }
 
 fn change(id: KindId, make_change: fn(edit Kind)) {
-  preview(id, make_change)
-  editor.keep_preview()
+  editor.change(plan => mixes.change_kind(edit plan.mix, id, make_change))
 }
 
 view KindHeading(kind: Kind, is_open: Bool, on.toggle) {
@@ -113,8 +112,7 @@ view KindSettings(kind: Kind) {
       least={bikes.min_bar_width}
       most={bikes.max_bar_width}
       step={10}
-      on.slide={preview(kind.id, it => it.bike.bar_width = value)}
-      on.set={change(kind.id, it => it.bike.bar_width = value)}
+      on.preview={preview(kind.id, it => it.bike.bar_width = value)}
     />
     <Dial
       label="Handlebar height"
@@ -123,8 +121,7 @@ view KindSettings(kind: Kind) {
       least={bikes.min_bar_height}
       most={bikes.max_bar_height}
       step={10}
-      on.slide={preview(kind.id, it => it.bike.bar_height = value)}
-      on.set={change(kind.id, it => it.bike.bar_height = value)}
+      on.preview={preview(kind.id, it => it.bike.bar_height = value)}
     />
     <Choice
       label="On the front"

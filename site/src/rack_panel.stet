@@ -185,11 +185,7 @@ view RowDial(id: RowId, measure: Measure, amount: Int, least: Int, most: Int) {
     least={least}
     most={most}
     step={measure.step}
-    on.slide={preview(value)}
-    on.set={
-      preview(value)
-      editor.keep_preview()
-    }
+    on.preview={preview(value)}
   />
 }
 

@@ -8,8 +8,8 @@ import ./rooms { Pillar, Side }
 pub view RoomPanel() {
   live room = editor.plan.room
 
-  <SideDial label="Width" side={@room.width} on.slide={preview_width(value)}/>
-  <SideDial label="Depth" side={@room.depth} on.slide={preview_depth(value)}/>
+  <SideDial label="Width" side={@room.width} on.preview={preview_width(value)}/>
+  <SideDial label="Depth" side={@room.depth} on.preview={preview_depth(value)}/>
   <header>
     <h2>"Pillars"</h2>
     <button
@@ -39,7 +39,7 @@ fn preview_depth(depth: Side) {
   editor.preview(plan => layout.resize(edit plan.room, plan.room.width, depth))
 }
 
-view SideDial(label: Str, side: Int, on.slide: Int) {
+view SideDial(label: Str, side: Int, on.preview: Int) {
   <Dial
     label={label}
     amount={side}
@@ -47,11 +47,7 @@ view SideDial(label: Str, side: Int, on.slide: Int) {
     least={rooms.min_side}
     most={rooms.max_side}
     step={100}
-    on.slide={on.slide(value)}
-    on.set={
-      on.slide(value)
-      editor.keep_preview()
-    }
+    on.preview={on.preview(value)}
   />
 }
 
