@@ -1,7 +1,7 @@
 .name { font-weight: 550 }
 
 .dial { display: grid; grid-template-columns: 1fr auto; align-items: center; gap: 0.1rem 0.5rem }
-.dial input[type=range] { grid-column: 1 / -1; width: 100%; margin: 0 }
+.dial > :global([type=range]) { grid-column: 1 / -1; width: 100%; margin: 0 }
 
 .amount { width: var(--amount-width, 6rem); min-height: 2rem }
 .amount input { min-width: 0; min-height: 0; text-align: right; font-variant-numeric: tabular-nums }

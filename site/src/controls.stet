@@ -1,10 +1,9 @@
 // The fields that the side panel is built from.
-import browser
 import unicode
 import ./editor
 import ./mixes { Name }
 import ./rooms { Room, SlotName }
-import ./typing
+import ./slider { Slider }
 import ./units { Unit }
 
 // An entry that `read` makes nothing of is refused: it stays in the field, with `message`, and
@@ -142,89 +141,9 @@ pub view Dial(
       step={step}
       on.slide={on.preview(value)}
       on.set={set(value)}
+      on.cancel={editor.drop_preview()}
     />
   </div>
-}
-
-// In pixels. The middle of the thumb stops half of this short of each end.
-const thumb_width = 16.0
-
-view Slider(amount: Int, least: Int, most: Int, step: Int, on.slide: Int, on.set: Int, ...input) {
-  // Where the slider has been moved to, until that's set.
-  var slid_to: Int? = none
-
-  // A finger that has been taken for scrolling may go on moving the slider until it lifts.
-  var is_scrolling = false
-
-  // How far along, from 0 to 1, a finger was lifted while there was an entry to take first.
-  var lifted_at: F64? = none
-
-  fn slide(to: Int) {
-    if @is_scrolling { return }
-    @slid_to = to
-
-    // A preview could overwrite what has been typed.
-    if not typing.is_pending { on.slide(to) }
-  }
-
-  // The browser sends no change for a slider that ends where it began.
-  fn let_go() {
-    if @slid_to.take() is some(last) { on.set(last) }
-  }
-
-  // A finger may be scrolling, so an entry waits for it to lift. The entry may change the limits,
-  // so the slider then goes by where the finger was. Only a task sees the new ones after a wait.
-  task set_after_entry {
-    run while @lifted_at is not none
-
-    await typing.finish()
-    share = @lifted_at.take() else return
-    to = nearest_stop(F64(least) + share * F64(most - least))
-    if to != nearest_stop(F64(amount)) { on.set(to) }
-  }
-
-  fn nearest_stop(to: F64) -> Int {
-    steps = (to - F64(least)) / F64(step)
-    least + steps.round().to_int_clamped(0, (most - least) / step) * step
-  }
-
-  // The browser moves a slider as soon as a finger lands, before it knows what the finger will do.
-  fn give_up() {
-    if @slid_to.take() is not none { editor.drop_preview() }
-  }
-
-  // With no preview to take back, nothing else would put the thumb where it was.
-  fn end_touch(touch: EventHandle) {
-    slider = browser.event_of(touch)?.target_element?.as<HTMLInputElement>() else return
-    if @is_scrolling { slider.value = "{amount}" }
-    @is_scrolling = false
-  }
-
-  <input
-    type="range"
-    min={least}
-    max={most}
-    step={step}
-    value={amount}
-    on.pointerdown={if not event.touch { await typing.finish() }}
-    on.input={slide(value)}
-    on.change={let_go()}
-    on.pointerup={
-      if event.touch and typing.is_pending {
-        @slid_to = none
-        @lifted_at = (event.x - thumb_width / 2.0) / (event.width - thumb_width)
-      } else {
-        let_go()
-      }
-    }
-    on.pointercancel={
-      @is_scrolling = event.touch
-      give_up()
-    }
-    on.touchend={end_touch(event.handle)}
-    on.touchcancel={end_touch(event.handle)}
-    ...
-  />
 }
 
 // A row of buttons, of which one is pressed.
