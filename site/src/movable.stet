@@ -1,7 +1,7 @@
 // Lets a row or a pillar on the floor plan be dragged, or moved with the arrow keys.
 import browser
 import page
-import extra/sortable/dragging
+import extra/sortable/dragging { Point }
 import extra/zoomable { Zoom, Zoomable }
 import ./editor
 import ./layout { Item }
@@ -11,76 +11,93 @@ import ./typing
 // Things move in steps of this many millimetres, or ten times as far while Shift is held.
 const step = 50
 
-// The item that a finger has landed on, for as long as that's the only finger.
-var touched: Item? = none
+// What was pressed, and at which point of the window.
+type Press { item: Item, at: Point }
 
-// The point of the window where an item was last pressed.
-var pressed_at = (0.0, 0.0)
+// How far the drag of an item has got.
+type Stage =
+  // Nothing is lifted. A press may yet turn out to be a click, a swipe or a pinch.
+  | idle
+  // A mouse has moved or a finger has rested, and what has been typed is being entered.
+  | lifted(Item)
+  // The item follows the pointer, from the point of the floor where it was pressed.
+  | carried(Item, grip: Point)
 
-// The item that was last picked up, and the point of the floor where its drag began.
-var carried: Item? = none
-var grip_point: (F64, F64)? = none
+var stage = Stage.idle
 
-live drag = dragging.drag<Item>(
+// The item that the only finger landed on, until that lifts. It's no part of the stage, since the
+// frame needs it for a tap too, and may hear of the lift after the drag has ended.
+var under_finger: Item? = none
+
+live drag = dragging.drag<Press>(
   on.lift: lift(value),
   on.follow: follow(),
-  on.drop: editor.keep_preview(),
-  on.cancel: editor.drop_preview(),
+  on.drop: put_down(),
+  on.cancel: put_back(),
 )
+
+live dragged: Item? = match @stage {
+  :idle => none
+  :lifted(item) | :carried(item, _) => item
+}
 
 // Pans and zooms the plan. It hears every finger, even one that lands on an item, since that may be
 // the start of a swipe or a pinch.
 pub view Frame(label: Str, children: view()) {
   var zoom = Zoom.new()
-  var zoom_before = Zoom.new()
+  var kept_zoom = Zoom.new()
 
   // Two fingers are a pinch, wherever the second one lands.
   task give_way_to_pinch {
-    run while @touched is not none
+    run while @under_finger is not none
 
-    document.on_pointerdown(other => if not other.is_primary { put_back() }, capture: true)
+    document.on_pointerdown(other => if not other.is_primary { abandon() }, capture: true)
   }
 
-  // Zoomable can't be told to pass over an item's drag or tap, so what it makes of one is taken
-  // back.
-  fn settle(is_for_item: Bool) {
-    if is_for_item { @zoom = @zoom_before } else { @zoom_before = @zoom }
-  }
+  // Zoomable can't be told to pass over a finger that drags or taps an item, and would pan along
+  // with it or zoom on a second tap. So what it makes of each event is either kept or taken back.
+  fn keep_zoom() { @kept_zoom = @zoom }
 
-  // A drag keeps its press from the elements around it, so a finger's begins out here.
+  fn take_zoom_back() { @zoom = @kept_zoom }
+
+  // A drag keeps its press from the elements around it, so a finger's begins out here, once
+  // Zoomable has heard it.
   <div
     on.pointerdown={
-      settle(false)
-      if event.touch and @touched is some(item) { begin(item, event) }
+      keep_zoom()
+      if event.touch and @under_finger is some(item) { begin(item, event) }
     }
   >
     <Zoomable
       label={label}
       zoom={edit @zoom}
-      on.pointermove={settle(@touched is not none and @drag.is_lifted)}
-      on.pointerup={
-        settle(@touched is not none)
-        @touched = none
+      on.pointermove={
+        if @under_finger is not none and @dragged is not none {
+          take_zoom_back()
+        } else {
+          keep_zoom()
+        }
       }
-      on.pointercancel={@touched = none}
+      on.pointerup={if @under_finger.take() is not none { take_zoom_back() } else { keep_zoom() }}
+      on.pointercancel={@under_finger = none}
     >
       children()
     </Zoomable>
   </div>
 }
 
-// It has to be inside a Frame.
+// It has to be inside a Frame. The touchmove keeps the page from scrolling under a drag.
 pub view Movable(item: Item, children: view(), ...g) {
   <g
     class="movable"
-    class.lifted={@drag.is_lifted and @carried == item}
+    class.lifted={@dragged == item}
     tabindex="0"
     role="group"
     on.focus={choose(item)}
     on.pointerdown={take_hold(item, event)}
-    on.touchmove={if @drag.is_lifted { event.prevent_default() }}
+    on.touchmove={if @dragged is not none { event.prevent_default() }}
     on.keydown={
-      if not @drag.is_lifted { press(item, event) } else if event.key == "Escape" { put_back() }
+      if @dragged is none { handle_key(item, event) } else if event.key == "Escape" { abandon() }
     }
     ...
   >
@@ -101,7 +118,7 @@ fn take_hold(item: Item, event: PointerEvent) {
     event.stop_propagation()
     begin(item, event)
   } else if is_first_finger(event) {
-    @touched = item
+    @under_finger = item
   }
 }
 
@@ -110,45 +127,57 @@ fn is_first_finger(event: PointerEvent) -> Bool {
 }
 
 fn begin(item: Item, event: PointerEvent) {
-  if @drag.begin(item, event.handle) { @pressed_at = (event.client_x, event.client_y) }
+  @drag.begin(Press { item, at: Point { x: event.client_x, y: event.client_y } }, event.handle)
 }
 
-// An entry may move the plan, and would be lost if the item's settings took the place of its field.
-action lift(item: Item) {
+// An entry is taken first. It may move the plan from under the press, and would be lost if the
+// item's settings took the place of its field.
+action lift(press: Press) {
   restart if running
 
-  (@carried, @grip_point) = (item, none)
+  @stage = :lifted(press.item)
   await typing.finish()
-  @grip_point = on_floor(@pressed_at.0, @pressed_at.1)
-  choose(item)
+  if on_floor(press.at) is some(grip) { @stage = :carried(press.item, grip: grip) }
+  choose(press.item)
   follow()
 }
 
 fn follow() {
-  (some(item), some(start)) = (@carried, @grip_point) else return
-  (x, y) = on_floor(@drag.pointer.x, @drag.pointer.y) else return
-  (dx, dy) = (snapped(x - start.0), snapped(y - start.1))
+  :carried(item, grip) = @stage else return
+  pointer = on_floor(@drag.pointer) else return
+  (dx, dy) = (snapped(pointer.x - grip.x), snapped(pointer.y - grip.y))
   editor.preview(plan => layout.shift(edit plan.room, item, dx, dy))
 }
 
+fn put_down() {
+  @stage = :idle
+  editor.keep_preview()
+}
+
 fn put_back() {
-  @touched = none
-  @drag.stop()
+  @stage = :idle
   editor.drop_preview()
 }
 
+// Ends a press or a drag while its pointer is still down.
+fn abandon() {
+  @under_finger = none
+  @drag.stop()
+  put_back()
+}
+
 // The point of the room that's under a point of the window, however the plan is zoomed or scrolled.
-fn on_floor(x: F64, y: F64) -> (F64, F64)? {
+fn on_floor(point: Point) -> Point? {
   floor = try page.rect("#floor")
   scale = F64(editor.plan.room.width) / floor.width
-  ((x - floor.x) * scale, (y - floor.y) * scale)
+  Point { x: (point.x - floor.x) * scale, y: (point.y - floor.y) * scale }
 }
 
 fn snapped(distance: F64) -> Int {
   (distance / F64(step)).round().to_int_clamped(-1000, 1000) * step
 }
 
-fn press(item: Item, event: KeyEvent) {
+fn handle_key(item: Item, event: KeyEvent) {
   if event.ctrl or event.meta or event.alt { return }
   distance = if event.shift { 10 * step } else { step }
   match event.key {
