@@ -9,22 +9,28 @@ const clickable = "button, [role=presentation], label:has([type=checkbox])"
 // A click may end this many pixels from where it began.
 const slack = 10.0
 
+// What typing has left for the next press to deal with.
+type Typed =
+  | nothing
+  // This field has an entry that's still to be taken.
+  | pending(HTMLElement)
+  // There's nothing to take, since it has been entered or was only a search. The next press is
+  // followed all the same, in case the page moves as the focus leaves the field.
+  | finished
+
 // The first press after some typing: what it began on, and where in the window.
 type Press { control: browser.Element, x: F64, y: F64 }
 
-var has_typed = false
+var typed = Typed.nothing
 var current_press: Press? = none
 
-// The field that has been typed in, until that's entered.
-var typed_field: HTMLElement? = none
-
-pub live is_pending = @typed_field is not none
+pub live is_pending = @typed is :pending(_)
 
 // Listens to the whole page for as long as the calling task runs.
 pub fn watch() {
   document.on_input(event => note_typing(event))
-  document.on_change(event => forget_field(event))
-  document.on_focusout(event => forget_field(event))
+  document.on_change(event => note_entry(event))
+  document.on_focusout(event => note_entry(event))
   document.on_pointerdown(event => begin_press(event), capture: true)
   document.on_mousedown(event => hold_focus(event), capture: true)
   document.on_click(event => end_press(event), capture: true)
@@ -33,7 +39,9 @@ pub fn watch() {
 // Enters what has been typed, if anything, and waits until the page shows what came of it.
 pub fn finish() {
   pressed = @current_press.take()
-  (@typed_field.take() else return).blur()
+  :pending(field) = @typed else return
+  @typed = :finished
+  field.blur()
   await next_draw()
 
   // The press would have moved the focus, if that hadn't been held.
@@ -45,39 +53,42 @@ pub fn finish() {
 fn note_typing(event: browser.Event) {
   field = event.target_element?.as<HTMLInputElement>() else return
   if field.type != "text" { return }
-  @has_typed = true
 
   // A combobox only searches, so there's nothing in it to enter.
-  if not field.matches("[role=combobox]") { @typed_field = field }
+  @typed = if field.matches("[role=combobox]") { :finished } else { :pending(field) }
 }
 
 fn is_in_field(event: browser.Event) -> Bool {
-  @typed_field?.contains(event.target_element) else false
+  @typed is :pending(field) and field.contains(event.target_element)
 }
 
-fn forget_field(event: browser.Event) {
-  if is_in_field(event) { @typed_field = none }
+// The browser takes an entry by itself on Enter, or when the focus leaves.
+fn note_entry(event: browser.Event) {
+  if is_in_field(event) { @typed = :finished }
 }
 
 fn begin_press(event: browser.PointerEvent) {
   @current_press = none
-  if @has_typed and not is_in_field(event) and event.target_element is some(target) {
+  if @typed is not :nothing and not is_in_field(event) and event.target_element is some(target) {
     control = target.closest(clickable) else target
     @current_press = Press { control, x: event.client_x, y: event.client_y }
   }
 
-  // This may only be a scroll, which leaves an entry waiting.
-  @has_typed = @is_pending
+  // A pending entry outlasts the press, which may only be a scroll.
+  if @typed is :finished { @typed = :nothing }
 }
 
+// The field would be entered as it lost the focus, with the button still down.
 fn hold_focus(event: MouseEvent) {
   is_clickable = @current_press?.control.matches(clickable) else false
   if @is_pending and is_clickable and event.button == 0 { event.prevent_default() }
 }
 
+// A click that has to wait for the entry, or that has missed its control, is stopped and sent
+// again.
 fn end_press(event: MouseEvent) {
   Press { control, x, y } = @current_press else return
-  must_wait = if control.contains(event.target_element) {
+  must_resend = if control.contains(event.target_element) {
     // A switch only changes once its click is over, which is after the entry anyway.
     @is_pending and not control.matches("label")
   } else {
@@ -86,12 +97,12 @@ fn end_press(event: MouseEvent) {
     (event.client_x - x).hypot(event.client_y - y) <= slack
   }
 
-  if must_wait {
+  if must_resend {
     event.prevent_default()
     event.stop_propagation()
   }
 
-  enter_and_click(if must_wait { control } else { none })
+  enter_and_click(if must_resend { control } else { none })
 }
 
 action enter_and_click(control: browser.Element?) {
