@@ -5,9 +5,9 @@ import ./editor
 import ./explanations
 import ./rooms { Row, RowId }
 import ./selection
+import ./studies
 import ./summary { CapacityBar }
 import ./surveys { Place }
-import ./units
 
 // A line of the table. Its columns sort by these fields.
 data Line {
@@ -25,11 +25,10 @@ Line is fields.Fields
 
 fn line_for(row: Row, places: [Place]) -> Line {
   tally = surveys.tally_row(places, row.id)
-  heights = if row.pattern is :flat { "all low" } else { "high and low" }
   Line {
     id: row.id,
     letter: rooms.letter(row.id),
-    rack: "{units.cm(row.spacing)}, {heights}",
+    rack: studies.design_of(row).name(),
     advertised: tally.advertised,
     usable: tally.usable(),
     percent: tally.percent(),

@@ -3,6 +3,7 @@ import ./layout
 import ./plans { Morning, Plan }
 import ./rooms { Room, Row, RowId, Spacing }
 import ./surveys { Tally }
+import ./units
 
 const spacings: List<Spacing> = [325, 375, 400, 450, 500, 550, 600, 700]
 
@@ -14,6 +15,17 @@ pub data Design { spacing: Spacing, is_alternating: Bool }
 pub const designs: List<Design> = [true, false].flat_map(is_alternating => {
   spacings.map(spacing => Design { spacing, is_alternating })
 })
+
+pub fn design_of(row: Row) -> Design {
+  Design { spacing: row.spacing, is_alternating: is_alternating(row) }
+}
+
+pub fn family(is_alternating: Bool) -> Str {
+  if is_alternating { "high and low" } else { "all low" }
+}
+
+// Such as "37.5 cm, high and low".
+pub fn Design.name(self) -> Text { "{units.cm(@spacing)}, {family(@is_alternating)}" }
 
 // How a room did over some mornings, to the nearest whole place.
 pub data Average { advertised: Int, usable: Int, parked: Int }
@@ -83,9 +95,7 @@ pub proof fn refits_leave_no_trace(
 fn is_alternating(row: Row) -> Bool { row.pattern is not :flat }
 
 pub fn is_fitted(room: Room, design: Design, only: RowId? = none) -> Bool {
-  room.rows
-    .filter(row => is_among(row, only))
-    .all(row => design == Design { spacing: row.spacing, is_alternating: is_alternating(row) })
+  room.rows.filter(row => is_among(row, only)).all(row => design_of(row) == design)
 }
 
 // The room that the signs are measured against.

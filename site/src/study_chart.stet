@@ -101,7 +101,7 @@ pub view StudyChart() {
         </div>
       </div>
       for is_alternating in [true, false] {
-        <div class="family" role="group" aria-label={family(is_alternating)}>
+        <div class="family" role="group" aria-label={studies.family(is_alternating)}>
           <div class="bars">
             for trial in @trials
                 if trial.design.is_alternating == is_alternating
@@ -115,7 +115,7 @@ pub view StudyChart() {
               />
             }
           </div>
-          <small class="muted">"Spacing in cm, {family(is_alternating)}"</small>
+          <small class="muted">"Spacing in cm, {studies.family(is_alternating)}"</small>
         </div>
       }
     </div>
@@ -138,16 +138,8 @@ fn try_mornings(take plan: Plan) -> Average {
   studies.average(tallies)
 }
 
-fn family(is_alternating: Bool) -> Str {
-  if is_alternating { "high and low" } else { "all low" }
-}
-
 fn rows_named(only: RowId?) -> Text {
   if only is some(id) { "only row {rooms.letter(id)}" } else { "every row" }
-}
-
-fn name_of(design: Design) -> Text {
-  "{units.cm(design.spacing)}, {family(design.is_alternating)}"
 }
 
 fn outcome(average: Average) -> Text {
@@ -157,7 +149,7 @@ fn outcome(average: Average) -> Text {
 fn advice(best: Trial?, only: RowId?, has_signs: Bool) -> Text {
   if best is some(trial) and trial.average.usable > 0 {
     for_row = only.map(id => " for row {rooms.letter(id)}") else ""
-    "The best of these{for_row} is {name_of(trial.design)}: {outcome(trial.average)}."
+    "The best of these{for_row} is {trial.design.name()}: {outcome(trial.average)}."
   } else if has_signs {
     "No rack would help here. The room needs rows that its bikes may use, each with an aisle behind it."
   } else {
@@ -184,7 +176,7 @@ fn worth(more: Int) -> Text {
 fn use_design(design: Design, only: RowId?) {
   editor.change(plan => plan.room = studies.refitted(plan.room, design, only: only))
   rows = only.map(id => "Row {rooms.letter(id)}") else "Every row"
-  toasts.show("{rows} is now {name_of(design)}.")
+  toasts.show("{rows} is now {design.name()}.")
 }
 
 // A stale bar's figures are those of an earlier plan, so they aren't what pressing it would give.
@@ -193,7 +185,7 @@ fn bar_words(name: Str, average: Average, is_stale: Bool) -> Text {
 }
 
 view Bar(trial: Trial, only: RowId?, tallest: Int, is_best: Bool, is_stale: Bool) {
-  live words = bar_words(name_of(trial.design), trial.average, is_stale)
+  live words = bar_words(trial.design.name(), trial.average, is_stale)
 
   <button
     class="plain bar"
