@@ -1,7 +1,5 @@
 header { display: flex; flex-wrap: wrap; align-items: center; justify-content: space-between; gap: 0.4rem 1rem; margin-bottom: 0.6rem }
 .panel header h2 { margin: 0 }
-label { display: flex; align-items: center; gap: 0.5rem; white-space: nowrap }
-select { width: auto }
 
 p { margin: 0 0 0.3rem }
 .advice { min-height: 2lh; font-weight: 600 }

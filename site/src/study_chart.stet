@@ -1,124 +1,27 @@
 // A bar for each design of rack, which fits that design to the room when it's pressed.
 import widgets/toasts
 import ./editor
-import ./plans { Plan }
+import ./live_study { Findings, Progress, live_study }
+import ./picked_row { RowPicker, picked_row }
 import ./rooms { RowId }
 import ./studies { Average, Design, Trial }
-import ./surveys { Tally }
 import ./units
 
 pub view StudyChart() {
-  var as_it_is: Average? = none
-  var all_open: Average? = none
-  var trials = List<Trial>()
-  var is_stale = true
-
-  // The row that the bars refit, or none for every row.
-  var only: RowId? = none
-
-  // The study has mornings of its own, so the one that's on show makes no difference to it.
-  live plan = Plan { ..editor.plan, morning: 1 }
-  live best = studies.best(@trials)
-  live tallest =
-    max(@trials.map(it => it.average.advertised).max() else 1, @as_it_is?.advertised else 1)
-
-  // Another plan's row, or a new one, may have the same letter.
-  task forget_replaced_row {
-    restart on editor.replacements
-
-    @only = none
-  }
-
-  task forget_removed_row {
-    run while @only is some(id) and @plan.room.row(id) is none
-
-    @only = none
-  }
-
-  // It waits for a pause in the editing.
-  task study {
-    restart on @plan, @only
-
-    @is_stale = true
-    await sleep(300ms)
-    unchanged = await try_mornings(@plan)
-    var opened: Average? = none
-    if @plan.room.has_signs() {
-      opened = await try_mornings(Plan { ..@plan, room: studies.without_signs(@plan.room) })
-    }
-
-    var found = List<Trial>()
-    for design in studies.designs {
-      tried = Plan { ..@plan, room: studies.refitted(@plan.room, design, only: @only) }
-      average = await try_mornings(tried)
-      found.push(Trial { design, average })
-    }
-
-    (@as_it_is, @all_open, @trials, @is_stale) = (unchanged, opened, found, false)
-  }
+  live picked = picked_row()
+  live study = live_study(@picked.only)
+  live is_stale = @study.progress is not :fresh(_)
 
   <section class="panel study" class.stale={@is_stale}>
     <header>
       <h2>"Would another spacing do better?"</h2>
-      <label>
-        "Rows to refit"
-        <select
-          value={@only.map(rooms.letter) else "all"}
-          on.change={@only = @plan.room.rows.first_where(row => rooms.letter(row.id) == value)?.id}
-        >
-          <option value="all">"Every row"</option>
-          for row in @plan.room.rows {
-            <option value={rooms.letter(row.id)}>"Only row {rooms.letter(row.id)}"</option>
-          }
-        </select>
-      </label>
+      <RowPicker only={@picked.only} on.pick={@picked.pick(value)}/>
     </header>
     <p class="muted">
-      "Each bar is the average of the same {studies.morning_count} mornings, where the figures at the top are of one. The first is the room as it is. Each of the others refits {rows_named(@only)}, in the length that you last gave it, and counts the whole room. Press one to use it."
+      "Each bar is the average of the same {studies.morning_count} mornings, where the figures at the top are of one. The first is the room as it is. Each of the others refits {rows_named(@picked.only)}, in the length that you last gave it, and counts the whole room. Press one to use it."
     </p>
-    <p class="advice">
-      if not @is_stale and @as_it_is is some(unchanged) {
-        "{advice(@best, @only, @plan.room.has_signs())} {comparison(studies.gain(@trials, unchanged))}"
-      } else {
-        "Trying each rack…"
-      }
-    </p>
-    if @plan.room.has_signs() {
-      <p class="worth">
-        if not @is_stale and @as_it_is is some(unchanged) and @all_open is some(opened) {
-          "{worth(unchanged.parked - opened.parked)} Every bar is tried with the signs in place."
-        } else {
-          "Trying the room with every row open…"
-        }
-      </p>
-    }
-    <div class="families">
-      <div class="family as-it-is">
-        <div class="bars">
-          if @as_it_is is some(unchanged) {
-            <UnchangedBar average={unchanged} tallest={@tallest} is_stale={@is_stale}/>
-          }
-        </div>
-      </div>
-      for is_alternating in [true, false] {
-        <div class="family" role="group" aria-label={studies.family(is_alternating)}>
-          <div class="bars">
-            for trial in @trials
-                if trial.design.is_alternating == is_alternating
-                key trial.design.spacing {
-              <Bar
-                trial={trial}
-                only={@only}
-                tallest={@tallest}
-                is_best={trial == @best and trial.average.usable > 0}
-                is_stale={@is_stale}
-              />
-            }
-          </div>
-          <small class="muted">"Spacing in cm, {studies.family(is_alternating)}"</small>
-        </div>
-      }
-    </div>
+    <Verdict progress={@study.progress} only={@picked.only}/>
+    <Bars findings={@study.progress.latest()} only={@picked.only} is_stale={@is_stale}/>
     <ul class="key muted" aria-label="Key to the bars">
       <li><i class="parked"></i>"bikes parked"</li>
       <li><i class="spare"></i>"free"</li>
@@ -127,15 +30,62 @@ pub view StudyChart() {
   </section>
 }
 
-// It lets the page answer between one morning and the next.
-fn try_mornings(take plan: Plan) -> Average {
-  var tallies = List<Tally>()
-  for morning in 1..=studies.morning_count {
-    tallies.push(studies.try_morning(plan, morning))
-    await sleep(1ms)
-  }
+// Which design is best, and what the signs are worth.
+view Verdict(progress: Progress, only: RowId?) {
+  live has_signs = editor.plan.room.has_signs()
 
-  studies.average(tallies)
+  <p class="advice">
+    if progress is :fresh(Findings { as_it_is, trials, .. }) {
+      "{advice(studies.best(trials), only, @has_signs)} {comparison(studies.gain(trials, as_it_is))}"
+    } else {
+      "Trying each rack…"
+    }
+  </p>
+  if @has_signs {
+    <p class="worth">
+      if progress is :fresh(Findings { as_it_is, all_open: some(opened), .. }) {
+        "{worth(as_it_is.parked - opened.parked)} Every bar is tried with the signs in place."
+      } else {
+        "Trying the room with every row open…"
+      }
+    </p>
+  }
+}
+
+// Stale bars stay where they are, so that they can still be pressed and keep the focus.
+view Bars(findings: Findings?, only: RowId?, is_stale: Bool) {
+  live trials = findings?.trials else []
+  live best = studies.best(@trials)
+  live tallest =
+    max(@trials.map(it => it.average.advertised).max() else 1, findings?.as_it_is.advertised else 1)
+
+  <div class="families">
+    <div class="family as-it-is">
+      <div class="bars">
+        if findings?.as_it_is is some(unchanged) {
+          <UnchangedBar average={unchanged} tallest={@tallest} is_stale={is_stale}/>
+        }
+      </div>
+    </div>
+    for is_alternating in [true, false] {
+      <div class="family" role="group" aria-label={studies.family(is_alternating)}>
+        <div class="bars">
+          for trial in @trials
+              if trial.design.is_alternating == is_alternating
+              key trial.design.spacing {
+            <Bar
+              trial={trial}
+              only={only}
+              tallest={@tallest}
+              is_best={trial == @best and trial.average.usable > 0}
+              is_stale={is_stale}
+            />
+          }
+        </div>
+        <small class="muted">"Spacing in cm, {studies.family(is_alternating)}"</small>
+      </div>
+    }
+  </div>
 }
 
 fn rows_named(only: RowId?) -> Text {
