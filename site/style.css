@@ -13,7 +13,7 @@
   --floor: light-dark(#f6f4ee, #1f2530);
   --steel: light-dark(#a9b1bf, #5b6577);
   --usable: light-dark(#1747a6, #7ea6f5);
-  --spare: light-dark(#1c9160, #4fce97);
+  --free: light-dark(#1c9160, #4fce97);
   --lost: light-dark(#d42a2a, #ff7a70);
   --reserved: light-dark(#7a1fa2, #d9a3f5);
   --hatching: repeating-linear-gradient(-45deg, var(--lost) 0 4px, color-mix(in srgb, var(--lost) 45%, var(--panel)) 4px 8px);
@@ -45,5 +45,5 @@ body { background: var(--paper) }
 
 /* The bike that an empty slot is tried with, and the spot where it hits something. */
 .ghost-bike { --kind: var(--lost); --ink: var(--kind); --steel: var(--kind); opacity: 0.65; pointer-events: none }
-.ghost-bike.would-fit { --kind: var(--spare); opacity: 0.4 }
+.ghost-bike.would-fit { --kind: var(--free); opacity: 0.4 }
 .spot { fill: var(--sign-yellow); fill-opacity: 0.35; stroke: var(--lost); stroke-width: 28; pointer-events: none }

@@ -17,7 +17,7 @@ test "the first visit shows a room, whose drawing agrees with its figures" {
 
   parked = tab.count(css("#floor-plan .slot .bike"))
   expect advertised == 130 and tab.count(css("#floor-plan .slot")) == 130
-  expect usable == parked + tab.count(css("#floor-plan .spare"))
+  expect usable == parked + tab.count(css("#floor-plan .free"))
   expect lost == tab.count(css("#floor-plan .lost")) and lost > 0
   expect parked + turned_away == 125
   expect figures(tab) == "130 102 28 23" and tab.is_visible("Morning 5")

@@ -31,7 +31,7 @@ pub fn pick_row(tab: BrowserTab, letter: Str) { tab.type("Rows to refit", "Only 
 
 // How many slots each row has, such as "40 37 40 13".
 pub fn slot_counts(tab: BrowserTab) -> Text {
-  tab.texts(css(".sign")).map(label => label.cut_last(' ').1 else "").join(" ")
+  tab.texts(css(".capacity-label")).map(label => label.cut_last(' ').1 else "").join(" ")
 }
 
 // What the chart says that the signs are worth, once it has filled.

@@ -110,7 +110,7 @@ view SlotEndOn(place: Place, x: Int, is_chosen: Bool) {
         bike={rider.bike}
         lift={@lift}
       />
-      :spare(extra) => <BikeFromBehind class="ghost-bike would-fit" bike={extra.bike} lift={@lift}/>
+      :free(extra) => <BikeFromBehind class="ghost-bike would-fit" bike={extra.bike} lift={@lift}/>
       :lost(loss) => if is_chosen {
         <BikeFromBehind class="ghost-bike" bike={loss.bike()} lift={@lift}/>
       }

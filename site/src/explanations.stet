@@ -10,7 +10,7 @@ import ./units
 pub fn headline(place: Place, mix: [Kind]) -> Text {
   match place.outcome {
     :parked(rider) => mix[rider.kind].name
-    :spare(_) => "Free"
+    :free(_) => "Free"
     :lost(loss) => "Lost to {loss.cause().label}"
   }
 }
@@ -23,7 +23,7 @@ pub fn detail(place: Place, places: [Place], plan: Plan) -> Text {
       own = if rider.is_in_own_slot { "This is the bike's own slot. " } else { "" }
       "{own}It fits, and rolls straight out without touching anything."
     }
-    :spare(extra) => {
+    :free(extra) => {
       bike = if mix.get(extra.kind) is some(kind) {
         "an extra “{kind.name}”"
       } else {
@@ -95,7 +95,7 @@ fn name_of(obstacle: Obstacle, places: [Place], mix: [Kind]) -> Text {
     :rack(row) => "the rack of row {rooms.letter(row)}"
     :bike(at, part) => {
       owner = match places[at].outcome {
-        :spare(extra) => if extra.kind < mix.size { "an extra bike" } else { "a plain bike" }
+        :free(extra) => if extra.kind < mix.size { "an extra bike" } else { "a plain bike" }
         else => "the bike"
       }
 

@@ -14,16 +14,16 @@
 .gutter { fill: var(--steel); rx: 55px }
 .gutter.raised { fill: var(--floor); stroke: var(--steel); stroke-width: 28 }
 
-.spare { fill: none; stroke: var(--spare); stroke-width: 40 }
+.free { fill: none; stroke: var(--free); stroke-width: 40 }
 .lost rect { fill: var(--lost); fill-opacity: 0.14; rx: 60px }
 .lost path { stroke: var(--lost); stroke-width: 45; stroke-linecap: round }
 
-.sign { pointer-events: none; font-size: 14px; fill: #fff }
-.sign rect { fill: var(--sign-blue) }
-.sign.reserved rect { stroke: var(--reserved); stroke-width: 3 }
-.sign .letter { font-weight: 800; fill: var(--sign-yellow) }
-.sign.chosen rect { fill: var(--sign-yellow) }
-.sign.chosen, .sign.chosen .letter { fill: var(--sign-blue) }
+.capacity-label { pointer-events: none; font-size: 14px; fill: #fff }
+.capacity-label rect { fill: var(--sign-blue) }
+.capacity-label.reserved rect { stroke: var(--reserved); stroke-width: 3 }
+.capacity-label .letter { font-weight: 800; fill: var(--sign-yellow) }
+.capacity-label.chosen rect { fill: var(--sign-yellow) }
+.capacity-label.chosen, .capacity-label.chosen .letter { fill: var(--sign-blue) }
 
 .target { fill: transparent; rx: 60px }
 .target:hover { fill: var(--sign-yellow); fill-opacity: 0.25 }
@@ -35,7 +35,7 @@
 @keyframes roll-out { 40%, 60% { transform: translateY(1800px) } }
 
 .filling .slot :global(.bike):not(.already-there) { animation: roll-in 0.45s var(--arrival) ease-out backwards }
-.filling :is(.lost, .spare, .ghost-bike, .spot) { animation: appear 0.4s 2s backwards }
+.filling :is(.lost, .free, .ghost-bike, .spot) { animation: appear 0.4s 2s backwards }
 @keyframes roll-in { from { transform: translateY(1200px); opacity: 0 } }
 @keyframes appear { from { opacity: 0 } }
 

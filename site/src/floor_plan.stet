@@ -43,7 +43,7 @@ pub view FloorPlan(cut: Int?, is_filling: Bool) {
         <circle class="spot" cx={hit.spot.x.middle()} cy={hit.spot.y.middle()} r="150"/>
       }
     }
-    for row in @room.rows { <RowSign room={@room} row={row}/> }
+    for row in @room.rows { <CapacityLabel room={@room} row={row}/> }
   </svg>
 }
 
@@ -91,15 +91,15 @@ view RowOfBikes(row: Row) {
   </Movable>
 }
 
-// A sign in the aisle with the row's letter and capacity. It's larger in a large room, so that it
+// A label in the aisle with the row's letter and capacity. It's larger in a large room, so that it
 // stays about the same size on the screen.
-view RowSign(room: Room, row: Row) {
+view CapacityLabel(room: Room, row: Row) {
   live tally = surveys.tally_row(editor.places, row.id)
   live height = max(room.width, room.depth * 7 / 4) / 40
-  live corner = sign_corner(room, row, @height * 4, @height)
+  live corner = label_corner(room, row, @height * 4, @height)
 
   <g
-    class="sign"
+    class="capacity-label"
     class.reserved={row.is_reserved()}
     class.chosen={row.id == selection.row?.id}
     transform="translate({@corner.0} {@corner.1}) scale({F64(@height) / 24.0})"
@@ -112,7 +112,7 @@ view RowSign(room: Room, row: Row) {
   </g>
 }
 
-fn sign_corner(room: Room, row: Row, width: Int, height: Int) -> (Int, Int) {
+fn label_corner(room: Room, row: Row, width: Int, height: Int) -> (Int, Int) {
   Block { x, y, .. } = row.footprint()
   gap = height / 4
   (left, top) = match row.exit {
@@ -155,7 +155,7 @@ view SlotDrawing(place: Place, width: Int) {
         style.--arrival="{rider.arrival * filling_ms / mixes.whims}ms"
         bike={rider.bike}
       />
-      :spare(_) => <circle class="spare" cy="1500" r="85"/>
+      :free(_) => <circle class="free" cy="1500" r="85"/>
       :lost(_) => <g class="lost">
         <rect x={30 - width / 2} y="620" width={width - 60} height={bikes.length - 640}/>
         <path d="M-70 1430 l140 140 m0 -140 l-140 140"/>

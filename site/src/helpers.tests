@@ -70,7 +70,7 @@ pub fn figures(tab: BrowserTab) -> Text { tab.texts(css(".figures dd")).join(" "
 // Such as "3 to tight spacing, 2 to handlebars".
 pub fn causes(tab: BrowserTab) -> Text { tab.texts(css(".causes li")).join(", ") }
 
-const marks = [("S", ".bike.kind-1"), ("T", ".bike.kind-0"), ("o", ".spare"), ("x", ".lost")]
+const marks = [("S", ".bike.kind-1"), ("T", ".bike.kind-0"), ("o", ".free"), ("x", ".lost")]
 
 // The slots as the plan draws them, with a space between rows. S is a Staff bike and T a Town one,
 // by the ids 1 and 0. A free slot is o, and a lost one is x.

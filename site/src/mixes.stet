@@ -88,13 +88,14 @@ pub fn riders(mix: [Kind], morning: Int) -> List<Rider> {
 // mix gives plain bikes, whose `kind` is past its end. Each has a whim of its own, or a small mix
 // would keep starting at the same few slots, and pack the racks better than real riders do.
 pub fn extra_riders(mix: [Kind], morning: Int, count: Size) -> List<Rider> {
-  spec own = riders(mix, morning)
+  spec originals = riders(mix, morning)
   claim result.size == count
   claim every at, extra in result {
-    if own.is_empty() {
+    if originals.is_empty() {
       extra.bike == bikes.plain and extra.kind == mix.size
     } else {
-      extra.bike == own[at % own.size].bike and extra.kind == own[at % own.size].kind
+      extra.bike == originals[at % originals.size].bike
+        and extra.kind == originals[at % originals.size].kind
     }
   }
 

@@ -36,7 +36,7 @@ pub type Parking {
 
 spec fn Parking.reserved_are_full_for(self, rider: Rider) -> Bool {
   every at in 0..@racks.slots.size {
-    if @signs.reserve(at, rider.kind_id) { not @racks.can_park(at, rider.bike) }
+    if @signs.is_reserved_for(at, rider.kind_id) { not @racks.can_park(at, rider.bike) }
   }
 }
 
@@ -267,7 +267,7 @@ fn Parking.find_slot(self, rider: Rider, habit: Habit) -> Size? {
   claim if result is some(at) {
     @racks.can_park(at, rider.bike)
       and @signs.allow(at, rider.kind_id)
-      and (@signs.reserve(at, rider.kind_id) or @reserved_are_full_for(rider))
+      and (@signs.is_reserved_for(at, rider.kind_id) or @reserved_are_full_for(rider))
   } else {
     @is_full_for(rider)
   }
@@ -352,10 +352,10 @@ pub fn Parking.first_kept_out(self) -> List<Rider?> {
   List.filled_by(@owners.size, at => unlike.first_where(rider => @keeps_out(at, rider)))
 }
 
-pub type Refusal = full | reserved | too_heavy | no_fit
+pub type TurnAwayReason = full | reserved | too_heavy | no_fit
 
 // Why the racks couldn't take a bike that was turned away.
-pub fn Parking.refusal(self, bike: Bike) -> Refusal {
+pub fn Parking.why_turned_away(self, bike: Bike) -> TurnAwayReason {
   claim never panics
   claim (result is :full) == every held in @racks.stands { held is not none }
 

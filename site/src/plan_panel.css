@@ -10,7 +10,7 @@
 .key li { display: flex; align-items: center; gap: 0.3rem }
 .key i { width: 0.45rem; height: 1.1rem; border: 2px solid var(--steel); border-radius: 1rem }
 .key .low { background: var(--steel) }
-.key .free { width: 0.75rem; height: 0.75rem; border-color: var(--spare) }
+.key .free { width: 0.75rem; height: 0.75rem; border-color: var(--free) }
 .key .reserved { width: 1.1rem; border: 2px dashed var(--reserved); border-radius: 3px }
 
 /* The zoom buttons stand beside the room, so that they don't cover its corner. */

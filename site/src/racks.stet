@@ -140,7 +140,7 @@ fn gets_along_with_all(stand: Stand, others: [Stand?]) -> Bool {
   others.all(held => held?.gets_along_with(stand) else true)
 }
 
-// Whether the slot is free, and would take this bike.
+// Whether the slot is empty, and would take this bike.
 pub fn Racks.can_park(self, at: Size, bike: Bike) -> Bool {
   require at < @slots.size
   claim never panics

@@ -12,7 +12,7 @@ const three_rows = small_plan([kind(0, "Wide", 1, bike: Bike { bar_width: 700 })
   Row { ..short_row, id: 2, x: 6500, slots: 4, pattern: :flat },
 ])
 
-test "each row has its own figures, in the table and on its sign" {
+test "each row has its own figures, in the table and on its label" {
   tab = open_plan(three_rows)
   expect tab.texts(css(".row-table tbody tr")) == [
     "Row A 37.5 cm, high and low 5 3 60% 2 2 to handlebars",
@@ -20,7 +20,7 @@ test "each row has its own figures, in the table and on its sign" {
     "Row C 37.5 cm, all low 4 2 50% 2 1 to tight spacing, 1 to walls and obstacles",
   ]
 
-  expect tab.texts(css(".sign")) == ["A 3 of 5", "B 2 of 3", "C 2 of 4"]
+  expect tab.texts(css(".capacity-label")) == ["A 3 of 5", "B 2 of 3", "C 2 of 4"]
   expect tab.name_of(css(".summary .capacity-bar")) == "1 parked, 6 free and 5 lost"
 }
 

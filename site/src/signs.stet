@@ -46,7 +46,7 @@ pub fn Signs.reserved_for(self, kind: KindId?) -> [Size] {
 }
 
 // Whether the slot's sign names the kind.
-pub fn Signs.reserve(self, at: Size, kind: KindId?) -> Bool {
+pub fn Signs.is_reserved_for(self, at: Size, kind: KindId?) -> Bool {
   require at < @by_slot.size
   claim never panics
   claim result == @reserved_for(kind).has(at)
@@ -61,5 +61,5 @@ pub fn Signs.allow(self, at: Size, kind: KindId?) -> Bool {
   // A slot is only barred if its sign names some kind, and names only others.
   claim (not result) == (@by_slot[at].size > 0 and every id in @by_slot[at] { id != kind })
 
-  @by_slot[at].is_empty() or @reserve(at, kind)
+  @by_slot[at].is_empty() or @is_reserved_for(at, kind)
 }

@@ -3,7 +3,7 @@
 import ./bikes { Bike, Part }
 import ./geometry { Block }
 import ./mixes { Kind, Rider }
-import ./parking { Habit, Refusal }
+import ./parking { Habit, TurnAwayReason }
 import ./rooms { Room, Row }
 
 pub data Cuboid { left: Int, right: Int, top: Int, bottom: Int, low: Int, high: Int }
@@ -163,7 +163,7 @@ pub type Fate = parked(Rider) | free(kind: Size?, bike: Bike) | lost
 pub data Comer { id: Int?, bike: Bike }
 
 // What became of each slot, and of each bike that found none. `refused` has the extra bikes too.
-pub data Morning { fates: List<Fate>, refusals: List<(Rider, Refusal)>, refused: List<Comer> }
+pub data Morning { fates: List<Fate>, reasons: List<(Rider, TurnAwayReason)>, refused: List<Comer> }
 
 pub fn Spot.is_open(self) -> Bool { @row.sign.size == 0 }
 
@@ -222,7 +222,7 @@ pub fn morning(room: Room, mix: [Kind], queue: [Rider], whims: [Int], habit: Hab
     }
   }
 
-  refusals = turned_away.map(rider => (rider, refusal(room, standing, comer_of(rider, mix))))
+  reasons = turned_away.map(rider => (rider, reason_for(room, standing, comer_of(rider, mix))))
   var refused = turned_away.map(rider => comer_of(rider, mix))
   for come in queue.size..max(all.size, queue.size) {
     again = queue.get(come % max(queue.size, 1))
@@ -235,14 +235,14 @@ pub fn morning(room: Room, mix: [Kind], queue: [Rider], whims: [Int], habit: Hab
     }
   }
 
-  Morning { fates, refusals, refused }
+  Morning { fates, reasons, refused }
 }
 
 pub fn comer_of(rider: Rider, mix: [Kind]) -> Comer {
   Comer { id: mix.get(rider.kind)?.id, bike: rider.bike }
 }
 
-fn refusal(room: Room, standing: [(Spot, Bike)], comer: Comer) -> Refusal {
+fn reason_for(room: Room, standing: [(Spot, Bike)], comer: Comer) -> TurnAwayReason {
   all = spots(room)
   if all.any(spot => keeps_out(room, standing, spot, comer)) { return :reserved }
   if standing.size == all.size { return :full }

@@ -21,7 +21,7 @@ button.bar:hover { background: var(--paper) }
 .column { display: flex; flex: none; flex-direction: column; overflow: hidden; border-radius: 5px 5px 0 0; transition: height 0.25s }
 .column span { transition: flex-grow 0.25s }
 .parked { background: var(--usable) }
-.spare { background: var(--spare) }
+.free { background: var(--free) }
 .lost { background: var(--hatching) }
 
 .key { display: flex; flex-wrap: wrap; justify-content: center; gap: 0.25rem 1rem; margin: 0.75rem 0 0; padding: 0; font-size: 0.85rem }

@@ -24,7 +24,7 @@ pub view StudyChart() {
     <Bars findings={@study.progress.latest()} only={@picked.only} is_stale={@is_stale}/>
     <ul class="key muted" aria-label="Key to the bars">
       <li><i class="parked"></i>"bikes parked"</li>
-      <li><i class="spare"></i>"free"</li>
+      <li><i class="free"></i>"free"</li>
       <li><i class="lost"></i>"advertised, but lost"</li>
     </ul>
   </section>
@@ -162,7 +162,7 @@ view UnchangedBar(average: Average, tallest: Int, is_stale: Bool) {
 view Column(average: Average, tallest: Int, is_stale: Bool) {
   <span class="column" style.height="{average.advertised * 160 / max(tallest, 1)}px">
     <span class="lost" style.flex-grow="{average.advertised - average.usable}"></span>
-    <span class="spare" style.flex-grow="{average.usable - average.parked}"></span>
+    <span class="free" style.flex-grow="{average.usable - average.parked}"></span>
     <span class="parked" style.flex-grow="{average.parked}"></span>
   </span>
   <b>

@@ -110,7 +110,8 @@ test "the old shed parks 18 more bikes with the chart's best bar" {
     == ["The best of these is {best}. It parks 18 more bikes than the room as it is."]
 
   tab.click(best)
-  expect figures(tab) == "58 52 6 2" and tab.texts(css(".sign")) == ["A 25 of 29", "B 27 of 29"]
+  expect figures(tab) == "58 52 6 2"
+    and tab.texts(css(".capacity-label")) == ["A 25 of 29", "B 27 of 29"]
   wait_for_chart(tab)
   expect tab.has_text(css(".advice"), "No spacing on the chart parks more than the room as it is.")
 }

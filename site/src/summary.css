@@ -13,7 +13,7 @@
 .capacity-bar { display: flex; height: 0.7rem; overflow: hidden; border-radius: 1rem; background: var(--border) }
 .capacity-bar span { transition: flex-grow 0.25s }
 .capacity-bar .parked { background: var(--usable) }
-.capacity-bar .spare { background: var(--spare) }
+.capacity-bar .free { background: var(--free) }
 .capacity-bar .lost { background: var(--hatching) }
 
 .causes { display: flex; align-items: start; gap: 0.4rem; height: 2.25rem; overflow: auto hidden; scrollbar-width: thin; margin: 0; padding: 0; list-style: none }

@@ -36,10 +36,10 @@ pub view CapacityBar(tally: Tally) {
   <div
     class="capacity-bar"
     role="img"
-    aria-label="{tally.parked} parked, {tally.spare} free and {tally.lost()} lost"
+    aria-label="{tally.parked} parked, {tally.free} free and {tally.lost()} lost"
   >
     <span class="parked" style.flex-grow="{tally.parked}"></span>
-    <span class="spare" style.flex-grow="{tally.spare}"></span>
+    <span class="free" style.flex-grow="{tally.free}"></span>
     <span class="lost" style.flex-grow="{tally.lost()}"></span>
   </div>
 }

@@ -6,8 +6,8 @@ import ./racks { Racks }
 import ./rooms { Room, Row, RowId, Slot }
 import ./stands { Stand }
 
-// A spare slot is empty after the morning, and is taken by this extra bike.
-pub type Outcome = parked(Rider) | spare(Rider) | lost(Loss)
+// A free slot is empty after the morning, and is taken by this extra bike.
+pub type Outcome = parked(Rider) | free(Rider) | lost(Loss)
 
 pub data Place { slot: Slot, outcome: Outcome }
 
@@ -17,7 +17,7 @@ pub fn Place.rider(self) -> Rider? {
 
 // The bike that makes the place usable, whether it's parked there or is an extra one.
 pub fn Place.user(self) -> Rider? {
-  if @outcome is :parked(rider) | :spare(rider) { rider } else { none }
+  if @outcome is :parked(rider) | :free(rider) { rider } else { none }
 }
 
 pub fn Place.loss(self) -> Loss? {
@@ -66,12 +66,12 @@ pub fn survey(parking: Parking, mix: [Kind], morning: Int, habit: Habit) -> List
 
   // No extra bike has an own slot.
   claim every place in result {
-    if place.outcome is :spare(extra) { not extra.is_in_own_slot }
+    if place.outcome is :free(extra) { not extra.is_in_own_slot }
   }
 
   // Once as many bikes have come as there are places, none that they left empty is called usable.
   claim if parking.handled() >= result.size {
-    every place in result { place.outcome is not :spare(_) }
+    every place in result { place.outcome is not :free(_) }
   }
 
   claim never panics
@@ -84,7 +84,7 @@ pub fn survey(parking: Parking, mix: [Kind], morning: Int, habit: Habit) -> List
     slot: full.racks.slots[at],
     outcome: match (parking.owners[at], full.owners[at], kept_out[at]) {
       (some(rider), _, _) => :parked(rider)
-      (none, some(extra), _) => :spare(extra)
+      (none, some(extra), _) => :free(extra)
       (none, none, some(rider)) => :lost(:reserved(rider))
       (none, none, none) => :lost(losses.explain(full.racks, at, full.turned_away[0]))
     },
@@ -134,32 +134,32 @@ spec fn may_stand(stand: Stand, racks: Racks) -> Bool {
 pub type Tally {
   pub readonly advertised: Size = 0,
   pub readonly parked: Size = 0,
-  pub readonly spare: Size = 0,
+  pub readonly free: Size = 0,
   causes: List<Cause> = [],
 }
-  claim @advertised == @parked + @spare + @causes.size
+  claim @advertised == @parked + @free + @causes.size
 
 pub fn tally(places: [Place]) -> Tally {
   claim never panics
   claim result.advertised == places.size
   claim result.parked == places.count(place => place.outcome is :parked(_))
-  claim result.spare == places.count(place => place.outcome is :spare(_))
+  claim result.free == places.count(place => place.outcome is :free(_))
   claim result.lost() == places.count(place => place.outcome is :lost(_))
   claim result.usable() == places.count(place => place.outcome is not :lost(_))
   claim every cause: Cause {
     result.lost_to(cause) == places.count(place => place.loss()?.cause() == cause)
   }
 
-  var parked = 0, spare = 0, causes = List<Cause>()
+  var parked = 0, free = 0, causes = List<Cause>()
   for place in places {
     match place.outcome {
       :parked(_) => parked += 1
-      :spare(_) => spare += 1
+      :free(_) => free += 1
       :lost(loss) => causes.push(loss.cause())
     }
   }
 
-  Tally { advertised: places.size, parked, spare, causes }
+  Tally { advertised: places.size, parked, free, causes }
 }
 
 pub fn tally_row(places: [Place], row: RowId) -> Tally {
@@ -167,7 +167,7 @@ pub fn tally_row(places: [Place], row: RowId) -> Tally {
   claim result.advertised == places.count(place => place.slot.row == row)
   claim result.parked
     == places.count(place => place.slot.row == row and place.outcome is :parked(_))
-  claim result.spare == places.count(place => place.slot.row == row and place.outcome is :spare(_))
+  claim result.free == places.count(place => place.slot.row == row and place.outcome is :free(_))
   claim result.lost() == places.count(place => place.slot.row == row and place.outcome is :lost(_))
   claim result.usable()
     == places.count(place => place.slot.row == row and place.outcome is not :lost(_))
@@ -214,7 +214,7 @@ proof fn counted_by_row(rows: [Row], places: [Place], is_counted: fn(Place) -> B
   )
 }
 
-pub fn Tally.usable(self) -> Int { @parked + @spare }
+pub fn Tally.usable(self) -> Int { @parked + @free }
 
 pub fn Tally.lost(self) -> Int { @causes.size }
 

@@ -21,14 +21,14 @@ test "an empty slot counts as usable, unless another empty one has to give way t
   expect tally_of(:low_first, 0, bikes.plain).usable() == 6
 
   flat = tally_of(:flat, 1, bikes.plain)
-  expect (flat.advertised, flat.parked, flat.spare, flat.lost()) == (6, 1, 2, 3)
+  expect (flat.advertised, flat.parked, flat.free, flat.lost()) == (6, 1, 2, 3)
   expect flat.losses() == [(:spacing, 3)] and flat.percent() == 50
 }
 
 test "bikes with wide handlebars cost the slots beside them" {
   // They take slots 1 and 3, an extra one takes 5, and they catch the saddles in 2, 4 and 6.
   wide = tally_of(:low_first, 2, Bike { bar_width: 700, is_heavy: true })
-  expect (wide.parked, wide.spare, wide.losses()) == (2, 1, [(:handlebars, 3)])
+  expect (wide.parked, wide.free, wide.losses()) == (2, 1, [(:handlebars, 3)])
 }
 
 // The rest compares whole mornings with a slow model, in a room so small that everything collides.
@@ -78,7 +78,7 @@ test "usable slots can all be used at once, and each lost slot stops the bike th
   var standing = List<(Spot, Bike)>(), lost = List<(Spot, Bike)>()
   for at, spot in slow_model.spots(room) {
     match places[at].outcome {
-      :parked(rider) | :spare(rider) => standing.push((spot, rider.bike))
+      :parked(rider) | :free(rider) => standing.push((spot, rider.bike))
       :lost(loss) => lost.push((spot, loss.bike()))
     }
   }
@@ -105,7 +105,7 @@ test "usable is what a room parks once it has had as many of its bikes as it adv
 fn fate_of(place: Place, mix: [Kind]) -> Fate {
   match place.outcome {
     :parked(rider) => :parked(rider)
-    :spare(extra) => :free(if extra.kind < mix.size { extra.kind } else { none }, extra.bike)
+    :free(extra) => :free(if extra.kind < mix.size { extra.kind } else { none }, extra.bike)
     :lost(_) => :lost
   }
 }
@@ -143,12 +143,14 @@ fn compare_with_model(plan: Plan) -> slow_model.Morning {
   expected = slow_model.morning(plan.room, plan.mix, queue, whims, plan.habit)
   expect places.map(place => fate_of(place, plan.mix)) == expected.fates
   compare_losses(plan, places, expected.refused)
-  expect parked.turned_away.map(rider => (rider, parked.refusal(rider.bike))) == expected.refusals
+  expect parked.turned_away.map(rider => (rider, parked.why_turned_away(rider.bike)))
+    == expected.reasons
 
   var from = 0
   for row in plan.room.rows {
-    (figures, own) = (tally_row(places, row.id), expected.fates[from..from + row.slots])
-    expect (figures.advertised, figures.usable()) == (row.slots, own.count(it => it is not :lost))
+    (figures, in_row) = (tally_row(places, row.id), expected.fates[from..from + row.slots])
+    expect (figures.advertised, figures.usable())
+      == (row.slots, in_row.count(it => it is not :lost))
     from += row.slots
   }
 
@@ -240,7 +242,7 @@ test "rows that face any two ways agree with the slow model" {
     kind(2, "Heavy", 6, bike: Bike { is_heavy: true }),
   ]
 
-  var fates = List<Fate>(), reasons = List<parking.Refusal>()
+  var fates = List<Fate>(), reasons = List<parking.TurnAwayReason>()
   for first in Direction.all {
     for second in Direction.all {
       rows: List<Row> = [
@@ -252,7 +254,7 @@ test "rows that face any two ways agree with the slow model" {
       for come in [mix, mix[..2].list()] {
         seen = compare_with_model(Plan { room: Room { width: 7500, depth: 7500, rows }, mix: come })
         fates.extend(seen.fates)
-        reasons.extend(seen.refusals.map(it => it.1))
+        reasons.extend(seen.reasons.map(it => it.1))
       }
     }
   }

@@ -26,7 +26,7 @@ view KindTurnedAway(kind: Kind, count: Int) {
   <li class="kind-{kind.id}">
     <div>
       <b>"{kind.name}: {count} of {kind.count}"</b>
-      <small class="muted">{reason(editor.parking.refusal(kind.bike))}</small>
+      <small class="muted">{reason(editor.parking.why_turned_away(kind.bike))}</small>
     </div>
     <div class="pictures">
       for _ in 0..min(count, max_pictures) { <BikeFromSide bike={kind.bike}/> }
@@ -35,7 +35,7 @@ view KindTurnedAway(kind: Kind, count: Int) {
   </li>
 }
 
-table reason(refusal: parking.Refusal) -> Str {
+table reason(why: parking.TurnAwayReason) -> Str {
   :full      => "No slot is empty."
   :reserved  => "They'd fit a slot that's reserved for other bikes."
   :too_heavy => "They'd fit a high slot, but are too heavy."
