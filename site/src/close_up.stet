@@ -106,7 +106,7 @@ view SlotEndOn(place: Place, x: Int, is_chosen: Bool) {
     <path class="holder" d="M-60 0 V{-@lift - 330} M60 0 V{-@lift - 330} M-60 {-@lift} H60"/>
     match place.outcome {
       :parked(rider) => <BikeFromBehind
-        class="kind-{editor.plan.mix[rider.kind].id}"
+        class="kind-{rider.known_kind()}"
         bike={rider.bike}
         lift={@lift}
       />

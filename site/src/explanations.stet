@@ -1,6 +1,6 @@
 // Says in words what became of a slot, and why a bike can't have its own.
 import ./losses { Collision, Obstacle }
-import ./mixes { Kind, Rider }
+import ./mixes { Kind, KindId, Rider }
 import ./own_slots { Hindrance }
 import ./plans { Plan }
 import ./rooms { RowId }
@@ -9,7 +9,7 @@ import ./units
 
 pub fn headline(place: Place, mix: [Kind]) -> Text {
   match place.outcome {
-    :parked(rider) => mix[rider.kind].name
+    :parked(rider) => kind_name(rider.known_kind(), mix)
     :free(_) => "Free"
     :lost(loss) => "Lost to {loss.cause().label}"
   }
@@ -24,12 +24,7 @@ pub fn detail(place: Place, places: [Place], plan: Plan) -> Text {
       "{own}It fits, and rolls straight out without touching anything."
     }
     :free(extra) => {
-      bike = if mix.get(extra.kind) is some(kind) {
-        "an extra “{kind.name}”"
-      } else {
-        "a plain bike"
-      }
-
+      bike = extra.kind.map(id => "an extra “{kind_name(id, mix)}”") else "a plain bike"
       "Nobody took this slot, but {bike} would fit in it and roll out."
     }
     :lost(:reserved(rider)) => {
@@ -38,10 +33,9 @@ pub fn detail(place: Place, places: [Place], plan: Plan) -> Text {
     }
     :lost(:stops_plain(hit)) => {
       aside = if hit.cause is :spacing { " Not even plain bikes can use both slots." } else { "" }
-      "{collision(hit, "A plain bike's", places, mix)}{aside}"
+      "{collision(hit, "A plain bike's", places)}{aside}"
     }
-    :lost(:stops_rider(rider, hit)) =>
-      "{first_refused(rider, mix)} {collision(hit, "Its", places, mix)}"
+    :lost(:stops_rider(rider, hit)) => "{first_refused(rider, mix)} {collision(hit, "Its", places)}"
     :lost(:too_heavy(rider)) => "{first_refused(rider, mix)} It's too heavy for a high slot."
   }
 }
@@ -56,14 +50,18 @@ pub fn hindrance(kind: Kind, why: Hindrance, places: [Place], plan: Plan) -> Tex
       names = whom_for(name.row, plan) else panic("an open row kept a bike out")
       "{slot} is in a row that's reserved for {names}."
     }
-    :taken(by) => "“{plan.mix[by].name}” already has {slot}."
-    :no_fit(hit) => "It doesn't fit {slot}. {collision(hit, "Its", places, plan.mix)}"
+    :taken(by) => "“{kind_name(by, plan.mix)}” already has {slot}."
+    :no_fit(hit) => "It doesn't fit {slot}. {collision(hit, "Its", places)}"
     :too_heavy => "It's too heavy for {slot}, which is a high slot."
   }
 }
 
+fn kind_name(id: KindId, mix: [Kind]) -> Text {
+  mix.first_where(kind => kind.id == id)?.name else panic("the mix has no such kind")
+}
+
 fn kept_out(rider: Rider, mix: [Kind]) -> Text {
-  bike = if mix.get(rider.kind) is some(kind) { "“{kind.name}”" } else { "A plain bike" }
+  bike = rider.kind.map(id => "“{kind_name(id, mix)}”") else "A plain bike"
   "{bike} found no slot, and would fit this one."
 }
 
@@ -75,12 +73,12 @@ pub fn whom_for(row: RowId, plan: Plan) -> Text? {
 }
 
 fn first_refused(rider: Rider, mix: [Kind]) -> Text {
-  "A plain bike would fit, but “{mix[rider.kind].name}” is the first to find no slot."
+  "A plain bike would fit, but “{kind_name(rider.known_kind(), mix)}” is the first to find no slot."
 }
 
 // `whose` names the bike that's tried in the slot, as a sentence would begin.
-fn collision(hit: Collision, whose: Str, places: [Place], mix: [Kind]) -> Text {
-  (part, obstacle) = (hit.part.label, "{name_of(hit.obstacle, places, mix)}{height(hit)}")
+fn collision(hit: Collision, whose: Str, places: [Place]) -> Text {
+  (part, obstacle) = (hit.part.label, "{name_of(hit.obstacle, places)}{height(hit)}")
   match hit.timing {
     :at_rest => "{whose} {part} would hit {obstacle}."
     :way_out => "On its way out, {whose.lower_ascii()} {part} would hit {obstacle}."
@@ -88,14 +86,14 @@ fn collision(hit: Collision, whose: Str, places: [Place], mix: [Kind]) -> Text {
   }
 }
 
-fn name_of(obstacle: Obstacle, places: [Place], mix: [Kind]) -> Text {
+fn name_of(obstacle: Obstacle, places: [Place]) -> Text {
   match obstacle {
     :wall => "the wall"
     :pillar => "a pillar"
     :rack(row) => "the rack of row {rooms.letter(row)}"
     :bike(at, part) => {
       owner = match places[at].outcome {
-        :free(extra) => if extra.kind < mix.size { "an extra bike" } else { "a plain bike" }
+        :free(extra) => if extra.kind is none { "a plain bike" } else { "an extra bike" }
         else => "the bike"
       }
 

@@ -66,7 +66,7 @@ view Cut(height: Int) {
   for at, owner in editor.parking.owners key at {
     rider = owner else continue
     stand = editor.parking.racks.stands[at] else continue
-    <g class="cut kind-{editor.plan.mix[rider.kind].id}">
+    <g class="cut kind-{rider.known_kind()}">
       for solid in stand.body.solids if solid.block.z.has(height) key solid.part {
         <Area block={solid.block} data-part={solid.part}/>
       }
@@ -149,7 +149,7 @@ view SlotDrawing(place: Place, width: Int) {
     />
     match place.outcome {
       :parked(rider) => <BikeFromAbove
-        class="kind-{editor.plan.mix[rider.kind].id}"
+        class="kind-{rider.known_kind()}"
         class.already-there={rider.is_in_own_slot}
         class.rolling={@is_chosen and selection.is_rolling}
         style.--arrival="{rider.arrival * filling_ms / mixes.whims}ms"

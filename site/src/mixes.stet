@@ -23,12 +23,11 @@ pub data Kind { key id: KindId, name: Name, count: Count, bike: Bike, own_slot: 
 pub type Mix = List<Kind>
   where Set.of(it.map(kind => kind.id)).size == it.size, "two kinds of bike have the same id"
 
-// One bike of the mix, which is number `nth` of the kind at position `kind`. Signs go by `kind_id`.
-// `whim` says how far along the racks its rider starts to look. Only a bike that was already
-// there when the morning began `is_in_own_slot`.
+// Bike number `nth` of its `kind`. Only a plain extra bike is of no kind. `whim` says how far along
+// the racks its rider starts to look. Only a bike that was already there when the morning began
+// `is_in_own_slot`.
 pub data Rider {
-  kind: Size,
-  kind_id: KindId?,
+  kind: KindId?,
   nth: Int,
   bike: Bike,
   arrival: Int,
@@ -36,11 +35,17 @@ pub data Rider {
   is_in_own_slot: Bool = false,
 }
 
+// The kind of a bike that can't be a plain extra one, such as one that's parked.
+pub fn Rider.known_kind(self) -> KindId { @kind else panic("it's a plain extra bike") }
+
 pub fn Rider.is_bike(self, kind: Int, nth: Int) -> Bool { @kind == kind and @nth == nth }
 
 // Whether every slot treats the two the same.
-pub fn Rider.is_like(self, other: Rider) -> Bool {
-  @kind_id == other.kind_id and @bike == other.bike
+pub fn Rider.is_like(self, other: Rider) -> Bool { @kind == other.kind and @bike == other.bike }
+
+// Whether the rider is of a kind in the mix, and has that kind's bike.
+pub spec fn Rider.is_from(self, mix: [Kind]) -> Bool {
+  any kind in mix { @kind == kind.id and @bike == kind.bike }
 }
 
 pub spec fn copies(list: [Rider], kind: Int, nth: Int) -> Int {
@@ -49,34 +54,32 @@ pub spec fn copies(list: [Rider], kind: Int, nth: Int) -> Int {
 
 // Every bike in the mix, in the order that they arrive on one morning. Each rider's luck comes from
 // their own seed, so changing one count doesn't reshuffle everyone else.
-pub fn riders(mix: [Kind], morning: Int) -> List<Rider> {
+pub fn riders(mix: Mix, morning: Int) -> List<Rider> {
   claim result.size == mix.sum(kind => kind.count)
-  claim every rider in result { rider.kind < mix.size and rider.bike == mix[rider.kind].bike }
-  claim every rider in result {
-    rider.kind_id == mix[rider.kind].id and not rider.is_in_own_slot
-  }
-
-  claim every at, kind in mix {
-    every nth in 0..kind.count { copies(result, at, nth) == 1 }
+  claim every rider in result { rider.is_from(mix) and not rider.is_in_own_slot }
+  claim every kind in mix {
+    every nth in 0..kind.count { copies(result, kind.id, nth) == 1 }
   }
 
   var queue = List<Rider>()
   for at, kind in mix {
-    invariant every k in 0..mix.size {
-      every n: Int { copies(queue, k, n) == Int(k < at and 0 <= n < mix[k].count) }
+    invariant every k, other in mix {
+      every n: Int {
+        copies(queue, other.id, n) == Int(k < at and 0 <= n < other.count)
+      }
     }
 
     spec before = queue
     for nth in 0..kind.count {
       invariant every k: Int {
         every n: Int {
-          copies(queue, k, n) == copies(before, k, n) + Int(k == at and 0 <= n < nth)
+          copies(queue, k, n) == copies(before, k, n) + Int(k == kind.id and 0 <= n < nth)
         }
       }
 
       var luck = random.stream(morning, kind.id * (max_count + 1) + nth)
       (arrival, whim) = (luck.below(whims), luck.below(whims))
-      queue.push(Rider { kind: at, kind_id: kind.id, nth, bike: kind.bike, arrival, whim })
+      queue.push(Rider { kind: kind.id, nth, bike: kind.bike, arrival, whim })
     }
   }
 
@@ -85,35 +88,26 @@ pub fn riders(mix: [Kind], morning: Int) -> List<Rider> {
 }
 
 // The `count` bikes that come after a morning, which are its own again, in the same order. An empty
-// mix gives plain bikes, whose `kind` is past its end. Each has a whim of its own, or a small mix
-// would keep starting at the same few slots, and pack the racks better than real riders do.
-pub fn extra_riders(mix: [Kind], morning: Int, count: Size) -> List<Rider> {
+// mix gives plain bikes. Each has a whim of its own, or a small mix would keep starting at the same
+// few slots, and pack the racks better than real riders do.
+pub fn extra_riders(mix: Mix, morning: Int, count: Size) -> List<Rider> {
   spec originals = riders(mix, morning)
   claim result.size == count
   claim every at, extra in result {
     if originals.is_empty() {
-      extra.bike == bikes.plain and extra.kind == mix.size
+      extra.bike == bikes.plain and extra.kind is none
     } else {
       extra.bike == originals[at % originals.size].bike
         and extra.kind == originals[at % originals.size].kind
     }
   }
 
-  claim every extra in result {
-    extra.kind_id == mix.get(extra.kind)?.id and not extra.is_in_own_slot
-  }
+  claim every extra in result { not extra.is_in_own_slot }
 
   if count == 0 { return [] }
   var queue = riders(mix, morning)
   if queue.is_empty() {
-    queue.push(Rider {
-      kind: mix.size,
-      kind_id: none,
-      nth: 0,
-      bike: bikes.plain,
-      arrival: 0,
-      whim: 0,
-    })
+    queue.push(Rider { kind: none, nth: 0, bike: bikes.plain, arrival: 0, whim: 0 })
   }
 
   List.filled_by(count, at => {

@@ -5,18 +5,18 @@ fn two_kinds(first: Count, second: Count) -> List<Kind> {
   ]
 }
 
-fn order(mix: [Kind], morning: Int) -> List<(Size, Int)> {
+fn order(mix: Mix, morning: Int) -> List<(KindId?, Int)> {
   riders(mix, morning).map(rider => (rider.kind, rider.nth))
 }
 
 test "the kinds arrive mingled, and differently on each morning" {
   mix = two_kinds(20, 20)
-  expect 5 <= order(mix, 1)[..20].count(((kind, _)) => kind == 0) <= 15
+  expect 5 <= order(mix, 1)[..20].count(((kind, _)) => kind == 4) <= 15
   expect order(mix, 1) != order(mix, 2)
 }
 
 test "one more bike leaves the others in their order" {
-  others = order(two_kinds(21, 20), 1).filter(bike => bike != (0, 20))
+  others = order(two_kinds(21, 20), 1).filter(bike => bike != (4, 20))
   expect others == order(two_kinds(20, 20), 1)
 }
 
@@ -30,7 +30,7 @@ test "extra bikes are the morning's again, in the same order, as often as needed
 test "an empty mix's extra bikes are plain, and of none of its kinds" {
   mix = each(List<Kind>(), two_kinds(0, 0))
   extras = extra_riders(mix, 1, 3)
-  expect extras.size == 3 and extras.all(it => it.bike == bikes.plain and mix.get(it.kind) is none)
+  expect extras.size == 3 and extras.all(it => it.bike == bikes.plain and it.kind is none)
 }
 
 test "extra bikes start to look all along the racks, even if the mix has one bike or none" {

@@ -9,9 +9,9 @@ import ./helpers {
 import ./plans { Plan }
 import ./rooms { Pillar, Row }
 
-// The position in the mix of the kind that's in each slot.
+// The id of the kind that's in each slot.
 fn picture(own: OwnSlots) -> Text {
-  own.holders.map(it => it.map(at => "{at}") else ".").join("")
+  own.holders.map(it => it.map(id => "{id}") else ".").join("")
 }
 
 fn in_row(mix: List<Kind>, row: Row = short_row) -> OwnSlots {
@@ -26,7 +26,7 @@ test "one bike of each kind is put in its own slot, and a kind with no bikes hol
     owning("A2", kind(0, "Post", 1)),
   ])
 
-  expect picture(own) == ".3..1." and own.hindrances == [none, none, none, none]
+  expect picture(own) == ".0..3." and own.hindrances == [none, none, none, none]
 }
 
 test "an own slot has to be there, be open to the kind, and be low if the bike is heavy" {
@@ -45,13 +45,13 @@ test "an own slot has to be there, be open to the kind, and be low if the bike i
 
 test "the kind that's first in the mix gets a slot that two want, whatever their ids" {
   own = in_row([owning("A3", kind(7, "First", 1)), owning("A3", kind(0, "Second", 1))])
-  expect picture(own) == "..0..." and own.hindrances == [none, :taken(by: 0)]
+  expect picture(own) == "..7..." and own.hindrances == [none, :taken(by: 7)]
 }
 
 test "a bike that would hit an earlier kind's gives way, and is then in nobody's way" {
   mix = ["A2", "A3", "A4"].map(name => owning(name, kind(Int(name[1] - '0'), "Bike", 1)))
   own = in_row(mix, row: Row { ..short_row, pattern: :flat })
-  expect picture(own) == ".0.2.." and own.hindrances.count(it => it is not none) == 1
+  expect picture(own) == ".2.4.." and own.hindrances.count(it => it is not none) == 1
   expect own.hindrances[1] is some(:no_fit(hit)) and hit.obstacle == :bike(1, :handlebars)
 }
 

@@ -1,6 +1,6 @@
 // Parks a morning's bikes, one after another. Nobody moves a bike that's already there.
 import ./bikes { Bike }
-import ./mixes { Kind, Rider }
+import ./mixes { KindId, Mix, Rider }
 import ./own_slots { OwnSlots }
 import ./racks { Racks }
 import ./rooms { Room }
@@ -22,7 +22,7 @@ pub type Parking {
   claim every at, owner in @owners { owner?.bike == @racks.stands[at]?.bike }
   // No bike is in a row that's reserved only for other kinds.
   claim every at, owner in @owners {
-    if owner is some(rider) { @signs.allow(at, rider.kind_id) }
+    if owner is some(rider) { @signs.allow(at, rider.kind) }
   }
   // Nobody is in an open row while a slot that's reserved for them would take their bike, unless
   // they're in their own slot.
@@ -36,13 +36,13 @@ pub type Parking {
 
 spec fn Parking.reserved_are_full_for(self, rider: Rider) -> Bool {
   every at in 0..@racks.slots.size {
-    if @signs.is_reserved_for(at, rider.kind_id) { not @racks.can_park(at, rider.bike) }
+    if @signs.is_reserved_for(at, rider.kind) { not @racks.can_park(at, rider.bike) }
   }
 }
 
 spec fn Parking.is_full_for(self, rider: Rider) -> Bool {
   every at in 0..@racks.slots.size {
-    if @signs.allow(at, rider.kind_id) { not @racks.can_park(at, rider.bike) }
+    if @signs.allow(at, rider.kind) { not @racks.can_park(at, rider.bike) }
   }
 }
 
@@ -52,8 +52,8 @@ spec fn Parking.mentions(self, kind: Int, nth: Int) -> Int {
     + mixes.copies(@turned_away, kind, nth)
 }
 
-// The position in the mix of the kind whose bike is in this slot as its own.
-spec fn Parking.holder_of(self, at: Int) -> Size? {
+// The kind whose bike is in this slot as its own.
+spec fn Parking.holder_of(self, at: Int) -> KindId? {
   if @owners[at] is some(rider) and rider.is_in_own_slot { rider.kind } else { none }
 }
 
@@ -62,31 +62,33 @@ pub fn Parking.handled(self) -> Int {
   @owners.count(owner => owner is not none) + @turned_away.size
 }
 
-pub fn park(room: Room, mix: [Kind], morning: Int, habit: Habit) -> Parking {
+pub fn park(room: Room, mix: Mix, morning: Int, habit: Habit) -> Parking {
   claim never panics
   claim terminates
 
   // Every bike in the mix is in exactly one slot or is turned away, and there are no other bikes.
-  claim every at, kind in mix {
-    every nth in 0..kind.count { result.mentions(at, nth) == 1 }
+  claim every kind in mix {
+    every nth in 0..kind.count { result.mentions(kind.id, nth) == 1 }
   }
 
   claim result.handled() == mix.sum(kind => kind.count)
 
   claim every owner in result.owners {
-    if owner is some(rider) { rider.bike == mix[rider.kind].bike }
+    if owner is some(rider) { rider.is_from(mix) }
   }
 
-  claim every rider in result.turned_away { rider.bike == mix[rider.kind].bike }
+  claim every rider in result.turned_away { rider.is_from(mix) }
 
   // No bike of a kind that's marked heavy is in a raised slot.
   claim every at, owner in result.owners {
-    if owner is some(rider) and mix[rider.kind].bike.is_heavy { result.racks.slots[at].lift <= 0 }
+    if owner is some(rider) and is_marked_heavy(rider.kind, mix) {
+      result.racks.slots[at].lift <= 0
+    }
   }
 
   // The same in the mechanics' terms: it's never in a slot that its row's pattern makes high.
   claim every at, owner in result.owners {
-    if owner is some(rider) and mix[rider.kind].bike.is_heavy {
+    if owner is some(rider) and is_marked_heavy(rider.kind, mix) {
       every row in room.rows {
         if row.id == result.racks.slots[at].row {
           not row.has_high_slot(result.racks.slots[at].index)
@@ -100,15 +102,10 @@ pub fn park(room: Room, mix: [Kind], morning: Int, habit: Habit) -> Parking {
     if owner is some(rider) {
       every row in room.rows {
         if row.id == result.racks.slots[at].row {
-          row.sign.is_empty() or row.sign.has(mix[rider.kind].id)
+          row.sign.is_empty() or (rider.kind is some(id) and row.sign.has(id))
         }
       }
     }
-  }
-
-  claim every rider in result.turned_away { rider.kind_id == mix[rider.kind].id }
-  claim every owner in result.owners {
-    if owner is some(rider) { rider.kind_id == mix[rider.kind].id }
   }
 
   claim result.racks.are_those_of(room) and result.signs.are_those_of(room)
@@ -118,7 +115,9 @@ pub fn park(room: Room, mix: [Kind], morning: Int, habit: Habit) -> Parking {
   claim every at, holder in OwnSlots(room, mix).holders { result.holder_of(at) == holder }
   claim every at, owner in result.owners {
     if owner is some(rider) and rider.is_in_own_slot {
-      mix[rider.kind].own_slot == result.racks.slots[at].to_name()
+      (any kind in mix {
+        kind.id == rider.kind and kind.own_slot == result.racks.slots[at].to_name()
+      })
         and mixes.riders(mix, morning).first_where(it => it.kind == rider.kind)
           == Rider { ..rider, is_in_own_slot: false }
     }
@@ -126,6 +125,14 @@ pub fn park(room: Room, mix: [Kind], morning: Int, habit: Habit) -> Parking {
 
   own = OwnSlots(room, mix)
   var queue = mixes.riders(mix, morning)
+
+  // A kind that has bikes has one in the queue, for its own slot.
+  prove every kind in mix {
+    if kind.count > 0 {
+      mixes.copies(queue, kind.id, 0) == 1 and queue.any(rider => rider.kind == kind.id)
+    }
+  }
+
   owners = take_holders(edit queue, own.holders)
   var parking = Parking { racks: own.racks, signs: own.signs, owners, turned_away: [] }
   spec begun = parking
@@ -152,11 +159,15 @@ pub fn park(room: Room, mix: [Kind], morning: Int, habit: Habit) -> Parking {
   parking
 }
 
+spec fn is_marked_heavy(id: KindId?, mix: Mix) -> Bool {
+  any kind in mix { kind.id == id and kind.bike.is_heavy }
+}
+
 // What the mechanics rely on: a bike that begins one morning in its own slot is there on any other,
 // however the riders park.
 pub proof fn own_slots_never_change(
   room: Room,
-  mix: [Kind],
+  mix: Mix,
   mornings: (Int, Int),
   habits: (Habit, Habit),
 ) {
@@ -172,7 +183,7 @@ pub proof fn own_slots_never_change(
 }
 
 // For each slot that's held, takes the first bike of that kind out of the queue.
-fn take_holders(edit queue: List<Rider>, holders: [Size?]) -> List<Rider?> {
+fn take_holders(edit queue: List<Rider>, holders: [KindId?]) -> List<Rider?> {
   proved require every at, holder in holders {
     if holder is some(kind) {
       queue.any(rider => rider.kind == kind) and every earlier in 0..at { holders[earlier] != kind }
@@ -208,14 +219,14 @@ fn take_holders(edit queue: List<Rider>, holders: [Size?]) -> List<Rider?> {
   owners
 }
 
-spec fn first_in_own_slot(queue: [Rider], holder: Size?) -> Rider? {
+spec fn first_in_own_slot(queue: [Rider], holder: KindId?) -> Rider? {
   kind = try holder
   Rider { ..try queue.first_where(rider => rider.kind == kind), is_in_own_slot: true }
 }
 
 // The racks as they'd be if extra bikes came after this morning, until there had been one for each
 // slot.
-pub fn Parking.topped_up(self, mix: [Kind], morning: Int, habit: Habit) -> Parking {
+pub fn Parking.topped_up(self, mix: Mix, morning: Int, habit: Habit) -> Parking {
   spec extras = mixes.extra_riders(mix, morning, max(@owners.size - @handled(), 0))
   claim never panics
   claim terminates
@@ -266,8 +277,8 @@ fn Parking.admit(edit self, rider: Rider, habit: Habit) {
 fn Parking.find_slot(self, rider: Rider, habit: Habit) -> Size? {
   claim if result is some(at) {
     @racks.can_park(at, rider.bike)
-      and @signs.allow(at, rider.kind_id)
-      and (@signs.is_reserved_for(at, rider.kind_id) or @reserved_are_full_for(rider))
+      and @signs.allow(at, rider.kind)
+      and (@signs.is_reserved_for(at, rider.kind) or @reserved_are_full_for(rider))
   } else {
     @is_full_for(rider)
   }
@@ -275,7 +286,7 @@ fn Parking.find_slot(self, rider: Rider, habit: Habit) -> Size? {
   // The racks only get fuller, so there's no point in looking again where the same kind of bike has
   // found nothing.
   if @turned_away.any(earlier => earlier.is_like(rider)) { return none }
-  reserved = @signs.reserved_for(rider.kind_id)
+  reserved = @signs.reserved_for(rider.kind)
   if not reserved.is_empty() and not @signs.open.any(at => @was_chosen_by_one_like(at, rider)) {
     if @choose_among(reserved, rider, habit) is some(at) { return at }
   }
@@ -327,7 +338,7 @@ pub fn Parking.keeps_out(self, at: Size, rider: Rider) -> Bool {
   // For a bike that was turned away, nothing else can explain an empty slot that would take it.
   claim if @turned_away.has(rider) { result == @racks.can_park(at, rider.bike) }
 
-  not @signs.allow(at, rider.kind_id) and @racks.can_park(at, rider.bike)
+  not @signs.allow(at, rider.kind) and @racks.can_park(at, rider.bike)
 }
 
 // For each slot, the first bike that was turned away and that only the sign keeps out of it.

@@ -1,5 +1,6 @@
 import ./examples
 import ./helpers { five_slot_plan, staff_plan, with_own_slot }
+import ./mixes { Kind }
 import ./plans { Plan }
 import ./rooms { Pattern, Row }
 
@@ -43,10 +44,11 @@ test "a room with no racks turns everyone away" (habit: Habit) {
 // Mechanics compare a plan with what it showed before, so a morning has to stay as it was.
 test "the station's fifth morning puts each kind of bike where it always has" {
   parking = examples.station.park()
-  expect parking.owners.map(owner => owner.map(rider => "{rider.kind}") else ".").join("")
+  expect parking.owners.map(owner => owner.map(rider => "{rider.known_kind()}") else ".").join("")
     == "001500.1.0002010002.6.20.7.3.03030302.6.3014252010141010300405.1.1.1.1.1.01011.0"
       + "003.7.302010.7.000140.6.5051.0001020307.2.2.00.4.0"
-  expect parking.turned_away.map(rider => "{rider.kind}").join("") == "31312311010001133020100"
+  expect parking.turned_away.map(rider => "{rider.known_kind()}").join("")
+    == "31312311010001133020100"
 }
 
 test "extra bikes come until there has been one for each slot, and keep the same rules" {
@@ -60,7 +62,8 @@ test "extra bikes come until there has been one for each slot, and keep the same
 // The initial of the kind that's in each slot.
 fn initials(plan: Plan) -> Text {
   plan.park().owners
-    .map(it => it.map(rider => "{plan.mix[rider.kind].name[..1]}") else ".")
+    .map(owner => plan.mix.first_where(kind => kind.id == owner?.kind))
+    .map(kind => kind.map(it => "{it.name[..1]}") else ".")
     .join("")
 }
 
@@ -106,7 +109,7 @@ test "a bike is in its own slot on every morning, however many others come" (
   habit: Habit,
 ) {
   plan = Plan { ..with_own_slot(five_slot_plan(1, 6), 0, "A3"), morning, habit }
-  expect initials(plan) == "TTSTT" and plan.park().turned_away.map(it => it.kind) == [1, 1]
+  expect initials(plan) == "TTSTT" and plan.park().turned_away.map(it => it.kind) == [0, 0]
 }
 
 test "riders in slot order don't start from the slot that's their kind's own" (
@@ -134,7 +137,7 @@ test "it's the kind's first bike that has the slot, and the rest come in their o
 ) {
   plan = Plan { ..with_own_slot(five_slot_plan(4, 4), 0, "A5"), morning }
   var expected = mixes.riders(five_slot_plan(4, 4).mix, morning)
-  first = expected.remove(expected.find_where(it => it.kind == 0) else panic("no Staff came"))
+  first = expected.remove(expected.find_where(it => it.kind == 1) else panic("no Staff came"))
   expected.insert(4, Rider { ..first, is_in_own_slot: true })
   parking = plan.park()
   expect parking.owners.filter_map(it => it) + parking.turned_away == expected

@@ -157,7 +157,7 @@ pub fn fits(room: Room, standing: [(Spot, Bike)], spot: Spot, bike: Bike) -> Boo
 }
 
 // A free slot has the kind of the extra bike that takes it, or none for a plain one.
-pub type Fate = parked(Rider) | free(kind: Size?, bike: Bike) | lost
+pub type Fate = parked(Rider) | free(kind: Int?, bike: Bike) | lost
 
 // A bike that has come, with the id of its kind. A plain extra one has none.
 pub data Comer { id: Int?, bike: Bike }
@@ -201,8 +201,8 @@ pub fn morning(room: Room, mix: [Kind], queue: [Rider], whims: [Int], habit: Hab
   var fates = List.filled(all.size, Fate.lost)
   var standing = List<(Spot, Bike)>(), turned_away = List<Rider>()
   var already_there = List<Rider>()
-  for position, kind in mix {
-    first = queue.first_where(rider => rider.kind == position) else continue
+  for kind in mix {
+    first = queue.first_where(rider => rider.kind == kind.id) else continue
     at = all.find_where(spot => spot.is_own_slot_of(kind)) else continue
     spot = all[at]
     if (spot.is_open() or spot.is_for(kind.id)) and takes(room, standing, spot, kind.bike) {
@@ -214,7 +214,7 @@ pub fn morning(room: Room, mix: [Kind], queue: [Rider], whims: [Int], habit: Hab
 
   for rider in queue {
     if already_there.has(rider) { continue }
-    if choose(room, standing, comer_of(rider, mix), rider.whim, habit) is some(at) {
+    if choose(room, standing, comer_of(rider), rider.whim, habit) is some(at) {
       standing.push((all[at], rider.bike))
       fates[at] = :parked(rider)
     } else {
@@ -222,14 +222,14 @@ pub fn morning(room: Room, mix: [Kind], queue: [Rider], whims: [Int], habit: Hab
     }
   }
 
-  reasons = turned_away.map(rider => (rider, reason_for(room, standing, comer_of(rider, mix))))
-  var refused = turned_away.map(rider => comer_of(rider, mix))
+  reasons = turned_away.map(rider => (rider, reason_for(room, standing, comer_of(rider))))
+  var refused = turned_away.map(comer_of)
   for come in queue.size..max(all.size, queue.size) {
     again = queue.get(come % max(queue.size, 1))
-    extra = again.map(rider => comer_of(rider, mix)) else Comer { id: none, bike: bikes.plain }
+    extra = again.map(comer_of) else Comer { id: none, bike: bikes.plain }
     if choose(room, standing, extra, whims[come - queue.size], habit) is some(at) {
       standing.push((all[at], extra.bike))
-      fates[at] = :free(again?.kind, extra.bike)
+      fates[at] = :free(extra.id, extra.bike)
     } else {
       refused.push(extra)
     }
@@ -238,9 +238,7 @@ pub fn morning(room: Room, mix: [Kind], queue: [Rider], whims: [Int], habit: Hab
   Morning { fates, reasons, refused }
 }
 
-pub fn comer_of(rider: Rider, mix: [Kind]) -> Comer {
-  Comer { id: mix.get(rider.kind)?.id, bike: rider.bike }
-}
+pub fn comer_of(rider: Rider) -> Comer { Comer { id: rider.kind, bike: rider.bike } }
 
 fn reason_for(room: Room, standing: [(Spot, Bike)], comer: Comer) -> TurnAwayReason {
   all = spots(room)

@@ -1,6 +1,6 @@
 // Compares the places that the racks advertise with those that can be used.
 import ./losses { Cause, Loss }
-import ./mixes { Kind, Rider }
+import ./mixes { Mix, Rider }
 import ./parking { Habit, Parking }
 import ./racks { Racks }
 import ./rooms { Room, Row, RowId, Slot }
@@ -26,7 +26,7 @@ pub fn Place.loss(self) -> Loss? {
 
 // An empty slot isn't lost just because nobody came for it. So extra bikes come, until there has
 // been one for each slot, and what's lost is what they leave empty.
-pub fn survey(parking: Parking, mix: [Kind], morning: Int, habit: Habit) -> List<Place> {
+pub fn survey(parking: Parking, mix: Mix, morning: Int, habit: Habit) -> List<Place> {
   spec after = parking.topped_up(mix, morning, habit)
   claim result.size == parking.owners.size
   claim result.map(place => place.slot) == parking.racks.slots
@@ -61,7 +61,7 @@ pub fn survey(parking: Parking, mix: [Kind], morning: Int, habit: Habit) -> List
 
   // No bike, parked or extra, is in a row that's reserved only for other kinds.
   claim every at, place in result {
-    if place.user() is some(rider) { parking.signs.allow(at, rider.kind_id) }
+    if place.user() is some(rider) { parking.signs.allow(at, rider.kind) }
   }
 
   // No extra bike has an own slot.

@@ -13,7 +13,7 @@ fn tally_of(pattern: Pattern, count: Int, bike: Bike) -> Tally {
   tally(survey_of(room, [Kind { id: 0, name: "Bike", count, bike }], 1, :in_order))
 }
 
-fn survey_of(room: Room, mix: [Kind], morning: Int, habit: Habit) -> List<Place> {
+fn survey_of(room: Room, mix: Mix, morning: Int, habit: Habit) -> List<Place> {
   survey(parking.park(room, mix, morning, habit), mix, morning, habit)
 }
 
@@ -70,7 +70,7 @@ test "usable slots can all be used at once, and each lost slot stops the bike th
 ) {
   set_time_limit(120s)
   room = room_of([first, second], pillar)
-  mix = [
+  mix: Mix = [
     Kind { id: 0, name: "A", count: 3, bike: odd.0 },
     Kind { id: 1, name: "B", count: 2, bike: odd.1 },
   ]
@@ -102,10 +102,10 @@ test "usable is what a room parks once it has had as many of its bikes as it adv
   expect few.map(place => place.loss() is none) == crowd.owners.map(it => it is not none)
 }
 
-fn fate_of(place: Place, mix: [Kind]) -> Fate {
+fn fate_of(place: Place) -> Fate {
   match place.outcome {
     :parked(rider) => :parked(rider)
-    :free(extra) => :free(if extra.kind < mix.size { extra.kind } else { none }, extra.bike)
+    :free(extra) => :free(extra.kind, extra.bike)
     :lost(_) => :lost
   }
 }
@@ -124,7 +124,7 @@ fn compare_losses(plan: Plan, places: [Place], refused: [slow_model.Comer]) {
     kept_out = refused.first_where(it => slow_model.keeps_out(room, standing, spots[at], it))
     expect (loss.cause() is :reserved) == (kept_out is not none)
     if loss is :reserved(rider) {
-      expect slow_model.comer_of(rider, plan.mix) == kept_out and loss.bike() == rider.bike
+      expect slow_model.comer_of(rider) == kept_out and loss.bike() == rider.bike
       continue
     }
 
@@ -141,7 +141,7 @@ fn compare_with_model(plan: Plan) -> slow_model.Morning {
   whims = mixes.extra_riders(plan.mix, plan.morning, places.size).map(extra => Int(extra.whim))
   queue = mixes.riders(plan.mix, plan.morning)
   expected = slow_model.morning(plan.room, plan.mix, queue, whims, plan.habit)
-  expect places.map(place => fate_of(place, plan.mix)) == expected.fates
+  expect places.map(fate_of) == expected.fates
   compare_losses(plan, places, expected.refused)
   expect parked.turned_away.map(rider => (rider, parked.why_turned_away(rider.bike)))
     == expected.reasons

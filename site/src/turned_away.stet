@@ -14,8 +14,8 @@ pub view TurnedAway() {
     <h2>"Turned away"</h2>
     if @riders.is_empty() { <p class="muted">"Nobody was turned away."</p> }
     <ul class="turned-away">
-      for at, kind in editor.plan.mix {
-        count = @riders.count(rider => rider.kind == at)
+      for kind in editor.plan.mix {
+        count = @riders.count(rider => rider.kind == kind.id)
         if count > 0 { <KindTurnedAway kind={kind} count={count}/> }
       }
     </ul>
