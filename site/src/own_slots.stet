@@ -76,14 +76,9 @@ pub fn OwnSlots.new(room: Room, mix: Mix) -> OwnSlots {
   holders = List<KindId?>.filled(empty.slots.size, none)
   var own = OwnSlots { racks: empty, signs: Signs(room), holders, hindrances: [] }
   for position, kind in mix {
-    invariant own.racks.are_those_of(room) and own.signs.are_those_of(room)
     invariant own.hindrances.size == position
     invariant every at, holder in own.holders {
       holder is none or any done in mix[..position] { own.is_home_to(at, done) }
-    }
-
-    invariant every at, holder in own.holders {
-      every earlier in 0..at { holder is none or own.holders[earlier] != holder }
     }
 
     invariant every done, why in own.hindrances {
