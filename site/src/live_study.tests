@@ -1,4 +1,4 @@
-import test_tabs { BrowserTab, css, open_tab, wait }
+import test_tabs { BrowserTab, css, open_tab }
 import ./bikes { Bike }
 import ./chart_helpers { bar, open_study, pick_row, room_as_it_is, slot_counts, wait_for_chart }
 import ./examples
@@ -88,7 +88,8 @@ test "bars that are being tried give no figures, and can still be pressed" {
 
 test "however soon after a change a bar is pressed, any figures that it showed are the room's" {
   set_time_limit(3m)
-  (change, pause) = (each(Change.count, :slots, :other_bar, :picked_row, :undo), each(0s, 2s))
+  change = each(Change.count, :slots, :other_bar, :picked_row, :undo)
+  has_caught_up = each(false, true)
   row = Row { ..short_row, slots: 9, spacing: 450, pattern: :high_first }
   tab = open_plan(mixed_plan([row, Row { ..row, id: 1, y: 4000 }]))
   enter(tab, "Slots", "13")
@@ -104,13 +105,13 @@ test "however soon after a change a bar is pressed, any figures that it showed a
     :undo => tab.click("Undo")
   }
 
-  wait(pause)
+  if has_caught_up { wait_for_chart(tab) }
   pressed = bar("37.5 cm, high and low")
   (said, printed) = (outcome_of(tab, pressed), tab.texts(css("[aria-label^='37.5 cm, high'] b"))[0])
   tab.click(pressed)
   wait_for_chart(tab)
-  if pause > 0s or said.contains("parked") { expect outcome_of(tab, room_as_it_is) == said }
-  if pause > 0s or printed.to_int() is not none {
+  if has_caught_up or said.contains("parked") { expect outcome_of(tab, room_as_it_is) == said }
+  if has_caught_up or printed.to_int() is not none {
     expect tab.texts(css(".as-it-is b")) == [printed]
   }
 }

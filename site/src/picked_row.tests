@@ -8,7 +8,7 @@ with test_tabs
 type Opening = file | example | other_tab | reload
 
 // The chart's choice, and what it says that its bars refit.
-fn refits(tab: BrowserTab, letter: Str?) -> Bool {
+fn shows_pick(tab: BrowserTab, letter: Str?) -> Bool {
   words = letter.map(it => "only row {it}") else "every row"
   tab.value("Rows to refit") == (letter else "all")
     and tab.has_text(css(".study"), "Each of the others refits {words},")
@@ -17,17 +17,17 @@ fn refits(tab: BrowserTab, letter: Str?) -> Bool {
 fn open_with_row_b_picked() -> BrowserTab {
   tab = open_plan(staff_plan(2, 6))
   pick_row(tab, "B")
-  expect refits(tab, "B")
+  expect shows_pick(tab, "B")
   tab
 }
 
 test "with one row picked, the bars refit only that, and count the whole room" {
   set_time_limit(120s)
   tab = open_tab("/")
-  expect refits(tab, none)
+  expect shows_pick(tab, none)
   pick_row(tab, "D")
   wait_for_chart(tab)
-  expect refits(tab, "D") and tab.is_disabled("Undo")
+  expect shows_pick(tab, "D") and tab.is_disabled("Undo")
   expect tab.texts(css(".advice")) == [
     "The best of these for row D is 40 cm, high and low: 112 parked, with 117 of 136 places usable. "
       + "It parks 4 more bikes than the room as it is.",
@@ -38,7 +38,7 @@ test "with one row picked, the bars refit only that, and count the whole room" {
   expect slot_counts(tab) == "40 37 40 19" and tab.value("Spacing") == "37.5"
   expect tab.is_visible("Row D is now 40 cm, high and low.")
   tab.click("Undo")
-  expect slot_counts(tab) == "40 37 40 13" and refits(tab, "D")
+  expect slot_counts(tab) == "40 37 40 13" and shows_pick(tab, "D")
 }
 
 test "a reserved row can be refitted by itself, and keeps its sign" {
@@ -69,7 +69,7 @@ test "the chart can go back to every row by hand" {
   refit(tab, "40")
   expect slot_counts(tab) == "4 6"
   tab.type("Rows to refit", "Every row")
-  expect refits(tab, none) and tab.texts(css(".advice")) == ["Trying each rack…"]
+  expect shows_pick(tab, none) and tab.texts(css(".advice")) == ["Trying each rack…"]
   refit(tab, "70")
   expect slot_counts(tab) == "3 3"
 }
@@ -78,9 +78,9 @@ test "removing the picked row goes back to every row, even once its letter is in
   tab = open_with_row_b_picked()
   tab.click("Row B")
   tab.click("Remove row")
-  expect refits(tab, none)
+  expect shows_pick(tab, none)
   tab.click(each("Undo", "Add row"))
-  expect slot_counts(tab) == "4 4" and refits(tab, none)
+  expect slot_counts(tab) == "4 4" and shows_pick(tab, none)
 }
 
 test "opening another plan goes back to every row, though it has a row of the same letter" {
@@ -95,7 +95,7 @@ test "opening another plan goes back to every row, though it has a row of the sa
     :reload => tab.reload()
   }
 
-  expect refits(tab, none)
+  expect shows_pick(tab, none)
 }
 
 test "the picked row outlasts other edits, and a file that opens no other plan" {
@@ -104,5 +104,5 @@ test "the picked row outlasts other edits, and a file that opens no other plan" 
   open_text(tab, json.encode(staff_plan(2, 6)))
   tab.click("Another morning")
   tab.click("Remove row")
-  expect slot_counts(tab) == "4" and refits(tab, "B")
+  expect slot_counts(tab) == "4" and shows_pick(tab, "B")
 }
